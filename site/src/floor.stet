@@ -1,0 +1,165 @@
+// The plain floors that a pattern starts from. Each has two shapes that alternate, so that every
+// edge has the first creature on one side and the second on the other.
+import json { Json }
+
+import ./geometry { Point, Segment }
+import ./motion { Motion }
+
+pub table Floor | title: Str      | summary: Str {
+  slide         | "Slide"         | "Diamonds that all face one way."
+  flip          | "Flip"          | "Diamonds in rows that face left and right by turns."
+  half_turn     | "Half turn"     | "Squares, with every other row upside down."
+  tumble        | "Turn and flip" | "Squares that are both turned and mirrored."
+  third_turn    | "Third turn"    | "Triangles that whirl in threes."
+  quarter_turn  | "Quarter turn"  | "Half squares that whirl in fours."
+}
+
+Floor is Json
+
+// One side of the second creature, which is an edge of the first that `motion` has carried there.
+pub data Tie { edge: Size, motion: Motion }
+
+pub data Plan {
+  // The first creature's corners, clockwise. Edge 0 starts at corner 0.
+  corners: List<Point>,
+  // The second creature's sides, clockwise.
+  ties: List<Tie>,
+  // Where the pair is laid in one block of the pattern, and how far it is to the next blocks.
+  pairs: List<Motion>,
+  repeat: Point,
+  // On a slanted grid the axes are 60° apart, which keeps a third of a turn in whole numbers.
+  is_slanted: Bool = false,
+}
+
+// An edge as it is before anything has been drawn.
+pub fn Plan.straight_edge(self, edge: Size) -> Segment {
+  Segment { from: @corners[edge], to: @corners[(edge + 1) % @corners.size] }
+}
+
+pub fn Plan.tie_of(self, edge: Size) -> Tie {
+  @ties.first_where(tie => tie.edge == edge) else panic("every edge has a tie")
+}
+
+pub fn Floor.plan(self) -> Plan {
+  match self {
+    :slide => slide
+    :flip => flip
+    :half_turn => half_turn
+    :tumble => tumble
+    :third_turn => third_turn
+    :quarter_turn => quarter_turn
+  }
+}
+
+const stay = Motion {}
+const half = Motion { xx: -1, yy: -1 }
+const quarter = Motion { xx: 0, xy: -1, yx: 1, yy: 0 }
+const quarter_back = Motion { xx: 0, xy: 1, yx: -1, yy: 0 }
+const third = Motion { xx: -1, xy: -1, yx: 1, yy: 0 }
+const third_back = Motion { xx: 0, xy: 1, yx: -1, yy: -1 }
+const mirror_x = Motion { xx: -1 }
+const mirror_y = Motion { yy: -1 }
+
+// The sizes below give every floor's tiles about the same area.
+const diamond: List<Point> = [Point(0, -1500), Point(1500, 0), Point(0, 1500), Point(-1500, 0)]
+const square: List<Point> = [Point(0, 0), Point(2000, 0), Point(2000, 2000), Point(0, 2000)]
+
+const slide = Plan {
+  corners: diamond,
+  ties: [
+    Tie { edge: 2, motion: stay.shifted(3000, 0) },
+    Tie { edge: 3, motion: stay.shifted(3000, 3000) },
+    Tie { edge: 0, motion: stay.shifted(0, 3000) },
+    Tie { edge: 1, motion: stay },
+  ],
+  pairs: [stay],
+  repeat: Point(3000, 3000),
+}
+
+const flip = Plan {
+  corners: diamond,
+  ties: [
+    Tie { edge: 2, motion: stay.shifted(3000, 0) },
+    Tie { edge: 0, motion: mirror_x.shifted(3000, 3000) },
+    Tie { edge: 3, motion: mirror_x.shifted(0, 3000) },
+    Tie { edge: 1, motion: stay },
+  ],
+  pairs: [stay, mirror_x.shifted(0, 3000)],
+  repeat: Point(3000, 6000),
+}
+
+const half_turn = Plan {
+  corners: square,
+  ties: [
+    Tie { edge: 0, motion: half.shifted(4000, 0) },
+    Tie { edge: 3, motion: stay.shifted(4000, 0) },
+    Tie { edge: 2, motion: half.shifted(4000, 4000) },
+    Tie { edge: 1, motion: stay },
+  ],
+  pairs: [stay, half.shifted(4000, 4000)],
+  repeat: Point(4000, 4000),
+}
+
+const tumble = Plan {
+  corners: square,
+  ties: [
+    Tie { edge: 2, motion: mirror_x.shifted(4000, -2000) },
+    Tie { edge: 3, motion: mirror_y.shifted(4000, 2000) },
+    Tie { edge: 0, motion: mirror_x.shifted(4000, 2000) },
+    Tie { edge: 1, motion: stay },
+  ],
+  pairs: [
+    stay,
+    mirror_y.shifted(4000, 2000),
+    mirror_x.shifted(4000, 2000),
+    half.shifted(8000, 4000),
+  ],
+  repeat: Point(8000, 4000),
+}
+
+const third_turn = Plan {
+  corners: [Point(0, 0), Point(1800, 1800), Point(-1800, 3600)],
+  ties: [
+    Tie { edge: 2, motion: third_back },
+    Tie { edge: 1, motion: third.shifted(5400, 0) },
+    Tie { edge: 0, motion: stay },
+  ],
+  pairs: [stay, third, third_back],
+  repeat: Point(5400, 5400),
+  is_slanted: true,
+}
+
+const quarter_turn = Plan {
+  corners: [Point(0, 0), Point(3000, 0), Point(3000, 3000)],
+  ties: [
+    Tie { edge: 2, motion: stay },
+    Tie { edge: 1, motion: quarter_back.shifted(0, 6000) },
+    Tie { edge: 0, motion: quarter },
+  ],
+  pairs: [stay, quarter, half, quarter_back],
+  repeat: Point(6000, 6000),
+}
+
+// Whether a motion lays the pair exactly where the pattern has one.
+fn Plan.has_pair_at(self, motion: Motion) -> Bool {
+  @pairs.any(pair => {
+    (across, down) = (motion.dx - pair.dx, motion.dy - pair.dy)
+    pair.shifted(across, down) == motion and across % @repeat.x == 0 and down % @repeat.y == 0
+  })
+}
+
+// Whether each edge is exactly one of the second creature's sides, and whether the pattern has a
+// tile on the other side of each edge of each tile, with that same edge in that same place.
+fn Plan.shares_every_edge(self) -> Bool {
+  for edge in 0..@corners.size {
+    if @ties.count(tie => tie.edge == edge) != 1 { return false }
+  }
+
+  @ties.size == @corners.size and @pairs.all(pair => @ties.all(tie => {
+    @has_pair_at(tie.motion.then(pair)) and @has_pair_at(tie.motion.inverse().then(pair))
+  }))
+}
+
+const all_share_their_edges: Bool = Floor.all.all(floor => floor.plan().shares_every_edge())
+
+pub proof fn every_edge_has_both_creatures() { claim all_share_their_edges }

@@ -1,0 +1,25 @@
+test "each floor is tied together in the way that its name says" {
+  expect kinds(:slide) == ["slide", "slide", "slide", "slide"]
+  expect kinds(:flip) == ["slide", "flip", "flip", "slide"]
+  expect kinds(:half_turn) == ["turn", "slide", "turn", "slide"]
+  expect kinds(:tumble) == ["flip", "flip", "flip", "slide"]
+  expect kinds(:third_turn) == ["turn", "turn", "slide"]
+  expect kinds(:quarter_turn) == ["slide", "turn", "turn"]
+}
+
+fn kinds(floor: Floor) -> List<Text> { floor.plan().ties.map(tie => "{tie.motion.kind().name}") }
+
+test "a tie that leads to no tile is noticed" {
+  var plan = copy slide
+  plan.ties[0].motion = stay.shifted(1500, 0)
+  expect not plan.shares_every_edge()
+}
+
+test "one motion and then another is the same as both at once" (floor: Floor, x: i16, y: i16) {
+  plan = floor.plan()
+  for tie in plan.ties {
+    for pair in plan.pairs {
+      expect tie.motion.then(pair).move(Point(x, y)) == pair.move(tie.motion.move(Point(x, y)))
+    }
+  }
+}
