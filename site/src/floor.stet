@@ -2,6 +2,7 @@
 // edge has the first creature on one side and the second on the other.
 import json { Json }
 
+import ./edge { is_carried }
 import ./geometry { Point, Segment }
 import ./motion { Motion }
 
@@ -19,21 +20,32 @@ Floor is Json
 // One side of the second creature, which is an edge of the first that `motion` has carried there.
 pub data Tie { edge: Size, motion: Motion }
 
-pub data Plan {
+pub type Plan {
   // The first creature's corners, clockwise. Edge 0 starts at corner 0.
-  corners: List<Point>,
-  // The second creature's sides, clockwise.
-  ties: List<Tie>,
+  pub readonly corners: List<Point>,
+  // The second creature's corners and sides, in the same way.
+  pub readonly partner_corners: List<Point>,
+  pub readonly ties: List<Tie>,
   // Where the pair is laid in one block of the pattern, and how far it is to the next blocks.
-  pairs: List<Motion>,
-  repeat: Point,
+  pub readonly pairs: List<Motion>,
+  pub readonly repeat: Point,
   // On a slanted grid the axes are 60° apart, which keeps a third of a turn in whole numbers.
-  is_slanted: Bool = false,
+  pub readonly is_slanted: Bool = false,
 }
+  // Each edge is exactly one of the second creature's sides.
+  claim @corners.size >= 3
+  claim is_permutation(@ties.map(tie => Int(tie.edge)), range_list(0, @corners.size))
+  claim @partner_corners.size == @ties.size and every i, tie in @ties {
+    tie.edge < @corners.size
+      and is_carried(tie.motion, chord(@corners, tie.edge), chord(@partner_corners, i))
+  }
 
-// An edge as it is before anything has been drawn.
-pub fn Plan.straight_edge(self, edge: Size) -> Segment {
-  Segment { from: @corners[edge], to: @corners[(edge + 1) % @corners.size] }
+// The straight line from a corner to the next, which is an edge before anything has been drawn.
+pub fn chord(corners: [Point], index: Size) -> Segment {
+  Segment {
+    from: corners[index],
+    to: corners[if index + 1 == corners.size { 0 } else { index + 1 }],
+  }
 }
 
 pub fn Plan.tie_of(self, edge: Size) -> Tie {
@@ -62,10 +74,20 @@ const mirror_y = Motion { yy: -1 }
 
 // The sizes below give every floor's tiles about the same area.
 const diamond: List<Point> = [Point(0, -1500), Point(1500, 0), Point(0, 1500), Point(-1500, 0)]
+
+const next_diamond: List<Point> = [
+  Point(1500, 0), Point(3000, 1500), Point(1500, 3000), Point(0, 1500),
+]
+
 const square: List<Point> = [Point(0, 0), Point(2000, 0), Point(2000, 2000), Point(0, 2000)]
+
+const next_square: List<Point> = [
+  Point(2000, 0), Point(4000, 0), Point(4000, 2000), Point(2000, 2000),
+]
 
 const slide = Plan {
   corners: diamond,
+  partner_corners: next_diamond,
   ties: [
     Tie { edge: 2, motion: stay.shifted(3000, 0) },
     Tie { edge: 3, motion: stay.shifted(3000, 3000) },
@@ -78,6 +100,7 @@ const slide = Plan {
 
 const flip = Plan {
   corners: diamond,
+  partner_corners: next_diamond,
   ties: [
     Tie { edge: 2, motion: stay.shifted(3000, 0) },
     Tie { edge: 0, motion: mirror_x.shifted(3000, 3000) },
@@ -90,6 +113,7 @@ const flip = Plan {
 
 const half_turn = Plan {
   corners: square,
+  partner_corners: next_square,
   ties: [
     Tie { edge: 0, motion: half.shifted(4000, 0) },
     Tie { edge: 3, motion: stay.shifted(4000, 0) },
@@ -102,6 +126,7 @@ const half_turn = Plan {
 
 const tumble = Plan {
   corners: square,
+  partner_corners: next_square,
   ties: [
     Tie { edge: 2, motion: mirror_x.shifted(4000, -2000) },
     Tie { edge: 3, motion: mirror_y.shifted(4000, 2000) },
@@ -119,6 +144,7 @@ const tumble = Plan {
 
 const third_turn = Plan {
   corners: [Point(0, 0), Point(1800, 1800), Point(-1800, 3600)],
+  partner_corners: [Point(0, 0), Point(3600, -1800), Point(1800, 1800)],
   ties: [
     Tie { edge: 2, motion: third_back },
     Tie { edge: 1, motion: third.shifted(5400, 0) },
@@ -131,6 +157,7 @@ const third_turn = Plan {
 
 const quarter_turn = Plan {
   corners: [Point(0, 0), Point(3000, 0), Point(3000, 3000)],
+  partner_corners: [Point(0, 0), Point(3000, 3000), Point(0, 3000)],
   ties: [
     Tie { edge: 2, motion: stay },
     Tie { edge: 1, motion: quarter_back.shifted(0, 6000) },
@@ -148,14 +175,10 @@ fn Plan.has_pair_at(self, motion: Motion) -> Bool {
   })
 }
 
-// Whether each edge is exactly one of the second creature's sides, and whether the pattern has a
-// tile on the other side of each edge of each tile, with that same edge in that same place.
+// Whether the pattern has a tile on the other side of each edge of each tile, with that same edge
+// in that same place.
 fn Plan.shares_every_edge(self) -> Bool {
-  for edge in 0..@corners.size {
-    if @ties.count(tie => tie.edge == edge) != 1 { return false }
-  }
-
-  @ties.size == @corners.size and @pairs.all(pair => @ties.all(tie => {
+  @pairs.all(pair => @ties.all(tie => {
     @has_pair_at(tie.motion.then(pair)) and @has_pair_at(tie.motion.inverse().then(pair))
   }))
 }

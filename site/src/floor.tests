@@ -10,9 +10,7 @@ test "each floor is tied together in the way that its name says" {
 fn kinds(floor: Floor) -> List<Text> { floor.plan().ties.map(tie => "{tie.motion.kind().name}") }
 
 test "a tie that leads to no tile is noticed" {
-  var plan = copy slide
-  plan.ties[0].motion = stay.shifted(1500, 0)
-  expect not plan.shares_every_edge()
+  expect not Plan { ..flip, pairs: slide.pairs, repeat: slide.repeat }.shares_every_edge()
 }
 
 test "one motion and then another is the same as both at once" (floor: Floor, x: i16, y: i16) {

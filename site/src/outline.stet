@@ -3,7 +3,7 @@ import ./geometry { Point, Segment }
 
 // Whether each segment starts where the one before it ends, all the way round.
 pub spec fn is_closed(outline: [Segment]) -> Bool {
-  outline.size >= 3
+  outline.size > 0
     and outline[outline.size - 1].to == outline[0].from
     and every i in 1..outline.size { outline[i - 1].to == outline[i].from }
 }
@@ -90,11 +90,15 @@ pub fn contains(outline: [Segment], point: Point) -> Bool {
   crossings % 2 == 1
 }
 
+pub spec fn follows(edge: [Segment], path: [Point]) -> Bool {
+  edge.size == path.size - 1
+    and every i, segment in edge { segment.from == path[i] and segment.to == path[i + 1] }
+}
+
 // The segments from each point of a path to the next.
 pub fn segments(path: [Point]) -> List<Segment> {
   require path.size > 0
-  claim result.size == path.size - 1
-  claim every i, segment in result { segment.from == path[i] and segment.to == path[i + 1] }
+  claim follows(result, path)
 
   List.filled_by(path.size - 1, i => Segment { from: path[i], to: path[i + 1] })
 }

@@ -1,0 +1,98 @@
+// What follows from the claims on Tiling, for every floor and whatever is drawn on it.
+import ./edge { drift, is_carried, is_tied, joined, pieces_join, runs_between, sides_cancel }
+import ./floor { Plan, Tie, chord }
+import ./geometry { Segment }
+import ./motion { Motion }
+import ./outline { is_closed, sweep }
+import ./tiling { Tiling }
+
+// Whatever area one creature gains, the other loses.
+pub proof fn area_is_only_traded(before: Tiling, after: Tiling) {
+  require before.floor == after.floor
+  claim after.double_area(:first) - before.double_area(:first)
+    == before.double_area(:second) - after.double_area(:second)
+
+  pair_area_is_fixed(before)
+  pair_area_is_fixed(after)
+}
+
+// Both outlines go all the way round, without a break.
+pub proof fn outlines_are_closed(tiling: Tiling) {
+  claim is_closed(joined(tiling.edges)) and is_closed(joined(tiling.sides))
+
+  spec plan = tiling.floor.plan()
+  prove every i, tie in plan.ties {
+    runs_between(
+      tiling.sides[i],
+      chord(plan.partner_corners, i).from,
+      chord(plan.partner_corners, i).to,
+    )
+  } by {
+    side_runs(
+      tie.motion,
+      tiling.edges[tie.edge],
+      tiling.sides[i],
+      chord(plan.corners, tie.edge),
+      chord(plan.partner_corners, i),
+    )
+  }
+
+  pieces_join(tiling.edges, plan.corners + [plan.corners[0]])
+  pieces_join(tiling.sides, plan.partner_corners + [plan.partner_corners[0]])
+}
+
+proof fn side_runs(
+  motion: Motion,
+  edge: [Segment],
+  side: [Segment],
+  ends: Segment,
+  image: Segment,
+) {
+  require runs_between(edge, ends.from, ends.to)
+  require is_tied(motion, edge, side) and is_carried(motion, ends, image)
+  claim runs_between(side, image.from, image.to)
+}
+
+// What an edge and its tied side add to the pair's area, which depends only on the floor.
+spec fn tie_area(plan: Plan, tie: Tie) -> Int {
+  if tie.edge >= plan.corners.size { return 0 }
+  ends = chord(plan.corners, tie.edge)
+  drift(tie.motion, ends.to) - drift(tie.motion, ends.from)
+}
+
+proof fn pair_area_is_fixed(tiling: Tiling) {
+  spec plan = tiling.floor.plan()
+  claim joined(tiling.edges).sum(sweep) + joined(tiling.sides).sum(sweep)
+    == plan.ties.sum(tie => tie_area(plan, tie))
+
+  spec edges = tiling.edges
+  spec sides = tiling.sides
+  prove every i, tie in plan.ties {
+    swept(edges, tie.edge) + swept(sides, i) == tie_area(plan, tie)
+  } by {
+    spec ends = chord(plan.corners, tie.edge)
+    sides_cancel(tie.motion, edges[tie.edge], sides[i], ends.from, ends.to)
+  }
+
+  spec order = plan.ties.map(tie => Int(tie.edge))
+  sum_of_pieces(edges)
+  sum_of_pieces(sides)
+  prove is_permutation(order, range_list(0, plan.corners.size))
+  permutation_sum(order, range_list(0, plan.corners.size), i => swept(edges, i))
+  prove every n in 0..=plan.ties.size {
+    order[..n].sum(i => swept(edges, i)) + range_list(0, n).sum(i => swept(sides, i))
+      == plan.ties[..n].sum(tie => tie_area(plan, tie))
+  }
+}
+
+spec fn swept(pieces: [List<Segment>], index: Int) -> Int {
+  if 0 <= index < pieces.size { pieces[index].sum(sweep) } else { 0 }
+}
+
+proof fn sum_of_pieces(pieces: [List<Segment>]) {
+  claim joined(pieces).sum(sweep) == range_list(0, pieces.size).sum(i => swept(pieces, i))
+
+  prove every n in 0..=pieces.size {
+    joined(pieces[..n]).sum(sweep) == range_list(0, n).sum(i => swept(pieces, i))
+  }
+}

@@ -1,0 +1,116 @@
+// A floor with its edges redrawn. Both outlines are made from the same few edges, so no copy of an
+// edge can differ from another. The claims on Tiling are the page's rules.
+import ./edge { carry, has_one_side, is_tied, joined, points, runs_between }
+import ./floor { Floor, Plan, chord }
+import ./geometry { Point, Segment }
+import ./outline { Clash, clashes, double_area, follows, is_simple, segments, sweep }
+
+pub type Role = first | second
+
+pub type Refusal =
+  | loose_corner
+  | collision(role: Role, outline: List<Segment>, clashes: List<Clash>)
+
+// `edges` go round the first creature, and `sides` round the second.
+pub type Tiling {
+  pub readonly floor: Floor,
+  pub readonly edges: List<List<Segment>>,
+  pub readonly sides: List<List<Segment>>,
+}
+  claim are_pinned(@floor.plan().corners, @edges)
+  // Each side of the second creature is an edge of the first, slid, turned or flipped.
+  claim are_tied(@floor.plan(), @edges, @sides)
+  claim is_sound(joined(@edges)) and is_sound(joined(@sides))
+
+// Whether there's one unbroken edge between each corner and the next.
+pub spec fn are_pinned(corners: [Point], edges: [List<Segment>]) -> Bool {
+  edges.size == corners.size and every i, edge in edges {
+    runs_between(edge, chord(corners, i).from, chord(corners, i).to)
+  }
+}
+
+spec fn are_tied(plan: Plan, edges: [List<Segment>], sides: [List<Segment>]) -> Bool {
+  sides.size == plan.ties.size and every i, tie in plan.ties {
+    tie.edge < edges.size and is_tied(tie.motion, edges[tie.edge], sides[i])
+  }
+}
+
+// A sound outline doesn't cross or touch itself, and isn't inside out.
+spec fn is_sound(outline: [Segment]) -> Bool { is_simple(outline) and outline.sum(sweep) > 0 }
+
+spec fn is_made_of(tiling: Tiling, floor: Floor, paths: [List<Point>]) -> Bool {
+  tiling.floor == floor
+    and tiling.edges.size == paths.size
+    and every i, path in paths { follows(tiling.edges[i], path) }
+}
+
+// `paths` has the points along each edge of the first creature.
+pub fn Tiling.new(floor: Floor, paths: [List<Point>]) -> Tiling fails Refusal {
+  claim if succeeds { is_made_of(result, floor, paths) }
+
+  // Edges that make a sound tiling are never refused.
+  claim every sound: Tiling {
+    if is_made_of(sound, floor, paths) { succeeds }
+  }
+
+  plan = floor.plan()
+  if paths.size != plan.corners.size { fail Refusal.loose_corner }
+  for i, path in paths {
+    ends = chord(plan.corners, i)
+    if path.size < 2 or path[0] != ends.from or path[path.size - 1] != ends.to {
+      fail Refusal.loose_corner
+    }
+  }
+
+  edges = paths.map(path => segments(path))
+  sides = plan.ties.map(tie => carry(tie.motion, edges[tie.edge]))
+  prove every sound: Tiling {
+    if is_made_of(sound, floor, paths) { sound.edges == edges and sound.sides == sides }
+  } by {
+    prove every i in 0..edges.size { sound.edges[i] == edges[i] }
+    prove sound.edges == edges
+    prove every i, tie in plan.ties { sound.sides[i] == sides[i] } by {
+      has_one_side(tie.motion, edges[tie.edge], sound.sides[i], sides[i])
+    }
+  }
+
+  check(:first, edges.flat_map(edge => edge))
+  check(:second, sides.flat_map(side => side))
+  Tiling { floor, edges, sides }
+}
+
+fn check(role: Role, outline: [Segment]) fails Refusal {
+  claim succeeds == is_sound(outline)
+
+  found = clashes(outline)
+  if not found.is_empty() or double_area(outline) <= 0 {
+    fail Refusal.collision(role, outline, found)
+  }
+}
+
+pub fn Tiling.plain(floor: Floor) -> Tiling {
+  corners = floor.plan().corners
+  paths = List.filled_by(corners.size, i => points([chord(corners, i)]))
+  Tiling(floor, paths) catch _ { panic("a plain floor is sound") }
+}
+
+pub fn Tiling.paths(self) -> List<List<Point>> { @edges.map(edge => points(edge)) }
+
+pub fn Tiling.with_path(self, edge: Size, take path: List<Point>) -> Tiling fails Refusal {
+  var paths = @paths()
+  paths[edge] = path
+  Tiling(@floor, paths)
+}
+
+pub fn Tiling.outline(self, role: Role) -> List<Segment> {
+  claim result == joined(if role == :first { @edges } else { @sides })
+  claim is_sound(result)
+
+  match role {
+    :first => @edges.flat_map(edge => edge)
+    :second => @sides.flat_map(side => side)
+  }
+}
+
+// Twice a creature's area.
+pub fn Tiling.double_area(self, role: Role) -> Int { double_area(@outline(role)) }
