@@ -1,0 +1,60 @@
+// Ways to make tilings at random and to check them, which several tests share.
+import ./floor { Floor }
+import ./geometry { Point, Segment }
+import ./layout { pairs_over, to_grid }
+import ./tiling { Role, Tiling }
+import ./vector { Bounds, Vector }
+
+// Puts a new point into an edge, some way off from the middle of one of its segments.
+pub data Dent { edge: u8, segment: u8, across: i8, down: i8 }
+
+// The dents that are refused are left out, so what remains is as tangled as the rules allow.
+pub fn dented(floor: Floor, dents: [Dent]) -> Tiling {
+  var tiling = Tiling.plain(floor)
+  for dent in dents {
+    edge = Int(dent.edge) % tiling.edges.size
+    var path = tiling.paths()[edge]
+    at = Int(dent.segment) % (path.size - 1)
+    x = (path[at].x + path[at + 1].x) / 2 + Int(dent.across) * 20
+    y = (path[at].y + path[at + 1].y) / 2 + Int(dent.down) * 20
+    path.insert(at + 1, Point(x, y))
+    tiling = tiling.with_path(edge, path) catch _ { continue }
+  }
+
+  tiling
+}
+
+pub fn tiles_over(tiling: Tiling, area: Bounds) -> List<(Role, List<Segment>)> {
+  pairs_over(tiling, area).flat_map(pair => {
+    Role.all.map(role => (role, tiling.outline(role).map(segment => pair.move_segment(segment))))
+  })
+}
+
+// Counts crossings of a ray that goes up, where the page's own test sends one to the side. The
+// point is a hair to the right of where it's said to be, so the ray never hits a joint.
+fn encloses(outline: [Segment], point: Point) -> Bool {
+  crossings = outline.count(segment => {
+    (left, right) = if segment.from.x < segment.to.x {
+      (segment.from, segment.to)
+    } else {
+      (segment.to, segment.from)
+    }
+
+    left.x <= point.x < right.x
+      and (point.y - left.y) * (right.x - left.x) > (right.y - left.y) * (point.x - left.x)
+  })
+
+  crossings % 2 == 1
+}
+
+// Whether each of a spread of points in the area, up to its very edges, is in exactly one tile.
+pub fn covers_once(tiling: Tiling, area: Bounds) -> Bool {
+  tiles = tiles_over(tiling, area.grown(1.0))
+  every row in 0..=6 {
+    every column in 0..=6 {
+      offset = Vector(area.size().x * F64(column), area.size().y * F64(row)) / 6.0
+      tiles.count(((_, outline)) => encloses(outline, to_grid(tiling.floor, area.low + offset)))
+        == 1
+    }
+  }
+}

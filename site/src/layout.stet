@@ -1,0 +1,89 @@
+// Lays a tiling out on the page: where its grid points are, and which tiles reach a given area.
+import ./floor { Floor }
+import ./geometry { Point }
+import ./motion { Motion }
+import ./outline { contains }
+import ./tiling { Role, Tiling }
+import ./vector { Bounds, Vector }
+
+const sine_of_60 = 3.0.sqrt() / 2.0
+
+pub fn to_page(floor: Floor, point: Point) -> Vector {
+  (x, y) = (F64(point.x), F64(point.y))
+  if floor.plan().is_slanted { Vector(x + y / 2.0, y * sine_of_60) } else { Vector(x, y) }
+}
+
+// The nearest grid point.
+pub fn to_grid(floor: Floor, at: Vector) -> Point {
+  if not floor.plan().is_slanted { return Point(whole(at.x), whole(at.y)) }
+  y = at.y / sine_of_60
+  Point(whole(at.x - y / 2.0), whole(y))
+}
+
+fn whole(number: F64) -> Int { number.round().to_int() else panic("a position is finite") }
+
+// Where some points are on the page, once `pair` has moved them.
+pub fn placed(floor: Floor, pair: Motion, points: [Point]) -> List<Vector> {
+  points.map(point => to_page(floor, pair.move(point)))
+}
+
+// The points of the original pair that `pair` moves to these positions.
+pub fn unplaced(floor: Floor, pair: Motion, positions: [Vector]) -> List<Point> {
+  back = pair.inverse()
+  positions.map(at => back.move(to_grid(floor, at)))
+}
+
+pub fn ring(tiling: Tiling, role: Role) -> List<Point> {
+  tiling.outline(role).map(segment => segment.from)
+}
+
+// Each placing of the two creatures that may reach into `area`.
+pub fn pairs_over(tiling: Tiling, area: Bounds) -> List<Motion> {
+  (floor, plan) = (tiling.floor, tiling.floor.plan())
+  both = ring(tiling, :first) + ring(tiling, :second)
+  var found = List<Motion>()
+  for pair in plan.pairs {
+    extent = Bounds.around(placed(floor, pair, both))
+
+    // The pair reaches the area if it's slid by any amount within these bounds.
+    slides = Bounds { low: area.low - extent.high, high: area.high - extent.low }.grown(1.0)
+    for slide in repeats_within(floor, slides) { found.push(pair.shifted(slide.x, slide.y)) }
+  }
+
+  found
+}
+
+// The slides within `bounds` that lay the whole pattern on itself.
+fn repeats_within(floor: Floor, bounds: Bounds) -> List<Point> {
+  repeat = floor.plan().repeat
+  corners = bounds.corners().map(corner => to_grid(floor, corner))
+  var found = List<Point>()
+  for y in multiples_among(corners.map(corner => corner.y), repeat.y) {
+    for x in multiples_among(corners.map(corner => corner.x), repeat.x) {
+      if bounds.has(to_page(floor, Point(x, y))) { found.push(Point(x, y)) }
+    }
+  }
+
+  found
+}
+
+fn multiples_among(numbers: [Int], step: Int) -> List<Int> {
+  sorted = numbers.sorted()
+  (first, last) = (sorted[0].ceil_div(step), sorted[sorted.size - 1].floor_div(step))
+  List.filled_by(last - first + 1, i => (first + i) * step)
+}
+
+// One creature, somewhere on the page.
+pub data Tile { role: Role, pair: Motion }
+
+pub fn tile_at(tiling: Tiling, at: Vector) -> Tile {
+  point = to_grid(tiling.floor, at)
+  for pair in pairs_over(tiling, Bounds.around([at]).grown(1.0)) {
+    for role in Role.all {
+      outline = tiling.outline(role).map(segment => pair.move_segment(segment))
+      if contains(outline, point) { return Tile { role, pair } }
+    }
+  }
+
+  panic("the tiles cover the page")
+}

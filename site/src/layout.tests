@@ -1,0 +1,69 @@
+import ./geometry { Segment }
+import ./helpers { Dent, covers_once, dented, tiles_over }
+
+fn window_at(x: i16, y: i16) -> Bounds {
+  Bounds.around([Vector(F64(x), F64(y)), Vector(F64(x) + 5003.0, F64(y) + 3989.0)])
+}
+
+test "the tiles cover the page with no gap or overlap" (
+  floor: Floor,
+  dents: List<Dent>,
+  x: i16,
+  y: i16,
+) {
+  expect covers_once(dented(floor, dents), window_at(x, y))
+}
+
+test "every edge borders exactly two tiles, one of each kind" (
+  floor: Floor,
+  dents: List<Dent>,
+  x: i16,
+  y: i16,
+) {
+  area = window_at(x, y)
+  var owners = Map<List<(Int, Int)>, List<Text>>()
+  for (role, outline) in tiles_over(dented(floor, dents), area) {
+    for segment in outline {
+      if not area.has(to_page(floor, segment.from)) or not area.has(to_page(floor, segment.to)) {
+        continue
+      }
+
+      owners.get_or_insert(ends(segment), []).push(role.name)
+    }
+  }
+
+  for _, roles in owners { expect roles.sorted() == ["first", "second"] }
+}
+
+fn ends(segment: Segment) -> List<(Int, Int)> {
+  [(segment.from.x, segment.from.y), (segment.to.x, segment.to.y)].sorted()
+}
+
+test "every point has a tile to draw in" (floor: Floor, dents: List<Dent>, x: i16, y: i16) {
+  tiling = dented(floor, dents)
+  _ = tile_at(tiling, Vector(F64(x), F64(y)))
+  for corner in placed(floor, Motion {}, ring(tiling, :first)) { _ = tile_at(tiling, corner) }
+}
+
+test "the two creatures alternate" {
+  squares = Tiling.plain(:half_turn)
+  expect tile_at(squares, Vector(500.0, 500.0)) == Tile { role: :first, pair: Motion {} }
+  expect tile_at(squares, Vector(2500.0, 500.0)) == Tile { role: :second, pair: Motion {} }
+  expect tile_at(squares, Vector(-500.0, -500.0))
+    == Tile { role: :first, pair: Motion { xx: -1, yy: -1 } }
+}
+
+test "on the page, every tile of a kind has the same size and shape" (floor: Floor) {
+  corners = floor.plan().corners
+  original = placed(floor, Motion {}, corners)
+  for pair in floor.plan().pairs {
+    moved = placed(floor, pair, corners)
+    for i in 0..corners.size {
+      for j in 0..i {
+        expect (moved[i].distance_to(moved[j]) - original[i].distance_to(original[j])).abs() < 0.001
+      }
+    }
+
+    expect unplaced(floor, pair, moved) == corners
+  }
+}
