@@ -58,3 +58,11 @@ pub fn covers_once(tiling: Tiling, area: Bounds) -> Bool {
     }
   }
 }
+
+pub fn stroke(points: [(Int, Int)]) -> List<Vector> {
+  points.map(((x, y)) => Vector(F64(x), F64(y)))
+}
+
+pub fn path_of(tiling: Tiling, edge: Size) -> List<(Int, Int)> {
+  tiling.paths()[edge].map(point => (point.x, point.y))
+}

@@ -1,0 +1,76 @@
+// A seam is one copy of an edge, somewhere on the page. A person can work on any of them, and the
+// change is carried back to the edge itself.
+import ./edge { points }
+import ./geometry { Point, Segment }
+import ./layout { pairs_over, placed, to_page, unplaced }
+import ./line
+import ./motion { Motion }
+import ./outline { Clash }
+import ./tiling { Refusal, Role, Tiling }
+import ./vector { Bounds, Vector }
+
+pub data Seam { pair: Motion, edge: Size, line: List<Vector> }
+
+// The seams that come within `reach` of a position, with the nearest first.
+pub fn seams_near(tiling: Tiling, at: Vector, reach: F64) -> List<Seam> {
+  var found = List<Seam>()
+  for pair in pairs_over(tiling, Bounds.around([at]).grown(reach)) {
+    for edge, path in tiling.paths() {
+      seam = Seam { pair, edge, line: placed(tiling.floor, pair, path) }
+      if line.distance(seam.line, at) <= reach { found.push(seam) }
+    }
+  }
+
+  found.sorted_by(seam => line.distance(seam.line, at))
+}
+
+// The corners at its two ends, which never move.
+pub fn Seam.pins(self) -> List<Vector> { [@line[0], @line[@line.size - 1]] }
+
+// The outline that a creature would have had, beside the seam that was redrawn, and the places
+// where that runs into itself. There are no such places if it would have been inside out.
+pub data Collision { role: Role, outline: List<Vector>, places: List<Vector> }
+
+// Keeps the seam's points up to `last_kept` and from `first_kept` on, and puts `middle` between.
+pub fn Seam.redraw(
+  self,
+  tiling: Tiling,
+  last_kept: Size,
+  middle: [Vector],
+  first_kept: Size,
+) -> Tiling fails Collision {
+  before = points(tiling.edges[@edge])
+  var path = before[..=last_kept] + unplaced(tiling.floor, @pair, middle) + before[first_kept..]
+  path.dedup()
+  tiling.with_path(@edge, path) catch refusal { fail @collision(tiling, refusal) }
+}
+
+fn Seam.collision(self, tiling: Tiling, refusal: Refusal) -> Collision {
+  :collision(role, outline, clashes) = refusal else panic("a seam keeps its corners")
+  pair = match role {
+    :first => @pair
+    :second => tiling.floor.plan().tie_of(@edge).motion.inverse().then(@pair)
+  }
+
+  Collision {
+    role,
+    outline: placed(tiling.floor, pair, outline.map(segment => segment.from)),
+    places: placed(tiling.floor, pair, clashes.map(clash => place_of(clash))),
+  }
+}
+
+// The grid point that's about where two segments meet.
+fn place_of(clash: Clash) -> Point {
+  (from, to) = (clash.later.from, clash.later.to)
+  (start, end) = (clash.earlier.side_of(from), clash.earlier.side_of(to))
+  if start != end {
+    return Point(
+      from.x + (to.x - from.x) * start / (start - end),
+      from.y + (to.y - from.y) * start / (start - end),
+    )
+  }
+
+  // They're in line, so one of them has an end on the other.
+  [from, to].first_where(point => clash.earlier.meets(Segment { from: point, to: point }))
+    else clash.earlier.to
+}

@@ -1,0 +1,99 @@
+import ./floor { Floor }
+import ./helpers { Dent, covers_once, dented, path_of, stroke }
+import ./layout { pairs_over, placed }
+import ./line
+import ./vector { Bounds }
+
+// The first square runs from (0, 0) to (2000, 2000), and its top is edge 0.
+fn on_squares(points: [(Int, Int)]) -> Tiling {
+  splice(Tiling.plain(:half_turn), stroke(points), 200.0)
+}
+
+const beak: List<(Int, Int)> = [(0, 0), (400, 0), (600, -700), (1200, 0), (2000, 0)]
+
+test "a stroke replaces the stretch between its ends, whichever way it's drawn" {
+  expect path_of(on_squares([(400, 0), (600, -700), (1200, 0)]), 0) == beak
+  expect path_of(on_squares([(1200, 0), (600, -700), (400, 0)]), 0) == beak
+}
+
+test "a stroke on a turned copy is turned back" {
+  expect path_of(on_squares([(3600, 0), (3400, 700), (2800, 0)]), 0) == beak
+}
+
+test "a stroke on a flipped copy is flipped back" {
+  tiling = splice(Tiling.plain(:tumble), stroke([(3600, 2000), (3400, 1300), (2800, 2000)]), 200.0)
+  expect path_of(tiling, 0) == beak
+}
+
+test "ends that stop short are joined to the edge, and ends that overshoot are trimmed" {
+  expect path_of(on_squares([(500, -150), (500, -600), (900, -600), (900, 400)]), 0)
+    == [(0, 0), (500, 0), (500, -600), (900, -600), (900, 0), (2000, 0)]
+}
+
+test "a stroke from near one pin to near the next replaces the whole edge" {
+  expect path_of(on_squares([(20, -20), (1000, -1000), (1980, -20)]), 0)
+    == [(0, 0), (1000, -1000), (2000, 0)]
+}
+
+test "a straight stroke cuts a beak off again" {
+  with_beak = on_squares([(400, 0), (600, -700), (1200, 0)])
+  after = splice(with_beak, stroke([(200, 0), (1500, 0)]), 200.0)
+  expect after.double_area(:first) == 8_000_000
+}
+
+test "a stroke has to start and end on one edge" {
+  expect on_squares([(500, 0)]) fails Miss.too_short
+  expect on_squares([(1000, 1000), (1000, 0)]) fails Miss.starts_off_edge
+  expect on_squares([(1000, 0), (1000, 1000)]) fails Miss.ends_off_edge
+  expect on_squares([(1000, 0), (1000, 1000), (2000, 1000)]) fails Miss.ends_on_another_edge
+}
+
+fn collision_of(points: [(Int, Int)]) -> Collision {
+  _ = on_squares(points) catch Collision(collision) { return collision }
+  panic("the stroke was taken")
+}
+
+test "a stroke that loops is refused where it crosses itself" {
+  found = collision_of([(400, 0), (1400, -1000), (600, -1000), (1600, 0)])
+  expect found.places == stroke([(1000, -600)])
+}
+
+test "a stroke that cuts through the partner is refused, and shown on the tile that it cut" {
+  found = collision_of([(500, 0), (500, -2400), (900, -2400), (900, 0)])
+  expect found.role == :second
+  expect found.places.sorted_by(place => place.x) == stroke([(500, -2000), (900, -2000)])
+  expect Bounds.around(found.outline) == Bounds.around(stroke([(0, -2400), (2000, 0)]))
+}
+
+test "a stroke is refused if it runs into a tied copy of an earlier one" {
+  // The left edge comes back as the right side of the partner, where this fin takes up its middle.
+  with_fin = on_squares([(0, 800), (-1500, 1000), (0, 1200)])
+
+  spike = stroke([(800, 0), (1000, -1400), (1200, 0)])
+  _ = splice(Tiling.plain(:half_turn), spike, 200.0)
+  expect splice(with_fin, spike, 200.0) fails Collision { role: :second, .. }
+}
+
+test "any stroke is either refused, or drawn where it was made with the page still covered" (
+  floor: Floor,
+  dents: List<Dent>,
+  which: u8,
+  from: u8,
+  to: u8,
+  wander: List<(i8, i8)>,
+) {
+  tiling = dented(floor, dents)
+  pairs = floor.plan().pairs
+  path = tiling.paths()[Int(which) % tiling.edges.size]
+  seam = line.subdivided(placed(floor, pairs[Int(which) / 4 % pairs.size], path), 50.0)
+  (start, end) = (seam[Int(from) % seam.size], seam[Int(to) % seam.size])
+  middle = wander.map(((x, y)) => start.toward(end, 0.5) + Vector(F64(x), F64(y)) * 10.0)
+
+  after = splice(tiling, [start] + middle + [end], 100.0) catch _ { return }
+  expect covers_once(after, Bounds.around([start, end]).grown(1500.0))
+  for point in middle {
+    if min(point.distance_to(start), point.distance_to(end)) > 400.0 {
+      expect not seams_near(after, point, 40.0).is_empty()
+    }
+  }
+}
