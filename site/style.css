@@ -5,6 +5,8 @@
 :root {
   --font-heading: "Iowan Old Style", "Palatino Linotype", Palatino, Georgia, "Liberation Serif", serif;
   --ink: #1f2233;
+  --glow: #ffc933;
+  --alarm: #d81e3f;
   --paper: light-dark(#fbf7ee, #1c1b1a);
 }
 
@@ -45,6 +47,47 @@ aside h2 {
 
 #stage { position: absolute; inset: 0; width: 100%; height: 100%; touch-action: none; user-select: none; }
 .body { stroke: var(--ink); stroke-width: 22; stroke-linejoin: round; }
+
+/* The guides over the pattern keep their widths at any zoom. */
+
+.guides { pointer-events: none; }
+.guides :is(path, circle), #guides path { fill: none; stroke-linecap: round; stroke-linejoin: round; vector-effect: non-scaling-stroke; }
+.lit { stroke: var(--glow); stroke-width: 4.5; }
+.rim { stroke: var(--ink); stroke-width: calc(var(--width) + 3px); }
+.core { stroke: var(--line, white); stroke-width: var(--width); }
+.pins { --width: 5px; }
+.echo { --width: 2px; --line: var(--glow); }
+.stroke { --width: 3.5px; }
+.joins { --width: 11px; --line: var(--glow); }
+.missed { --width: 3px; --line: #ff8a9b; stroke-dasharray: 2 9; }
+.veil { fill: white; opacity: 0.6; }
+.collision path.refused { fill: var(--alarm); fill-opacity: 0.2; stroke: var(--alarm); stroke-width: 3; }
+.collision circle { stroke: var(--ink); stroke-width: 3.5; transform-box: fill-box; transform-origin: center; }
+
+@media (prefers-reduced-motion: no-preference) {
+  .collision circle { animation: close-in 0.45s ease-out; }
+  .bar i { transition: flex-grow 0.3s; }
+}
+
+@keyframes close-in { from { scale: 4; opacity: 0; } }
+
+/* What floats over the stage */
+
+.toolbar { position: absolute; inset: 0.75rem 0.75rem auto; display: flex; flex-wrap: wrap; justify-content: center; align-items: start; gap: 0.5rem; pointer-events: none; }
+.tray, .caption { background: var(--paper); border-radius: 0.8rem; box-shadow: 0 2px 12px #0005; }
+.tray { display: flex; align-items: center; gap: 0.15rem; padding: 0.3rem; pointer-events: auto; }
+
+.caption { position: absolute; inset: auto 0.75rem 0.9rem; width: fit-content; margin: 0 auto; padding: 0.55rem 1rem; text-align: center; pointer-events: none; }
+.caption.refusal { background: var(--alarm); color: white; }
+
+/* The two creatures */
+
+.pair { display: grid; grid-template-columns: repeat(2, minmax(0, 1fr)); gap: 0.5rem 0.75rem; }
+.portrait { display: grid; gap: 0.4rem; }
+.portrait > svg { width: 100%; height: 6.25rem; }
+.balance { grid-column: 1 / -1; display: grid; grid-template-columns: auto 1fr auto; align-items: center; gap: 0.5rem; }
+.share { font-size: 0.8rem; font-variant-numeric: tabular-nums; }
+.bar { grid-area: 1 / 2; display: flex; gap: 1.5px; height: 0.8rem; overflow: hidden; background: var(--ink); border: 1.5px solid var(--ink); border-radius: 1rem; }
 
 /* The gallery */
 

@@ -2,16 +2,19 @@
 import widgets/tooltips { Tooltips }
 
 import ./gallery
-import ./stage { Stage }
+import ./hand
+import ./pair { Pair }
+import ./stage { Stage, Status }
+import ./toolbar { Toolbar }
 
 view Page() {
-  <div class="app">
+  <div class="app" on.keydown.escape={hand.cancel()}>
     <header>
       <h1>"Two Creatures, " <em>"One Edge"</em></h1>
       <p>"Redraw one, and its partner gives up exactly that space."</p>
     </header>
-    <main><Stage/></main>
-    <aside><gallery.Floors/></aside>
+    <main><Stage/><Toolbar/><Status/></main>
+    <aside><Pair/><gallery.Floors/></aside>
     <Tooltips/>
   </div>
 }

@@ -19,3 +19,5 @@ pub fn Design.plain(floor: Floor) -> Design {
 pub fn Design.creature(self, role: Role) -> edit Creature {
   if role == :first { @first } else { @second }
 }
+
+pub fn Design.name(self, role: Role) -> Text { @creature(role).name }

@@ -13,7 +13,7 @@ pub view Floors() {
           class="plain"
           aria-pressed={studio.design.tiling.floor == floor}
           data-tip={floor.summary}
-          on.click={studio.start_over(Design.plain(floor))}
+          on.click={studio.change_to(Design.plain(floor))}
         >
           <Thumbnail id="floor-{floor.name}" design={Design.plain(floor)}/>
           {floor.title}

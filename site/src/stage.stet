@@ -1,5 +1,7 @@
 // The pattern at full size, where all the drawing is done.
 import ./camera
+import ./guides { Guides }
+import ./hand
 import ./layout { pairs_over }
 import ./pattern { Pattern }
 import ./studio
@@ -8,7 +10,30 @@ import ./svg
 pub view Stage() {
   live pairs = pairs_over(studio.design.tiling, camera.visible)
 
-  <svg id="stage" viewBox={svg.view_box(camera.visible)} role="img" aria-label="The pattern">
+  <svg
+    id="stage"
+    viewBox={svg.view_box(camera.visible)}
+    role="img"
+    aria-label="The pattern"
+    on.pointerdown={hand.press(event)}
+    on.pointermove={hand.move(event)}
+    on.pointerup={hand.lift(event)}
+    on.pointercancel={hand.cancel()}
+    on.pointerleave={hand.leave()}
+  >
     <g class="tiles"><Pattern id="pair" design={studio.design} pairs={@pairs}/></g>
+    <g class="guides"><Guides pairs={@pairs}/></g>
   </svg>
+}
+
+pub view Status() {
+  <p class="caption" role="status" class.refusal={hand.report?.is_refusal() else false}>
+    if hand.report is some(report) {
+      {report.words(studio.design)}
+    } else if guides.fitting is not none {
+      "Let go to splice it in."
+    } else {
+      "Draw out from any edge and back to it, to make a beak, a fin or a tail."
+    }
+  </p>
 }

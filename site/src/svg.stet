@@ -12,6 +12,9 @@ pub fn open_path(points: [Vector]) -> Text {
 
 pub fn closed_path(points: [Vector]) -> Text { open_path(points) + "Z" }
 
+// Each point is a line of no length, which a round cap turns into a dot.
+pub fn dots(points: [Vector]) -> Text { points.map(point => open_path([point]) + "h0").join("") }
+
 pub fn outline_path(tiling: Tiling, role: Role) -> Text {
   closed_path(placed(tiling.floor, Motion {}, ring(tiling, role)))
 }

@@ -7,6 +7,10 @@ import ./outline { Clash, clashes, double_area, follows, is_simple, segments, sw
 
 pub type Role = first | second
 
+pub fn Role.partner(self) -> Role {
+  if self == :first { :second } else { :first }
+}
+
 pub type Refusal =
   | loose_corner
   | collision(role: Role, outline: List<Segment>, clashes: List<Clash>)
@@ -114,3 +118,11 @@ pub fn Tiling.outline(self, role: Role) -> List<Segment> {
 
 // Twice a creature's area.
 pub fn Tiling.double_area(self, role: Role) -> Int { double_area(@outline(role)) }
+
+// How much of the page a creature covers, in tenths of a percent. The second gets whatever the
+// first is left without, so that rounding can't make the two add up to more or less than the page.
+pub fn Tiling.share(self, role: Role) -> Int {
+  (first, second) = (@double_area(:first), @double_area(:second))
+  rounded = (2000 * first + first + second) / (2 * (first + second))
+  if role == :first { rounded } else { 1000 - rounded }
+}

@@ -1,0 +1,44 @@
+// Steps and questions that the page tests share. Positions are in the pattern's own units.
+import test_tabs { BrowserTab, css, open_tab, role }
+
+pub fn stage() -> Text { css("#stage") }
+
+// Opens the page on plain squares, of which the first runs from (0, 0) to (2000, 2000).
+pub fn open_squares() -> BrowserTab {
+  tab = open_tab("/")
+  tab.resize(1328, 800)
+  tab.click("Half turn")
+  tab
+}
+
+pub fn move_through(tab: BrowserTab, points: [(Int, Int)]) {
+  for (x, y) in points { tab.point_at(stage(), F64(x), F64(y)) }
+}
+
+// Draws without letting go.
+pub fn begin(tab: BrowserTab, points: [(Int, Int)]) {
+  move_through(tab, points[..1])
+  tab.pointer_down()
+  move_through(tab, points[1..])
+}
+
+pub fn draw(tab: BrowserTab, points: [(Int, Int)]) {
+  begin(tab, points)
+  tab.pointer_up()
+}
+
+pub const beak: List<(Int, Int)> = [(400, 0), (600, -700), (1200, 0)]
+
+pub fn caption(tab: BrowserTab) -> Text { tab.texts(css(".caption")).join("") }
+pub fn shares(tab: BrowserTab) -> List<Text> { tab.texts(css(".share")) }
+
+pub fn path_at(tab: BrowserTab, selector: Str) -> Text {
+  tab.attribute(css(selector), "d") else panic("{selector} has no path")
+}
+
+// Whether the pair is laid at (x, y), either as it is or after half a turn.
+pub fn has_pair(tab: BrowserTab, x: Int, y: Int, is_turned: Bool = false) -> Bool {
+  one = if is_turned { "-1.000000" } else { "1.000000" }
+  matrix = "matrix({one} 0.000000 0.000000 {one} {x}.000000 {y}.000000)"
+  tab.count(css(".tiles use[href='#pair'][transform='{matrix}']")) == 1
+}

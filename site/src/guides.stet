@@ -1,0 +1,76 @@
+// What's drawn over the pattern to help a person along. None of it is part of the design.
+import ./camera
+import ./edge { points }
+import ./hand
+import ./layout { placed, tile_at, unplaced }
+import ./motion { Motion }
+import ./pattern { Repeated }
+import ./report { Report }
+import ./seam { Collision, seams_near }
+import ./splice { Fit, fit }
+import ./studio
+import ./svg
+import ./vector { Vector }
+
+live tiling = studio.design.tiling
+
+// How the stroke would go in if it were let go now.
+pub live fitting: Fit? = fit(@tiling, hand.stroke, camera.reach) catch _ { none }
+
+// The edge that's being worked on, or else the one under the pointer.
+live lit_edge: Size? = @fitting?.seam.edge else edge_near(hand.stroke.first() else hand.position)
+
+fn edge_near(position: Vector?) -> Size? {
+  seams_near(@tiling, try position, camera.reach).first()?.edge
+}
+
+pub view Guides(pairs: [Motion]) {
+  <Repeated id="guides" floor={@tiling.floor} pairs={pairs}>
+    if @lit_edge is some(edge) {
+      <path
+        class="lit"
+        d={svg.open_path(placed(@tiling.floor, Motion {}, points(@tiling.edges[edge])))}
+      />
+    }
+    if not hand.stroke.is_empty() {
+      <Cased class="echo" path={svg.open_path(echo(hand.stroke))}/>
+    }
+    <Cased
+      class="pins"
+      path={svg.dots(placed(@tiling.floor, Motion {}, @tiling.floor.plan().corners))}
+    />
+  </Repeated>
+  if not hand.stroke.is_empty() { <Cased class="stroke" path={svg.open_path(hand.stroke)}/> }
+  if @fitting is some(fitting) {
+    <Cased class="joins" path={svg.dots([fitting.start.at, fitting.end.at])}/>
+  }
+  if hand.report is some(:missed(_, stroke)) {
+    <Cased class="missed" path={svg.open_path(stroke)}/>
+  }
+  if hand.report is some(:collided(collision)) { <Crash collision={collision}/> }
+}
+
+// The stroke as it would be on the original pair, from where it's repeated across the page.
+fn echo(stroke: [Vector]) -> List<Vector> {
+  pair = tile_at(@tiling, stroke[0]).pair
+  placed(@tiling.floor, Motion {}, unplaced(@tiling.floor, pair, stroke))
+}
+
+view Crash(collision: Collision) {
+  <g class="collision">
+    <rect
+      class="veil"
+      x={camera.visible.low.x}
+      y={camera.visible.low.y}
+      width="100%"
+      height="100%"
+    />
+    <path class="refused" d={svg.closed_path(collision.outline)}/>
+    for i, place in collision.places key i {
+      <circle cx={place.x} cy={place.y} r={camera.reach * 0.75}/>
+    }
+  </g>
+}
+
+// A line with a rim, so that it shows against a creature of any color.
+view Cased(path: Str, ...g) {<g ...><path class="rim" d={path}/><path class="core" d={path}/></g>}

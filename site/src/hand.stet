@@ -1,0 +1,82 @@
+// What the pointer is doing on the stage, and what came of it.
+import ./camera
+import ./design { Design }
+import ./report { Report, trade }
+import ./seam { Collision }
+import ./splice { Miss, splice }
+import ./studio
+import ./tiling { Tiling }
+import ./vector { Vector }
+
+// A gesture and a report each belong to one revision of the design. So if that changes under them,
+// as by Undo in the middle of a stroke, they lapse.
+data Held { pointer: Int, revision: Int, stroke: List<Vector> }
+data Filed { revision: Int, report: Report }
+
+var held: Held? = none
+var filed: Filed? = none
+
+// Where the pointer is, while it's over the stage.
+pub var position: Vector? = none
+
+pub live stroke: List<Vector> = if @held is some(held) and held.revision == studio.revision {
+  held.stroke
+} else {
+  []
+}
+
+pub live report: Report? = if @filed is some(filed) and filed.revision == studio.revision {
+  filed.report
+} else {
+  none
+}
+
+pub fn press(event: PointerEvent) {
+  cancel()
+  if event.button != 0 { return }
+  @held = Held { pointer: event.id, revision: studio.revision, stroke: [camera.position_of(event)] }
+}
+
+pub fn move(event: PointerEvent) {
+  at = camera.position_of(event)
+  @position = at
+  if edit @held is some(held) and held.pointer == event.id {
+    // Steps of a pixel or two would record the screen's grid and not the hand's path.
+    if held.stroke[held.stroke.size - 1].distance_to(at) > camera.reach / 7.0 {
+      held.stroke.push(at)
+    }
+  }
+}
+
+pub fn lift(event: PointerEvent) {
+  if @held?.pointer != event.id { return }
+  drawn = copy @stroke
+  @held = none
+  if not drawn.is_empty() { finish_edge(drawn) }
+}
+
+pub fn leave() { @position = none }
+
+pub fn cancel() {
+  @held = none
+  @filed = none
+}
+
+fn finish_edge(drawn: [Vector]) {
+  reshape(splice(studio.design.tiling, drawn, camera.reach)) catch refusal {
+    match refusal {
+      Miss(miss) => file(:missed(miss, drawn))
+      Collision(collision) => file(:collided(collision))
+    }
+  }
+}
+
+fn reshape(take tiling: Tiling) {
+  outcome = trade(studio.design.tiling, tiling)
+  studio.change_to(Design { ..studio.design, tiling })
+  file(outcome)
+}
+
+fn file(take outcome: Report) {
+  @filed = Filed { revision: studio.revision, report: outcome }
+}

@@ -1,0 +1,95 @@
+import test_tabs { css }
+
+import ./driver {
+  beak, begin, caption, draw, has_pair, move_through, open_squares, path_at, shares,
+}
+
+with test_tabs
+
+test "a beak on one creature is a notch in the other, all over the page" {
+  tab = open_squares()
+  expect shares(tab) == ["50.0%", "50.0%"]
+  draw(tab, beak)
+
+  expect path_at(tab, "#pair .body.first")
+    == "M0.0,0.0 400.0,0.0 600.0,-700.0 1200.0,0.0 2000.0,0.0 2000.0,2000.0 0.0,2000.0Z"
+  expect path_at(tab, "#pair .body.second")
+    == "M2000.0,0.0 2800.0,0.0 3400.0,700.0 3600.0,0.0 4000.0,0.0 4000.0,2000.0 2000.0,2000.0Z"
+
+  expect has_pair(tab, 0, 0) and has_pair(tab, -4000, 0) and has_pair(tab, 0, 0, is_turned: true)
+  expect has_pair(tab, -4000, -4000) and has_pair(tab, 8000, 4000, is_turned: true)
+
+  // The beak is 800 by 700, which is 280,000 of the pair's 8,000,000.
+  expect shares(tab) == ["53.5%", "46.5%"]
+  expect caption(tab) == "Day gained 3.5% of the page, and Night gave up exactly that."
+}
+
+test "a stroke inward gives area to the partner" {
+  tab = open_squares()
+  draw(tab, [(400, 0), (600, 500), (1200, 0)])
+  expect shares(tab) == ["47.5%", "52.5%"]
+  expect caption(tab) == "Night gained 2.5% of the page, and Day gave up exactly that."
+}
+
+test "the tied edges light up, and the page says when a stroke is ready to let go" {
+  tab = open_squares()
+  move_through(tab, [(1000, 1000)])
+  expect tab.count(css("#guides .lit")) == 0
+  begin(tab, beak[..2])
+  expect path_at(tab, "#guides .lit") == "M0.0,0.0 2000.0,0.0"
+  expect tab.count(css(".joins")) == 0
+  move_through(tab, beak[2..])
+  expect path_at(tab, ".joins .core") == "M400.0,0.0h0M1200.0,0.0h0"
+  expect caption(tab) == "Let go to splice it in."
+}
+
+test "a stroke that crosses an outline is refused, with the crossing ringed" {
+  tab = open_squares()
+  before = path_at(tab, "#pair .body.first")
+  draw(tab, [(400, 0), (1400, -1000), (600, -1000), (1600, 0)])
+  expect caption(tab) == "Refused: Day’s outline would cross itself where it’s ringed."
+  expect tab.attribute(css(".collision circle"), "cx") == "1000"
+  expect tab.attribute(css(".collision circle"), "cy") == "-600"
+  expect path_at(tab, "#pair .body.first") == before
+
+  draw(tab, [(500, 0), (500, -2400), (900, -2400), (900, 0)])
+  expect caption(tab) == "Refused: Night’s outline would cross itself where it’s ringed."
+  expect tab.count(css(".collision circle")) == 2
+
+  draw(tab, beak)
+  expect tab.count(css(".collision")) == 0 and shares(tab) == ["53.5%", "46.5%"]
+}
+
+test "a stroke that misses says why, and changes nothing" {
+  tab = open_squares()
+  draw(tab, [(1000, 0)])
+  expect caption(tab).starts_with("Hold the button down")
+  draw(tab, [(1000, 1000), (1000, 0)])
+  expect caption(tab).starts_with("That didn’t start on an edge.")
+  draw(tab, [(1000, 0), (1000, 1000)])
+  expect caption(tab).starts_with("That didn’t come back.")
+  draw(tab, [(1000, 0), (1000, 1000), (2000, 1000)])
+  expect caption(tab).starts_with("That ended on another edge.")
+  expect shares(tab) == ["50.0%", "50.0%"]
+}
+
+test "Escape drops the stroke that's being drawn" {
+  tab = open_squares()
+  begin(tab, beak)
+  tab.press("escape")
+  tab.pointer_up()
+  expect shares(tab) == ["50.0%", "50.0%"] and tab.count(css(".stroke")) == 0
+}
+
+test "Undo and Redo go through strokes and floors alike" {
+  tab = open_squares()
+  draw(tab, beak)
+  tab.click("Slide")
+  expect shares(tab) == ["50.0%", "50.0%"]
+  tab.click("Undo")
+  expect shares(tab) == ["53.5%", "46.5%"]
+  tab.click("Undo")
+  expect shares(tab) == ["50.0%", "50.0%"] and not caption(tab).contains("gained")
+  tab.click("Redo")
+  expect shares(tab) == ["53.5%", "46.5%"]
+}

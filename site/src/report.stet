@@ -1,0 +1,45 @@
+// What came of the last thing that a person drew, and the words for it.
+import ./design { Design }
+import ./seam { Collision }
+import ./splice { Miss }
+import ./tiling { Role, Tiling }
+import ./vector { Vector }
+
+pub type Report =
+  | traded(gainer: Role, share: Int)
+  | missed(miss: Miss, stroke: List<Vector>)
+  | collided(Collision)
+
+pub fn trade(before: Tiling, after: Tiling) -> Report {
+  gainer: Role = if after.double_area(:first) >= before.double_area(:first) {
+    :first
+  } else {
+    :second
+  }
+
+  :traded(gainer, after.share(gainer) - before.share(gainer))
+}
+
+pub fn Report.is_refusal(self) -> Bool { self is not :traded(_, _) }
+
+pub fn Report.words(self, design: Design) -> Text {
+  match self {
+    :traded(_, 0) => "The edge has changed, and each creature has about the area that it had."
+    :traded(gainer, share) => "{design.name(gainer)} gained {percent(share)} of the page, and {design.name(gainer.partner())} gave up exactly that."
+    :missed(miss, _) => advice(miss)
+    :collided(collision) if collision.places.is_empty() =>
+      "Refused: that would turn {design.name(collision.role)} inside out."
+    :collided(collision) =>
+      "Refused: {design.name(collision.role)}’s outline would cross itself where it’s ringed."
+  }
+}
+
+table advice(miss: Miss) -> Str {
+  :too_short            => "Hold the button down and draw: out from an edge, and back to it."
+  :starts_off_edge      => "That didn’t start on an edge. Begin on the line between two creatures."
+  :ends_off_edge        => "That didn’t come back. Finish on the edge where you began."
+  :ends_on_another_edge => "That ended on another edge. Each edge runs from one pin to the next."
+}
+
+// `share` is in tenths of a percent.
+pub fn percent(share: Int) -> Text { "{share / 10}.{share % 10}%" }
