@@ -61,14 +61,17 @@ aside h2 {
 .joins { --width: 11px; --line: var(--glow); }
 .missed { --width: 3px; --line: #ff8a9b; stroke-dasharray: 2 9; }
 .veil { fill: white; opacity: 0.6; }
+.collision .ring { stroke: var(--ink); }
 .collision path.refused { fill: var(--alarm); fill-opacity: 0.2; stroke: var(--alarm); stroke-width: 3; }
-.collision circle { stroke: var(--ink); stroke-width: 3.5; transform-box: fill-box; transform-origin: center; }
+.ring { stroke: var(--alarm); filter: drop-shadow(0 0 25px white); stroke-width: 3.5; transform-box: fill-box; transform-origin: center; }
 
 @media (prefers-reduced-motion: no-preference) {
-  .collision circle { animation: close-in 0.45s ease-out; }
+  .veil { animation: lift 1.2s 3s forwards; }
+  .collision .ring { animation: close-in 0.45s ease-out; }
   .bar i { transition: flex-grow 0.3s; }
 }
 
+@keyframes lift { to { opacity: 0.25; } }
 @keyframes close-in { from { scale: 4; opacity: 0; } }
 
 /* What floats over the stage */

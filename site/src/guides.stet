@@ -3,11 +3,12 @@ import ./camera
 import ./edge { points }
 import ./hand
 import ./layout { placed, tile_at, unplaced }
+import ./line
 import ./motion { Motion }
 import ./pattern { Repeated }
 import ./report { Report }
 import ./seam { Collision, seams_near }
-import ./splice { Fit, fit }
+import ./splice { Fit, try_fit }
 import ./studio
 import ./svg
 import ./vector { Vector }
@@ -15,7 +16,7 @@ import ./vector { Vector }
 live tiling = studio.design.tiling
 
 // How the stroke would go in if it were let go now.
-pub live fitting: Fit? = fit(@tiling, hand.stroke, camera.reach) catch _ { none }
+live fitting: Fit? = try_fit(@tiling, hand.stroke, camera.reach)
 
 // The edge that's being worked on, or else the one under the pointer.
 live lit_edge: Size? = @fitting?.seam.edge else edge_near(hand.stroke.first() else hand.position)
@@ -44,6 +45,7 @@ pub view Guides(pairs: [Motion]) {
   if @fitting is some(fitting) {
     <Cased class="joins" path={svg.dots([fitting.start.at, fitting.end.at])}/>
   }
+  if hand.forecast is some(:collided(collision)) { <Rings places={collision.places}/> }
   if hand.report is some(:missed(_, stroke)) {
     <Cased class="missed" path={svg.open_path(stroke)}/>
   }
@@ -66,10 +68,16 @@ view Crash(collision: Collision) {
       height="100%"
     />
     <path class="refused" d={svg.closed_path(collision.outline)}/>
-    for i, place in collision.places key i {
-      <circle cx={place.x} cy={place.y} r={camera.reach * 0.75}/>
-    }
+    <Rings places={collision.places}/>
   </g>
+}
+
+view Rings(places: [Vector]) {
+  live radius = camera.reach * 0.75
+
+  for i, place in line.thinned(places, @radius) key i {
+    <circle class="ring" cx={place.x} cy={place.y} r={@radius}/>
+  }
 }
 
 // A line with a rim, so that it shows against a creature of any color.

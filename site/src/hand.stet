@@ -1,11 +1,8 @@
 // What the pointer is doing on the stage, and what came of it.
 import ./camera
 import ./design { Design }
-import ./report { Report, trade }
-import ./seam { Collision }
-import ./splice { Miss, splice }
+import ./report { Report, try_stroke }
 import ./studio
-import ./tiling { Tiling }
 import ./vector { Vector }
 
 // A gesture and a report each belong to one revision of the design. So if that changes under them,
@@ -29,6 +26,13 @@ pub live report: Report? = if @filed is some(filed) and filed.revision == studio
   filed.report
 } else {
   none
+}
+
+// What would come of the stroke if it were let go now.
+pub live forecast: Report? = if @stroke.is_empty() {
+  none
+} else {
+  try_stroke(studio.design.tiling, @stroke, camera.reach).1
 }
 
 pub fn press(event: PointerEvent) {
@@ -63,17 +67,8 @@ pub fn cancel() {
 }
 
 fn finish_edge(drawn: [Vector]) {
-  reshape(splice(studio.design.tiling, drawn, camera.reach)) catch refusal {
-    match refusal {
-      Miss(miss) => file(:missed(miss, drawn))
-      Collision(collision) => file(:collided(collision))
-    }
-  }
-}
-
-fn reshape(take tiling: Tiling) {
-  outcome = trade(studio.design.tiling, tiling)
-  studio.change_to(Design { ..studio.design, tiling })
+  (after, outcome) = try_stroke(studio.design.tiling, drawn, camera.reach)
+  if after is some(tiling) { studio.change_to(Design { ..studio.design, tiling }) }
   file(outcome)
 }
 

@@ -60,6 +60,16 @@ test "a stroke that crosses an outline is refused, with the crossing ringed" {
   expect tab.count(css(".collision")) == 0 and shares(tab) == ["53.5%", "46.5%"]
 }
 
+test "a crossing is ringed before the stroke is let go" {
+  tab = open_squares()
+  begin(tab, [(400, 0), (1400, -1000), (600, -1000)])
+  expect caption(tab) == "Bring it back to the edge where you began."
+  expect tab.count(css(".ring")) == 0
+  move_through(tab, [(1600, 0)])
+  expect caption(tab) == "This runs into an outline, so it would be refused."
+  expect tab.count(css(".ring")) == 1
+}
+
 test "a stroke that misses says why, and changes nothing" {
   tab = open_squares()
   draw(tab, [(1000, 0)])

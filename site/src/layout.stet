@@ -73,6 +73,14 @@ fn multiples_among(numbers: [Int], step: Int) -> List<Int> {
   List.filled_by(last - first + 1, i => (first + i) * step)
 }
 
+// Each corner of the floor that's within `area`, once.
+pub fn pins_over(tiling: Tiling, area: Bounds) -> List<Vector> {
+  corners = tiling.floor.plan().corners
+  points =
+    Set.of(pairs_over(tiling, area).flat_map(pair => corners.map(corner => pair.move(corner))))
+  points.keys().map(point => to_page(tiling.floor, point)).filter(pin => area.has(pin))
+}
+
 // One creature, somewhere on the page.
 pub data Tile { role: Role, pair: Motion }
 

@@ -76,3 +76,13 @@ pub fn simplified(line: [Vector], tolerance: F64) -> List<Vector> {
   if line.size > 1 { kept.push(line[line.size - 1]) }
   kept
 }
+
+// Leaves out each point that's within `gap` of one that has been kept.
+pub fn thinned(points: [Vector], gap: F64) -> List<Vector> {
+  var kept = List<Vector>()
+  for point in points {
+    if kept.all(other => other.distance_to(point) > gap) { kept.push(point) }
+  }
+
+  kept
+}

@@ -1,7 +1,7 @@
 // What came of the last thing that a person drew, and the words for it.
 import ./design { Design }
 import ./seam { Collision }
-import ./splice { Miss }
+import ./splice { Miss, splice }
 import ./tiling { Role, Tiling }
 import ./vector { Vector }
 
@@ -20,6 +20,18 @@ pub fn trade(before: Tiling, after: Tiling) -> Report {
   :traded(gainer, after.share(gainer) - before.share(gainer))
 }
 
+// What a stroke would do: the tiling that it would make, if it's taken, and what to say about it.
+pub fn try_stroke(tiling: Tiling, stroke: [Vector], reach: F64) -> (Tiling?, Report) {
+  after = splice(tiling, stroke, reach) catch refusal {
+    match refusal {
+      Miss(miss) => return (none, :missed(miss, stroke))
+      Collision(collision) => return (none, :collided(collision))
+    }
+  }
+
+  (after, trade(tiling, after))
+}
+
 pub fn Report.is_refusal(self) -> Bool { self is not :traded(_, _) }
 
 pub fn Report.words(self, design: Design) -> Text {
@@ -34,11 +46,21 @@ pub fn Report.words(self, design: Design) -> Text {
   }
 }
 
+// The words for a stroke that hasn't been let go yet.
+pub fn Report.forecast(self) -> Str {
+  match self {
+    :traded(_, _) => "Let go to splice it in."
+    :missed(:starts_off_edge, _) => advice(:starts_off_edge)
+    :missed(_, _) => "Bring it back to the edge where you began."
+    :collided(_) => "This runs into an outline, so it would be refused."
+  }
+}
+
 table advice(miss: Miss) -> Str {
   :too_short            => "Hold the button down and draw: out from an edge, and back to it."
   :starts_off_edge      => "That didn’t start on an edge. Begin on the line between two creatures."
   :ends_off_edge        => "That didn’t come back. Finish on the edge where you began."
-  :ends_on_another_edge => "That ended on another edge. Each edge runs from one pin to the next."
+  :ends_on_another_edge => "That ended on another edge. To go round a corner, draw through its pin."
 }
 
 // `share` is in tenths of a percent.

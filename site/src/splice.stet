@@ -1,8 +1,9 @@
 // Splices a stroke into the edge that it starts and ends on. `reach` is how near counts as "on".
+import ./layout { pins_over }
 import ./line { Spot }
 import ./seam { Collision, Seam, seams_near }
 import ./tiling { Tiling }
-import ./vector { Vector }
+import ./vector { Bounds, Vector }
 
 // The ways in which a stroke can fail to say which stretch of which edge it replaces.
 pub type Miss = too_short | starts_off_edge | ends_off_edge | ends_on_another_edge
@@ -17,15 +18,52 @@ data Landing { spot: Spot, trimmed: Size, cost: F64 }
 // The part of a stroke that goes into a seam, from `start` to `end`, in the seam's own direction.
 pub data Fit { seam: Seam, start: Spot, middle: List<Vector>, end: Spot, cost: F64 }
 
+// A stroke that runs through a pin carries on along the next edge. It's taken or refused whole.
 pub fn splice(tiling: Tiling, stroke: [Vector], reach: F64) -> Tiling fails Miss | Collision {
-  fit(tiling, stroke, reach).apply(tiling)
+  parts = cut_at_pins(tiling, stroke, reach)
+  if parts.size == 1 or not parts.all(part => try_fit(tiling, part, reach) is not none) {
+    return fit(tiling, stroke, reach).apply(tiling)
+  }
+
+  var spliced = copy tiling
+  for part in parts { spliced = fit(spliced, part, reach).apply(spliced) }
+  spliced
+}
+
+fn cut_at_pins(tiling: Tiling, stroke: [Vector], reach: F64) -> List<List<Vector>> {
+  passes = pins_passed(tiling, stroke, reach)
+
+  // A stroke that's all on one edge may brush past that edge's own pins, as a curled tail does.
+  own_pins = try_fit(tiling, stroke, reach)?.seam.pins() else []
+  if passes.all(pass => own_pins.has(pass.at)) { return [stroke] }
+
+  var parts = List<List<Vector>>(), from = Spot { index: 0, at: stroke[0], along: 0.0 }
+  for pass in passes {
+    parts.push([from.at] + stroke[from.index + 1..=pass.index] + [pass.at])
+    from = pass
+  }
+
+  parts + [[from.at] + stroke[from.index + 1..]]
+}
+
+// The pins that a stroke runs through on its way, in order.
+fn pins_passed(tiling: Tiling, stroke: [Vector], reach: F64) -> List<Spot> {
+  pins_over(tiling, Bounds.around(stroke).grown(reach))
+    .filter(pin => line.distance(stroke, pin) < reach / 2.0)
+    .map(pin => Spot { ..line.nearest(stroke, pin), at: pin })
+    .filter(pass => 2.0 * reach < pass.along < line.length(stroke) - 2.0 * reach)
+    .sorted_by(pass => pass.along)
+}
+
+pub fn try_fit(tiling: Tiling, stroke: [Vector], reach: F64) -> Fit? {
+  fit(tiling, stroke, reach) catch _ { none }
 }
 
 fn Fit.apply(self, tiling: Tiling) -> Tiling fails Collision {
   @seam.redraw(tiling, @start.index, @middle, @end.index + 1)
 }
 
-pub fn fit(tiling: Tiling, stroke: [Vector], reach: F64) -> Fit fails Miss {
+fn fit(tiling: Tiling, stroke: [Vector], reach: F64) -> Fit fails Miss {
   if line.length(stroke) < reach { fail Miss.too_short }
   forward = line.subdivided(line.steadied(stroke, reach), reach / 8.0)
   backward = forward.reversed()

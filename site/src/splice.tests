@@ -48,6 +48,26 @@ test "a stroke has to start and end on one edge" {
   expect on_squares([(1000, 0), (1000, 1000), (2000, 1000)]) fails Miss.ends_on_another_edge
 }
 
+test "a stroke that runs through a pin redraws the edges on both sides of it" {
+  tiling = on_squares([(1000, 0), (1500, -500), (2000, 0), (2300, 700), (2000, 1000)])
+  expect path_of(tiling, 0) == [(0, 0), (1000, 0), (1500, -500), (2000, 0)]
+  expect path_of(tiling, 1) == [(2000, 0), (2300, 700), (2000, 1000), (2000, 2000)]
+}
+
+test "one stroke can go all the way round a creature" {
+  tiling = on_squares([
+    (0, 0), (1000, -300), (2000, 0), (2300, 1000), (2000, 2000), (1000, 2300), (0, 2000),
+    (-300, 1000), (0, 0),
+  ])
+  expect tiling.double_area(:first) == 8_000_000 + 4 * 2000 * 300
+}
+
+test "if the second edge of a stroke collides, the first isn't redrawn either" {
+  expect on_squares([
+    (1000, 0), (1500, -500), (2000, 0), (-500, 800), (2000, 1000),
+  ]) fails Collision { .. }
+}
+
 fn collision_of(points: [(Int, Int)]) -> Collision {
   _ = on_squares(points) catch Collision(collision) { return collision }
   panic("the stroke was taken")

@@ -30,8 +30,8 @@ pub view Status() {
   <p class="caption" role="status" class.refusal={hand.report?.is_refusal() else false}>
     if hand.report is some(report) {
       {report.words(studio.design)}
-    } else if guides.fitting is not none {
-      "Let go to splice it in."
+    } else if hand.forecast is some(forecast) {
+      {forecast.forecast()}
     } else {
       "Draw out from any edge and back to it, to make a beak, a fin or a tail."
     }
