@@ -14,6 +14,7 @@ import ./svg
 import ./vector { Vector }
 
 live tiling = studio.design.tiling
+live pins = placed(@tiling.floor, Motion {}, @tiling.floor.plan().corners)
 
 // How the stroke would go in if it were let go now.
 live fitting: Fit? = try_fit(@tiling, hand.stroke, camera.reach)
@@ -22,6 +23,7 @@ live fitting: Fit? = try_fit(@tiling, hand.stroke, camera.reach)
 live lit_edge: Size? = @fitting?.seam.edge else edge_near(hand.stroke.first() else hand.position)
 
 fn edge_near(position: Vector?) -> Size? {
+  if not hand.tool.reshapes { return none }
   seams_near(@tiling, try position, camera.reach).first()?.edge
 }
 
@@ -36,10 +38,7 @@ pub view Guides(pairs: [Motion]) {
     if not hand.stroke.is_empty() {
       <Cased class="echo" path={svg.open_path(echo(hand.stroke))}/>
     }
-    <Cased
-      class="pins"
-      path={svg.dots(placed(@tiling.floor, Motion {}, @tiling.floor.plan().corners))}
-    />
+    if hand.tool.reshapes { <Cased class="pins" path={svg.dots(@pins)}/> }
   </Repeated>
   if not hand.stroke.is_empty() { <Cased class="stroke" path={svg.open_path(hand.stroke)}/> }
   if @fitting is some(fitting) {

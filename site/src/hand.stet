@@ -1,8 +1,11 @@
 // What the pointer is doing on the stage, and what came of it.
+import extra/gestures
+
 import ./camera
 import ./design { Design }
 import ./report { Report, try_stroke }
 import ./studio
+import ./tools { Tool }
 import ./vector { Vector }
 
 // A gesture and a report each belong to one revision of the design. So if that changes under them,
@@ -10,6 +13,10 @@ import ./vector { Vector }
 data Held { pointer: Int, revision: Int, stroke: List<Vector> }
 data Filed { revision: Int, report: Report }
 
+pub var tool = Tool.edge
+
+var pointers = gestures.Pointers.new()
+var is_panning = false
 var held: Held? = none
 var filed: Filed? = none
 
@@ -35,13 +42,22 @@ pub live forecast: Report? = if @stroke.is_empty() {
   try_stroke(studio.design.tiling, @stroke, camera.reach).1
 }
 
+pub fn choose(tool: Tool) {
+  cancel()
+  @tool = tool
+}
+
+// A second finger, or any button but the main one, moves the page whatever the tool is.
 pub fn press(event: PointerEvent) {
   cancel()
-  if event.button != 0 { return }
+  @pointers.press(event)
+  @is_panning = @tool == :move or event.button != 0 or @pointers.count() > 1
+  if @is_panning { return }
   @held = Held { pointer: event.id, revision: studio.revision, stroke: [camera.position_of(event)] }
 }
 
 pub fn move(event: PointerEvent) {
+  if @pointers.move(event) is some(motion) and @is_panning { camera.follow(motion) }
   at = camera.position_of(event)
   @position = at
   if edit @held is some(held) and held.pointer == event.id {
@@ -53,10 +69,17 @@ pub fn move(event: PointerEvent) {
 }
 
 pub fn lift(event: PointerEvent) {
+  @pointers.lift(event)
   if @held?.pointer != event.id { return }
   drawn = copy @stroke
   @held = none
   if not drawn.is_empty() { finish_edge(drawn) }
+}
+
+// The browser has taken the pointer away.
+pub fn lose(event: PointerEvent) {
+  @pointers.cancel(event)
+  cancel()
 }
 
 pub fn leave() { @position = none }

@@ -1,4 +1,6 @@
 // The pattern at full size, where all the drawing is done.
+import extra/gestures
+
 import ./camera
 import ./guides { Guides }
 import ./hand
@@ -13,13 +15,18 @@ pub view Stage() {
   <svg
     id="stage"
     viewBox={svg.view_box(camera.visible)}
+    class="with-{hand.tool.name}"
+    tabindex="0"
     role="img"
     aria-label="The pattern"
     on.pointerdown={hand.press(event)}
     on.pointermove={hand.move(event)}
     on.pointerup={hand.lift(event)}
-    on.pointercancel={hand.cancel()}
+    on.pointercancel={hand.lose(event)}
     on.pointerleave={hand.leave()}
+    on.wheel.prevent={camera.follow(gestures.wheel(event))}
+    on.contextmenu.prevent={}
+    on.keydown={camera.follow_key(event)}
   >
     <g class="tiles"><Pattern id="pair" design={studio.design} pairs={@pairs}/></g>
     <g class="guides"><Guides pairs={@pairs}/></g>
@@ -33,7 +40,7 @@ pub view Status() {
     } else if hand.forecast is some(forecast) {
       {forecast.forecast()}
     } else {
-      "Draw out from any edge and back to it, to make a beak, a fin or a tail."
+      {hand.tool.hint}
     }
   </p>
 }

@@ -1,29 +1,45 @@
 // The buttons that float over the stage.
 import icons { Icon }
 
+import ./camera
+import ./hand
 import ./studio
+import ./tools { Tool }
 
 pub view Toolbar() {
   <div class="toolbar">
-    <div class="tray" role="group" aria-label="History">
-      <button
-        class="ghost icon"
-        aria-label="Undo"
-        data-tip="Undo"
-        disabled={not studio.can_undo}
-        on.click={studio.undo()}
-      >
-        <Icon name={icons.undo_2}/>
-      </button>
-      <button
-        class="ghost icon"
-        aria-label="Redo"
-        data-tip="Redo"
-        disabled={not studio.can_redo}
-        on.click={studio.redo()}
-      >
-        <Icon name={icons.redo_2}/>
-      </button>
+    <div class="tray" role="group" aria-label="Tools">
+      for tool in Tool.all {
+        <button class="ghost tool" aria-pressed={hand.tool == tool} on.click={hand.choose(tool)}>
+          <ToolIcon tool={tool}/>
+          {tool.label}
+        </button>
+      }
     </div>
   </div>
+  <div class="tray view-tray">
+    <Action label="Undo" disabled={not studio.can_undo} on.click={studio.undo()}>
+      <Icon name={icons.undo_2}/>
+    </Action>
+    <Action label="Redo" disabled={not studio.can_redo} on.click={studio.redo()}>
+      <Icon name={icons.redo_2}/>
+    </Action>
+    <Action label="Zoom in" disabled={not camera.can_zoom_in} on.click={camera.zoom(1.4)}>
+      <Icon name={icons.zoom_in}/>
+    </Action>
+    <Action label="Zoom out" disabled={not camera.can_zoom_out} on.click={camera.zoom(1.0 / 1.4)}>
+      <Icon name={icons.zoom_out}/>
+    </Action>
+  </div>
+}
+
+view Action(label: Str, children: view(), ...button) {
+  <button class="ghost icon" aria-label={label} data-tip={label} ...>children()</button>
+}
+
+view ToolIcon(tool: Tool) {
+  match tool {
+    :edge => <Icon name={icons.pen_tool}/>
+    :move => <Icon name={icons.move}/>
+  }
 }

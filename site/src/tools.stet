@@ -1,0 +1,6 @@
+// What a person can do with the pointer.
+
+pub table Tool | label: Str | reshapes: Bool | hint: Str {
+  edge         | "Edge"     | true           | "Draw out from any edge and back to it, to make a beak, a fin or a tail."
+  move         | "Move"     | false          | "Drag to move around. Two fingers or the wheel will do that with any tool."
+}
