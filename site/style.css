@@ -47,7 +47,7 @@ aside h2 {
 
 #stage { position: absolute; inset: 0; width: 100%; height: 100%; touch-action: none; user-select: none; }
 #stage { cursor: crosshair; outline-offset: -3px; }
-#stage.with-move { cursor: grab; }
+#stage:is(.with-move, .with-pull) { cursor: grab; }
 .body { stroke: var(--ink); stroke-width: 22; stroke-linejoin: round; }
 
 /* The guides over the pattern keep their widths at any zoom. */

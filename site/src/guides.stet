@@ -9,18 +9,21 @@ import ./pattern { Repeated }
 import ./report { Report }
 import ./seam { Collision, seams_near }
 import ./splice { Fit, try_fit }
-import ./studio
 import ./svg
 import ./vector { Vector }
 
-live tiling = studio.design.tiling
+live tiling = hand.shown.tiling
+live stroke: List<Vector> = if hand.gesture is some(:redrawing(stroke)) { stroke } else { [] }
 live pins = placed(@tiling.floor, Motion {}, @tiling.floor.plan().corners)
 
 // How the stroke would go in if it were let go now.
-live fitting: Fit? = try_fit(@tiling, hand.stroke, camera.reach)
+live fitting: Fit? = try_fit(@tiling, @stroke, camera.reach)
 
 // The edge that's being worked on, or else the one under the pointer.
-live lit_edge: Size? = @fitting?.seam.edge else edge_near(hand.stroke.first() else hand.position)
+live lit_edge: Size? = match hand.gesture {
+  some(:pulling(grip, _, _)) => grip.seam.edge
+  else => @fitting?.seam.edge else edge_near(@stroke.first() else hand.position)
+}
 
 fn edge_near(position: Vector?) -> Size? {
   if not hand.tool.reshapes { return none }
@@ -35,26 +38,26 @@ pub view Guides(pairs: [Motion]) {
         d={svg.open_path(placed(@tiling.floor, Motion {}, points(@tiling.edges[edge])))}
       />
     }
-    if not hand.stroke.is_empty() {
-      <Cased class="echo" path={svg.open_path(echo(hand.stroke))}/>
+    if not @stroke.is_empty() {
+      <Cased class="echo" path={svg.open_path(echo())}/>
     }
     if hand.tool.reshapes { <Cased class="pins" path={svg.dots(@pins)}/> }
   </Repeated>
-  if not hand.stroke.is_empty() { <Cased class="stroke" path={svg.open_path(hand.stroke)}/> }
+  if not @stroke.is_empty() { <Cased class="stroke" path={svg.open_path(@stroke)}/> }
   if @fitting is some(fitting) {
     <Cased class="joins" path={svg.dots([fitting.start.at, fitting.end.at])}/>
   }
   if hand.forecast is some(:collided(collision)) { <Rings places={collision.places}/> }
-  if hand.report is some(:missed(_, stroke)) {
-    <Cased class="missed" path={svg.open_path(stroke)}/>
+  if hand.report is some(:missed(_, missed)) {
+    <Cased class="missed" path={svg.open_path(missed)}/>
   }
   if hand.report is some(:collided(collision)) { <Crash collision={collision}/> }
 }
 
 // The stroke as it would be on the original pair, from where it's repeated across the page.
-fn echo(stroke: [Vector]) -> List<Vector> {
-  pair = tile_at(@tiling, stroke[0]).pair
-  placed(@tiling.floor, Motion {}, unplaced(@tiling.floor, pair, stroke))
+fn echo() -> List<Vector> {
+  pair = tile_at(@tiling, @stroke[0]).pair
+  placed(@tiling.floor, Motion {}, unplaced(@tiling.floor, pair, @stroke))
 }
 
 view Crash(collision: Collision) {

@@ -66,7 +66,7 @@ test "a crossing is ringed before the stroke is let go" {
   expect caption(tab) == "Bring it back to the edge where you began."
   expect tab.count(css(".ring")) == 0
   move_through(tab, [(1600, 0)])
-  expect caption(tab) == "This runs into an outline, so it would be refused."
+  expect caption(tab) == "That would make an outline cross itself."
   expect tab.count(css(".ring")) == 1
 }
 
@@ -102,4 +102,38 @@ test "Undo and Redo go through strokes and floors alike" {
   expect shares(tab) == ["50.0%", "50.0%"] and not caption(tab).contains("gained")
   tab.click("Redo")
   expect shares(tab) == ["53.5%", "46.5%"]
+}
+
+test "a pull reshapes the tiles as it goes, and is one step to undo" {
+  tab = open_squares()
+  tab.click("Pull")
+
+  // A bell that's 1600 wide fills half of its box, so each 100 that it's pulled is 1% of the pair.
+  begin(tab, [(1000, 0), (1000, -200)])
+  expect shares(tab) == ["52.0%", "48.0%"]
+  move_through(tab, [(1000, -500)])
+  tab.pointer_up()
+  expect caption(tab) == "Day gained 5.0% of the page, and Night gave up exactly that."
+  tab.click("Undo")
+  expect shares(tab) == ["50.0%", "50.0%"]
+}
+
+test "a pull stops short of a collision, and shows it" {
+  tab = open_squares()
+  tab.click("Pull")
+  begin(tab, [(1000, 0), (1000, 1500), (1000, 2300)])
+  expect tab.count(css(".ring")) == 2 and shares(tab) == ["35.0%", "65.0%"]
+  tab.pointer_up()
+  expect tab.count(css(".ring")) == 0 and shares(tab) == ["35.0%", "65.0%"]
+}
+
+test "Escape lets a pulled edge spring back, and a click on an edge changes nothing" {
+  tab = open_squares()
+  tab.click("Pull")
+  plain = path_at(tab, "#pair .body.first")
+  begin(tab, [(1000, 0), (1000, -500)])
+  tab.press("escape")
+  tab.pointer_up()
+  draw(tab, [(1000, 50)])
+  expect path_at(tab, "#pair .body.first") == plain
 }

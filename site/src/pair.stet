@@ -3,7 +3,7 @@ import ./layout { placed, ring }
 import ./motion { Motion }
 import ./pattern { Body }
 import ./report { percent }
-import ./studio
+import ./hand
 import ./svg
 import ./tiling { Role }
 import ./vector { Bounds }
@@ -13,13 +13,13 @@ pub view Pair() {
     for role in Role.all { <Portrait role={role}/> }
     <div class="balance">
       for role in Role.all {
-        <span class="share">{percent(studio.design.tiling.share(role))}</span>
+        <span class="share">{percent(hand.shown.tiling.share(role))}</span>
       }
       <div class="bar" aria-hidden="true">
         for role in Role.all {
           <i
-            style.flex-grow="{studio.design.tiling.share(role)}"
-            style.background-color="{studio.design.creature(role).color}"
+            style.flex-grow="{hand.shown.tiling.share(role)}"
+            style.background-color="{hand.shown.creature(role).color}"
           ></i>
         }
       </div>
@@ -28,13 +28,13 @@ pub view Pair() {
 }
 
 view Portrait(role: Role) {
-  live tiling = studio.design.tiling
+  live tiling = hand.shown.tiling
   live frame = Bounds.around(placed(@tiling.floor, Motion {}, ring(@tiling, role))).grown(80.0)
 
   <div class="portrait">
     <svg viewBox={svg.view_box(@frame)} aria-hidden="true">
-      <Body design={studio.design} role={role}/>
+      <Body design={hand.shown} role={role}/>
     </svg>
-    {studio.design.name(role)}
+    {hand.shown.name(role)}
   </div>
 }

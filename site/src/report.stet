@@ -52,7 +52,7 @@ pub fn Report.forecast(self) -> Str {
     :traded(_, _) => "Let go to splice it in."
     :missed(:starts_off_edge, _) => advice(:starts_off_edge)
     :missed(_, _) => "Bring it back to the edge where you began."
-    :collided(_) => "This runs into an outline, so it would be refused."
+    :collided(_) => "That would make an outline cross itself."
   }
 }
 

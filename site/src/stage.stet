@@ -6,11 +6,10 @@ import ./guides { Guides }
 import ./hand
 import ./layout { pairs_over }
 import ./pattern { Pattern }
-import ./studio
 import ./svg
 
 pub view Stage() {
-  live pairs = pairs_over(studio.design.tiling, camera.visible)
+  live pairs = pairs_over(hand.shown.tiling, camera.visible)
 
   <svg
     id="stage"
@@ -28,7 +27,7 @@ pub view Stage() {
     on.contextmenu.prevent={}
     on.keydown={camera.follow_key(event)}
   >
-    <g class="tiles"><Pattern id="pair" design={studio.design} pairs={@pairs}/></g>
+    <g class="tiles"><Pattern id="pair" design={hand.shown} pairs={@pairs}/></g>
     <g class="guides"><Guides pairs={@pairs}/></g>
   </svg>
 }
@@ -36,7 +35,7 @@ pub view Stage() {
 pub view Status() {
   <p class="caption" role="status" class.refusal={hand.report?.is_refusal() else false}>
     if hand.report is some(report) {
-      {report.words(studio.design)}
+      {report.words(hand.shown)}
     } else if hand.forecast is some(forecast) {
       {forecast.forecast()}
     } else {

@@ -40,6 +40,7 @@ view Action(label: Str, children: view(), ...button) {
 view ToolIcon(tool: Tool) {
   match tool {
     :edge => <Icon name={icons.pen_tool}/>
+    :pull => <Icon name={icons.spline}/>
     :move => <Icon name={icons.move}/>
   }
 }
