@@ -48,7 +48,8 @@ aside h2 {
 #stage { position: absolute; inset: 0; width: 100%; height: 100%; touch-action: none; user-select: none; }
 #stage { cursor: crosshair; outline-offset: -3px; }
 #stage:is(.with-move, .with-pull) { cursor: grab; }
-.body { stroke: var(--ink); stroke-width: 22; stroke-linejoin: round; }
+.details { stroke-linecap: round; stroke-linejoin: round; }
+.outline { fill: none; stroke: var(--ink); stroke-width: 22; stroke-linejoin: round; }
 
 /* The guides over the pattern keep their widths at any zoom. */
 
@@ -78,13 +79,16 @@ aside h2 {
 
 /* What floats over the stage */
 
-.toolbar { position: absolute; inset: 0.75rem 0.75rem auto; display: flex; flex-wrap: wrap; justify-content: center; align-items: start; gap: 0.5rem; pointer-events: none; }
+.toolbar { position: absolute; inset: 0.75rem 0.75rem auto; display: grid; justify-items: center; gap: 0.5rem; pointer-events: none; }
 .tray, .caption { background: var(--paper); border-radius: 0.8rem; box-shadow: 0 2px 12px #0005; }
 .tray { display: flex; align-items: center; gap: 0.15rem; padding: 0.3rem; pointer-events: auto; }
 
 button.tool { flex-direction: column; gap: 0.1rem; height: auto; min-width: 3.4rem; padding: 0.35rem 0.3rem 0.25rem; font-size: 0.72rem; }
 button.tool svg { width: 1.2rem; height: 1.2rem; }
 button.tool[aria-pressed="true"] { background: var(--primary); color: var(--primary-foreground); }
+button.ink { width: 1.7rem; height: 1.7rem; min-height: 0; margin: 0.15rem; padding: 0; overflow: hidden; border: 1px solid #0006; border-radius: 50%; background: linear-gradient(135deg, #f6e3bd 50%, #23808f 50%); }
+button.ink i { display: block; width: 100%; height: 100%; }
+button.ink[aria-pressed="true"] { box-shadow: 0 0 0 2px var(--paper), 0 0 0 4px var(--primary); }
 .view-tray { position: absolute; right: 0.75rem; top: 50%; translate: 0 -50%; flex-direction: column; }
 
 .caption { position: absolute; inset: auto 0.75rem 0.9rem; width: fit-content; margin: 0 auto; padding: 0.55rem 1rem; text-align: center; pointer-events: none; }

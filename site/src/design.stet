@@ -1,10 +1,11 @@
 // All that a person has made: the tiling, and the two creatures who live in it.
 import colors { Color }
 
+import ./detail { Detail }
 import ./floor { Floor }
 import ./tiling { Role, Tiling }
 
-pub data Creature { name: Text, color: Color }
+pub data Creature { name: Text, color: Color, details: List<Detail> = [] }
 
 pub data Design { tiling: Tiling, first: Creature, second: Creature }
 

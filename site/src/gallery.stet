@@ -15,7 +15,7 @@ pub view Floors() {
           data-tip={floor.summary}
           on.click={studio.change_to(Design.plain(floor))}
         >
-          <Thumbnail id="floor-{floor.name}" design={Design.plain(floor)}/>
+          <Thumbnail number={10 + Int(floor)} design={Design.plain(floor)}/>
           {floor.title}
         </button>
       }

@@ -1,9 +1,13 @@
 // One press, drag and release of a tool, and what it does to a design.
 import ./design { Design }
+import ./detail { Detail, Ink, Shape, topmost }
+import ./floor { Floor }
+import ./layout { Tile, tile_at, unplaced }
+import ./line
 import ./pull { Grip, grab }
 import ./report { Report, trade, try_stroke }
 import ./seam { Collision }
-import ./tiling { Tiling }
+import ./tiling { Role, Tiling }
 import ./tools { Tool }
 import ./vector { Vector }
 
@@ -11,12 +15,28 @@ pub type Gesture =
   | redrawing(stroke: List<Vector>)
   // An edge that's pulled too far stays at the last shape that was sound.
   | pulling(grip: Grip, sound: Tiling, blocked_by: Collision?)
+  | sketching(Sketch)
+  | erasing(role: Role, index: Size)
+
+// A detail that's being drawn. It belongs to the tile where it began.
+pub data Sketch { tile: Tile, shape: Shape, ink: Ink, stroke: List<Vector>, reach: F64 }
 
 // Returns none if the tool has nothing to work on there.
-pub fn Gesture.begin(tool: Tool, design: Design, at: Vector, reach: F64) -> Gesture? {
+pub fn Gesture.begin(tool: Tool, ink: Ink, design: Design, at: Vector, reach: F64) -> Gesture? {
+  tile = tile_at(design.tiling, at)
   match tool {
     :edge => :redrawing([at])
     :pull => :pulling(try grab(design.tiling, at, reach), design.tiling, none)
+    :line => :sketching(Sketch { tile, shape: :line, ink, stroke: [at], reach })
+    :patch => :sketching(Sketch { tile, shape: :patch, ink, stroke: [at], reach })
+    :eye => :sketching(Sketch { tile, shape: :eye, ink, stroke: [at], reach })
+    :erase => {
+      (floor, details) = (design.tiling.floor, design.creature(tile.role).details)
+      :erasing(
+        tile.role,
+        try topmost(floor, details, unplaced(floor, tile.pair, [at])[0], reach / 2.0),
+      )
+    }
     :move => none
   }
 }
@@ -31,6 +51,8 @@ pub fn Gesture.follow(edit self, design: Design, at: Vector, reach: F64) {
         return
       }
     }
+    :sketching(sketch) => extend(edit sketch.stroke, at, reach)
+    :erasing(_, _) => {}
   }
 }
 
@@ -41,10 +63,29 @@ fn extend(edit stroke: List<Vector>, at: Vector, reach: F64) {
 
 // The design to show while the gesture goes on.
 pub fn Gesture.preview(self, design: Design) -> Design {
+  var shown = copy design
   match self {
-    :redrawing(_) => design
-    :pulling(_, sound, _) => Design { ..design, tiling: sound }
+    :redrawing(_) => {}
+    :pulling(_, sound, _) => shown.tiling = sound
+    :sketching(sketch) => if sketch.detail(design.tiling.floor) is some(detail) {
+      shown.creature(sketch.tile.role).details.push(detail)
+    }
+    :erasing(role, index) => _ = shown.creature(role).details.remove(index)
   }
+
+  shown
+}
+
+// Returns none for a patch that has no inside yet.
+fn Sketch.detail(self, floor: Floor) -> Detail? {
+  path = if @shape == :eye and @stroke.size > 1 {
+    [@stroke[0], @stroke[@stroke.size - 1]].list()
+  } else {
+    line.simplified(line.steadied(@stroke, @reach), @reach / 60.0)
+  }
+
+  if @shape == :patch and path.size < 3 { return none }
+  Detail { shape: @shape, ink: @ink, points: unplaced(floor, @tile.pair, path) }
 }
 
 // The design once the gesture is let go, and what there is to say about it.
@@ -57,6 +98,7 @@ pub fn Gesture.finish(self, design: Design, reach: F64) -> (Design, Report?) {
     :pulling(_, sound, blocked_by) if sound == design.tiling =>
       (design, blocked_by.map(it => Report.collided(it)))
     :pulling(_, sound, _) => (@preview(design), trade(design.tiling, sound))
+    :sketching(_) | :erasing(_, _) => (@preview(design), none)
   }
 }
 
@@ -65,5 +107,6 @@ pub fn Gesture.forecast(self, design: Design, reach: F64) -> Report? {
   match self {
     :redrawing(stroke) => try_stroke(design.tiling, stroke, reach).1
     :pulling(_, _, blocked_by) => blocked_by.map(it => Report.collided(it))
+    :sketching(_) | :erasing(_, _) => none
   }
 }

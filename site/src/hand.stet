@@ -3,6 +3,7 @@ import extra/gestures
 
 import ./camera
 import ./design { Design }
+import ./detail { Ink }
 import ./gesture { Gesture }
 import ./report { Report }
 import ./studio
@@ -15,6 +16,7 @@ data Held { pointer: Int, revision: Int, gesture: Gesture }
 data Filed { revision: Int, report: Report }
 
 pub var tool = Tool.edge
+pub var ink = Ink.black
 
 // Where the pointer is, while it's over the stage.
 pub var position: Vector? = none
@@ -36,6 +38,8 @@ pub fn choose(tool: Tool) {
   @tool = tool
 }
 
+pub fn dip(ink: Ink) { @ink = ink }
+
 // A second finger, or any button but the main one, moves the page whatever the tool is.
 pub fn press(event: PointerEvent) {
   cancel()
@@ -43,7 +47,8 @@ pub fn press(event: PointerEvent) {
   @is_panning = true
   if event.button != 0 or @pointers.count() > 1 { return }
 
-  begun = Gesture.begin(@tool, studio.design, camera.position_of(event), camera.reach) else return
+  begun =
+    Gesture.begin(@tool, @ink, studio.design, camera.position_of(event), camera.reach) else return
   @held = Held { pointer: event.id, revision: studio.revision, gesture: begun }
   @is_panning = false
 }

@@ -11,9 +11,9 @@ test "a beak on one creature is a notch in the other, all over the page" {
   expect shares(tab) == ["50.0%", "50.0%"]
   draw(tab, beak)
 
-  expect path_at(tab, "#pair .body.first")
+  expect path_at(tab, ".tiles .body.first")
     == "M0.0,0.0 400.0,0.0 600.0,-700.0 1200.0,0.0 2000.0,0.0 2000.0,2000.0 0.0,2000.0Z"
-  expect path_at(tab, "#pair .body.second")
+  expect path_at(tab, ".tiles .body.second")
     == "M2000.0,0.0 2800.0,0.0 3400.0,700.0 3600.0,0.0 4000.0,0.0 4000.0,2000.0 2000.0,2000.0Z"
 
   expect has_pair(tab, 0, 0) and has_pair(tab, -4000, 0) and has_pair(tab, 0, 0, is_turned: true)
@@ -45,12 +45,12 @@ test "the tied edges light up, and the page says when a stroke is ready to let g
 
 test "a stroke that crosses an outline is refused, with the crossing ringed" {
   tab = open_squares()
-  before = path_at(tab, "#pair .body.first")
+  before = path_at(tab, ".tiles .body.first")
   draw(tab, [(400, 0), (1400, -1000), (600, -1000), (1600, 0)])
   expect caption(tab) == "Refused: Day’s outline would cross itself where it’s ringed."
   expect tab.attribute(css(".collision circle"), "cx") == "1000"
   expect tab.attribute(css(".collision circle"), "cy") == "-600"
-  expect path_at(tab, "#pair .body.first") == before
+  expect path_at(tab, ".tiles .body.first") == before
 
   draw(tab, [(500, 0), (500, -2400), (900, -2400), (900, 0)])
   expect caption(tab) == "Refused: Night’s outline would cross itself where it’s ringed."
@@ -130,10 +130,10 @@ test "a pull stops short of a collision, and shows it" {
 test "Escape lets a pulled edge spring back, and a click on an edge changes nothing" {
   tab = open_squares()
   tab.click("Pull")
-  plain = path_at(tab, "#pair .body.first")
+  plain = path_at(tab, ".tiles .body.first")
   begin(tab, [(1000, 0), (1000, -500)])
   tab.press("escape")
   tab.pointer_up()
   draw(tab, [(1000, 50)])
-  expect path_at(tab, "#pair .body.first") == plain
+  expect path_at(tab, ".tiles .body.first") == plain
 }

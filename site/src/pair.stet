@@ -33,7 +33,7 @@ view Portrait(role: Role) {
 
   <div class="portrait">
     <svg viewBox={svg.view_box(@frame)} aria-hidden="true">
-      <Body design={hand.shown} role={role}/>
+      <Body number={1} design={hand.shown} role={role}/>
     </svg>
     {hand.shown.name(role)}
   </div>

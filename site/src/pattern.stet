@@ -1,5 +1,6 @@
 // Draws a design. The pair is drawn once, and every tile on the page is a use of that one drawing.
 import ./design { Design }
+import ./detail { Mark, line_width, marks }
 import ./floor { Floor }
 import ./layout { pairs_over }
 import ./motion { Motion }
@@ -7,10 +8,12 @@ import ./svg
 import ./tiling { Role }
 import ./vector { Bounds, Vector }
 
-// `id` has to be unique on the page.
-pub view Pattern(id: HtmlName, design: Design, pairs: [Motion]) {
-  <Repeated id={id} floor={design.tiling.floor} pairs={pairs}>
-    for role in Role.all { <Body design={design} role={role}/> }
+// `number` goes into the drawing's ids, so no two drawings on the page may have the same one.
+pub view Pattern(number: Int, design: Design, pairs: [Motion]) {
+  <Repeated id="pair-{number}" floor={design.tiling.floor} pairs={pairs}>
+    for role in Role.all {
+      <Body number={number} design={design} role={role}/>
+    }
   </Repeated>
 }
 
@@ -20,16 +23,35 @@ pub view Repeated(id: HtmlName, floor: Floor, pairs: [Motion], children: view())
   for pair in pairs key pair { <use href="#{id}" transform={svg.transform(floor, pair)}/> }
 }
 
-pub view Body(design: Design, role: Role) {
+// One creature. Its details are cut off at its outline, so they never stray onto a neighbor.
+pub view Body(number: Int, design: Design, role: Role) {
   live outline = svg.outline_path(design.tiling, role)
+  live creature = design.creature(role)
 
-  <path class="body {role.name}" d={@outline} fill="{design.creature(role).color}"/>
+  <clipPath id="clip-{number}-{Int(role)}"><path d={@outline}/></clipPath>
+  <path class="body {role.name}" d={@outline} fill="{@creature.color}"/>
+  <g
+    class="details {role.name}"
+    clip-path="url(#clip-{number}-{Int(role)})"
+    stroke-width={line_width}
+  >
+    for i, mark in marks(design.tiling.floor, @creature.details) key i { <Coat mark={mark}/> }
+  </g>
+  <path class="outline" d={@outline}/>
+}
+
+view Coat(mark: Mark) {
+  if mark.is_filled {
+    <path d={mark.path} fill="{mark.ink.color}" fill-opacity={mark.ink.opacity}/>
+  } else {
+    <path d={mark.path} fill="none" stroke="{mark.ink.color}" stroke-opacity={mark.ink.opacity}/>
+  }
 }
 
 const swatch = Bounds { low: Vector(-4000.0, -3000.0), high: Vector(4000.0, 3000.0) }
 
-pub view Thumbnail(id: HtmlName, design: Design) {
+pub view Thumbnail(number: Int, design: Design) {
   <svg viewBox={svg.view_box(swatch)} aria-hidden="true">
-    <Pattern id={id} design={design} pairs={pairs_over(design.tiling, swatch)}/>
+    <Pattern number={number} design={design} pairs={pairs_over(design.tiling, swatch)}/>
   </svg>
 }

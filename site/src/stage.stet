@@ -27,7 +27,7 @@ pub view Stage() {
     on.contextmenu.prevent={}
     on.keydown={camera.follow_key(event)}
   >
-    <g class="tiles"><Pattern id="pair" design={hand.shown} pairs={@pairs}/></g>
+    <g class="tiles"><Pattern number={0} design={hand.shown} pairs={@pairs}/></g>
     <g class="guides"><Guides pairs={@pairs}/></g>
   </svg>
 }

@@ -15,6 +15,11 @@ pub fn closed_path(points: [Vector]) -> Text { open_path(points) + "Z" }
 // Each point is a line of no length, which a round cap turns into a dot.
 pub fn dots(points: [Vector]) -> Text { points.map(point => open_path([point]) + "h0").join("") }
 
+pub fn circle(middle: Vector, radius: F64) -> Text {
+  (r, across) = (radius.to_fixed(1), (2.0 * radius).to_fixed(1))
+  open_path([middle - Vector(radius, 0.0)]) + "a{r},{r} 0 1 0 {across},0a{r},{r} 0 1 0 -{across},0Z"
+}
+
 pub fn outline_path(tiling: Tiling, role: Role) -> Text {
   closed_path(placed(tiling.floor, Motion {}, ring(tiling, role)))
 }

@@ -2,6 +2,7 @@
 import icons { Icon }
 
 import ./camera
+import ./detail { Ink }
 import ./hand
 import ./studio
 import ./tools { Tool }
@@ -16,6 +17,7 @@ pub view Toolbar() {
         </button>
       }
     </div>
+    if hand.tool.uses_ink() { <Inks/> }
   </div>
   <div class="tray view-tray">
     <Action label="Undo" disabled={not studio.can_undo} on.click={studio.undo()}>
@@ -33,6 +35,22 @@ pub view Toolbar() {
   </div>
 }
 
+view Inks() {
+  <div class="tray" role="group" aria-label="Inks">
+    for ink in Ink.all {
+      <button
+        class="plain ink"
+        aria-label={ink.label}
+        data-tip={ink.label}
+        aria-pressed={hand.ink == ink}
+        on.click={hand.dip(ink)}
+      >
+        <i style.background-color="{ink.color}" style.opacity="{ink.opacity}"></i>
+      </button>
+    }
+  </div>
+}
+
 view Action(label: Str, children: view(), ...button) {
   <button class="ghost icon" aria-label={label} data-tip={label} ...>children()</button>
 }
@@ -41,6 +59,10 @@ view ToolIcon(tool: Tool) {
   match tool {
     :edge => <Icon name={icons.pen_tool}/>
     :pull => <Icon name={icons.spline}/>
+    :line => <Icon name={icons.pencil}/>
+    :patch => <Icon name={icons.paintbrush}/>
+    :eye => <Icon name={icons.eye}/>
+    :erase => <Icon name={icons.eraser}/>
     :move => <Icon name={icons.move}/>
   }
 }

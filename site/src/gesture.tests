@@ -1,0 +1,72 @@
+import test_tabs { BrowserTab, css }
+
+import ./driver { begin, draw, open_squares, path_at, shares }
+
+with test_tabs
+
+fn mark_counts(tab: BrowserTab) -> (Int, Int) {
+  (tab.count(css(".tiles .details.first path")), tab.count(css(".tiles .details.second path")))
+}
+
+test "a line that's drawn in any tile goes to every creature of that kind" {
+  tab = open_squares()
+  tab.click("Line")
+  tab.click("Gold")
+
+  // This tile is the first creature, upside down.
+  draw(tab, [(-300, -500), (-1200, -900)])
+  expect mark_counts(tab) == (1, 0)
+  expect path_at(tab, ".tiles .details.first path") == "M300.0,500.0 1200.0,900.0h0"
+  expect tab.attribute(css(".tiles .details.first path"), "stroke") == "#f4b43cff"
+  expect tab.count(css(".portrait .details.first path")) == 1
+}
+
+test "a detail that runs over an edge is cut off there, and doesn't change the edge" {
+  tab = open_squares()
+  tab.click("Patch")
+  draw(tab, [(2500, 500), (1500, 500), (1500, 1500), (2500, 1500)])
+  expect mark_counts(tab) == (0, 1) and shares(tab) == ["50.0%", "50.0%"]
+  expect tab.attribute(css(".tiles .details.second"), "clip-path") == "url(#clip-0-1)"
+  expect path_at(tab, "#clip-0-1 path") == path_at(tab, ".tiles .body.second")
+}
+
+test "a click makes no patch, and leaves nothing to undo" {
+  tab = open_squares()
+  tab.click("Eye")
+  draw(tab, [(500, 500)])
+  tab.click("Patch")
+  draw(tab, [(1500, 500)])
+  expect mark_counts(tab) == (4, 0)
+  tab.click("Undo")
+  expect mark_counts(tab) == (0, 0)
+}
+
+test "an eye is as big as it's dragged" {
+  tab = open_squares()
+  tab.click("Eye")
+  draw(tab, [(500, 500), (900, 500), (500, 700)])
+  expect path_at(tab, ".tiles .details.first path:first-child").starts_with("M300.0,500.0a200.0,")
+}
+
+test "erasing in any tile takes off just the detail that's on top" {
+  tab = open_squares()
+  tab.click("Eye")
+  draw(tab, [(500, 500)])
+  tab.click("Line")
+  draw(tab, [(200, 500), (1500, 500)])
+  tab.click("Erase")
+  draw(tab, [(-500, -1500)])
+  expect mark_counts(tab) == (5, 0)
+  draw(tab, [(-500, -500)])
+  expect mark_counts(tab) == (1, 0)
+}
+
+test "a line shows while it's drawn, and Escape takes it away" {
+  tab = open_squares()
+  tab.click("Line")
+  begin(tab, [(300, 500), (1200, 900)])
+  expect mark_counts(tab) == (1, 0)
+  tab.press("escape")
+  tab.pointer_up()
+  expect mark_counts(tab) == (0, 0)
+}
