@@ -97,8 +97,10 @@ button.ink[aria-pressed="true"] { box-shadow: 0 0 0 2px var(--paper), 0 0 0 4px 
 /* The two creatures */
 
 .pair { display: grid; grid-template-columns: repeat(2, minmax(0, 1fr)); gap: 0.5rem 0.75rem; }
-.portrait { display: grid; gap: 0.4rem; }
-.portrait > svg { width: 100%; height: 6.25rem; }
+.portrait { display: grid; grid-template-columns: 2rem minmax(0, 1fr); gap: 0.35rem; }
+.portrait input { width: 100%; height: 2rem; min-height: 0; padding-inline: 0.5rem; }
+.portrait input[type="color"] { padding: 0.15rem; }
+.portrait > svg { grid-column: 1 / -1; width: 100%; height: 6.25rem; }
 .balance { grid-column: 1 / -1; display: grid; grid-template-columns: auto 1fr auto; align-items: center; gap: 0.5rem; }
 .share { font-size: 0.8rem; font-variant-numeric: tabular-nums; }
 .bar { grid-area: 1 / 2; display: flex; gap: 1.5px; height: 0.8rem; overflow: hidden; background: var(--ink); border: 1.5px solid var(--ink); border-radius: 1rem; }

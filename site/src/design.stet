@@ -1,13 +1,18 @@
 // All that a person has made: the tiling, and the two creatures who live in it.
 import colors { Color }
+import json { Json }
 
 import ./detail { Detail }
 import ./floor { Floor }
 import ./tiling { Role, Tiling }
 
-pub data Creature { name: Text, color: Color, details: List<Detail> = [] }
+pub const longest_name = 20
 
-pub data Design { tiling: Tiling, first: Creature, second: Creature }
+pub type Name = Text where it.char_count() <= longest_name
+
+pub data Creature { name: Name, color: Color, details: List<Detail> = [] }
+
+pub data Design is Json { tiling: Tiling, first: Creature, second: Creature }
 
 pub fn Design.plain(floor: Floor) -> Design {
   Design {
@@ -21,4 +26,10 @@ pub fn Design.creature(self, role: Role) -> edit Creature {
   if role == :first { @first } else { @second }
 }
 
-pub fn Design.name(self, role: Role) -> Text { @creature(role).name }
+// What to call a creature, even if its name has been rubbed out.
+pub fn Design.name(self, role: Role) -> Text {
+  name = @creature(role).name.trim()
+  if name.is_empty() { "The {role.name}" } else { name }
+}
+
+pub fn Design.title(self) -> Text { "{@name(:first)} & {@name(:second)}" }

@@ -25,8 +25,10 @@ pub table Ink | label: Str  | color: Color                 | opacity: F64 {
 // These are in the order that they're painted in, so that a patch never hides a line or an eye.
 pub type Shape = patch | line | eye
 
-// An eye's first point is its middle, and its last is on its rim.
-pub data Detail { shape: Shape, ink: Ink, points: List<Point> } where points.size > 0
+// An eye's first point is its middle, and its last is on its rim. The limit is far beyond any
+// stroke, and only keeps a damaged file from overflowing the arithmetic.
+pub data Detail { shape: Shape, ink: Ink, points: List<Point> }
+  where points.size > 0 and points.all(point => point.is_within(100_000_000))
 
 pub const line_width = 28.0
 

@@ -5,6 +5,10 @@ pub data Point is Json { x: Int, y: Int }
 
 pub fn Point.new(x: Int, y: Int) -> Point { Point { x, y } }
 
+pub fn Point.is_within(self, limit: Size) -> Bool {
+  -limit <= @x <= limit and -limit <= @y <= limit
+}
+
 pub data Segment { from: Point, to: Point }
 
 // Twice the area of the triangle that this segment makes with `point`. Its sign says which side the

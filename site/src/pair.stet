@@ -1,12 +1,16 @@
 // The two creatures by themselves, with the share of the page that each one has.
+import colors
 import ./layout { placed, ring }
 import ./motion { Motion }
 import ./pattern { Body }
 import ./report { percent }
+
+import ./design { longest_name }
 import ./hand
+import ./studio
 import ./svg
 import ./tiling { Role }
-import ./vector { Bounds }
+import ./vector { Bounds, Vector }
 
 pub view Pair() {
   <section class="pair" aria-label="The two creatures">
@@ -27,14 +31,36 @@ pub view Pair() {
   </section>
 }
 
+fn extent(role: Role) -> Bounds {
+  tiling = hand.shown.tiling
+  Bounds.around(placed(tiling.floor, Motion {}, ring(tiling, role)))
+}
+
+// Both portraits have a frame of this size, so that the creatures are at one scale.
+live frame = Bounds.around(Role.all.map(role => extent(role).size())).high + 100.0
+
 view Portrait(role: Role) {
-  live tiling = hand.shown.tiling
-  live frame = Bounds.around(placed(@tiling.floor, Motion {}, ring(@tiling, role))).grown(80.0)
+  live middle = extent(role).middle()
+  live creature = studio.design.creature(role)
 
   <div class="portrait">
-    <svg viewBox={svg.view_box(@frame)} aria-hidden="true">
+    <svg
+      viewBox={svg.view_box(Bounds { low: @middle - @frame / 2.0, high: @middle + @frame / 2.0 })}
+      aria-hidden="true"
+    >
       <Body number={1} design={hand.shown} role={role}/>
     </svg>
-    {hand.shown.name(role)}
+    <input
+      type="color"
+      aria-label="Color of the {role.name} creature"
+      value={svg.hex(@creature.color)}
+      on.input={studio.recolor(role, colors.parse(value) else return)}
+    />
+    <input
+      aria-label="Name of the {role.name} creature"
+      maxlength={longest_name}
+      value={@creature.name[..]}
+      on.input={studio.rename(role, value)}
+    />
   </div>
 }

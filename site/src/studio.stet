@@ -1,13 +1,23 @@
-// The design that's open, and its history.
+// The design that's open, and its history. It's kept in the browser at every change.
+import colors { Color }
+import storage
 import extra/undo { History }
 
-import ./design { Design }
+import ./design { Design, Name }
+import ./tiling { Role }
 
-pub var design = Design.plain(:slide)
+live saved = storage.slot("design", Design.plain(:slide), on.outside_change: adopt())
+
+pub var design = @saved.value
 var history = History<Design>.new(max_steps: 200)
 
 // This goes up at every change, so that work which began on an earlier design can be dropped.
 pub var revision = 0
+
+// A run of changes to one setting, such as the letters of a name, is one step to undo.
+type Setting = name(Role) | color(Role)
+
+var last_setting: Setting? = none
 
 pub live can_undo = @history.can_undo()
 pub live can_redo = @history.can_redo()
@@ -19,6 +29,22 @@ pub fn change_to(take design: Design) {
   changed()
 }
 
+pub fn rename(role: Role, text: Str) {
+  name = Name.of(text) else return
+  adjust(:name(role), it => it.creature(role).name = name)
+}
+
+pub fn recolor(role: Role, color: Color) {
+  adjust(:color(role), it => it.creature(role).color = color)
+}
+
+fn adjust(setting: Setting, change: fn(edit Design)) {
+  if @last_setting != setting { @history.record(@design) }
+  change(edit @design)
+  changed()
+  @last_setting = setting
+}
+
 pub fn undo() {
   if @history.undo(edit @design) { changed() }
 }
@@ -27,4 +53,16 @@ pub fn redo() {
   if @history.redo(edit @design) { changed() }
 }
 
-fn changed() { @revision += 1 }
+fn changed() {
+  @revision += 1
+  @last_setting = none
+  @saved.set(@design)
+}
+
+// Another tab has changed the design. The history goes, or Undo would erase that tab's work.
+fn adopt() {
+  @design = @saved.value
+  @history.clear()
+  @revision += 1
+  @last_setting = none
+}

@@ -1,4 +1,7 @@
 // Shapes and motions as SVG spells them, for both the page and the files that it saves.
+import codec
+import colors { Color }
+
 import ./floor { Floor }
 import ./geometry { Point }
 import ./layout { placed, ring }
@@ -23,6 +26,9 @@ pub fn circle(middle: Vector, radius: F64) -> Text {
 pub fn outline_path(tiling: Tiling, role: Role) -> Text {
   closed_path(placed(tiling.floor, Motion {}, ring(tiling, role)))
 }
+
+// As "#rrggbb", which a color field needs, and which every drawing program can read.
+pub fn hex(color: Color) -> Text { "#" + codec.hex([color.red(), color.green(), color.blue()]) }
 
 pub fn view_box(bounds: Bounds) -> Text {
   [bounds.low.x, bounds.low.y, bounds.size().x, bounds.size().y].map(n => n.to_fixed(1)).join(" ")

@@ -1,5 +1,7 @@
 // A floor with its edges redrawn. Both outlines are made from the same few edges, so no copy of an
 // edge can differ from another. The claims on Tiling are the page's rules.
+import json { Json }
+
 import ./edge { carry, has_one_side, is_tied, joined, points, runs_between }
 import ./floor { Floor, Plan, chord }
 import ./geometry { Point, Segment }
@@ -125,4 +127,25 @@ pub fn Tiling.share(self, role: Role) -> Int {
   (first, second) = (@double_area(:first), @double_area(:second))
   rounded = (2000 * first + first + second) / (2 * (first + second))
   if role == :first { rounded } else { 1000 - rounded }
+}
+
+// A tiling is saved as just its paths, so whatever is read back has to pass the same rules as a
+// stroke does.
+pub data SavedTiling is Json { floor: Floor, paths: List<List<Point>> }
+
+// This is 30 tiles. A file with a longer limb could ask for more tiles than a page can draw.
+const farthest_saved = 60_000
+
+pub Tiling is StandIn {
+  fn stand_in(self) -> SavedTiling { SavedTiling { floor: @floor, paths: @paths() } }
+
+  rejection = "must be two outlines that fit together"
+
+  fn from_stand_in(take saved: SavedTiling) -> Tiling? {
+    if not saved.paths.all(path => path.all(point => point.is_within(farthest_saved))) {
+      return none
+    }
+
+    Tiling(saved.floor, saved.paths) catch _ { none }
+  }
 }

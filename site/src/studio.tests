@@ -1,0 +1,58 @@
+import test_tabs { css, open_tab }
+
+import ./driver { beak, begin, caption, draw, open_squares, path_at, shares }
+
+with test_tabs
+
+const first_name = "Name of the first creature"
+
+test "a creature's name and color are its own, and the page uses them" {
+  tab = open_squares()
+  tab.type(first_name, "Heron")
+  tab.type("Name of the second creature", " ")
+  tab.type("Color of the second creature", "#aa3300")
+  draw(tab, beak)
+  expect caption(tab) == "Heron gained 3.5% of the page, and The second gave up exactly that."
+  expect tab.attribute(css(".tiles .body.second"), "fill") == "#aa3300ff"
+  expect tab.attribute(css(".tiles .body.first"), "fill") == "#f6e3bdff"
+}
+
+test "typing a name is one step to undo" {
+  tab = open_squares()
+  draw(tab, beak)
+  for typed in ["H", "He", "Hen"] { tab.type(first_name, typed) }
+  tab.click("Undo")
+  expect tab.value(first_name) == "Day" and shares(tab) == ["53.5%", "46.5%"]
+}
+
+test "the design is still there after a reload, as it was last undone" {
+  tab = open_squares()
+  draw(tab, beak)
+  tab.type(first_name, "Heron")
+  tab.click("Eye")
+  draw(tab, [(500, 500)])
+  draw(tab, [(1500, 500)])
+  tab.click("Undo")
+  outline = path_at(tab, ".tiles .body.second")
+
+  tab.reload()
+  expect path_at(tab, ".tiles .body.second") == outline
+  expect tab.value(first_name) == "Heron" and tab.count(css(".tiles .details path")) == 4
+}
+
+test "a change in another tab replaces the design, and ends the stroke and the history here" {
+  tab = open_squares()
+  other = open_tab("/")
+  begin(tab, beak)
+  other.click("Quarter turn")
+  tab.pointer_up()
+  expect path_at(tab, ".tiles .body.first") == "M0.0,0.0 3000.0,0.0 3000.0,3000.0Z"
+  expect tab.is_disabled("Undo")
+}
+
+test "drawing goes on when the browser has no room to keep it" {
+  tab = open_squares()
+  tab.set_storage_full(true)
+  draw(tab, beak)
+  expect shares(tab) == ["53.5%", "46.5%"]
+}
