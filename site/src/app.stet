@@ -1,7 +1,8 @@
 // The page: a stage to draw on, and a panel beside it.
+import widgets/toasts { ToastList }
 import widgets/tooltips { Tooltips }
 
-import ./gallery
+import ./gallery { Gallery }
 import ./hand
 import ./pair { Pair }
 import ./stage { Stage, Status }
@@ -14,7 +15,8 @@ view Page() {
       <p>"Redraw one, and its partner gives up exactly that space."</p>
     </header>
     <main><Stage/><Toolbar/><Status/></main>
-    <aside><Pair/><gallery.Floors/></aside>
+    <aside><Pair/><Gallery/></aside>
+    <ToastList/>
     <Tooltips/>
   </div>
 }

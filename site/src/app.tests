@@ -1,5 +1,7 @@
 import test_tabs { css, open_tab }
 
+import ./driver { beak, draw, open_squares }
+
 with test_tabs
 
 test "choosing a floor lays its two shapes" {
@@ -8,4 +10,20 @@ test "choosing a floor lays its two shapes" {
   expect tab.attribute(css(".tiles .body.first"), "d") == "M0.0,0.0 3000.0,0.0 3000.0,3000.0Z"
   expect tab.attribute(css(".tiles .body.second"), "d") == "M0.0,0.0 3000.0,3000.0 0.0,3000.0Z"
   expect tab.texts(css(".choices [aria-pressed=true]")) == ["Quarter turn"]
+}
+
+test "the page opens on a finished pair, and offers others" {
+  tab = open_tab("/")
+  expect tab.value("Name of the first creature") == "Bird" and tab.is_disabled("Undo")
+  tab.click("Fox & Elephant")
+  expect tab.value("Name of the second creature") == "Elephant"
+  expect tab.texts(css(".choices [aria-pressed=true]")) == ["Third turn"]
+}
+
+test "starting again says how to get one's own work back" {
+  tab = open_squares()
+  expect tab.count(css(".toast")) == 0
+  draw(tab, beak)
+  tab.click("Flip")
+  expect tab.is_visible("Undo brings back Day & Night, until you leave this page.")
 }

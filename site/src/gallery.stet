@@ -1,10 +1,11 @@
 // The designs that a person can start from.
 import ./design { Design }
+import ./examples
 import ./floor { Floor }
 import ./pattern { Thumbnail }
 import ./studio
 
-pub view Floors() {
+pub view Gallery() {
   <section>
     <h2>"Start from a plain floor"</h2>
     <div class="choices">
@@ -13,10 +14,21 @@ pub view Floors() {
           class="plain"
           aria-pressed={studio.design.tiling.floor == floor}
           data-tip={floor.summary}
-          on.click={studio.change_to(Design.plain(floor))}
+          on.click={studio.start_from(Design.plain(floor))}
         >
-          <Thumbnail number={10 + Int(floor)} design={Design.plain(floor)}/>
+          <Thumbnail number={10 + Int(floor)} design={examples.flagged(floor)}/>
           {floor.title}
+        </button>
+      }
+    </div>
+  </section>
+  <section>
+    <h2>"Or from a finished pair"</h2>
+    <div class="choices">
+      for i, example in examples.all key i {
+        <button class="plain" on.click={studio.start_from(example)}>
+          <Thumbnail number={100 + i} design={example}/>
+          {example.title()}
         </button>
       }
     </div>

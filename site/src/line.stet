@@ -62,18 +62,23 @@ pub fn steadied(line: [Vector], span: F64) -> List<Vector> {
   points
 }
 
-// Leaves out the points that the line can do without, if it may stray by `tolerance`.
+// Leaves out the points that the line can do without, if it may stray by `tolerance`. This is
+// Douglas and Peucker's method, which keeps the farthest points and so doesn't blunt a tip.
 pub fn simplified(line: [Vector], tolerance: F64) -> List<Vector> {
   var kept: List<Vector> = [line[0]], start = 0
-  for end in 2..line.size {
+  var ends: List<Int> = if line.size > 1 { [line.size - 1] } else { [] }
+  while ends.last() is some(end) {
     chord = [line[start], line[end]]
-    if line[start + 1..end].any(point => distance(chord, point) > tolerance) {
-      start = end - 1
-      kept.push(line[start])
+    strays = line[start + 1..end].map(point => distance(chord, point))
+    if strays.max() is some(worst) and worst > tolerance {
+      ends.push(start + 1 + (strays.find(worst) else panic("the largest is among them")))
+    } else {
+      kept.push(line[end])
+      start = end
+      ends.truncate(ends.size - 1)
     }
   }
 
-  if line.size > 1 { kept.push(line[line.size - 1]) }
   kept
 }
 

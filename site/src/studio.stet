@@ -2,11 +2,13 @@
 import colors { Color }
 import storage
 import extra/undo { History }
+import widgets/toasts
 
 import ./design { Design, Name }
+import ./examples
 import ./tiling { Role }
 
-live saved = storage.slot("design", Design.plain(:slide), on.outside_change: adopt())
+live saved = storage.slot("design", examples.all[0], on.outside_change: adopt())
 
 pub var design = @saved.value
 var history = History<Design>.new(max_steps: 200)
@@ -27,6 +29,16 @@ pub fn change_to(take design: Design) {
   if design == @design { return }
   @history.record(replace(edit @design, design))
   changed()
+}
+
+// Replaces the whole design, and says how to get the old one back if it was the person's own.
+pub fn start_from(take design: Design) {
+  is_own = not examples.all.has(@design) and @design != Design.plain(@design.tiling.floor)
+  if is_own and design != @design {
+    toasts.show("Undo brings back {@design.title()}, until you leave this page.")
+  }
+
+  change_to(design)
 }
 
 pub fn rename(role: Role, text: Str) {
