@@ -114,7 +114,17 @@ button.ink[aria-pressed="true"] { box-shadow: 0 0 0 2px var(--paper), 0 0 0 4px 
 .choices [aria-pressed="true"] { font-weight: 600; }
 .choices button[aria-pressed="true"] svg { outline: 2px solid var(--primary); outline-offset: 1px; }
 
+/* Saving */
+
+.saving { display: grid; grid-template-columns: 1fr 1fr; gap: 0.5rem; }
+dialog.preview { display: grid; grid-template-columns: auto 17rem; gap: 1.5rem; width: fit-content; max-width: calc(100vw - 2rem); }
+.preview > img { height: min(78dvh, 46rem); width: auto; max-width: 100%; aspect-ratio: 3 / 4; object-fit: contain; margin: 0; filter: drop-shadow(0 2px 6px #0005); }
+.preview > .stack { display: flex; flex-direction: column; margin: 0; }
+.preview footer { margin-top: auto; }
+
 @media (max-width: 50rem) {
+  dialog.preview { grid-template-columns: minmax(0, 1fr); }
+  .preview > img { height: 40dvh; justify-self: center; }
   .app { grid-template: "header" auto "stage" 72dvh "panel" auto / minmax(0, 1fr); height: auto; }
   .app > header { padding-block: 0.75rem; }
   .app > aside { padding-top: 1rem; }

@@ -5,6 +5,7 @@ import widgets/tooltips { Tooltips }
 import ./gallery { Gallery }
 import ./hand
 import ./pair { Pair }
+import ./saving { SaveButtons }
 import ./stage { Stage, Status }
 import ./toolbar { Toolbar }
 
@@ -15,7 +16,7 @@ view Page() {
       <p>"Redraw one, and its partner gives up exactly that space."</p>
     </header>
     <main><Stage/><Toolbar/><Status/></main>
-    <aside><Pair/><Gallery/></aside>
+    <aside><Pair/><Gallery/><SaveButtons/></aside>
     <ToastList/>
     <Tooltips/>
   </div>
