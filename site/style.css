@@ -35,7 +35,7 @@
   overflow-y: auto;
 }
 
-aside h2 {
+aside > section > h2 {
   margin: 0 0 0.5rem;
   font: 600 0.72rem var(--font-sans);
   letter-spacing: 0.07em;
@@ -117,14 +117,16 @@ button.ink[aria-pressed="true"] { box-shadow: 0 0 0 2px var(--paper), 0 0 0 4px 
 /* Saving */
 
 .saving { display: grid; grid-template-columns: 1fr 1fr; gap: 0.5rem; }
+.saving h2 { grid-column: 1 / -1; margin: 0; }
 dialog.preview { display: grid; grid-template-columns: auto 17rem; gap: 1.5rem; width: fit-content; max-width: calc(100vw - 2rem); }
-.preview > img { height: min(78dvh, 46rem); width: auto; max-width: 100%; aspect-ratio: 3 / 4; object-fit: contain; margin: 0; filter: drop-shadow(0 2px 6px #0005); }
+.sheet { height: min(78dvh, 46rem); width: auto; max-width: 100%; font-family: Palatino, Georgia, serif; fill: var(--ink); stroke-linecap: round; stroke-linejoin: round; margin: 0; background: white; box-shadow: 0 2px 10px #0005; }
+.cut, .rule { fill: none; stroke: var(--ink); }
 .preview > .stack { display: flex; flex-direction: column; margin: 0; }
 .preview footer { margin-top: auto; }
 
 @media (max-width: 50rem) {
   dialog.preview { grid-template-columns: minmax(0, 1fr); }
-  .preview > img { height: 40dvh; justify-self: center; }
+  .sheet { height: 40dvh; justify-self: center; }
   .app { grid-template: "header" auto "stage" 72dvh "panel" auto / minmax(0, 1fr); height: auto; }
   .app > header { padding-block: 0.75rem; }
   .app > aside { padding-top: 1rem; }

@@ -37,16 +37,21 @@ pub fn ring(tiling: Tiling, role: Role) -> List<Point> {
   tiling.outline(role).map(segment => segment.from)
 }
 
+// The bounds of a creature of the original pair.
+pub fn extent(tiling: Tiling, role: Role) -> Bounds {
+  Bounds.around(placed(tiling.floor, Motion {}, ring(tiling, role)))
+}
+
 // Each placing of the two creatures that may reach into `area`.
 pub fn pairs_over(tiling: Tiling, area: Bounds) -> List<Motion> {
   (floor, plan) = (tiling.floor, tiling.floor.plan())
   both = ring(tiling, :first) + ring(tiling, :second)
   var found = List<Motion>()
   for pair in plan.pairs {
-    extent = Bounds.around(placed(floor, pair, both))
+    taken = Bounds.around(placed(floor, pair, both))
 
     // The pair reaches the area if it's slid by any amount within these bounds.
-    slides = Bounds { low: area.low - extent.high, high: area.high - extent.low }.grown(1.0)
+    slides = Bounds { low: area.low - taken.high, high: area.high - taken.low }.grown(1.0)
     for slide in repeats_within(floor, slides) { found.push(pair.shifted(slide.x, slide.y)) }
   }
 

@@ -1,7 +1,6 @@
 // The two creatures by themselves, with the share of the page that each one has.
 import colors
-import ./layout { placed, ring }
-import ./motion { Motion }
+import ./layout { extent }
 import ./pattern { Body }
 import ./report { percent }
 
@@ -31,16 +30,12 @@ pub view Pair() {
   </section>
 }
 
-fn extent(role: Role) -> Bounds {
-  tiling = hand.shown.tiling
-  Bounds.around(placed(tiling.floor, Motion {}, ring(tiling, role)))
-}
-
 // Both portraits have a frame of this size, so that the creatures are at one scale.
-live frame = Bounds.around(Role.all.map(role => extent(role).size())).high + 100.0
+live frame =
+  Bounds.around(Role.all.map(role => extent(hand.shown.tiling, role).size())).high + 100.0
 
 view Portrait(role: Role) {
-  live middle = extent(role).middle()
+  live middle = extent(hand.shown.tiling, role).middle()
   live creature = studio.design.creature(role)
 
   <div class="portrait">

@@ -23,21 +23,26 @@ pub view Repeated(id: HtmlName, floor: Floor, pairs: [Motion], children: view())
   for pair in pairs key pair { <use href="#{id}" transform={svg.transform(floor, pair)}/> }
 }
 
-// One creature. Its details are cut off at its outline, so they never stray onto a neighbor.
 pub view Body(number: Int, design: Design, role: Role) {
+  <Coloring number={number} design={design} role={role}/>
+  <path class="outline" d={svg.outline_path(design.tiling, role)}/>
+}
+
+// A creature's details are cut off at its outline, so that they never stray onto a neighbor.
+pub view Coloring(number: Int, design: Design, role: Role) {
   live outline = svg.outline_path(design.tiling, role)
-  live creature = design.creature(role)
+  live floor = design.tiling.floor
+  live details = design.creature(role).details
 
   <clipPath id="clip-{number}-{Int(role)}"><path d={@outline}/></clipPath>
-  <path class="body {role.name}" d={@outline} fill="{@creature.color}"/>
+  <path class="body {role.name}" d={@outline} fill="{design.creature(role).color}"/>
   <g
     class="details {role.name}"
     clip-path="url(#clip-{number}-{Int(role)})"
     stroke-width={line_width}
   >
-    for i, mark in marks(design.tiling.floor, @creature.details) key i { <Coat mark={mark}/> }
+    for i, mark in marks(@floor, @details) key i { <Coat mark={mark}/> }
   </g>
-  <path class="outline" d={@outline}/>
 }
 
 view Coat(mark: Mark) {

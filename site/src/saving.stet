@@ -3,51 +3,75 @@ import icons { Icon }
 import widgets/dialog { Dialog }
 
 import ./poster { Density, poster }
-import ./sheet { Paper }
+import ./sheet { Paper, Sheet }
+import ./sheet_file
+import ./sheet_view { SheetView }
 import ./studio
+import ./templates { templates }
 
-pub var is_open = false
+table Product | title: Str          | about: Str {
+  poster      | "Poster"            | "It stays sharp at any size. Open it in a browser or a drawing program to print it."
+  templates   | "Cutting templates" | "Print them on card and trace round them, or give the black outlines to a cutting machine."
+}
+
+var previewed: Product? = none
 var paper = Paper.iso
 var density: Density = 8
 
 pub view SaveButtons() {
-  <div class="saving">
-    <button class="primary" on.click={@is_open = true}><Icon name={icons.image}/>"Poster"</button>
-  </div>
-  if @is_open { <Preview/> }
+  <section class="saving">
+    <h2>"Save the pair"</h2>
+    <button class="primary" on.click={@previewed = :poster}>
+      <Icon name={icons.image}/>"Poster"
+    </button>
+    <button on.click={@previewed = :templates}><Icon name={icons.scissors}/>"Templates"</button>
+  </section>
+  if @previewed is some(product) { <Preview product={product}/> }
 }
 
-// The picture is the very file that's downloaded.
-view Preview() {
-  var file: File? = none
-
-  task make_file {
-    restart on @paper, @density, studio.revision
-
-    @file = Files.from_bytes(
-      "{studio.design.title()} poster.svg",
-      "image/svg+xml",
-      poster(studio.design, @paper, @density),
-    )
+fn sheet_for(product: Product) -> Sheet {
+  match product {
+    :poster => poster(studio.design, @paper, @density)
+    :templates => templates(studio.design, @paper)
   }
+}
 
-  <Dialog class="preview" aria-label="Poster" on.close={@is_open = false}>
-    if @file is some(made) { <img file={made} alt="A preview of the file"/> }
+fn download(product: Product) {
+  text = sheet_file.write(studio.design, sheet_for(product))
+  Files.download(
+    Files.from_bytes("{studio.design.title()} {product.name}.svg", "image/svg+xml", text)
+  )
+}
+
+view Preview(product: Product) {
+  <Dialog class="preview" aria-label={product.title} on.close={@previewed = none}>
+    <SheetView design={studio.design} sheet={sheet_for(product)}/>
     <div class="stack">
-      <h2>"Poster"</h2>
-      <label>
-        "Paper"
-        <select value={edit @paper}>
-          for choice in Paper.all { <option value={choice.name}>{choice.label}</option> }
-        </select>
-      </label>
-      <label>"Creatures across" <input type="range" min="3" max="16" value={edit @density}/></label>
+      <h2>{product.title}</h2>
+      <p class="muted">{product.about}</p>
+      <Options product={product}/>
       <footer class="row">
-        <button class="primary" on.click={Files.download(@file else return)}>
+        <button class="primary" autofocus on.click={download(product)}>
           <Icon name={icons.download}/>"Download SVG"
         </button>
-        <button on.click={@is_open = false}>"Close"</button>
+        <button on.click={@previewed = none}>"Close"</button>
       </footer>
     </div>
   </Dialog>
+}
+
+view Options(product: Product) {
+  <label>
+    "Paper"
+    <select value={edit @paper}>
+      for choice in Paper.all {
+        <option value={choice.name}>
+          {if product == :poster { choice.poster_name } else { choice.page_name }}
+        </option>
+      }
+    </select>
+  </label>
+  if product == :poster {
+    <label>"Creatures across" <input type="range" min="3" max="16" value={edit @density}/></label>
+  }
 }

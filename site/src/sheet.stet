@@ -1,47 +1,47 @@
-// What the poster and the templates have in common. Both are SVG files, measured in millimeters.
-import markup
-
-import ./design { Design }
-import ./detail { Mark, line_width, marks }
-import ./svg
+// What goes where on a sheet of paper, in millimeters. Both the file and its preview are drawn from
+// this, since a page can't show an SVG file that it has made.
 import ./tiling { Role }
-import ./vector { Vector }
+import ./vector { Bounds, Vector }
 
-pub table Paper | label: Str | poster: Vector | page: Vector {
-  iso | "A2 poster, A4 templates" | Vector(420.0, 594.0) | Vector(210.0, 297.0)
-  us | "18 × 24 in poster, Letter templates" | Vector(457.2, 609.6) | Vector(215.9, 279.4)
+pub table Paper | poster_name: Str | poster: Vector       | page_name: Str | page: Vector {
+  iso           | "A2"             | Vector(420.0, 594.0) | "A4"           | Vector(210.0, 297.0)
+  us            | "18 × 24 in"     | Vector(457.2, 609.6) | "Letter"       | Vector(215.9, 279.4)
 }
 
-pub fn document(title: Str, size: Vector, content: Html) -> Text {
-  file: Html = """
-    <svg xmlns="http://www.w3.org/2000/svg" xmlns:xlink="http://www.w3.org/1999/xlink"
-      width="{size.x}mm" height="{size.y}mm" viewBox="0 0 {size.x} {size.y}"
-      font-family="Palatino, Georgia, serif" stroke-linecap="round" stroke-linejoin="round">
-    <title>{title}</title>
-    {content}
-    </svg>
-    """
-  file.xml()
+pub data Sheet {
+  size: Vector,
+  // A part of the pattern, in full color.
+  window: Window? = none,
+  // Creatures to cut out, with their colors printed faintly.
+  pieces: List<Piece> = [],
+  rules: List<Rule> = [],
+  labels: List<Label> = [],
 }
 
-// A creature's details, cut off at its outline.
-pub fn details(design: Design, role: Role) -> Html {
-  coats = marks(design.tiling.floor, design.creature(role).details).map(coat)
-  """
-    <clipPath id="inside-{Int(role)}"><path d="{svg.outline_path(design.tiling, role)}"/></clipPath>
-    <g clip-path="url(#inside-{Int(role)})" stroke-width="{line_width}">{coats}</g>
-    """
+// `frame` is on the sheet, and `area` is in the pattern.
+pub data Window { frame: Bounds, area: Bounds }
+
+// `scale` is in millimeters to a unit of the pattern.
+pub data Piece { role: Role, scale: F64, origin: Vector, outline: List<Vector> }
+
+pub data Rule { path: Text, width: F64 }
+
+// `at` is on the baseline.
+pub data Label {
+  words: Text,
+  at: Vector,
+  size: F64,
+  is_centered: Bool = false,
+  is_italic: Bool = false,
 }
 
-fn coat(mark: Mark) -> Html {
-  (color, opacity) = (svg.hex(mark.ink.color), mark.ink.opacity)
-  if mark.is_filled {
-    """
-      <path d="{mark.path}" fill="{color}" fill-opacity="{opacity}"/>
-      """
-  } else {
-    """
-      <path d="{mark.path}" fill="none" stroke="{color}" stroke-opacity="{opacity}"/>
-      """
-  }
+pub fn Label.anchor(self) -> Literal {
+  if @is_centered { "middle" } else { "start" }
 }
+
+pub fn Label.style(self) -> Literal {
+  if @is_italic { "italic" } else { "normal" }
+}
+
+pub const faintness = 0.3
+pub const cut_width = 0.25

@@ -9,11 +9,13 @@ import ./motion { Motion }
 import ./tiling { Role, Tiling }
 import ./vector { Bounds, Vector }
 
-pub fn open_path(points: [Vector]) -> Text {
-  "M" + points.map(point => "{point.x.to_fixed(1)},{point.y.to_fixed(1)}").join(" ")
+pub fn open_path(points: [Vector], places: Size = 1) -> Text {
+  "M" + points.map(point => "{point.x.to_fixed(places)},{point.y.to_fixed(places)}").join(" ")
 }
 
-pub fn closed_path(points: [Vector]) -> Text { open_path(points) + "Z" }
+pub fn closed_path(points: [Vector], places: Size = 1) -> Text {
+  open_path(points, places: places) + "Z"
+}
 
 // Each point is a line of no length, which a round cap turns into a dot.
 pub fn dots(points: [Vector]) -> Text { points.map(point => open_path([point]) + "h0").join("") }

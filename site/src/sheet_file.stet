@@ -1,0 +1,101 @@
+// Writes a sheet as an SVG file.
+import markup
+
+import ./design { Design }
+import ./detail { Mark, line_width, marks }
+import ./layout { pairs_over }
+import ./sheet { Label, Piece, Rule, Sheet, Window, cut_width, faintness }
+import ./svg
+import ./tiling { Role }
+
+// The lines to cut are a group of their own, so that they're easy to pick out for a machine.
+pub fn write(design: Design, sheet: Sheet) -> Text {
+  tiles: Html = if sheet.window is some(window) { pattern(design, window) } else { "" }
+  file: Html = """
+    <svg xmlns="http://www.w3.org/2000/svg" xmlns:xlink="http://www.w3.org/1999/xlink"
+      width="{sheet.size.x}mm" height="{sheet.size.y}mm" viewBox="0 0 {sheet.size.x} {sheet.size.y}"
+      font-family="Palatino, Georgia, serif" stroke-linecap="round" stroke-linejoin="round">
+    <title>{design.title()}</title>
+    <g id="print" fill="#1f2233">
+    {tiles}{sheet.pieces.map(piece => faint_coloring(design, piece))}
+    {sheet.rules.map(rule)}{sheet.labels.map(label)}
+    </g>
+    <g id="cut" fill="none" stroke="#000000" stroke-width="{cut_width}">{sheet.pieces.map(cut)}</g>
+    </svg>
+    """
+  file.xml()
+}
+
+fn pattern(design: Design, window: Window) -> Html {
+  (at, size) = (window.frame.low, window.frame.size())
+  pairs = pairs_over(design.tiling, window.area)
+  """
+    <defs><g id="pair">{Role.all.map(role => body(design, role))}</g></defs>
+    <svg x="{at.x}" y="{at.y}" width="{size.x}" height="{size.y}" viewBox="{svg.view_box(window.area)}">
+    {pairs.map(pair => laid(svg.transform(design.tiling.floor, pair)))}
+    </svg>
+    """
+}
+
+// Older drawing programs only know `xlink:href`, and browsers know it too.
+fn laid(transform: Str) -> Html {
+  """
+    <use xlink:href="#pair" transform="{transform}"/>
+    """
+}
+
+fn body(design: Design, role: Role) -> Html {
+  """
+    {coloring(design, role)}
+    <path d="{svg.outline_path(design.tiling, role)}" fill="none" stroke="#1f2233" stroke-width="22"/>
+    """
+}
+
+fn faint_coloring(design: Design, piece: Piece) -> Html {
+  """
+    <g opacity="{faintness}" transform="translate({piece.origin.x} {piece.origin.y}) scale({piece.scale})">
+    {coloring(design, piece.role)}
+    </g>
+    """
+}
+
+fn coloring(design: Design, role: Role) -> Html {
+  outline = svg.outline_path(design.tiling, role)
+  coats = marks(design.tiling.floor, design.creature(role).details).map(coat)
+  """
+    <clipPath id="inside-{Int(role)}"><path d="{outline}"/></clipPath>
+    <path d="{outline}" fill="{svg.hex(design.creature(role).color)}"/>
+    <g clip-path="url(#inside-{Int(role)})" stroke-width="{line_width}">{coats}</g>
+    """
+}
+
+fn coat(mark: Mark) -> Html {
+  (color, opacity) = (svg.hex(mark.ink.color), mark.ink.opacity)
+  if mark.is_filled {
+    """
+      <path d="{mark.path}" fill="{color}" fill-opacity="{opacity}"/>
+      """
+  } else {
+    """
+      <path d="{mark.path}" fill="none" stroke="{color}" stroke-opacity="{opacity}"/>
+      """
+  }
+}
+
+fn cut(piece: Piece) -> Html {
+  """
+    <path d="{svg.closed_path(piece.outline, places: 3)}"/>
+    """
+}
+
+fn rule(line: Rule) -> Html {
+  """
+    <path d="{line.path}" fill="none" stroke="#1f2233" stroke-width="{line.width}"/>
+    """
+}
+
+fn label(text: Label) -> Html {
+  """
+    <text x="{text.at.x}" y="{text.at.y}" font-size="{text.size}" text-anchor="{text.anchor()}" font-style="{text.style()}">{text.words}</text>
+    """
+}
