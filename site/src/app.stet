@@ -3,14 +3,14 @@ import widgets/toasts { ToastList }
 import widgets/tooltips { Tooltips }
 
 import ./gallery { Gallery }
-import ./hand
+import ./keys
 import ./pair { Pair }
 import ./saving { SaveButtons }
 import ./stage { Stage, Status }
 import ./toolbar { Toolbar }
 
 view Page() {
-  <div class="app" on.keydown.escape={hand.cancel()}>
+  <div class="app" on.keydown={keys.press(event)}>
     <header>
       <h1>"Two Creatures, " <em>"One Edge"</em></h1>
       <p>"Redraw one, and its partner gives up exactly that space."</p>

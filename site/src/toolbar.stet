@@ -11,7 +11,13 @@ pub view Toolbar() {
   <div class="toolbar">
     <div class="tray" role="group" aria-label="Tools">
       for tool in Tool.all {
-        <button class="ghost tool" aria-pressed={hand.tool == tool} on.click={hand.choose(tool)}>
+        <button
+          class="ghost tool"
+          data-tip={tool.label}
+          data-tip-keys={tool.key()}
+          aria-pressed={hand.tool == tool}
+          on.click={hand.choose(tool)}
+        >
           <ToolIcon tool={tool}/>
           {tool.label}
         </button>

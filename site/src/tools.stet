@@ -11,3 +11,6 @@ pub table Tool | label: Str | reshapes: Bool | hint: Str {
 }
 
 pub fn Tool.uses_ink(self) -> Bool { self is :line | :patch }
+
+// The tools are on the number keys, in the order that they're shown.
+pub fn Tool.key(self) -> Text { "{Int(self) + 1}" }
