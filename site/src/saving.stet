@@ -2,6 +2,7 @@
 import icons { Icon }
 import widgets/dialog { Dialog }
 
+import ./design_file { DesignFileButtons }
 import ./poster { Density, poster }
 import ./sheet { Paper, Sheet }
 import ./sheet_file
@@ -25,6 +26,7 @@ pub view SaveButtons() {
       <Icon name={icons.image}/>"Poster"
     </button>
     <button on.click={@previewed = :templates}><Icon name={icons.scissors}/>"Templates"</button>
+    <DesignFileButtons/>
   </section>
   if @previewed is some(product) { <Preview product={product}/> }
 }
