@@ -63,6 +63,8 @@ aside > section > h2 {
 .stroke { --width: 3.5px; }
 .joins { --width: 11px; --line: var(--glow); }
 .missed { --width: 3px; --line: #ff8a9b; stroke-dasharray: 2 9; }
+.guides #exchange path { fill: var(--glow); }
+.exchange { opacity: 0; animation: glow 1.4s ease-in; }
 .veil { fill: white; opacity: 0.6; }
 .collision .ring { stroke: var(--ink); }
 .collision path.refused { fill: var(--alarm); fill-opacity: 0.2; stroke: var(--alarm); stroke-width: 3; }
@@ -74,6 +76,7 @@ aside > section > h2 {
   .bar i { transition: flex-grow 0.3s; }
 }
 
+@keyframes glow { from { opacity: 0.9; } }
 @keyframes lift { to { opacity: 0.25; } }
 @keyframes close-in { from { scale: 4; opacity: 0; } }
 
@@ -116,7 +119,7 @@ button.ink[aria-pressed="true"] { box-shadow: 0 0 0 2px var(--paper), 0 0 0 4px 
 
 /* Saving */
 
-.saving { display: grid; grid-template-columns: 1fr 1fr; gap: 0.5rem; }
+.saving { margin-top: auto; display: grid; grid-template-columns: 1fr 1fr; gap: 0.5rem; }
 .saving h2 { grid-column: 1 / -1; margin: 0; }
 dialog.preview { display: grid; grid-template-columns: auto 17rem; gap: 1.5rem; width: fit-content; max-width: calc(100vw - 2rem); }
 .sheet { height: min(78dvh, 46rem); width: auto; max-width: 100%; font-family: Palatino, Georgia, serif; fill: var(--ink); stroke-linecap: round; stroke-linejoin: round; margin: 0; background: white; box-shadow: 0 2px 10px #0005; }

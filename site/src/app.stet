@@ -16,7 +16,7 @@ view Page() {
       <p>"Redraw one, and its partner gives up exactly that space."</p>
     </header>
     <main><Stage/><Toolbar/><Status/></main>
-    <aside><Pair/><SaveButtons/><Gallery/></aside>
+    <aside><Pair/><Gallery/><SaveButtons/></aside>
     <ToastList/>
     <Tooltips/>
   </div>

@@ -17,7 +17,7 @@ var offset = Vector(0.0, 0.0)
 // Until a person zooms, the scale suits the stage.
 var chosen_scale: F64? = none
 
-live scale = @chosen_scale else (min(@size.x, @size.y) / 8000.0).clamp(0.065, 0.14)
+live scale = @chosen_scale else (min(@size.x, @size.y) / 10_000.0).clamp(0.06, 0.14)
 live place = Placement { x: @offset.x, y: @offset.y, scale: @scale }
 
 pub live can_zoom_in = @scale < max_scale

@@ -8,9 +8,9 @@ fn view_box(tab: BrowserTab) -> Text { tab.attribute(stage(), "viewBox") else ""
 
 test "zooming in keeps the middle, and a stroke still lands where it's drawn" {
   tab = open_squares()
-  expect view_box(tab) == "-5000.0 -4000.0 10000.0 8000.0"
+  expect view_box(tab) == "-5000.0 -5000.0 10000.0 10000.0"
   tab.click("Zoom in")
-  expect view_box(tab) == "-3571.4 -2857.1 7142.9 5714.3"
+  expect view_box(tab) == "-3571.4 -3571.4 7142.9 7142.9"
   draw(tab, beak)
   expect shares(tab) == ["53.5%", "46.5%"]
 }
@@ -25,7 +25,7 @@ test "there are tiles wherever the page is moved to" {
   tab = open_squares()
   expect not has_pair(tab, 40_000, 0)
   tab.scroll_by(stage(), 4000.0, 0.0)
-  expect view_box(tab) == "35000.0 -4000.0 10000.0 8000.0"
+  expect view_box(tab) == "35000.0 -5000.0 10000.0 10000.0"
   expect has_pair(tab, 40_000, 0) and not has_pair(tab, 0, 0)
   draw(tab, beak.map(((x, y)) => (x + 40_000, y)))
   expect shares(tab) == ["53.5%", "46.5%"]
@@ -35,9 +35,9 @@ test "the Move tool and the arrow keys move the page, and draw nothing" {
   tab = open_squares()
   tab.click("Move")
   draw(tab, [(0, 0), (1000, 500)])
-  expect view_box(tab) == "-6000.0 -4500.0 10000.0 8000.0"
+  expect view_box(tab) == "-6000.0 -5500.0 10000.0 10000.0"
   tab.press_in(stage(), "right")
-  expect view_box(tab) == "-5000.0 -4500.0 10000.0 8000.0"
+  expect view_box(tab) == "-5000.0 -5500.0 10000.0 10000.0"
   expect shares(tab) == ["50.0%", "50.0%"]
 }
 
@@ -69,5 +69,5 @@ test "two fingers pinch to zoom" {
   tab.finger_down(stage(), 0.0, 0.0)
   tab.finger_down(stage(), 1000.0, 0.0, finger: 2)
   tab.finger_move(stage(), 2000.0, 0.0, finger: 2)
-  expect view_box(tab) == "-2500.0 -2000.0 5000.0 4000.0"
+  expect view_box(tab) == "-2500.0 -2500.0 5000.0 5000.0"
 }

@@ -6,7 +6,7 @@ pub fn stage() -> Text { css("#stage") }
 // Opens the page on plain squares, of which the first runs from (0, 0) to (2000, 2000).
 pub fn open_squares() -> BrowserTab {
   tab = open_tab("/")
-  tab.resize(1328, 800)
+  tab.resize(1328, 1000)  // The stage is then 1000 pixels square, and a pixel is 10 units.
   tab.click("Half turn")
   tab
 }

@@ -10,6 +10,7 @@ import ./report { Report }
 import ./seam { Collision, seams_near }
 import ./splice { Fit, try_fit }
 import ./svg
+import ./tiling { Tiling }
 import ./vector { Vector }
 
 live tiling = hand.shown.tiling
@@ -31,6 +32,7 @@ fn edge_near(position: Vector?) -> Size? {
 }
 
 pub view Guides(pairs: [Motion]) {
+  if hand.report is some(:traded(_, _, before)) { <Exchange before={before} pairs={pairs}/> }
   <Repeated id="guides" floor={@tiling.floor} pairs={pairs}>
     if @lit_edge is some(edge) {
       <path
@@ -58,6 +60,15 @@ pub view Guides(pairs: [Motion]) {
 fn echo() -> List<Vector> {
   pair = tile_at(@tiling, @stroke[0]).pair
   placed(@tiling.floor, Motion {}, unplaced(@tiling.floor, pair, @stroke))
+}
+
+// Lights up the ground that has just changed hands, which is inside one outline and not the other.
+view Exchange(before: Tiling, pairs: [Motion]) {
+  <g class="exchange">
+    <Repeated id="exchange" floor={@tiling.floor} pairs={pairs}>
+      <path fill-rule="evenodd" d={svg.outline_path(before, :first) + svg.outline_path(@tiling, :first)}/>
+    </Repeated>
+  </g>
 }
 
 view Crash(collision: Collision) {

@@ -31,6 +31,15 @@ test "a stroke inward gives area to the partner" {
   expect caption(tab) == "Night gained 2.5% of the page, and Day gave up exactly that."
 }
 
+test "the ground that changed hands is lit, until the next thing is done" {
+  tab = open_squares()
+  before = path_at(tab, ".tiles .body.first")
+  draw(tab, beak)
+  expect path_at(tab, "#exchange path") == before + path_at(tab, ".tiles .body.first")
+  tab.click("Undo")
+  expect tab.count(css(".exchange")) == 0
+}
+
 test "the tied edges light up, and the page says when a stroke is ready to let go" {
   tab = open_squares()
   move_through(tab, [(1000, 1000)])

@@ -6,7 +6,7 @@ import ./tiling { Role, Tiling }
 import ./vector { Vector }
 
 pub type Report =
-  | traded(gainer: Role, share: Int)
+  | traded(gainer: Role, share: Int, before: Tiling)
   | missed(miss: Miss, stroke: List<Vector>)
   | collided(Collision)
 
@@ -17,7 +17,7 @@ pub fn trade(before: Tiling, after: Tiling) -> Report {
     :second
   }
 
-  :traded(gainer, after.share(gainer) - before.share(gainer))
+  :traded(gainer, after.share(gainer) - before.share(gainer), before)
 }
 
 // What a stroke would do: the tiling that it would make, if it's taken, and what to say about it.
@@ -32,12 +32,12 @@ pub fn try_stroke(tiling: Tiling, stroke: [Vector], reach: F64) -> (Tiling?, Rep
   (after, trade(tiling, after))
 }
 
-pub fn Report.is_refusal(self) -> Bool { self is not :traded(_, _) }
+pub fn Report.is_refusal(self) -> Bool { self is not :traded(_, _, _) }
 
 pub fn Report.words(self, design: Design) -> Text {
   match self {
-    :traded(_, 0) => "The edge has changed, and each creature has about the area that it had."
-    :traded(gainer, share) => "{design.name(gainer)} gained {percent(share)} of the page, and {design.name(gainer.partner())} gave up exactly that."
+    :traded(_, 0, _) => "The edge has changed, and each creature has about the area that it had."
+    :traded(gainer, share, _) => "{design.name(gainer)} gained {percent(share)} of the page, and {design.name(gainer.partner())} gave up exactly that."
     :missed(miss, _) => advice(miss)
     :collided(collision) if collision.places.is_empty() =>
       "Refused: that would turn {design.name(collision.role)} inside out."
@@ -49,7 +49,7 @@ pub fn Report.words(self, design: Design) -> Text {
 // The words for a stroke that hasn't been let go yet.
 pub fn Report.forecast(self) -> Str {
   match self {
-    :traded(_, _) => "Let go to splice it in."
+    :traded(_, _, _) => "Let go to splice it in."
     :missed(:starts_off_edge, _) => advice(:starts_off_edge)
     :missed(_, _) => "Bring it back to the edge where you began."
     :collided(_) => "That would make an outline cross itself."

@@ -1,7 +1,11 @@
+import math
+import random
+
 import ./floor { Floor }
 import ./helpers { Dent, covers_once, dented, path_of, stroke }
 import ./layout { pairs_over, placed }
 import ./line
+import ./motion { Motion }
 import ./vector { Bounds }
 
 // The first square runs from (0, 0) to (2000, 2000), and its top is edge 0.
@@ -115,5 +119,36 @@ test "any stroke is either refused, or drawn where it was made with the page sti
     if min(point.distance_to(start), point.distance_to(end)) > 400.0 {
       expect not seams_near(after, point, 40.0).is_empty()
     }
+  }
+}
+
+// An arch as a shaky hand would draw it, in whole pixels of 10 units. Each end misses the edge by
+// up to 14 pixels either way, and the arch leans so far that it may overhang where it starts.
+fn shaky_arch(edge: [Vector], edit rng: random.Rng) -> List<Vector> {
+  (from, to) = (edge[0].toward(edge[1], 0.3), edge[0].toward(edge[1], 0.7))
+  along = (to - from) / from.distance_to(to)
+  outward = Vector(along.y, -along.x) * if rng.below(2) == 0 { 1.0 } else { -1.0 }
+  (first_miss, last_miss) = ((rng.float() - 0.5) * 280.0, (rng.float() - 0.5) * 280.0)
+  lean = (rng.float() - 0.5) * 600.0
+  List.filled_by(41, i => {
+    share = F64(i) / 40.0
+    rise = (share * math.pi).sin()
+    height = 330.0 * rise + first_miss * (1.0 - share) + last_miss * share
+    at = from.toward(to, share) + outward * height + along * (lean * rise)
+    Vector((at.x / 10.0 + rng.float() - 0.5).round(), (at.y / 10.0 + rng.float() - 0.5).round())
+      * 10.0
+  })
+}
+
+test "a shaky hand isn't refused for a crossing that's only made by joining its ends" (
+  floor: Floor,
+  which: u8,
+  seed: u32,
+) {
+  plain = Tiling.plain(floor)
+  edge = placed(floor, Motion {}, plain.paths()[Int(which) % plain.edges.size])
+  var rng = random.new(seed)
+  for _ in 0..10 {
+    expect splice(plain, shaky_arch(edge, edit rng), 200.0) != plain
   }
 }
