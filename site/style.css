@@ -47,6 +47,7 @@ aside > section > h2 {
 
 #stage { position: absolute; inset: 0; width: 100%; height: 100%; touch-action: none; user-select: none; }
 #stage { cursor: crosshair; outline-offset: -3px; }
+#stage:focus:not(:focus-visible) { outline: none; }
 #stage:is(.with-move, .with-pull) { cursor: grab; }
 .details { stroke-linecap: round; stroke-linejoin: round; }
 .outline { fill: none; stroke: var(--ink); stroke-width: 22; stroke-linejoin: round; }
@@ -133,4 +134,8 @@ dialog.preview { display: grid; grid-template-columns: auto 17rem; gap: 1.5rem; 
   .app { grid-template: "header" auto "stage" 72dvh "panel" auto / minmax(0, 1fr); height: auto; }
   .app > header { padding-block: 0.75rem; }
   .app > aside { padding-top: 1rem; }
+  .toolbar { inset-inline: 0; }
+  .tray { gap: 0; }
+  .caption { font-size: 0.8rem; }
+  button.tool { min-width: min(3.4rem, 13vw); padding-inline: 0; }
 }

@@ -27,3 +27,19 @@ test "starting again says how to get one's own work back" {
   tab.click("Flip")
   expect tab.is_visible("Undo brings back Day & Night, until you leave this page.")
 }
+
+test "every control fits on a narrow phone" {
+  tab = open_tab("/")
+  tab.resize(340, 700)
+  tab.click("Line")
+  expect not tab.overflows_horizontally(css("html"))
+  for box in tab.bounding_boxes(css("main button")) {
+    expect box.x >= 0.0 and box.x + box.width <= 340.0
+  }
+}
+
+test "the page survives being used at random" {
+  set_time_limit(2m)
+  tab = open_tab("/")
+  tab.run_random_steps(60)
+}
