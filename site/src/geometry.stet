@@ -65,6 +65,35 @@ pub proof fn no_meeting_is_missed(a: Segment, s: Int, b: Segment, t: Int, whole:
   straddles(b, t, a, s, whole)
 }
 
+// Segments that are joined end to start share no other point, unless `is_retraced_by` says so.
+pub proof fn no_retracing_is_missed(a: Segment, s: Int, b: Segment, t: Int, whole: Int) {
+  require a.to == b.from and coincide(a, s, b, t, whole) and (s < whole or t > 0)
+  claim if a.is_retraced_by(b) returns is_retraced { is_retraced }
+
+  are_opposed(
+    a.to.x - a.from.x,
+    a.to.y - a.from.y,
+    whole - s,
+    b.to.x - b.from.x,
+    b.to.y - b.from.y,
+    t,
+  )
+}
+
+// If some of (x, y) and some of (u, v) add up to nothing, the two point in opposite directions.
+proof fn are_opposed(x: Int, y: Int, some_xy: Int, u: Int, v: Int, some_uv: Int) {
+  require some_xy >= 0 and some_uv >= 0 and some_xy + some_uv > 0
+  require some_xy * x + some_uv * u == 0 and some_xy * y + some_uv * v == 0
+  claim x * (v + y) - y * (u + x) == 0 and x * u + y * v <= 0
+
+  prove some_uv * (x * v - y * u)
+    == x * (some_xy * y + some_uv * v) - y * (some_xy * x + some_uv * u)
+  prove some_xy * (x * v - y * u)
+    == v * (some_xy * x + some_uv * u) - u * (some_xy * y + some_uv * v)
+  prove x * u <= 0
+  prove y * v <= 0
+}
+
 proof fn blend_is_between(from: Int, to: Int, part: Int, whole: Int) {
   require 0 <= part <= whole
   claim min(from, to) * whole <= blend(from, to, part, whole) <= max(from, to) * whole

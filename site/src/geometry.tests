@@ -23,3 +23,27 @@ test "only a turn straight back retraces a segment" {
   expect not line.is_retraced_by(segment(10, 0, 4, 1))
   expect not line.is_retraced_by(segment(10, 0, 14, 0))
 }
+
+type Small = Int where 0 <= it <= 3
+
+// Tries every point of the two segments that could be common to them. On so small a grid, lines
+// cross at a fraction whose denominator is at most 18.
+fn share_a_point(a: Segment, b: Segment) -> Bool {
+  any whole in 1..=18 {
+    any s in 0..=whole {
+      any t in 0..=whole { scaled_point(a, s, whole) == scaled_point(b, t, whole) }
+    }
+  }
+}
+
+fn scaled_point(line: Segment, part: Int, whole: Int) -> Point {
+  Point(
+    line.from.x * whole + (line.to.x - line.from.x) * part,
+    line.from.y * whole + (line.to.y - line.from.y) * part,
+  )
+}
+
+test "segments meet only if they really share a point" (a: [Small; 4], b: [Small; 4]) {
+  (first, second) = (segment(a[0], a[1], a[2], a[3]), segment(b[0], b[1], b[2], b[3]))
+  expect first.meets(second) == share_a_point(first, second)
+}

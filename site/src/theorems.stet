@@ -16,6 +16,11 @@ pub proof fn area_is_only_traded(before: Tiling, after: Tiling) {
   pair_area_is_fixed(after)
 }
 
+// The two shares that the page shows always make up the whole page.
+pub proof fn shares_make_the_page(tiling: Tiling) {
+  claim tiling.share(:first) + tiling.share(:second) == 1000
+}
+
 // Both outlines go all the way round, without a break.
 pub proof fn outlines_are_closed(tiling: Tiling) {
   claim is_closed(joined(tiling.edges)) and is_closed(joined(tiling.sides))
