@@ -71,9 +71,6 @@ pub spec fn drift(motion: Motion, point: Point) -> Int {
 proof fn segments_cancel(motion: Motion, segment: Segment, image: Segment) {
   require is_carried(motion, segment, image)
   claim sweep(segment) + sweep(image) == drift(motion, segment.to) - drift(motion, segment.from)
-
-  spec scale = motion.xx * motion.yy - motion.xy * motion.yx
-  prove scale * sweep(segment) == if motion.flips() { -sweep(segment) } else { sweep(segment) }
 }
 
 // However an edge wanders, what it adds to one creature it takes from the other.
@@ -93,7 +90,6 @@ pub proof fn sides_cancel(
   spec rest = if motion.flips() { side[..last] } else { side[1..] }
   segments_cancel(motion, edge[last], image)
   prove side.sum(sweep) == rest.sum(sweep) + sweep(image)
-  prove edge.sum(sweep) == edge[..last].sum(sweep) + sweep(edge[last])
   if last > 0 {
     sides_cancel(motion, edge[..last], rest, from, edge[last].from)
   }
@@ -109,6 +105,5 @@ pub proof fn pieces_join(pieces: [List<Segment>], stops: [Point]) {
   decreases pieces.size
 
   spec last = pieces.size - 1
-  prove joined(pieces) == joined(pieces[..last]) + pieces[last]
   if last > 0 { pieces_join(pieces[..last], stops[..pieces.size]) }
 }

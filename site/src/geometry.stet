@@ -85,30 +85,12 @@ proof fn are_opposed(x: Int, y: Int, some_xy: Int, u: Int, v: Int, some_uv: Int)
   require some_xy >= 0 and some_uv >= 0 and some_xy + some_uv > 0
   require some_xy * x + some_uv * u == 0 and some_xy * y + some_uv * v == 0
   claim x * (v + y) - y * (u + x) == 0 and x * u + y * v <= 0
-
-  prove some_uv * (x * v - y * u)
-    == x * (some_xy * y + some_uv * v) - y * (some_xy * x + some_uv * u)
-  prove some_xy * (x * v - y * u)
-    == v * (some_xy * x + some_uv * u) - u * (some_xy * y + some_uv * v)
-  prove x * u <= 0
-  prove y * v <= 0
-}
-
-proof fn blend_is_between(from: Int, to: Int, part: Int, whole: Int) {
-  require 0 <= part <= whole
-  claim min(from, to) * whole <= blend(from, to, part, whole) <= max(from, to) * whole
-
-  mul_monotonic(min(from, to), max(from, to), part)
-  mul_monotonic(min(from, to), max(from, to), whole - part)
 }
 
 proof fn spans_share(a: Int, b: Int, s: Int, c: Int, d: Int, t: Int, whole: Int) {
   require whole > 0 and 0 <= s <= whole and 0 <= t <= whole
   require blend(a, b, s, whole) == blend(c, d, t, whole)
   claim spans_overlap(a, b, c, d)
-
-  blend_is_between(a, b, s, whole)
-  blend_is_between(c, d, t, whole)
 }
 
 spec fn side(line: Segment, point: Point) -> Int {
@@ -121,10 +103,5 @@ proof fn straddles(a: Segment, s: Int, b: Segment, t: Int, whole: Int) {
   require coincide(a, s, b, t, whole)
   claim min(side(a, b.from), side(a, b.to)) <= 0 <= max(side(a, b.from), side(a, b.to))
 
-  spec across = a.to.x - a.from.x
-  spec down = a.to.y - a.from.y
-  prove across * blend(a.from.y, a.to.y, s, whole) == across * blend(b.from.y, b.to.y, t, whole)
-  prove down * blend(a.from.x, a.to.x, s, whole) == down * blend(b.from.x, b.to.x, t, whole)
   prove blend(side(a, b.from), side(a, b.to), t, whole) == 0
-  blend_is_between(side(a, b.from), side(a, b.to), t, whole)
 }

@@ -66,7 +66,10 @@ fn echo() -> List<Vector> {
 view Exchange(before: Tiling, pairs: [Motion]) {
   <g class="exchange">
     <Repeated id="exchange" floor={@tiling.floor} pairs={pairs}>
-      <path fill-rule="evenodd" d={svg.outline_path(before, :first) + svg.outline_path(@tiling, :first)}/>
+      <path
+        fill-rule="evenodd"
+        d={svg.outline_path(before, :first) + svg.outline_path(@tiling, :first)}
+      />
     </Repeated>
   </g>
 }
