@@ -146,3 +146,13 @@ test "Escape lets a pulled edge spring back, and a click on an edge changes noth
   draw(tab, [(1000, 50)])
   expect path_at(tab, ".tiles .body.first") == plain
 }
+
+test "a stroke is echoed on the tied edges while it's drawn" {
+  tab = open_squares()
+
+  // This is on a tile that's upside down, so its echo on the original is the other way up.
+  begin(tab, [(-400, -100), (-600, 700)])
+  expect path_at(tab, ".stroke .core") == "M-400.0,-100.0 -600.0,700.0"
+  expect path_at(tab, ".echo .core") == "M400.0,100.0 600.0,-700.0"
+  expect tab.count(css("use[href='#guides']")) == tab.count(css(".tiles use"))
+}

@@ -30,6 +30,7 @@ fn pattern(design: Design, window: Window) -> Html {
   (at, size) = (window.frame.low, window.frame.size())
   pairs = pairs_over(design.tiling, window.area)
   """
+    <rect width="100%" height="100%" fill="#ffffff"/>
     <defs><g id="pair">{Role.all.map(role => body(design, role))}</g></defs>
     <svg x="{at.x}" y="{at.y}" width="{size.x}" height="{size.y}" viewBox="{svg.view_box(window.area)}">
     {pairs.map(pair => laid(svg.transform(design.tiling.floor, pair)))}
