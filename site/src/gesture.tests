@@ -70,3 +70,13 @@ test "a line shows while it's drawn, and Escape takes it away" {
   tab.pointer_up()
   expect mark_counts(tab) == (0, 0)
 }
+
+test "erasing in the second creature leaves the first one's details alone" {
+  tab = open_squares()
+  tab.click("Line")
+  draw(tab, [(300, 500), (1200, 500)])
+  draw(tab, [(2300, 900), (3200, 900)])
+  tab.click("Erase")
+  draw(tab, [(-1200, 900)])
+  expect mark_counts(tab) == (1, 0)
+}

@@ -28,6 +28,7 @@ test "a stroke inward gives area to the partner" {
   tab = open_squares()
   draw(tab, [(400, 0), (600, 500), (1200, 0)])
   expect shares(tab) == ["47.5%", "52.5%"]
+  expect tab.attribute(css(".bar i:first-child"), "style")?.contains("flex-grow: 475") == true
   expect caption(tab) == "Night gained 2.5% of the page, and Day gave up exactly that."
 }
 

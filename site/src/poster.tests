@@ -35,3 +35,14 @@ test "a name can't break the file" {
     and not file.contains("<b>")
     and not file.contains("\u{1}")
 }
+
+test "the pairs are laid as they are on the page" {
+  // On this floor, the pair that's slid one block down is also half a block to the right.
+  file = poster_file(Design.plain(:third_turn), :iso, 4)
+  expect file.contains("matrix(-0.500000 0.866025 -0.866025 -0.500000 2700.000000 4676.537180)")
+
+  // A pair runs from x = -1500 to 3000, so one at -6000 reaches the window and one at 6000 doesn't.
+  diamonds = poster_file(Design.plain(:slide), :iso, 4)
+  expect diamonds.contains("1.000000 -6000.000000 0.000000)")
+  expect not diamonds.contains("1.000000 6000.000000 0.000000)")
+}

@@ -152,3 +152,25 @@ test "a shaky hand isn't refused for a crossing that's only made by joining its 
     expect splice(plain, shaky_arch(edge, edit rng), 200.0) != plain
   }
 }
+
+test "a collision is shown where the stroke was drawn, on any copy of any edge" (
+  floor: Floor,
+  which: u8,
+  is_outward: Bool,
+) {
+  (plain, plan) = (Tiling.plain(floor), floor.plan())
+  pair = plan.pairs[Int(which) / 4 % plan.pairs.size].shifted(plan.repeat.x, -plan.repeat.y)
+  edge = placed(floor, pair, plain.paths()[Int(which) % plain.edges.size])
+  along = edge[1] - edge[0]
+  tip = edge[0].toward(edge[1], 0.45)
+    + Vector(along.y, -along.x) * if is_outward { 1.3 } else { -1.3 }
+  spike = [edge[0].toward(edge[1], 0.4), tip, edge[0].toward(edge[1], 0.5)]
+
+  _ = splice(plain, spike, 100.0) catch Collision(found) {
+    expect line.distance(found.outline, tip) < 2.0
+    expect found.places.size == 2 and found.places.all(place => line.distance(spike, place) < 3.0)
+    return
+  }
+
+  panic("a spike right through a tile was taken")
+}

@@ -6,7 +6,8 @@ test "two squares are the same size, one above the other" {
   // An A4 sheet leaves 217 mm of height for the two of them.
   squares = Design.plain(:half_turn)
   file = sheet_file.write(squares, templates(squares, :iso))
-  expect file.contains(`width="210mm" height="297mm"`)
+  expect file.contains(`width="210mm" height="297mm" viewBox="0 0 210 297"`)
+  expect file.contains("This is 50 mm") and file.contains(`d="M15,280v2h50v-2"`)
   expect file.contains(`<path d="M50.750,43.000 159.250,43.000 159.250,151.500 50.750,151.500Z"/>`)
   expect file.contains(
     `<path d="M50.750,162.500 159.250,162.500 159.250,271.000 50.750,271.000Z"/>`
