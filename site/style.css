@@ -45,7 +45,15 @@ aside > section > h2 {
 
 /* The pattern */
 
-#stage { position: absolute; inset: 0; width: 100%; height: 100%; touch-action: none; user-select: none; }
+#stage {
+  position: absolute;
+  inset: 0;
+  width: 100%;
+  height: 100%;
+  touch-action: none;
+  user-select: none;
+}
+
 #stage { cursor: crosshair; outline-offset: -3px; }
 #stage:focus:not(:focus-visible) { outline: none; }
 #stage:is(.with-move, .with-pull) { cursor: grab; }
@@ -55,7 +63,14 @@ aside > section > h2 {
 /* The guides over the pattern keep their widths at any zoom. */
 
 .guides { pointer-events: none; }
-.guides :is(path, circle), #guides path { fill: none; stroke-linecap: round; stroke-linejoin: round; vector-effect: non-scaling-stroke; }
+
+.guides :is(path, circle), #guides path {
+  fill: none;
+  stroke-linecap: round;
+  stroke-linejoin: round;
+  vector-effect: non-scaling-stroke;
+}
+
 .lit { stroke: var(--glow); stroke-width: 4.5; }
 .rim { stroke: var(--ink); stroke-width: calc(var(--width) + 3px); }
 .core { stroke: var(--line, white); stroke-width: var(--width); }
@@ -68,8 +83,21 @@ aside > section > h2 {
 .exchange { opacity: 0; animation: glow 1.4s ease-in; }
 .veil { fill: white; opacity: 0.6; }
 .collision .ring { stroke: var(--ink); }
-.collision path.refused { fill: var(--alarm); fill-opacity: 0.2; stroke: var(--alarm); stroke-width: 3; }
-.ring { stroke: var(--alarm); filter: drop-shadow(0 0 25px white); stroke-width: 3.5; transform-box: fill-box; transform-origin: center; }
+
+.collision path.refused {
+  fill: var(--alarm);
+  fill-opacity: 0.2;
+  stroke: var(--alarm);
+  stroke-width: 3;
+}
+
+.ring {
+  stroke: var(--alarm);
+  filter: drop-shadow(0 0 25px white);
+  stroke-width: 3.5;
+  transform-box: fill-box;
+  transform-origin: center;
+}
 
 @media (prefers-reduced-motion: no-preference) {
   .veil { animation: lift 1.2s 3s forwards; }
@@ -83,19 +111,63 @@ aside > section > h2 {
 
 /* What floats over the stage */
 
-.toolbar { position: absolute; inset: 0.75rem 0.75rem auto; display: grid; justify-items: center; gap: 0.5rem; pointer-events: none; }
+.toolbar {
+  position: absolute;
+  inset: 0.75rem 0.75rem auto;
+  display: grid;
+  justify-items: center;
+  gap: 0.5rem;
+  pointer-events: none;
+}
+
 .tray, .caption { background: var(--paper); border-radius: 0.8rem; box-shadow: 0 2px 12px #0005; }
 .tray { display: flex; align-items: center; gap: 0.15rem; padding: 0.3rem; pointer-events: auto; }
 
-button.tool { flex-direction: column; gap: 0.1rem; height: auto; min-width: 3.4rem; padding: 0.35rem 0.3rem 0.25rem; font-size: 0.72rem; }
+button.tool {
+  flex-direction: column;
+  gap: 0.1rem;
+  height: auto;
+  min-width: 3.4rem;
+  padding: 0.35rem 0.3rem 0.25rem;
+  font-size: 0.72rem;
+}
+
 button.tool svg { width: 1.2rem; height: 1.2rem; }
 button.tool[aria-pressed="true"] { background: var(--primary); color: var(--primary-foreground); }
-button.ink { width: 1.7rem; height: 1.7rem; min-height: 0; margin: 0.15rem; padding: 0; overflow: hidden; border: 1px solid #0006; border-radius: 50%; background: linear-gradient(135deg, #f6e3bd 50%, #23808f 50%); }
+
+button.ink {
+  width: 1.7rem;
+  height: 1.7rem;
+  min-height: 0;
+  margin: 0.15rem;
+  padding: 0;
+  overflow: hidden;
+  border: 1px solid #0006;
+  border-radius: 50%;
+  background: linear-gradient(135deg, #f6e3bd 50%, #23808f 50%);
+}
+
 button.ink i { display: block; width: 100%; height: 100%; }
 button.ink[aria-pressed="true"] { box-shadow: 0 0 0 2px var(--paper), 0 0 0 4px var(--primary); }
-.view-tray { position: absolute; right: 0.75rem; top: 50%; translate: 0 -50%; flex-direction: column; }
 
-.caption { position: absolute; inset: auto 0.75rem 0.9rem; width: fit-content; margin: 0 auto; padding: 0.55rem 1rem; text-align: center; pointer-events: none; }
+.view-tray {
+  position: absolute;
+  right: 0.75rem;
+  top: 50%;
+  translate: 0 -50%;
+  flex-direction: column;
+}
+
+.caption {
+  position: absolute;
+  inset: auto 0.75rem 0.9rem;
+  width: fit-content;
+  margin: 0 auto;
+  padding: 0.55rem 1rem;
+  text-align: center;
+  pointer-events: none;
+}
+
 .caption.refusal { background: var(--alarm); color: white; }
 
 /* The two creatures */
@@ -105,14 +177,42 @@ button.ink[aria-pressed="true"] { box-shadow: 0 0 0 2px var(--paper), 0 0 0 4px 
 .portrait input { width: 100%; height: 2rem; min-height: 0; padding-inline: 0.5rem; }
 .portrait input[type="color"] { padding: 0.15rem; }
 .portrait > svg { grid-column: 1 / -1; width: 100%; height: 6.25rem; }
-.balance { grid-column: 1 / -1; display: grid; grid-template-columns: auto 1fr auto; align-items: center; gap: 0.5rem; }
+
+.balance {
+  grid-column: 1 / -1;
+  display: grid;
+  grid-template-columns: auto 1fr auto;
+  align-items: center;
+  gap: 0.5rem;
+}
+
 .share { font-size: 0.8rem; font-variant-numeric: tabular-nums; }
-.bar { grid-area: 1 / 2; display: flex; gap: 1.5px; height: 0.8rem; overflow: hidden; background: var(--ink); border: 1.5px solid var(--ink); border-radius: 1rem; }
+
+.bar {
+  grid-area: 1 / 2;
+  display: flex;
+  gap: 1.5px;
+  height: 0.8rem;
+  overflow: hidden;
+  background: var(--ink);
+  border: 1.5px solid var(--ink);
+  border-radius: 1rem;
+}
 
 /* The gallery */
 
 .choices { display: grid; grid-template-columns: repeat(3, 1fr); gap: 0.5rem; }
-.choices button { display: grid; gap: 0.2rem; align-content: start; padding: 0; background: none; font-size: 0.75rem; text-align: center; }
+
+.choices button {
+  display: grid;
+  gap: 0.2rem;
+  align-content: start;
+  padding: 0;
+  background: none;
+  font-size: 0.75rem;
+  text-align: center;
+}
+
 .choices svg { width: 100%; height: auto; border-radius: 0.5rem; }
 .choices button:hover svg { outline: 2px solid var(--border); outline-offset: 1px; }
 .choices [aria-pressed="true"] { font-weight: 600; }
@@ -122,8 +222,28 @@ button.ink[aria-pressed="true"] { box-shadow: 0 0 0 2px var(--paper), 0 0 0 4px 
 
 .saving { margin-top: auto; display: grid; grid-template-columns: 1fr 1fr; gap: 0.5rem; }
 .saving h2 { grid-column: 1 / -1; margin: 0; }
-dialog.preview { display: grid; grid-template-columns: auto 17rem; gap: 1.5rem; width: fit-content; max-width: calc(100vw - 2rem); }
-.sheet { height: min(78dvh, 46rem); width: auto; max-width: 100%; font-family: Palatino, Georgia, serif; fill: var(--ink); stroke-linecap: round; stroke-linejoin: round; margin: 0; background: white; box-shadow: 0 2px 10px #0005; }
+
+dialog.preview {
+  display: grid;
+  grid-template-columns: auto 17rem;
+  gap: 1.5rem;
+  width: fit-content;
+  max-width: calc(100vw - 2rem);
+}
+
+.sheet {
+  height: min(78dvh, 46rem);
+  width: auto;
+  max-width: 100%;
+  font-family: Palatino, Georgia, serif;
+  fill: var(--ink);
+  stroke-linecap: round;
+  stroke-linejoin: round;
+  margin: 0;
+  background: white;
+  box-shadow: 0 2px 10px #0005;
+}
+
 .cut, .rule { fill: none; stroke: var(--ink); }
 .preview > .stack { display: flex; flex-direction: column; margin: 0; }
 .preview footer { margin-top: auto; }
