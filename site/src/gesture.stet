@@ -78,10 +78,12 @@ pub fn Gesture.preview(self, design: Design) -> Design {
 
 // Returns none for a patch that has no inside yet.
 fn Sketch.detail(self, floor: Floor) -> Detail? {
-  path = if @shape == :eye and @stroke.size > 1 {
-    [@stroke[0], @stroke[@stroke.size - 1]].list()
-  } else {
-    line.simplified(line.steadied(@stroke, @reach), @reach / 60.0)
+  (first, last) = (@stroke[0], @stroke[@stroke.size - 1])
+  path: List<Vector> = match @shape {
+    // A finger slips a little as it taps, which shouldn't make a tiny eye.
+    :eye if first.distance_to(last) < @reach / 3.0 => [first]
+    :eye => [first, last]
+    :line | :patch => line.simplified(line.steadied(@stroke, @reach), @reach / 60.0)
   }
 
   if @shape == :patch and path.size < 3 { return none }

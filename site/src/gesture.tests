@@ -80,3 +80,10 @@ test "erasing in the second creature leaves the first one's details alone" {
   draw(tab, [(-1200, 900)])
   expect mark_counts(tab) == (1, 0)
 }
+
+test "a click that slips still makes an eye of the usual size" {
+  tab = open_squares()
+  tab.click("Eye")
+  draw(tab, [(500, 500), (540, 500)])
+  expect path_at(tab, ".tiles .details.first path:first-child").starts_with("M380.0,500.0a120.0,")
+}
