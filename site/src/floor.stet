@@ -4,7 +4,7 @@ import json { Json }
 
 import ./edge { is_carried }
 import ./geometry { Point, Segment }
-import ./motion { Motion }
+import ./motion { Motion, is_rigid }
 
 pub table Floor | title: Str      | summary: Str {
   slide         | "Slide"         | "Diamonds that all face one way."
@@ -186,3 +186,10 @@ fn Plan.shares_every_edge(self) -> Bool {
 const all_share_their_edges: Bool = Floor.all.all(floor => floor.plan().shares_every_edge())
 
 pub proof fn every_edge_has_both_creatures() { claim all_share_their_edges }
+
+// No floor shears or stretches anything.
+pub proof fn motions_are_rigid(floor: Floor) {
+  spec plan = floor.plan()
+  claim every tie in plan.ties { is_rigid(tie.motion, plan.is_slanted) }
+  claim every pair in plan.pairs { is_rigid(pair, plan.is_slanted) }
+}

@@ -67,3 +67,11 @@ test "on the page, every tile of a kind has the same size and shape" (floor: Flo
     expect unplaced(floor, pair, moved) == corners
   }
 }
+
+// The proofs measure on the grid, so this ties their lengths to the page's.
+test "a length on the page is the one that the proofs keep" (floor: Floor, x: i16, y: i16) {
+  (across, down) = (Int(x), Int(y))
+  squared = across * across + down * down + if floor == :third_turn { across * down } else { 0 }
+  expect floor.plan().is_slanted == (floor == :third_turn)
+  expect (to_page(floor, Point(across, down)).length() - F64(squared).sqrt()).abs() < 0.001
+}

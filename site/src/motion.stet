@@ -4,6 +4,7 @@ import ./geometry { Point, Segment }
 pub type Factor = Int where -1 <= it <= 1
 
 // Takes (x, y) to (xx * x + xy * y + dx, yx * x + yy * y + dy). The default leaves it in place.
+// Every one of these keeps areas. Whether it keeps lengths depends on the grid: see `is_rigid`.
 pub data Motion {
   xx: Factor = 1,
   xy: Factor = 0,
@@ -57,4 +58,28 @@ pub fn Motion.inverse(self) -> Motion {
 // An edge is drawn on one of its copies and carried back by the inverse, so that has to be exact.
 pub proof fn inverse_goes_back(motion: Motion, point: Point) {
   claim if motion.inverse().move(motion.move(point)) returns back { back == point }
+}
+
+// The square of the distance on the page that's covered by `across` and `down` steps of the grid.
+// On a slanted grid the axes are 60° apart, and this is the law of cosines.
+pub spec fn squared_length(across: Int, down: Int, is_slanted: Bool) -> Int {
+  across * across + down * down + if is_slanted { across * down } else { 0 }
+}
+
+// Whether a motion keeps the lengths of the three sides of a triangle. That leaves only slides,
+// turns and flips.
+pub spec fn is_rigid(motion: Motion, is_slanted: Bool) -> Bool {
+  squared_length(motion.xx, motion.yx, is_slanted) == 1
+    and squared_length(motion.xy, motion.yy, is_slanted) == 1
+    and squared_length(motion.xx + motion.xy, motion.yx + motion.yy, is_slanted)
+      == squared_length(1, 1, is_slanted)
+}
+
+pub proof fn keeps_every_length(motion: Motion, is_slanted: Bool, across: Int, down: Int) {
+  require is_rigid(motion, is_slanted)
+  claim squared_length(
+    motion.xx * across + motion.xy * down,
+    motion.yx * across + motion.yy * down,
+    is_slanted,
+  ) == squared_length(across, down, is_slanted)
 }

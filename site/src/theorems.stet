@@ -1,8 +1,8 @@
 // What follows from the claims on Tiling, for every floor and whatever is drawn on it.
-import ./edge { drift, is_carried, is_tied, joined, pieces_join, runs_between, sides_cancel }
-import ./floor { Plan, Tie, chord }
-import ./geometry { Segment }
-import ./motion { Motion }
+import ./edge { drift, is_carried, is_tied, joined, lands, pieces_join, runs_between, sides_cancel }
+import ./floor { Floor, Plan, Tie, chord, motions_are_rigid }
+import ./geometry { Point, Segment }
+import ./motion { Motion, keeps_every_length, squared_length }
 import ./outline { is_closed, sweep }
 import ./tiling { Tiling }
 
@@ -19,6 +19,24 @@ pub proof fn area_is_only_traded(before: Tiling, after: Tiling) {
 // The two shares that the page shows always make up the whole page.
 pub proof fn shares_make_the_page(tiling: Tiling) {
   claim tiling.share(:first) + tiling.share(:second) == 1000
+}
+
+// A floor only slides, turns and flips. Wherever it carries an edge or lays a pair, any two points
+// end up as far apart on the page as they began.
+pub proof fn nothing_is_distorted(floor: Floor, motion: Motion, span: Segment, image: Segment) {
+  spec plan = floor.plan()
+
+  require plan.pairs.has(motion) or plan.ties.any(tie => tie.motion == motion)
+  require lands(motion, span.from, image.from) and lands(motion, span.to, image.to)
+
+  claim squared_distance(plan, image.from, image.to) == squared_distance(plan, span.from, span.to)
+
+  motions_are_rigid(floor)
+  keeps_every_length(motion, plan.is_slanted, span.to.x - span.from.x, span.to.y - span.from.y)
+}
+
+spec fn squared_distance(plan: Plan, from: Point, to: Point) -> Int {
+  squared_length(to.x - from.x, to.y - from.y, plan.is_slanted)
 }
 
 // Both outlines go all the way round, without a break.
