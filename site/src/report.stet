@@ -2,6 +2,7 @@
 import ./design { Design }
 import ./seam { Collision }
 import ./splice { Miss, splice }
+import ./theorems { area_is_only_traded, more_area_is_no_less_share }
 import ./tiling { Role, Tiling }
 import ./vector { Vector }
 
@@ -11,6 +12,17 @@ pub type Report =
   | collided(Collision)
 
 pub fn trade(before: Tiling, after: Tiling) -> Report {
+  require before.floor == after.floor
+
+  // The creature that's named did gain, and the figure is both its gain and its partner's loss.
+  claim result is :traded(gainer, share, _)
+    and after.double_area(gainer) >= before.double_area(gainer)
+    and share >= 0
+    and share == after.share(gainer) - before.share(gainer)
+    and share == before.share(gainer.partner()) - after.share(gainer.partner())
+
+  proof area_is_only_traded(before, after)
+  proof more_area_is_no_less_share(before, after)
   gainer: Role = if after.double_area(:first) >= before.double_area(:first) {
     :first
   } else {
@@ -65,3 +77,5 @@ table advice(miss: Miss) -> Str {
 
 // `share` is in tenths of a percent.
 pub fn percent(share: Int) -> Text { "{share / 10}.{share % 10}%" }
+
+expect [0, 7, 90, 535, 1000].map(percent) == ["0.0%", "0.7%", "9.0%", "53.5%", "100.0%"]

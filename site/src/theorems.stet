@@ -21,6 +21,31 @@ pub proof fn shares_make_the_page(tiling: Tiling) {
   claim tiling.share(:first) + tiling.share(:second) == 1000
 }
 
+// A creature's share never goes down as its area goes up.
+pub proof fn more_area_is_no_less_share(before: Tiling, after: Tiling) {
+  require before.floor == after.floor
+  claim if after.double_area(:first) >= before.double_area(:first) {
+    after.share(:first) >= before.share(:first)
+  } else {
+    after.share(:first) <= before.share(:first)
+  }
+
+  pair_area_is_fixed(before)
+  pair_area_is_fixed(after)
+  spec was = joined(before.edges).sum(sweep)
+  spec now = joined(after.edges).sum(sweep)
+  spec both = was + joined(before.sides).sum(sweep)
+  rounding_keeps_order(was, now, both)
+  rounding_keeps_order(now, was, both)
+}
+
+proof fn rounding_keeps_order(less: Int, more: Int, both: Int) {
+  require less > 0 and more > 0 and both > 0
+  claim if less <= more {
+    (2000 * less + both) / (2 * both) <= (2000 * more + both) / (2 * both)
+  }
+}
+
 // A floor only slides, turns and flips. Wherever it carries an edge or lays a pair, any two points
 // end up as far apart on the page as they began.
 pub proof fn nothing_is_distorted(floor: Floor, motion: Motion, span: Segment, image: Segment) {

@@ -100,12 +100,37 @@ pub fn Tiling.plain(floor: Floor) -> Tiling {
   Tiling(floor, paths) catch _ { panic("a plain floor is sound") }
 }
 
-pub fn Tiling.paths(self) -> List<List<Point>> { @edges.map(edge => points(edge)) }
+pub fn Tiling.paths(self) -> List<List<Point>> {
+  claim is_made_of(self, @floor, result)
+
+  @edges.map(edge => points(edge))
+}
+
+// Whether both creatures are as they were, apart from one edge and the side that's tied to it.
+pub spec fn differ_only_at(before: Tiling, after: Tiling, edge: Int) -> Bool {
+  after.floor == before.floor
+    and (every i, was in before.edges { i == edge or after.edges.get(i) == was })
+    and every i, tie in before.floor.plan().ties {
+      tie.edge == edge or after.sides.get(i) == before.sides.get(i)
+    }
+}
 
 pub fn Tiling.with_path(self, edge: Size, take path: List<Point>) -> Tiling fails Refusal {
+  claim if succeeds {
+    follows(result.edges[edge], path) and differ_only_at(self, result, edge)
+  }
+
   var paths = @paths()
   paths[edge] = path
-  Tiling(@floor, paths)
+  after = Tiling(@floor, paths)
+  prove every i in 0..@edges.size { i == edge or after.edges[i] == @edges[i] }
+  prove every i, tie in @floor.plan().ties {
+    if tie.edge != edge { after.sides[i] == @sides[i] }
+  } by {
+    has_one_side(tie.motion, @edges[tie.edge], after.sides[i], @sides[i])
+  }
+
+  after
 }
 
 pub fn Tiling.outline(self, role: Role) -> List<Segment> {
@@ -124,6 +149,12 @@ pub fn Tiling.double_area(self, role: Role) -> Int { double_area(@outline(role))
 // How much of the page a creature covers, in tenths of a percent. The second gets whatever the
 // first is left without, so that rounding can't make the two add up to more or less than the page.
 pub fn Tiling.share(self, role: Role) -> Int {
+  // It's the creature's part of the pair's area, to the nearest tenth of a percent.
+  spec own = joined(if role == :first { @edges } else { @sides }).sum(sweep)
+  spec both = joined(@edges).sum(sweep) + joined(@sides).sum(sweep)
+  claim -both <= 2 * (result * both - 1000 * own) <= both
+  claim 0 <= result <= 1000
+
   (first, second) = (@double_area(:first), @double_area(:second))
   rounded = (2000 * first + first + second) / (2 * (first + second))
   if role == :first { rounded } else { 1000 - rounded }
