@@ -2,8 +2,14 @@
 import ./floor { Floor }
 import ./geometry { Point, Segment }
 import ./layout { pairs_over, to_grid }
-import ./tiling { Role, Tiling }
+import ./tiling { Refusal, Role, Tiling }
 import ./vector { Bounds, Vector }
+
+pub fn with_path(tiling: Tiling, edge: Size, path: [Point]) -> Tiling fails Refusal {
+  var paths = tiling.paths()
+  paths[edge] = path
+  tiling.with_paths(paths)
+}
 
 // Puts a new point into an edge, some way off from the middle of one of its segments.
 pub data Dent { edge: u8, segment: u8, across: i8, down: i8 }
@@ -13,12 +19,12 @@ pub fn dented(floor: Floor, dents: [Dent]) -> Tiling {
   var tiling = Tiling.plain(floor)
   for dent in dents {
     edge = Int(dent.edge) % tiling.edges.size
-    var path = tiling.paths()[edge]
+    var path = copy tiling.paths()[edge]
     at = Int(dent.segment) % (path.size - 1)
     x = (path[at].x + path[at + 1].x) / 2 + Int(dent.across) * 20
     y = (path[at].y + path[at + 1].y) / 2 + Int(dent.down) * 20
     path.insert(at + 1, Point(x, y))
-    tiling = tiling.with_path(edge, path) catch _ { continue }
+    tiling = with_path(tiling, edge, path) catch _ { continue }
   }
 
   tiling

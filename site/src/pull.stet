@@ -1,9 +1,10 @@
 // Bends an edge by taking hold of it and pulling, as if it were a soft wire.
 import math { pi }
 
+import ./edge { points }
 import ./line { Spot }
-import ./seam { Collision, Seam, seams_near }
-import ./tiling { Tiling }
+import ./seam { Collision, Seam, redraw, seams_near }
+import ./tiling { Tiling, keeps_edge }
 import ./vector { Vector }
 
 // How far along the edge a pull is felt on each side, in reaches.
@@ -19,6 +20,10 @@ pub fn grab(tiling: Tiling, at: Vector, reach: F64) -> Grip? {
 
 // `tiling` is as it was when the grip was taken.
 pub fn Grip.pull(self, tiling: Tiling, to: Vector) -> Tiling fails Collision {
+  claim if succeeds {
+    every edge in 0..tiling.edges.size { edge == @seam.edge or keeps_edge(tiling, result, edge) }
+  }
+
   if to == @from { return tiling }
   behind = ([@spot.at] + @seam.line[..=@spot.index].reversed())
   ahead = [@spot.at] + @seam.line[@spot.index + 1..]
@@ -26,7 +31,9 @@ pub fn Grip.pull(self, tiling: Tiling, to: Vector) -> Tiling fails Collision {
   (front, front_count) = @bend(ahead, to - @from)
 
   middle = line.simplified(back.reversed() + front, @reach / 80.0)
-  @seam.redraw(tiling, @spot.index + 1 - back_count, middle, @spot.index + front_count)
+  (last_kept, first_kept) = (@spot.index + 1 - back_count, @spot.index + front_count)
+  path = points(tiling.edges[@seam.edge])
+  redraw(tiling, [@seam.change(tiling.floor, path, last_kept, middle, first_kept)])
 }
 
 // Bends the part of the seam on one side of the grip, which is at `side[0]`. Returns the stretch

@@ -73,6 +73,7 @@ table advice(miss: Miss) -> Str {
   :starts_off_edge      => "That didn’t start on an edge. Begin on the line between two creatures."
   :ends_off_edge        => "That didn’t come back. Finish on the edge where you began."
   :ends_on_another_edge => "That ended on another edge. To go round a corner, draw through its pin."
+  :undoes_itself        => "That went over two copies of one edge, and gave it two shapes. Draw just one."
 }
 
 // `share` is in tenths of a percent.

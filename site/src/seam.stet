@@ -1,12 +1,12 @@
 // A seam is one copy of an edge, somewhere on the page. A person can work on any of them, and the
 // change is carried back to the edge itself.
-import ./edge { points }
+import ./floor { Floor }
 import ./geometry { Point, Segment }
 import ./layout { pairs_over, placed, to_page, unplaced }
 import ./line
 import ./motion { Motion }
-import ./outline { Clash }
-import ./tiling { Refusal, Role, Tiling }
+import ./outline { Clash, follows }
+import ./tiling { Refusal, Role, Tiling, keeps_edge }
 import ./vector { Bounds, Vector }
 
 pub data Seam { pair: Motion, edge: Size, line: List<Vector> }
@@ -31,18 +31,55 @@ pub fn Seam.pins(self) -> List<Vector> { [@line[0], @line[@line.size - 1]] }
 // where that runs into itself. There are no such places if it would have been inside out.
 pub data Collision { role: Role, outline: List<Vector>, places: List<Vector> }
 
-// Keeps the seam's points up to `last_kept` and from `first_kept` on, and puts `middle` between.
-pub fn Seam.redraw(
+// A new path for an edge, and the seam where it was drawn. Nothing has checked it yet.
+pub data Change { seam: Seam, path: List<Point> }
+
+// Keeps the points of `before`, which is the edge's path, up to `last_kept` and from `first_kept`
+// on, and puts `middle` between.
+pub fn Seam.change(
   self,
-  tiling: Tiling,
+  floor: Floor,
+  before: [Point],
   last_kept: Size,
   middle: [Vector],
   first_kept: Size,
-) -> Tiling fails Collision {
-  before = points(tiling.edges[@edge])
-  var path = before[..=last_kept] + unplaced(tiling.floor, @pair, middle) + before[first_kept..]
+) -> Change {
+  claim result.seam.edge == @edge
+
+  var path = before[..=last_kept] + unplaced(floor, @pair, middle) + before[first_kept..]
   path.dedup()
-  tiling.with_path(@edge, path) catch refusal { fail @collision(tiling, refusal) }
+  Change { seam: self, path }
+}
+
+// Makes all of the changes at once. If an edge has several, the last one counts.
+pub fn redraw(tiling: Tiling, changes: [Change]) -> Tiling fails Collision {
+  claim if succeeds {
+    every edge in 0..tiling.edges.size {
+      changes.any(change => change.seam.edge == edge) or keeps_edge(tiling, result, edge)
+    }
+  }
+
+  var paths = tiling.paths()
+  for at, change in changes {
+    invariant paths.size == tiling.edges.size and every i, edge in tiling.edges {
+      changes[..at].any(done => done.seam.edge == i) or follows(edge, paths[i])
+    }
+
+    paths[change.seam.edge] = change.path
+  }
+
+  tiling.with_paths(paths) catch refusal { fail collision(tiling, changes, refusal) }
+}
+
+// Each changed seam has the creature beside it. This takes the one that's nearest to a crossing.
+fn collision(tiling: Tiling, changes: [Change], refusal: Refusal) -> Collision {
+  choices = changes.map(change => {
+    found = change.seam.collision(tiling, refusal)
+    drawn = placed(tiling.floor, change.seam.pair, change.path)
+    (found.places.map(place => line.distance(drawn, place)).min() else 0.0, found)
+  })
+
+  choices.min_by(((gap, _)) => gap)?.1 else panic("something was changed")
 }
 
 fn Seam.collision(self, tiling: Tiling, refusal: Refusal) -> Collision {

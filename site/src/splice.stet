@@ -1,12 +1,15 @@
 // Splices a stroke into the edge that it starts and ends on. `reach` is how near counts as "on".
-import ./layout { pins_over }
+import ./edge { points }
+import ./floor { Floor }
+import ./geometry { Point }
+import ./layout { pins_over, placed }
 import ./line { Spot }
-import ./seam { Collision, Seam, seams_near }
+import ./seam { Change, Collision, Seam, redraw, seams_near }
 import ./tiling { Tiling }
 import ./vector { Bounds, Vector }
 
 // The ways in which a stroke can fail to say which stretch of which edge it replaces.
-pub type Miss = too_short | starts_off_edge | ends_off_edge | ends_on_another_edge
+pub type Miss = too_short | starts_off_edge | ends_off_edge | ends_on_another_edge | undoes_itself
 
 // People start a little before an edge and carry on a little past it. This is how much of each end
 // of a stroke may be trimmed off for that, in reaches.
@@ -18,25 +21,49 @@ data Landing { spot: Spot, trimmed: Size, cost: F64 }
 // The part of a stroke that goes into a seam, from `start` to `end`, in the seam's own direction.
 pub data Fit { seam: Seam, start: Spot, middle: List<Vector>, end: Spot, cost: F64 }
 
-// A stroke that runs through a pin carries on along the next edge. It's taken or refused whole.
+// A stroke that runs through a pin carries on along the next edge. It's taken or refused whole, so
+// only the finished outlines are checked: one part may need the room that a later one makes.
 pub fn splice(tiling: Tiling, stroke: [Vector], reach: F64) -> Tiling fails Miss | Collision {
-  parts = cut_at_pins(tiling, stroke, reach)
-  if parts.size == 1 or not parts.all(part => try_fit(tiling, part, reach) is not none) {
-    return fit(tiling, stroke, reach).apply(tiling)
+  var changes = List<Change>()
+  for (part, found) in fitted_parts(tiling, stroke, reach) {
+    changes.push(match changes.last_where(change => change.seam.edge == found.seam.edge) {
+      some(earlier) => refit(tiling.floor, found.seam, earlier.path, part, reach)
+      none => found.change(tiling.floor, points(tiling.edges[found.seam.edge]))
+    })
   }
 
-  var spliced = copy tiling
-  for part in parts { spliced = fit(spliced, part, reach).apply(spliced) }
-  spliced
+  redraw(tiling, changes)
 }
 
-fn cut_at_pins(tiling: Tiling, stroke: [Vector], reach: F64) -> List<List<Vector>> {
+// Each part of a stroke, with where it would go if it were drawn by itself.
+fn fitted_parts(tiling: Tiling, stroke: [Vector], reach: F64) -> List<(List<Vector>, Fit)>
+    fails Miss {
   passes = pins_passed(tiling, stroke, reach)
+  if not passes.is_empty() {
+    parts = cut_at(stroke, passes).filter_map(part => { (part, try try_fit(tiling, part, reach)) })
+    cost = parts.sum(((_, found)) => found.cost)
+    if parts.size > passes.size and not is_on_one_edge(tiling, stroke, passes, cost, reach) {
+      return parts
+    }
+  }
 
-  // A stroke that's all on one edge may brush past that edge's own pins, as a curled tail does.
-  own_pins = try_fit(tiling, stroke, reach)?.seam.pins() else []
-  if passes.all(pass => own_pins.has(pass.at)) { return [stroke] }
+  [(stroke.list(), fit(tiling, stroke, reach))]
+}
 
+// A stroke that's all on one edge may brush past that edge's own pins, as a curled tail does. But
+// it isn't taken that way if its ends fit much better when it's cut there, for `cost_of_parts`.
+fn is_on_one_edge(
+  tiling: Tiling,
+  stroke: [Vector],
+  passes: [Spot],
+  cost_of_parts: F64,
+  reach: F64,
+) -> Bool {
+  whole = try_fit(tiling, stroke, reach) else return false
+  passes.all(pass => whole.seam.pins().has(pass.at)) and whole.cost < cost_of_parts + reach / 2.0
+}
+
+fn cut_at(stroke: [Vector], passes: [Spot]) -> List<List<Vector>> {
   var parts = List<List<Vector>>(), from = Spot { index: 0, at: stroke[0], along: 0.0 }
   for pass in passes {
     parts.push([from.at] + stroke[from.index + 1..=pass.index] + [pass.at])
@@ -59,17 +86,29 @@ pub fn try_fit(tiling: Tiling, stroke: [Vector], reach: F64) -> Fit? {
   fit(tiling, stroke, reach) catch _ { none }
 }
 
-fn Fit.apply(self, tiling: Tiling) -> Tiling fails Collision {
-  @seam.redraw(tiling, @start.index, @middle, @end.index + 1)
+fn Fit.change(self, floor: Floor, path: [Point]) -> Change {
+  @seam.change(floor, path, @start.index, @middle, @end.index + 1)
+}
+
+// Splices a part into a seam whose edge an earlier part has redrawn as `path`.
+fn refit(floor: Floor, seam: Seam, path: [Point], part: [Vector], reach: F64) -> Change fails Miss {
+  redrawn = [Seam { ..seam, line: placed(floor, seam.pair, path) }]
+  found = fit_among(redrawn, redrawn, part, reach) catch _ { fail Miss.undoes_itself }
+  found.change(floor, path)
 }
 
 fn fit(tiling: Tiling, stroke: [Vector], reach: F64) -> Fit fails Miss {
   if line.length(stroke) < reach { fail Miss.too_short }
+  (first, last, range) = (stroke[0], stroke[stroke.size - 1], (overshoot + 1.0) * reach)
+  fit_among(seams_near(tiling, first, range), seams_near(tiling, last, range), stroke, reach)
+}
+
+fn fit_among(near_start: [Seam], near_end: [Seam], stroke: [Vector], reach: F64) -> Fit fails Miss {
   forward = line.subdivided(line.steadied(stroke, reach), reach / 8.0)
   backward = forward.reversed()
 
-  starts = landings(tiling, forward, reach)
-  ends = landings(tiling, backward, reach)
+  starts = landings(near_start, forward, reach)
+  ends = landings(near_end, backward, reach)
   if starts.is_empty() { fail Miss.starts_off_edge }
   if ends.is_empty() { fail Miss.ends_off_edge }
 
@@ -82,9 +121,8 @@ fn fit(tiling: Tiling, stroke: [Vector], reach: F64) -> Fit fails Miss {
 }
 
 // Each seam that the stroke's first end could join.
-fn landings(tiling: Tiling, stroke: [Vector], reach: F64) -> List<(Seam, Landing)> {
-  seams_near(tiling, stroke[0], (overshoot + 1.0) * reach)
-    .filter_map(seam => { (seam, try landing(seam, stroke, reach)) })
+fn landings(seams: [Seam], stroke: [Vector], reach: F64) -> List<(Seam, Landing)> {
+  seams.filter_map(seam => { (seam, try landing(seam, stroke, reach)) })
 }
 
 fn landing(seam: Seam, stroke: [Vector], reach: F64) -> Landing? {

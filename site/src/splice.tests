@@ -72,6 +72,49 @@ test "if the second edge of a stroke collides, the first isn't redrawn either" {
   ]) fails Collision { .. }
 }
 
+test "a stroke through a pin may take ground that its later part clears, whichever way it's drawn" {
+  with_notch = on_squares([(2000, 600), (800, 500), (2000, 900)])
+
+  // The top edge dips across the notch, and then the right edge cuts that notch off.
+  drawn = stroke([(600, 0), (1200, 800), (2000, 0), (2200, 600), (2000, 1400)])
+  for way in [drawn, drawn.reversed()] {
+    after = splice(with_notch, way, 200.0)
+    expect path_of(after, 0) == [(0, 0), (600, 0), (1200, 800), (2000, 0)]
+    expect path_of(after, 1) == [(2000, 0), (2200, 600), (2000, 1400), (2000, 2000)]
+  }
+}
+
+test "a tail may curl past its edge's own pin, and stay on that edge" {
+  tiling = on_squares([(1000, 0), (1400, -900), (1900, -700), (1950, -60), (1700, -400), (1500, 0)])
+  expect path_of(tiling, 0).has((1950, -60)) and path_of(tiling, 0).has((1500, 0))
+  expect tiling.edges[1..] == Tiling.plain(:half_turn).edges[1..]
+}
+
+test "a refused stroke is shown whole, though it was its first part that collided" {
+  found =
+    collision_of([(400, 0), (1400, -1000), (600, -1000), (2000, 0), (2300, 700), (2000, 1000)])
+  expect found.places.size == 1 and found.outline.has(Vector(2300.0, 700.0))
+}
+
+test "a collision is ringed on the part of a stroke that made it" {
+  // This goes straight on through the pin, so its two parts are on different pairs.
+  found =
+    collision_of([(1000, 0), (1500, -300), (2000, 0), (3400, -1000), (2600, -1000), (3600, 0)])
+  expect found.places.size == 1 and found.places[0].distance_to(Vector(2933.0, -667.0)) < 2.0
+}
+
+test "where a stroke goes over two copies of one edge, the later part is spliced into the earlier" {
+  // The top edge is turned about the pin at (2000, 0), so (3200, 0) is a copy of (800, 0).
+  tiling = on_squares([(1400, 0), (1700, -400), (2000, 0), (2500, -500), (3200, 0)])
+  expect path_of(tiling, 0) == [(0, 0), (800, 0), (1500, 500), (2000, 0)]
+}
+
+test "a stroke is refused if its first part takes away the place where it ends" {
+  expect on_squares([
+    (400, 0), (1200, -1200), (2000, 0), (2400, -500), (2800, 0),
+  ]) fails Miss.undoes_itself
+}
+
 fn collision_of(points: [(Int, Int)]) -> Collision {
   _ = on_squares(points) catch Collision(collision) { return collision }
   panic("the stroke was taken")

@@ -106,31 +106,43 @@ pub fn Tiling.paths(self) -> List<List<Point>> {
   @edges.map(edge => points(edge))
 }
 
-// Whether both creatures are as they were, apart from one edge and the side that's tied to it.
-pub spec fn differ_only_at(before: Tiling, after: Tiling, edge: Int) -> Bool {
+// Whether an edge is as it was, on both of the creatures that share it.
+pub spec fn keeps_edge(before: Tiling, after: Tiling, edge: Int) -> Bool {
   after.floor == before.floor
-    and (every i, was in before.edges { i == edge or after.edges.get(i) == was })
+    and after.edges.get(edge) == before.edges.get(edge)
     and every i, tie in before.floor.plan().ties {
-      tie.edge == edge or after.sides.get(i) == before.sides.get(i)
+      if tie.edge == edge { after.sides.get(i) == before.sides.get(i) }
     }
 }
 
-pub fn Tiling.with_path(self, edge: Size, take path: List<Point>) -> Tiling fails Refusal {
+pub fn Tiling.with_paths(self, paths: [List<Point>]) -> Tiling fails Refusal {
+  claim if succeeds { is_made_of(result, @floor, paths) }
+
+  // Redrawing some edges leaves the others as they were.
   claim if succeeds {
-    follows(result.edges[edge], path) and differ_only_at(self, result, edge)
+    every i, edge in @edges {
+      if follows(edge, paths[i]) { keeps_edge(self, result, i) }
+    }
   }
 
-  var paths = @paths()
-  paths[edge] = path
   after = Tiling(@floor, paths)
-  prove every i in 0..@edges.size { i == edge or after.edges[i] == @edges[i] }
-  prove every i, tie in @floor.plan().ties {
-    if tie.edge != edge { after.sides[i] == @sides[i] }
-  } by {
-    has_one_side(tie.motion, @edges[tie.edge], after.sides[i], @sides[i])
+  prove every i, edge in @edges {
+    if follows(edge, paths[i]) { after.edges[i] == edge }
   }
 
+  proof sides_follow_edges(self, after)
   after
+}
+
+proof fn sides_follow_edges(before: Tiling, after: Tiling) {
+  require before.floor == after.floor
+
+  spec ties = before.floor.plan().ties
+  claim every i, tie in ties {
+    if after.edges[tie.edge] == before.edges[tie.edge] { after.sides[i] == before.sides[i] }
+  } by {
+    has_one_side(tie.motion, before.edges[tie.edge], after.sides[i], before.sides[i])
+  }
 }
 
 pub fn Tiling.outline(self, role: Role) -> List<Segment> {

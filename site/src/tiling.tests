@@ -1,7 +1,9 @@
+import ./helpers { with_path }
+
 // Redraws the top of the first square, which runs from (0, 0) to (2000, 0).
 fn with_top(between: [(Int, Int)]) -> Tiling {
   path = [Point(0, 0)] + between.map(((x, y)) => Point(x, y)) + [Point(2000, 0)]
-  Tiling.plain(:half_turn).with_path(0, path)
+  with_path(Tiling.plain(:half_turn), 0, path)
 }
 
 test "on a plain floor, each creature has half of the ground" (floor: Floor) {
@@ -36,7 +38,7 @@ test "an edge that goes round the far side of its creature is refused, though it
 
 test "the corners can't move, and no edge can be left out" {
   plain = Tiling.plain(:half_turn)
-  expect plain.with_path(0, [Point(0, 0), Point(2000, 1)]) fails Refusal.loose_corner
-  expect plain.with_path(0, []) fails Refusal.loose_corner
+  expect with_path(plain, 0, [Point(0, 0), Point(2000, 1)]) fails Refusal.loose_corner
+  expect with_path(plain, 0, []) fails Refusal.loose_corner
   expect Tiling(:half_turn, plain.paths()[1..]) fails Refusal.loose_corner
 }
