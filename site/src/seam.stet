@@ -31,8 +31,8 @@ pub fn Seam.pins(self) -> List<Vector> { [@line[0], @line[@line.size - 1]] }
 // where that runs into itself. There are no such places if it would have been inside out.
 pub data Collision { role: Role, outline: List<Vector>, places: List<Vector> }
 
-// A new path for an edge, and the seam where it was drawn. Nothing has checked it yet.
-pub data Change { seam: Seam, path: List<Point> }
+// A new path for an edge, which nothing has checked yet. `drawn` is its new stretch, on the seam.
+pub data Change { seam: Seam, drawn: List<Vector>, path: List<Point> }
 
 // Keeps the points of `before`, which is the edge's path, up to `last_kept` and from `first_kept`
 // on, and puts `middle` between.
@@ -48,7 +48,7 @@ pub fn Seam.change(
 
   var path = before[..=last_kept] + unplaced(floor, @pair, middle) + before[first_kept..]
   path.dedup()
-  Change { seam: self, path }
+  Change { seam: self, drawn: middle, path }
 }
 
 // Makes all of the changes at once. If an edge has several, the last one counts.
@@ -71,12 +71,11 @@ pub fn redraw(tiling: Tiling, changes: [Change]) -> Tiling fails Collision {
   tiling.with_paths(paths) catch refusal { fail collision(tiling, changes, refusal) }
 }
 
-// Each changed seam has the creature beside it. This takes the one that's nearest to a crossing.
+// Each changed seam has the creature beside it. This takes the one where what was drawn crosses.
 fn collision(tiling: Tiling, changes: [Change], refusal: Refusal) -> Collision {
   choices = changes.map(change => {
     found = change.seam.collision(tiling, refusal)
-    drawn = placed(tiling.floor, change.seam.pair, change.path)
-    (found.places.map(place => line.distance(drawn, place)).min() else 0.0, found)
+    (found.places.map(place => line.distance(change.drawn, place)).min() else 0.0, found)
   })
 
   choices.min_by(((gap, _)) => gap)?.1 else panic("something was changed")
