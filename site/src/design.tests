@@ -18,3 +18,17 @@ test "a saved design that breaks a rule isn't read" {
   expect with_point(1000, 2500) is none
   expect with_point(1000, Int.max_value()) is none
 }
+
+test "a design that an earlier version saved is still read" {
+  saved = """
+    \{"tiling":\{"floor":"quarter_turn","paths":[
+    [\{"x":0,"y":0},\{"x":1500,"y":-600},\{"x":3000,"y":0}],
+    [\{"x":3000,"y":0},\{"x":3000,"y":3000}],[\{"x":3000,"y":3000},\{"x":0,"y":0}]]},
+    "first":\{"name":"Day","color":"#f6e3bdff","details":[
+    \{"shape":"eye","ink":"black","points":[\{"x":2000,"y":500}]}]},
+    "second":\{"name":"Night","color":"#23808fff","details":[]}}
+    """
+  design = json.decode<Design>(saved)
+  expect design.title() == "Day & Night" and design.first.details.size == 1
+  expect design.tiling.share(:first) == 600
+}

@@ -1,5 +1,5 @@
 // An outline is a ring of segments. These are the questions that the rules ask about one.
-import ./geometry { Point, Segment }
+import ./geometry { Point, Segment, doubles_back, touch }
 
 // Whether each segment starts where the one before it ends, all the way round.
 pub spec fn is_closed(outline: [Segment]) -> Bool {
@@ -9,15 +9,15 @@ pub spec fn is_closed(outline: [Segment]) -> Bool {
 }
 
 // Neighbors may share only their joint, and any other two segments share nothing.
-spec fn keep_apart(outline: [Segment], earlier: Int, later: Int) -> Bool {
+pub spec fn keep_apart(outline: [Segment], earlier: Int, later: Int) -> Bool {
   require 0 <= earlier < later < outline.size
 
   if later == earlier + 1 {
-    not outline[earlier].is_retraced_by(outline[later])
+    not doubles_back(outline[earlier], outline[later])
   } else if earlier == 0 and later == outline.size - 1 {
-    not outline[later].is_retraced_by(outline[earlier])
+    not doubles_back(outline[later], outline[earlier])
   } else {
-    not outline[earlier].meets(outline[later])
+    not touch(outline[earlier], outline[later])
   }
 }
 
