@@ -68,30 +68,47 @@ pub spec fn drift(motion: Motion, point: Point) -> Int {
   if motion.flips() { motion.dx * y - motion.dy * x } else { motion.dy * x - motion.dx * y }
 }
 
-proof fn segments_cancel(motion: Motion, segment: Segment, image: Segment) {
+pub proof fn segments_cancel(motion: Motion, segment: Segment, image: Segment) {
   require is_carried(motion, segment, image)
   claim sweep(segment) + sweep(image) == drift(motion, segment.to) - drift(motion, segment.from)
 }
 
-// However an edge wanders, what it adds to one creature it takes from the other.
+// However an edge wanders, what it adds to one creature it takes from the other. `measure` is
+// what's being added up, such as `sweep`.
 pub proof fn sides_cancel(
   motion: Motion,
   edge: [Segment],
   side: [Segment],
-  from: Point,
-  to: Point,
+  ends: Segment,
+  measure: fn(Segment) -> Int,
+  mark: fn(Point) -> Int,
 ) {
-  require runs_between(edge, from, to) and is_tied(motion, edge, side)
-  claim edge.sum(sweep) + side.sum(sweep) == drift(motion, to) - drift(motion, from)
+  require runs_between(edge, ends.from, ends.to) and is_tied(motion, edge, side)
+  require every segment in edge {
+    every image in side {
+      if is_carried(motion, segment, image) {
+        measure(segment) + measure(image) == mark(segment.to) - mark(segment.from)
+      }
+    }
+  }
+
+  claim edge.sum(measure) + side.sum(measure) == mark(ends.to) - mark(ends.from)
   decreases edge.size
 
   spec last = edge.size - 1
   spec image = if motion.flips() { side[last] } else { side[0] }
   spec rest = if motion.flips() { side[..last] } else { side[1..] }
-  segments_cancel(motion, edge[last], image)
-  prove side.sum(sweep) == rest.sum(sweep) + sweep(image)
+  prove is_carried(motion, edge[last], image)
+  prove side.sum(measure) == rest.sum(measure) + measure(image)
   if last > 0 {
-    sides_cancel(motion, edge[..last], rest, from, edge[last].from)
+    sides_cancel(
+      motion,
+      edge[..last],
+      rest,
+      Segment { from: ends.from, to: edge[last].from },
+      measure,
+      mark,
+    )
   }
 }
 

@@ -1,5 +1,8 @@
 // What follows from the claims on Tiling, for every floor and whatever is drawn on it.
-import ./edge { drift, is_carried, is_tied, joined, lands, pieces_join, runs_between, sides_cancel }
+import ./edge {
+  drift, is_carried, is_tied, joined, lands, pieces_join, runs_between, segments_cancel,
+  sides_cancel,
+}
 import ./floor { Floor, Plan, Tie, chord, motions_are_rigid }
 import ./geometry { Point, Segment }
 import ./motion { Motion, keeps_every_length, squared_length }
@@ -113,34 +116,100 @@ proof fn pair_area_is_fixed(tiling: Tiling) {
   claim joined(tiling.edges).sum(sweep) + joined(tiling.sides).sum(sweep)
     == plan.ties.sum(tie => tie_area(plan, tie))
 
-  spec edges = tiling.edges
-  spec sides = tiling.sides
-  prove every i, tie in plan.ties {
-    swept(edges, tie.edge) + swept(sides, i) == tie_area(plan, tie)
+  prove every tie in plan.ties {
+    every segment: Segment {
+      every image: Segment {
+        if is_carried(tie.motion, segment, image) {
+          sweep(segment) + sweep(image)
+            == drift(tie.motion, segment.to) - drift(tie.motion, segment.from)
+        }
+      }
+    }
   } by {
-    spec ends = chord(plan.corners, tie.edge)
-    sides_cancel(tie.motion, edges[tie.edge], sides[i], ends.from, ends.to)
+    segments_cancel(tie.motion, segment, image)
   }
+
+  only_corners_count(tiling, sweep, drift, tie => tie_area(plan, tie))
+}
+
+// If each segment and its copy add up to the change in `mark`, then the total for both outlines
+// depends only on the floor.
+pub proof fn only_corners_count(
+  tiling: Tiling,
+  measure: fn(Segment) -> Int,
+  mark: fn(Motion, Point) -> Int,
+  total: fn(Tie) -> Int,
+) {
+  spec plan = tiling.floor.plan()
+
+  require every tie in plan.ties {
+    every segment: Segment {
+      every image: Segment {
+        if is_carried(tie.motion, segment, image) {
+          measure(segment) + measure(image)
+            == mark(tie.motion, segment.to) - mark(tie.motion, segment.from)
+        }
+      }
+    }
+  }
+
+  require every tie in plan.ties {
+    total(tie)
+      == mark(tie.motion, chord(plan.corners, tie.edge).to)
+        - mark(tie.motion, chord(plan.corners, tie.edge).from)
+  }
+
+  claim joined(tiling.edges).sum(measure) + joined(tiling.sides).sum(measure)
+    == plan.ties.sum(total)
+
+  spec edges = tiling.edges.map(edge => edge.sum(measure))
+  spec sides = tiling.sides.map(side => side.sum(measure))
+  prove every i, tie in plan.ties { item(edges, tie.edge) + item(sides, i) == total(tie) } by {
+    spec ends = chord(plan.corners, tie.edge)
+    sides_cancel(
+      tie.motion,
+      tiling.edges[tie.edge],
+      tiling.sides[i],
+      ends,
+      measure,
+      point => mark(tie.motion, point),
+    )
+  }
+
+  sum_of_pieces(tiling.edges, measure)
+  sum_of_pieces(tiling.sides, measure)
+  pair_up(plan, edges, sides, plan.ties.map(total))
+}
+
+spec fn item(numbers: [Int], index: Int) -> Int {
+  if 0 <= index < numbers.size { numbers[index] } else { 0 }
+}
+
+proof fn sum_of_pieces(pieces: [List<Segment>], measure: fn(Segment) -> Int) {
+  claim joined(pieces).sum(measure) == pieces.map(piece => piece.sum(measure)).sum()
+}
+
+proof fn sum_of_items(numbers: [Int]) {
+  claim numbers.sum() == range_list(0, numbers.size).sum(i => item(numbers, i))
+
+  prove every n in 0..=numbers.size {
+    numbers[..n].sum() == range_list(0, n).sum(i => item(numbers, i))
+  }
+}
+
+// Each edge is tied to one side, so adding up by ties counts each of them once.
+proof fn pair_up(plan: Plan, edges: [Int], sides: [Int], totals: [Int]) {
+  require edges.size == plan.corners.size
+    and sides.size == plan.ties.size
+    and totals.size == plan.ties.size
+  require every i, tie in plan.ties { item(edges, tie.edge) + item(sides, i) == totals[i] }
+  claim edges.sum() + sides.sum() == totals.sum()
 
   spec order = plan.ties.map(tie => Int(tie.edge))
-  sum_of_pieces(edges)
-  sum_of_pieces(sides)
+  sum_of_items(edges)
   prove is_permutation(order, range_list(0, plan.corners.size))
-  permutation_sum(order, range_list(0, plan.corners.size), i => swept(edges, i))
+  permutation_sum(order, range_list(0, plan.corners.size), i => item(edges, i))
   prove every n in 0..=plan.ties.size {
-    order[..n].sum(i => swept(edges, i)) + range_list(0, n).sum(i => swept(sides, i))
-      == plan.ties[..n].sum(tie => tie_area(plan, tie))
-  }
-}
-
-spec fn swept(pieces: [List<Segment>], index: Int) -> Int {
-  if 0 <= index < pieces.size { pieces[index].sum(sweep) } else { 0 }
-}
-
-proof fn sum_of_pieces(pieces: [List<Segment>]) {
-  claim joined(pieces).sum(sweep) == range_list(0, pieces.size).sum(i => swept(pieces, i))
-
-  prove every n in 0..=pieces.size {
-    joined(pieces[..n]).sum(sweep) == range_list(0, n).sum(i => swept(pieces, i))
+    order[..n].sum(i => item(edges, i)) + sides[..n].sum() == totals[..n].sum()
   }
 }
