@@ -99,7 +99,6 @@ pub proof fn sides_cancel(
   spec image = if motion.flips() { side[last] } else { side[0] }
   spec rest = if motion.flips() { side[..last] } else { side[1..] }
   prove is_carried(motion, edge[last], image)
-  prove side.sum(measure) == rest.sum(measure) + measure(image)
   if last > 0 {
     sides_cancel(
       motion,

@@ -87,6 +87,8 @@ pub proof fn no_meeting_is_missed(a: Segment, s: Int, b: Segment, t: Int, whole:
 
   spans_share(a.from.x, a.to.x, s, b.from.x, b.to.x, t, whole)
   spans_share(a.from.y, a.to.y, s, b.from.y, b.to.y, t, whole)
+
+  // Each segment straddles the other's line.
   straddles(a, s, b, t, whole)
   straddles(b, t, a, s, whole)
 }
@@ -148,7 +150,6 @@ pub proof fn no_meeting_is_invented(a: Segment, b: Segment) {
   if side(a, b.from) != side(a, b.to) {
     spec (s, t) = (side(b, a.from).abs(), side(a, b.from).abs())
     spec whole = (side(a, b.from) - side(a, b.to)).abs()
-    lines_cross(a, b)
     prove meet_at(a, b, Meeting { s, t, whole })
   } else {
     one_has_an_end(a, b)
@@ -185,15 +186,6 @@ proof fn cancel_out(x: Int, y: Int, u: Int, v: Int) {
   require x * v == y * u and x * u + y * v <= 0
   claim (u.abs() + v.abs()) * x + (x.abs() + y.abs()) * u == 0
   claim (u.abs() + v.abs()) * y + (x.abs() + y.abs()) * v == 0
-
-  prove (x * u) * (y * v) == (x * v) * (x * v)
-  prove x * u <= 0 and y * v <= 0
-}
-
-proof fn lines_cross(a: Segment, b: Segment) {
-  spec (s, t, whole) = (-side(b, a.from), side(a, b.from), side(a, b.from) - side(a, b.to))
-  claim blend(a.from.x, a.to.x, s, whole) == blend(b.from.x, b.to.x, t, whole)
-  claim blend(a.from.y, a.to.y, s, whole) == blend(b.from.y, b.to.y, t, whole)
 }
 
 spec fn is_in_box(line: Segment, point: Point) -> Bool {
@@ -222,7 +214,6 @@ proof fn one_has_an_end(a: Segment, b: Segment) {
 
   is_in_box_by_either(a, b.from)
   is_in_box_by_either(a, b.to)
-  is_in_box_by_either(b, a.from)
 }
 
 // Along a line that isn't upright, x says where a point is. Along one that isn't level, y does.

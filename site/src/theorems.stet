@@ -191,10 +191,6 @@ proof fn sum_of_pieces(pieces: [List<Segment>], measure: fn(Segment) -> Int) {
 
 proof fn sum_of_items(numbers: [Int]) {
   claim numbers.sum() == range_list(0, numbers.size).sum(i => item(numbers, i))
-
-  prove every n in 0..=numbers.size {
-    numbers[..n].sum() == range_list(0, n).sum(i => item(numbers, i))
-  }
 }
 
 // Each edge is tied to one side, so adding up by ties counts each of them once.
@@ -207,9 +203,5 @@ proof fn pair_up(plan: Plan, edges: [Int], sides: [Int], totals: [Int]) {
 
   spec order = plan.ties.map(tie => Int(tie.edge))
   sum_of_items(edges)
-  prove is_permutation(order, range_list(0, plan.corners.size))
   permutation_sum(order, range_list(0, plan.corners.size), i => item(edges, i))
-  prove every n in 0..=plan.ties.size {
-    order[..n].sum(i => item(edges, i)) + sides[..n].sum() == totals[..n].sum()
-  }
 }

@@ -73,9 +73,7 @@ proof fn columns_add_up(lines: [Line], sense: Int, fine: Int, row: Int, column: 
   claim sense * lines.sum(line => hits_from(line, fine, row, column)) <= 0
   decreases far - column
 
-  if column == far {
-    sum_bounds(lines, line => hits_from(line, fine, row, column), 0, 0)
-  } else {
+  if column < far {
     columns_add_up(lines, sense, fine, row, column + 1, far)
     spec at = sample(fine, row, column)
     prove sense * winding(lines, at) <= 0
@@ -103,7 +101,6 @@ proof fn one_row(lines: [Line], sense: Int, fine: Int, row: Int) {
   claim sense * lines.sum(line => strip(line, fine, row)) <= 0
 
   spec far = lines.sum(line => reach(line, fine, row).abs())
-  sum_is_a_bound(lines, line => reach(line, fine, row).abs())
   columns_add_up(lines, sense, fine, row, -far, far)
   cancels_round(
     lines,
@@ -130,9 +127,7 @@ proof fn rows_add_up(lines: [Line], sense: Int, fine: Int, top: Int, end: Int) {
   claim sense * lines.sum(line => strips(line, fine, top, end)) <= 0
   decreases end - top
 
-  if end <= top {
-    sum_bounds(lines, line => strips(line, fine, top, end), 0, 0)
-  } else {
+  if end > top {
     rows_add_up(lines, sense, fine, top, end - 1)
     one_row(lines, sense, fine, end - 1)
     sums_add(
@@ -168,10 +163,6 @@ proof fn strips_follow_offsets(line: Line, fine: Int, top: Int, end: Int) {
     strips_follow_offsets(line, fine, top, end - 1)
     if high < end <= low {
       prove offsets(line, fine, end) == offsets(line, fine, end - 1) + offset(line, fine, end - 1)
-      prove (height(line) * strip(line, fine, end - 1) - offset(line, fine, end - 1)).abs()
-        <= height(line)
-    } else {
-      prove strip(line, fine, end - 1) == 0
     }
   }
 }
@@ -205,7 +196,6 @@ pub proof fn area_follows_winding(lines: [Line], sense: Int) {
 
   spec fine = lines.sum(height) + 1
   spec far = lines.sum(line => line.from.y.abs() + line.to.y.abs())
-  sum_is_a_bound(lines, height)
   sum_is_a_bound(lines, line => line.from.y.abs() + line.to.y.abs())
   rows_add_up(lines, sense, fine, -far, far)
 
@@ -221,7 +211,5 @@ pub proof fn area_follows_winding(lines: [Line], sense: Int) {
     line => fine * trapezoid(line),
     height,
   )
-  sum_scaled(lines, fine, trapezoid, line => fine * trapezoid(line))
   cancels_round(lines, trapezoid, swept_by, point => point.x * point.y, _ => 0)
-  prove fine * (sense * lines.sum(trapezoid)) < fine
 }

@@ -1,7 +1,7 @@
 // Counts the ray's hits on the copies of a line, which repeat from block to block of the pattern.
 // The count is over a square of blocks that's wide enough to reach far past the ray's start.
 import ./nudge { is_modest, vast }
-import ./ray { Arrow, Line, Position, goes_both_ways, hit, in_half_plane, seen }
+import ./ray { Arrow, Line, Position, hit, in_half_plane, seen }
 import ./sums { sums_add }
 
 // The blocks from `-radius` up to `radius` each way, as seen from `at`.
@@ -52,17 +52,7 @@ proof fn row_reverses(square: Square, line: Line, row: Int) {
 
   prove every column in span(square) {
     hit_in(square, reversed(line), column, row) == -hit_in(square, line, column, row)
-  } by {
-    spec copied = line_in(square, line, column, row)
-    goes_both_ways(seen(square.at, copied.from), seen(square.at, copied.to))
   }
-
-  sum_scaled(
-    span(square),
-    -1,
-    column => hit_in(square, line, column, row),
-    column => hit_in(square, reversed(line), column, row),
-  )
 }
 
 pub proof fn hits_reverse(square: Square, line: Line) {
@@ -73,13 +63,6 @@ pub proof fn hits_reverse(square: Square, line: Line) {
   } by {
     row_reverses(square, line, row)
   }
-
-  sum_scaled(
-    span(square),
-    -1,
-    row => hits_in_row(square, line, row),
-    row => hits_in_row(square, reversed(line), row),
-  )
 }
 
 // If `f` is 0 near the start of a range and `last` near its end, this is what shifting it adds.
@@ -105,11 +88,8 @@ proof fn sum_shifts(
   if shift >= 0 {
     range_list_join(-radius, low, high)
     range_list_join(-radius, radius, high)
-    sum_bounds(range_list(-radius, low), f, 0, 0)
     sum_bounds(range_list(radius, high), f, last, last)
   } else {
-    range_list_join(low, -radius, radius)
-    range_list_join(low, high, radius)
     sum_bounds(range_list(low, -radius), f, 0, 0)
     sum_bounds(range_list(high, radius), f, last, last)
   }
@@ -124,8 +104,6 @@ proof fn is_far_off(at: Int, scale: Int, value: Int, block: Int, repeat: Int) {
   require scale > 0 and repeat > 0 and value.abs() < vast()
   claim if block >= vast() + at.abs() { offset(at, scale, value, block, repeat) > 0 }
   claim if block <= -vast() - at.abs() { offset(at, scale, value, block, repeat) < 0 }
-
-  prove if block >= 0 { block * repeat >= block } else { block * repeat <= block }
 }
 
 spec fn is_below(square: Square, point: Arrow, row: Int) -> Int {
@@ -153,8 +131,6 @@ proof fn far_copies(square: Square, line: Line, column: Int, row: Int) {
   spec (at, copied) = (square.at, line_in(square, line, column, row))
   is_far_off(at.x, at.scale, line.from.x, column, square.repeat.x)
   is_far_off(at.x, at.scale, line.to.x, column, square.repeat.x)
-  is_far_off(at.y, at.scale, line.from.y, row, square.repeat.y)
-  is_far_off(at.y, at.scale, line.to.y, row, square.repeat.y)
   prove hit_in(square, line, column, row) == hit(at, copied)
   if column.abs() >= far {
     in_half_plane(
@@ -169,14 +145,6 @@ spec fn shifted_row(square: Square, line: Line, across: Int, row: Int) -> Int {
   hits_in_row(square, line, row) + across * drop(square, line, row)
 }
 
-proof fn copies_add(square: Square, line: Line, block: Arrow, column: Int, row: Int) {
-  spec moved = line_in(square, line, block.x, block.y)
-  claim hit_in(square, moved, column, row) == hit_in(square, line, column + block.x, row + block.y)
-
-  prove line_in(square, moved, column, row)
-    == line_in(square, line, column + block.x, row + block.y)
-}
-
 proof fn row_shifts(square: Square, line: Line, block: Arrow, row: Int) {
   require is_wide(square) and is_near(line) and block.x.abs() <= margin()
 
@@ -184,11 +152,6 @@ proof fn row_shifts(square: Square, line: Line, block: Arrow, row: Int) {
   claim hits_in_row(square, moved, row) == shifted_row(square, line, block.x, row + block.y)
 
   spec (radius, there) = (square.radius, row + block.y)
-  prove every column in -radius..radius {
-    hit_in(square, moved, column, row) == hit_in(square, line, column + block.x, there)
-  } by {
-    copies_add(square, line, block, column, row)
-  }
 
   prove every column in -radius - margin()..-radius + margin() {
     hit_in(square, line, column, there) == 0
@@ -215,12 +178,7 @@ proof fn far_rows(square: Square, line: Line, across: Int, row: Int) {
   require is_wide(square) and is_near(line) and row.abs() >= square.radius - margin()
   claim shifted_row(square, line, across, row) == 0
 
-  far_copies(square, line, 0, row)
-  prove every column in span(square) { hit_in(square, line, column, row) == 0 } by {
-    far_copies(square, line, column, row)
-  }
-
-  sum_bounds(span(square), column => hit_in(square, line, column, row), 0, 0)
+  prove every column in span(square) { hit_in(square, line, column, row) == 0 }
 }
 
 // The last row of blocks in which the copy of a point isn't below the grid's row `y`.
@@ -236,7 +194,6 @@ proof fn is_below_after(square: Square, point: Arrow, row: Int) {
     == if row > last_above(grid_row(square.at), point, square.repeat.y) { 1 } else { 0 }
 
   exceeds(square.at.y, square.at.scale, point.y + row * square.repeat.y)
-  exceeds(grid_row(square.at) - point.y, square.repeat.y, row)
 }
 
 proof fn exceeds(number: Int, divisor: Int, whole: Int) {
@@ -257,12 +214,8 @@ proof fn rows_below(square: Square, point: Arrow) {
     is_below_after(square, point, row)
   }
 
-  is_far_off(square.at.y, square.at.scale, point.y, -radius, square.repeat.y)
-  is_far_off(square.at.y, square.at.scale, point.y, radius, square.repeat.y)
-  prove is_below(square, point, -radius) == 0 and is_below(square, point, radius) == 1
   range_list_join(-radius, last + 1, radius)
   sum_bounds(range_list(-radius, last + 1), row => is_below(square, point, row), 0, 0)
-  sum_bounds(range_list(last + 1, radius), row => is_below(square, point, row), 1, 1)
 }
 
 // Starting from another copy of a line gives the same count, apart from the copies that the square
@@ -317,6 +270,8 @@ pub proof fn hits_shift(square: Square, line: Line, block: Arrow) {
     row => is_below(square, line.from, row),
     row => drop(square, line, row),
   )
+
+  // A far copy is hit in the rows where just one of its ends is below the ray.
   rows_below(square, line.from)
   rows_below(square, line.to)
 }

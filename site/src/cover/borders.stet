@@ -173,7 +173,6 @@ proof fn side_has_partner(tiling: Tiling, tile: Tile, image: Segment) {
   prove is_tied(tie.motion, edge, tiling.sides[side])
   spec place = index_of(tiling.sides[side], image)
   spec index = if tie.motion.flips() { place } else { edge.size - 1 - place }
-  prove is_carried(tie.motion, edge[index], image)
   is_joined(tiling.edges, tie.edge, index)
 
   tie_fits(tiling.floor, tie)
@@ -196,15 +195,12 @@ proof fn edge_has_partner(tiling: Tiling, tile: Tile, segment: Segment) {
   spec plan = tiling.floor.plan()
   spec number = piece_with(tiling.edges, segment)
   spec order = plan.ties.map(it => Int(it.edge))
-  prove is_permutation(order, range_list(0, plan.corners.size))
   prove order.has(number)
   spec side = index_of(order, number)
   spec (tie, edge) = (plan.ties[side], tiling.edges[number])
-  prove is_tied(tie.motion, edge, tiling.sides[side])
   spec place = index_of(edge, segment)
   spec index = if tie.motion.flips() { place } else { edge.size - 1 - place }
   spec image = tiling.sides[side][index]
-  prove is_carried(tie.motion, segment, image)
   is_joined(tiling.sides, side, index)
 
   tie_fits(tiling.floor, tie)

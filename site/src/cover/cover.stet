@@ -10,8 +10,8 @@ import ../outline { is_closed, sweep }
 import ../theorems { outlines_are_closed }
 import ../tiling { Role, Tiling }
 import ./blocks { Square, margin, span }
-import ./laying { is_sound_ring, laid, never_winds_backward, sense }
-import ./neighbors { blocks_have_a_size, slide_to }
+import ./laying { is_sound_ring, laid, never_winds_backward }
+import ./neighbors { slide_to }
 import ./nudge { vast }
 import ./ray { Arrow, Line, Position, winding }
 import ./tally { in_all, in_row, in_square, in_tile, suits, windings_add_up_to_one }
@@ -46,7 +46,6 @@ pub proof fn there_is_no_gap(tiling: Tiling, at: Position) {
 
   spec square = square_around(tiling, at, 0)
   spec plan = tiling.floor.plan()
-  blocks_have_a_size(tiling.floor)
   windings_add_up_to_one(tiling, square)
   spec role: Role = if in_all(plan, square, outline_of(tiling, :first)) != 0 {
     :first
@@ -73,14 +72,11 @@ pub proof fn there_is_no_overlap(tiling: Tiling, at: Position, one: Tile, other:
   spec extra = one.block.x.abs() + one.block.y.abs() + other.block.x.abs() + other.block.y.abs()
   spec square = square_around(tiling, at, extra)
   spec plan = tiling.floor.plan()
-  blocks_have_a_size(tiling.floor)
   windings_add_up_to_one(tiling, square)
   outline_is_sound(tiling, one.role)
-  outline_is_sound(tiling, other.role)
   counts(tiling, square, one)
   counts(tiling, square, other)
   if one.role == other.role {
-    outline_is_sound(tiling, one.role.partner())
     pairs_count_forward(plan, square, outline_of(tiling, one.role.partner()))
     both_count(tiling, square, one, other)
   }
@@ -108,11 +104,6 @@ pub proof fn outline_is_sound(tiling: Tiling, role: Role) {
 proof fn encloses_area(outline: [Segment]) {
   require is_closed(outline) and outline.sum(sweep) > 0
   claim outline.size >= 3
-
-  if outline.size == 1 { prove outline.sum(sweep) == sweep(outline[0]) }
-  if outline.size == 2 {
-    prove outline.sum(sweep) == sweep(outline[0]) + sweep(outline[1])
-  }
 }
 
 // What each tile of a row counts for, and each row of a pair, and each pair.
@@ -175,11 +166,6 @@ proof fn pairs_count_forward(plan: Plan, square: Square, outline: [Segment]) {
 proof fn has_both_terms(numbers: [Int], i: Int, j: Int) {
   require 0 <= i < numbers.size and 0 <= j < numbers.size and are_counts(numbers)
   claim numbers.sum() >= numbers[i] + if i == j { 0 } else { numbers[j] }
-
-  prove every n in 0..=numbers.size {
-    numbers[..n].sum()
-      >= (if i < n { numbers[i] } else { 0 }) + (if j < n and i != j { numbers[j] } else { 0 })
-  }
 }
 
 spec fn is_inside(tiling: Tiling, square: Square, tile: Tile) -> Bool {
@@ -203,8 +189,6 @@ proof fn counts(tiling: Tiling, square: Square, tile: Tile) {
   claim in_all(plan, square, outline) > 0
 
   never_winds_backward(pair, slide_to(plan, tile.block), outline, square.at)
-  prove in_tile(square, pair, outline, x, y)
-    == sense(pair) * winding(lines_of(tiling, tile), square.at)
   columns_count_forward(square, pair, outline, y)
   rows_count_forward(square, pair, outline)
   pairs_count_forward(plan, square, outline)

@@ -25,24 +25,10 @@ spec fn is_no_farther(at: Position, a: Line, b: Line) -> Bool {
   run_to(at, a) * rise_of(at, b) <= run_to(at, b) * rise_of(at, a)
 }
 
-proof fn ratios_chain(a: Int, b: Int, c: Int, d: Int, e: Int, f: Int) {
-  require b > 0 and d > 0 and f > 0
-  claim if a * d <= c * b and c * f <= e * d { a * f <= e * b }
-}
-
 proof fn nearness_chains(at: Position, a: Line, b: Line, c: Line) {
   require hit(at, a) != 0 and hit(at, b) != 0 and hit(at, c) != 0
   require not is_no_farther(at, b, a) and is_no_farther(at, b, c)
   claim is_no_farther(at, a, c)
-
-  ratios_chain(
-    run_to(at, a),
-    rise_of(at, a),
-    run_to(at, b),
-    rise_of(at, b),
-    run_to(at, c),
-    rise_of(at, c),
-  )
 }
 
 // The index of the line that the ray hits first, among the first `count`, or -1 if it hits none.
@@ -71,7 +57,6 @@ proof fn none_is_nearer(lines: [Line], at: Position, count: Int) {
   if count > 0 {
     none_is_nearer(lines, at, count - 1)
     spec earlier = first_hit(lines, at, count - 1)
-    prove is_no_farther(at, lines[count - 1], lines[count - 1])
     if best != earlier and earlier >= 0 {
       prove every i in 0..count - 1 {
         if hit(at, lines[i]) != 0 { is_no_farther(at, lines[best], lines[i]) }
@@ -122,9 +107,6 @@ proof fn advance_keeps_crossing(u: Arrow, v: Arrow, ahead: Int, zoom: Int) {
 
   spec left = zoom * cross(u, v) - ahead * (v.y - u.y)
   prove cross(near_u, near_v) == zoom * left
-  prove (cross(near_u, near_v) > 0) == (left > 0) and (cross(near_u, near_v) < 0) == (left < 0)
-  prove (near_u.y > 0) == (u.y > 0) and (near_u.y < 0) == (u.y < 0)
-  prove (near_v.y > 0) == (v.y > 0) and (near_v.y < 0) == (v.y < 0)
 }
 
 proof fn others_are_still_hit(at: Position, first: Line, line: Line) {
@@ -152,9 +134,7 @@ proof fn at_level_between_rows(lines: [Line], at: Position) {
 
   none_is_nearer(lines, at, lines.size)
   spec index = first_hit(lines, at, lines.size)
-  if index < 0 {
-    sum_bounds(lines, line => hit(at, line), 0, 0)
-  } else {
+  if index >= 0 {
     spec first = lines[index]
     spec there = landing(at, first)
     lands_on_it(at, first)
@@ -164,8 +144,6 @@ proof fn at_level_between_rows(lines: [Line], at: Position) {
     } by {
       others_are_still_hit(at, first, line)
     }
-
-    sum_differs_at(lines, index, line => hit(there, line), line => hit(at, line))
   }
 }
 
@@ -190,7 +168,6 @@ proof fn across_one_line(at: Position, line: Line) {
 
   hit_is_kept(at, line)
   one_ray_or_the_other(seen(back, line.from), seen(back, line.to))
-  if passes_by(u, v) { one_ray_or_the_other(u, v) }
 }
 
 proof fn through_the_start(line: Line, part: Int, at: Position) {
@@ -198,12 +175,6 @@ proof fn through_the_start(line: Line, part: Int, at: Position) {
 
   spec (u, v) = (seen(at, line.from), seen(at, line.to))
   claim crossing(opposite(u), opposite(v)) == 0 and outward(u) != outward(v)
-
-  prove u.x == -part * course(line).x and u.y == -part * course(line).y
-  prove v.x == (at.scale - part) * course(line).x and v.y == (at.scale - part) * course(line).y
-  prove cross(u, v) == 0
-  prove outward(u) == 1 - outward(course(line))
-  prove outward(v) == outward(course(line))
 }
 
 // A ring goes round one side or the other of each of its lines.
@@ -217,7 +188,6 @@ pub proof fn sides_differ(lines: [Line], index: Int, part: Int, at: Position) {
   spec step = outward(seen(at, lines[index].to)) - outward(seen(at, lines[index].from))
   beside_a_line(lines, index, part, at)
   prove keep_clear(lines, index, next(lines, index))
-  prove lines[index].from != lines[index].to
   through_the_start(lines[index], part, at)
   prove every i, line in lines {
     hit(back, line) - hit(at, line)

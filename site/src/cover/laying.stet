@@ -1,13 +1,11 @@
 // A sound outline, wherever a motion and a slide lay it, winds only the way that it faces.
 import ../geometry { Point, Segment, doubles_back, side, touch }
 import ../motion { Motion }
-import ../outline { is_closed, is_simple, keep_apart, sweep }
+import ../outline { is_closed, is_simple, sweep }
 import ./area { area_follows_winding, swept_by }
 import ./jordan { winds_one_way }
-import ./nudge { are_short, is_modest }
-import ./ray {
-  Arrow, Line, Position, between, course, cross, is_ring, is_within, next, opposite, winding,
-}
+import ./nudge { are_short }
+import ./ray { Arrow, Line, Position, between, course, cross, is_within, next, opposite, winding }
 import ./walk { are_apart, goes_on, is_simple_ring, keep_clear, level, separates }
 
 pub spec fn arrow(point: Point) -> Arrow { Arrow { x: point.x, y: point.y } }
@@ -38,13 +36,6 @@ pub spec fn laid(motion: Motion, slide: Arrow, outline: [Segment]) -> [Line] {
   outline.map(segment => lay(motion, slide, segment))
 }
 
-proof fn turn_keeps_cross(motion: Motion, u: Arrow, v: Arrow) {
-  claim cross(turn(motion, u), turn(motion, v)) == sense(motion) * cross(u, v)
-
-  prove cross(turn(motion, u), turn(motion, v))
-    == (motion.xx * motion.yy - motion.xy * motion.yx) * cross(u, v)
-}
-
 spec fn laid_rim(motion: Motion, rim: Arrow) -> Arrow {
   if motion.flips() { opposite(turn(motion, rim)) } else { turn(motion, rim) }
 }
@@ -54,9 +45,6 @@ proof fn stays_within(motion: Motion, slide: Arrow, rim: Arrow, from: Point, to:
 
   spec gap = between(lay_point(motion, slide, from), lay_point(motion, slide, to))
   claim is_within(laid_rim(motion, rim), gap)
-
-  prove gap == turn(motion, between(arrow(from), arrow(to)))
-  turn_keeps_cross(motion, rim, between(arrow(from), arrow(to)))
 }
 
 // If both ends of `b` are on one side of `a`, then a line that's parallel to `a` separates them.
@@ -101,11 +89,6 @@ proof fn divider_separates(a: Segment, b: Segment) {
   sides_agree(a, b.to)
   sides_agree(b, a.from)
   sides_agree(b, a.to)
-  if are_on_one_side(first, second) {
-    prove divider(first, second) == rim_along(first, second)
-  } else if are_on_one_side(second, first) {
-    prove divider(first, second) == opposite(rim_along(second, first))
-  }
 }
 
 proof fn are_laid_apart(motion: Motion, slide: Arrow, a: Segment, b: Segment) {
@@ -119,7 +102,6 @@ proof fn are_laid_apart(motion: Motion, slide: Arrow, a: Segment, b: Segment) {
   stays_within(motion, slide, rim, a.from, b.to)
   stays_within(motion, slide, rim, a.to, b.from)
   stays_within(motion, slide, rim, a.to, b.to)
-  prove separates(laid_rim(motion, rim), lay(motion, slide, a), lay(motion, slide, b))
   prove separates(opposite(laid_rim(motion, rim)), lay(motion, slide, b), lay(motion, slide, a))
 }
 
@@ -147,11 +129,8 @@ proof fn is_laid_onward(motion: Motion, slide: Arrow, a: Segment, b: Segment) {
   spec (u, v) = (course(line_of(a)), course(line_of(b)))
   spec rim = rim_for(u, v)
   prove cross(u, v) == side(a, b.to)
-  prove cross(u, v) != 0 or u.x * v.x + u.y * v.y > 0
   stays_within(motion, slide, rim, a.from, a.to)
   stays_within(motion, slide, rim, b.from, b.to)
-  prove is_within(laid_rim(motion, rim), course(lay(motion, slide, a)))
-  prove is_within(laid_rim(motion, rim), course(lay(motion, slide, b)))
 }
 
 pub spec fn is_sound_ring(outline: [Segment]) -> Bool {
@@ -165,16 +144,12 @@ proof fn pair_keeps_clear(motion: Motion, slide: Arrow, outline: [Segment], i: I
   claim keep_clear(lines, i, j)
 
   if j == i + 1 {
-    prove keep_apart(outline, i, j)
     is_laid_onward(motion, slide, outline[i], outline[j])
   } else if j == next(lines, i) {
-    prove keep_apart(outline, j, i)
     is_laid_onward(motion, slide, outline[i], outline[j])
   } else if i < j and i != next(lines, j) {
-    prove keep_apart(outline, i, j)
     are_laid_apart(motion, slide, outline[i], outline[j])
   } else if j + 1 < i {
-    prove keep_apart(outline, j, i)
     are_laid_apart(motion, slide, outline[j], outline[i])
   }
 }
@@ -185,20 +160,11 @@ pub proof fn stays_simple(motion: Motion, slide: Arrow, outline: [Segment]) {
   spec lines = laid(motion, slide, outline)
   claim is_simple_ring(lines) and are_short(lines)
 
-  prove is_ring(lines)
   prove every i in 0..lines.size {
     every j in 0..lines.size { keep_clear(lines, i, j) }
   } by {
     pair_keeps_clear(motion, slide, outline, i, j)
   }
-
-  prove every segment in outline { is_modest(course(lay(motion, slide, segment))) } by {
-    stays_short(motion, slide, segment)
-  }
-}
-
-proof fn stays_short(motion: Motion, slide: Arrow, segment: Segment) {
-  claim is_modest(course(lay(motion, slide, segment)))
 }
 
 spec fn slip(motion: Motion, slide: Arrow, point: Point) -> Int {
@@ -210,8 +176,6 @@ proof fn keeps_sweep(motion: Motion, slide: Arrow, segment: Segment) {
     == sense(motion) * sweep(segment)
       + slip(motion, slide, segment.to)
       - slip(motion, slide, segment.from)
-
-  turn_keeps_cross(motion, arrow(segment.from), arrow(segment.to))
 }
 
 proof fn keeps_area(motion: Motion, slide: Arrow, outline: [Segment], count: Int) {
@@ -234,8 +198,9 @@ pub proof fn never_winds_backward(motion: Motion, slide: Arrow, outline: [Segmen
 
   stays_simple(motion, slide, outline)
   keeps_area(motion, slide, outline, outline.size)
-  prove sense(motion) * lines.sum(swept_by) > 0
   winds_one_way(lines, at)
+
+  // If it wound backward here, it could wind forward nowhere, and its area would be backward too.
   if (level(lines) > 0) == motion.flips() {
     prove every other: Position {
       if other.scale > 0 { sense(motion) * winding(lines, other) <= 0 }

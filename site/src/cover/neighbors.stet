@@ -81,10 +81,6 @@ proof fn floors_fit_together(floor: Floor) {
   }
 }
 
-pub proof fn blocks_have_a_size(floor: Floor) {
-  claim floor.plan().repeat.x > 0 and floor.plan().repeat.y > 0
-}
-
 pub proof fn tie_fits(floor: Floor, tie: Tie) {
   spec plan = floor.plan()
 

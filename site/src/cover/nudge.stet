@@ -27,8 +27,6 @@ proof fn side_is_kept(u: Arrow, v: Arrow, along: Arrow, scale: Int) {
   require scale > 0 and v.x == u.x + scale * along.x and v.y == u.y + scale * along.y
   claim (cross(u, v) > 0) == (cross(u, along) > 0) and (cross(u, v) < 0) == (cross(u, along) < 0)
   claim (v.y > u.y) == (along.y > 0) and (v.y < u.y) == (along.y < 0)
-
-  prove cross(u, v) == scale * cross(u, along)
 }
 
 proof fn view_is_kept(u: Arrow, v: Arrow, along: Arrow, scale: Int) {
@@ -59,8 +57,6 @@ pub proof fn hit_is_kept(at: Position, line: Line) {
   prove seen(nudged(at, 1), line.from) == nudged_view(u)
     and seen(nudged(at, 1), line.to) == nudged_view(v)
   view_is_kept(opposite(u), opposite(v), opposite(course(line)), at.scale)
-  prove opposite(back_u) == nudged_view(opposite(u))
-    and opposite(back_v) == nudged_view(opposite(v))
 }
 
 pub spec fn is_between_rows(lines: [Line], at: Position) -> Bool {
@@ -81,6 +77,4 @@ pub proof fn winding_is_kept(lines: [Line], at: Position) {
   } by {
     hit_is_kept(at, line)
   }
-
-  sum_same(lines, line => hit(moved, line), line => hit(at, line))
 }

@@ -25,8 +25,6 @@ pub spec fn crossing(u: Arrow, v: Arrow) -> Int {
   if v.y <= 0 < u.y and cross(u, v) < 0 { -1 } else { 0 }
 }
 
-pub proof fn goes_both_ways(u: Arrow, v: Arrow) { claim crossing(u, v) == -crossing(v, u) }
-
 pub spec fn below(u: Arrow) -> Int {
   if u.y > 0 { 1 } else { 0 }
 }
@@ -62,7 +60,6 @@ pub proof fn half_plane_passes_by(rim: Arrow, u: Arrow, v: Arrow) {
   claim passes_by(u, v)
 
   prove cross(rim, u) * v.y + cross(u, v) * rim.y == cross(rim, v) * u.y
-  prove cross(rim, u) * v.x + cross(u, v) * rim.x == cross(rim, v) * u.x
 }
 
 // A line that gets from above to below crosses either the ray or the opposite one.

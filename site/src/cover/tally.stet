@@ -183,9 +183,6 @@ proof fn tile_by_segments(square: Square, pair: Motion, outline: [Segment], colu
     == outline.sum(segment => tile_hit(square, pair, segment, column, row))
 
   spec slide = Arrow { x: column * square.repeat.x, y: row * square.repeat.y }
-  prove every segment in outline {
-    lay(pair, slide, segment) == line_in(square, lay(pair, no_slide(), segment), column, row)
-  }
 
   sum_scaled(
     outline,
@@ -284,6 +281,8 @@ pub proof fn windings_add_up_to_one(tiling: Tiling, square: Square) {
   claim in_all(plan, square, joined(tiling.edges)) + in_all(plan, square, joined(tiling.sides)) == 1
 
   one_hit_is_left(tiling, square)
+
+  // Counting by segments or by tiles comes to the same, for each creature.
   all_by_segments(plan, square, joined(tiling.edges))
   all_by_segments(plan, square, joined(tiling.sides))
 }

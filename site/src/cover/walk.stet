@@ -97,6 +97,7 @@ proof fn no_jump_within(rim: Arrow, start: Arrow, at: Position, line: Line) {
   require is_within(rim, seen(at, line.from)) and is_within(rim, seen(at, line.to))
   claim jump(start, at, line) == 0 and passes_by(seen(at, line.from), seen(at, line.to))
 
+  // The four sides of the shape that the line sweeps out are all in one half of the plane.
   in_half_plane(rim, seen(at, line.from), seen(at, line.to))
   in_half_plane(rim, between(start, line.from), between(start, line.to))
   in_half_plane(rim, between(start, line.from), seen(at, line.from))
@@ -124,7 +125,6 @@ proof fn along_itself(path: Line, part: Int, at: Position) {
   claim jump(path.from, at, path) == 0 and hit(at, path) == 0
 
   prove cross(seen(at, path.from), seen(at, path.to)) == 0
-  prove cross(course(path), seen(at, path.to)) == 0
 }
 
 proof fn off_the_last_line(rim: Arrow, last: Line, path: Line, part: Int, at: Position) {
@@ -138,10 +138,8 @@ proof fn off_the_last_line(rim: Arrow, last: Line, path: Line, part: Int, at: Po
   spec goes = opposite(course(path))
   mix_is_within(back, at.scale, came, part, goes)
   mix_is_within(back, 0, came, part, goes)
-  prove seen(at, last.from) == mix(at.scale, came, part, goes)
   prove seen(at, last.to) == mix(0, came, part, goes)
   in_half_plane(back, seen(at, last.from), seen(at, last.to))
-  in_half_plane(back, came, seen(at, last.from))
   in_half_plane(back, came, goes)
   half_plane_passes_by(back, seen(at, last.from), seen(at, last.to))
 }
@@ -153,15 +151,11 @@ proof fn up_to_the_next_line(rim: Arrow, path: Line, part: Int, at: Position, li
     == if part < at.scale { 0 } else { -crossing(course(path), course(line)) }
   claim part == at.scale or passes_by(seen(at, line.from), seen(at, line.to))
 
-  prove is_within(rim, between(path.from, line.to))
-
   walk_keeps_within(rim, path, part, at, line.to)
   if part < at.scale {
-    walk_keeps_within(rim, path, part, at, line.from)
     no_jump_within(rim, path.from, at, line)
   } else {
     prove seen(at, line.from) == Arrow { x: 0, y: 0 }
-    prove seen(at, line.to).y == at.scale * course(line).y
     in_half_plane(rim, course(path), between(path.from, line.to))
     in_half_plane(rim, between(path.from, line.to), seen(at, line.to))
     in_half_plane(rim, course(path), course(line))
@@ -206,20 +200,19 @@ proof fn past_any_line(lines: [Line], index: Int, part: Int, at: Position, other
   if other == index {
     along_itself(path, part, at)
   } else if other == next(lines, index) {
-    prove goes_on(path, line)
     prove every rim: Arrow {
       if is_within(rim, course(path)) and is_within(rim, course(line)) { jumps_so and is_missed }
     } by {
       up_to_the_next_line(rim, path, part, at, line)
     }
   } else if other == previous(lines, index) {
-    prove goes_on(line, path)
     prove every rim: Arrow {
       if is_within(rim, course(line)) and is_within(rim, course(path)) { jumps_so and is_missed }
     } by {
       off_the_last_line(rim, line, path, part, at)
     }
   } else {
+    // This is where it matters that the ring never crosses itself.
     past_a_far_line(path, part, at, line)
   }
 }
@@ -267,8 +260,6 @@ proof fn level_is_kept(lines: [Line], index: Int) {
     level_is_kept(lines, index - 1)
     spec came = course(lines[index - 1])
     spec goes = course(lines[index])
-    prove keep_clear(lines, index - 1, index)
-    prove goes_on(lines[index - 1], lines[index])
     prove every rim: Arrow {
       if is_within(rim, came) and is_within(rim, goes) { passes_by(came, goes) }
     } by {
@@ -276,7 +267,6 @@ proof fn level_is_kept(lines: [Line], index: Int) {
     }
 
     one_ray_or_the_other(came, goes)
-    prove lines[index - 1].to == lines[index].from
     walk(lines, index - 1, 1, position(lines[index].from))
   }
 }
@@ -295,5 +285,4 @@ pub proof fn beside_a_line(lines: [Line], index: Int, part: Int, at: Position) {
 
   walk(lines, index, part, at)
   level_is_kept(lines, index)
-  along_itself(lines[index], part, at)
 }
