@@ -1,6 +1,7 @@
 import test_tabs { BrowserTab, css }
 
 import ./driver { begin, draw, open_squares, path_at, shares }
+import ./helpers { are_close, path_points, stroke }
 
 with test_tabs
 
@@ -86,4 +87,35 @@ test "a click that slips still makes an eye of the usual size" {
   tab.click("Eye")
   draw(tab, [(500, 500), (540, 500)])
   expect path_at(tab, ".tiles .details.first path:first-child").starts_with("M380.0,500.0a120.0,")
+}
+
+test "on a flipped floor, a line is mirrored in the rows that face the other way" {
+  tab = open_squares()
+  tab.click("Flip")
+  tab.click("Line")
+
+  // The diamond round (0, 3000) is the first creature, mirrored.
+  draw(tab, [(200, 2500), (900, 3100)])
+  expect path_at(tab, ".tiles .details.first path") == "M-200.0,-500.0 -900.0,100.0h0"
+  tab.click("Erase")
+  draw(tab, [(900, 100)])
+  expect mark_counts(tab) == (1, 0)
+  draw(tab, [(-900, 100)])
+  expect mark_counts(tab) == (0, 0)
+}
+
+test "on a slanted floor, a line is turned by a third" {
+  tab = open_squares()
+  tab.click("Third turn")
+  tab.click("Line")
+
+  // This is on the second creature that has been turned clockwise about (0, 0), from the x axis.
+  draw(tab, [(-500, 866), (-1000, 1732)])
+  shown = path_points(path_at(tab, ".tiles .details.second path"))
+  expect are_close(shown, stroke([(1000, 0), (2000, 0)]), 2.0)
+  tab.click("Erase")
+  draw(tab, [(-1500, 0)])
+  expect mark_counts(tab) == (0, 1)
+  draw(tab, [(-750, -1299)])
+  expect mark_counts(tab) == (0, 0)
 }

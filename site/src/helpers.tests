@@ -2,6 +2,7 @@
 import ./floor { Floor }
 import ./geometry { Point, Segment }
 import ./layout { pairs_over, to_grid }
+import ./motion { Motion }
 import ./tiling { Refusal, Role, Tiling }
 import ./vector { Bounds, Vector }
 
@@ -63,6 +64,35 @@ pub fn covers_once(tiling: Tiling, area: Bounds) -> Bool {
         == 1
     }
   }
+}
+
+// Any of the pairs within a few blocks of the original.
+pub data Somewhere { pair: u8, across: i8, down: i8 }
+
+pub fn Somewhere.on(self, floor: Floor) -> Motion {
+  plan = floor.plan()
+  plan.pairs[Int(@pair) % plan.pairs.size]
+    .shifted(Int(@across) % 4 * plan.repeat.x, Int(@down) % 4 * plan.repeat.y)
+}
+
+fn number(text: Str) -> F64 { text.to_float() else panic("{text} isn't a number") }
+
+// The points of an SVG path that's made of straight lines.
+pub fn path_points(path: Str) -> List<Vector> {
+  path.replace("M", " ").replace("h0", "").replace("Z", "").words().list().map(word => {
+    (x, y) = word.cut(',')
+    Vector(number(x), number(y else ""))
+  })
+}
+
+// Where a browser draws some points, under a `transform` attribute.
+pub fn transformed(transform: Str, points: [Vector]) -> List<Vector> {
+  m = transform.replace("matrix(", "").replace(")", "").words().list().map(word => number(word))
+  points.map(p => Vector(m[0] * p.x + m[2] * p.y + m[4], m[1] * p.x + m[3] * p.y + m[5]))
+}
+
+pub fn are_close(a: [Vector], b: [Vector], tolerance: F64) -> Bool {
+  a.size == b.size and every i in 0..a.size { a[i].distance_to(b[i]) < tolerance }
 }
 
 pub fn stroke(points: [(Int, Int)]) -> List<Vector> {

@@ -1,5 +1,5 @@
 // An outline is a ring of segments. These are the questions that the rules ask about one.
-import ./geometry { Point, Segment, doubles_back, touch }
+import ./geometry { Point, Segment, doubles_back, side, touch }
 
 // Whether each segment starts where the one before it ends, all the way round.
 pub spec fn is_closed(outline: [Segment]) -> Bool {
@@ -79,15 +79,24 @@ pub fn double_area(outline: [Segment]) -> Int {
   total
 }
 
-// A point that's exactly on an edge belongs to just one of the two outlines that share that edge.
-pub fn contains(outline: [Segment], point: Point) -> Bool {
-  crossings = outline.count(segment => {
-    goes_down = segment.from.y <= point.y < segment.to.y
-    goes_up = segment.to.y <= point.y < segment.from.y
-    (goes_down and segment.side_of(point) > 0) or (goes_up and segment.side_of(point) < 0)
-  })
+// 1 if a segment goes down across the ray to the right of a point, and -1 if it goes up across it.
+pub spec fn passes(segment: Segment, point: Point) -> Int {
+  if segment.from.y <= point.y < segment.to.y and side(segment, point) > 0 { return 1 }
+  if segment.to.y <= point.y < segment.from.y and side(segment, point) < 0 { -1 } else { 0 }
+}
 
-  crossings % 2 == 1
+// Whether an outline winds round a point, which is how SVG fills a path, even one that crosses
+// itself. A point that's exactly on an edge belongs to just one of the two tiles that share it.
+pub fn contains(outline: [Segment], point: Point) -> Bool {
+  claim result == (outline.sum(segment => passes(segment, point)) != 0)
+
+  var winding = 0
+  for segment in outline {
+    if segment.from.y <= point.y < segment.to.y and segment.side_of(point) > 0 { winding += 1 }
+    if segment.to.y <= point.y < segment.from.y and segment.side_of(point) < 0 { winding -= 1 }
+  }
+
+  winding != 0
 }
 
 pub spec fn follows(edge: [Segment], path: [Point]) -> Bool {
