@@ -1,5 +1,8 @@
 import ./geometry { Segment }
-import ./helpers { Dent, covers_once, dented, tiles_over }
+import ./helpers {
+  Dent, Somewhere, are_close, covers_once, dented, path_points, tiles_over, transformed,
+}
+import ./svg
 
 fn window_at(x: i16, y: i16) -> Bounds {
   Bounds.around([Vector(F64(x), F64(y)), Vector(F64(x) + 5003.0, F64(y) + 3989.0)])
@@ -74,4 +77,51 @@ test "a length on the page is the one that the proofs keep" (floor: Floor, x: i1
   squared = across * across + down * down + if floor == :third_turn { across * down } else { 0 }
   expect floor.plan().is_slanted == (floor == :third_turn)
   expect (to_page(floor, Point(across, down)).length() - F64(squared).sqrt()).abs() < 0.001
+}
+
+// The cover is proved for the endless pattern. These two show that the page draws that pattern: all
+// of it that's in view, once, and in the right place.
+test "each pair that reaches a window is listed once, and nothing else is but pairs" (
+  floor: Floor,
+  dents: List<Dent>,
+  x: i16,
+  y: i16,
+  width: u8,
+  height: u8,
+) {
+  (tiling, plan) = (dented(floor, dents), floor.plan())
+  low = Vector(F64(x), F64(y)) / 4.0
+  area = Bounds { low, high: low + Vector(F64(width), F64(height)) * 30.0 }
+  found = pairs_over(tiling, area)
+  var count = 0
+  for pair in plan.pairs {
+    taken = Bounds.around(placed(floor, pair, ring(tiling, :first) + ring(tiling, :second)))
+    for row in -15..=15 {
+      for column in -15..=15 {
+        slide = Point(column * plan.repeat.x, row * plan.repeat.y)
+        (from, to) = (taken.low + to_page(floor, slide), taken.high + to_page(floor, slide))
+        is_listed = found.has(pair.shifted(slide.x, slide.y))
+        if is_listed { count += 1 }
+        if from.x <= area.high.x
+            and area.low.x <= to.x
+            and from.y <= area.high.y
+            and area.low.y <= to.y {
+          expect is_listed
+        }
+      }
+    }
+  }
+
+  expect found.size == count
+}
+
+test "a browser draws each tile where the rules lay it" (
+  floor: Floor,
+  dents: List<Dent>,
+  role: Role,
+  somewhere: Somewhere,
+) {
+  (tiling, pair) = (dented(floor, dents), somewhere.on(floor))
+  shown = transformed(svg.transform(floor, pair), path_points(svg.outline_path(tiling, role)))
+  expect are_close(shown, placed(floor, pair, ring(tiling, role)), 0.1)
 }

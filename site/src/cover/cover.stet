@@ -4,16 +4,16 @@
 // backward (laying.stet). So one tile winds round it once, and the others not at all.
 import ../edge { joined }
 import ../floor { Plan }
-import ../geometry { Segment }
+import ../geometry { Point, Segment }
 import ../motion { Motion }
-import ../outline { is_closed, sweep }
+import ../outline { contains, is_closed, passes, sweep }
 import ../theorems { outlines_are_closed }
 import ../tiling { Role, Tiling }
 import ./blocks { Square, margin, span }
-import ./laying { is_sound_ring, laid, never_winds_backward }
+import ./laying { arrow, is_sound_ring, laid, line_of, never_winds_backward }
 import ./neighbors { slide_to }
 import ./nudge { vast }
-import ./ray { Arrow, Line, Position, winding }
+import ./ray { Arrow, Line, Position, hit, position, winding }
 import ./tally { in_all, in_row, in_square, in_tile, suits, windings_add_up_to_one }
 
 // One creature of one of the floor's pairs, in any of the pattern's endless rows of blocks.
@@ -80,6 +80,15 @@ pub proof fn there_is_no_overlap(tiling: Tiling, at: Position, one: Tile, other:
     pairs_count_forward(plan, square, outline_of(tiling, one.role.partner()))
     both_count(tiling, square, one, other)
   }
+}
+
+// The page finds the tile under the pointer by `contains`, which asks just what `covers` does.
+pub proof fn the_page_agrees(tiling: Tiling, tile: Tile, outline: [Segment], point: Point) {
+  require is_tile(tiling, tile) and identical(outline.map(line_of), lines_of(tiling, tile))
+  spec at = position(arrow(point))
+  claim contains(outline, point) == covers(tiling, tile, at)
+
+  prove every segment in outline { passes(segment, point) == hit(at, line_of(segment)) }
 }
 
 spec fn square_around(tiling: Tiling, at: Position, extra: Int) -> Square {
