@@ -58,7 +58,7 @@ aside > section > h2 {
 #stage:focus:not(:focus-visible) { outline: none; }
 #stage:is(.with-move, .with-pull) { cursor: grab; }
 .details { stroke-linecap: round; stroke-linejoin: round; }
-.outline { fill: none; stroke: var(--ink); stroke-width: 22; stroke-linejoin: round; }
+.outline { stroke-linejoin: round; }
 
 /* The guides over the pattern keep their widths at any zoom. */
 
@@ -235,16 +235,11 @@ dialog.preview {
   height: min(78dvh, 46rem);
   width: auto;
   max-width: 100%;
-  font-family: Palatino, Georgia, serif;
-  fill: var(--ink);
-  stroke-linecap: round;
-  stroke-linejoin: round;
   margin: 0;
   background: white;
   box-shadow: 0 2px 10px #0005;
 }
 
-.cut, .rule { fill: none; stroke: var(--ink); }
 .preview > .stack { display: flex; flex-direction: column; margin: 0; }
 .preview footer { margin-top: auto; }
 

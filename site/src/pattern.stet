@@ -25,17 +25,26 @@ pub view Repeated(id: HtmlName, floor: Floor, pairs: [Motion], children: view())
 
 pub view Body(number: Int, design: Design, role: Role) {
   <Coloring number={number} design={design} role={role}/>
-  <path class="outline" d={svg.outline_path(design.tiling, role)}/>
+  <path
+    class="outline"
+    d={svg.outline_path(design.tiling, role)}
+    fill="none"
+    stroke={svg.dark}
+    stroke-width={svg.outline_width}
+  />
 }
 
 // A creature's details are cut off at its outline, so that they never stray onto a neighbor.
 pub view Coloring(number: Int, design: Design, role: Role) {
   live outline = svg.outline_path(design.tiling, role)
+
+  // A design's file could give a color that's see-through, but a saved sheet's is always solid.
+  live color = design.creature(role).color.with_alpha(255)
   live floor = design.tiling.floor
   live details = design.creature(role).details
 
   <clipPath id="clip-{number}-{Int(role)}"><path d={@outline}/></clipPath>
-  <path class="body {role.name}" d={@outline} fill="{design.creature(role).color}"/>
+  <path class="body {role.name}" d={@outline} fill="{@color}"/>
   <g
     class="details {role.name}"
     clip-path="url(#clip-{number}-{Int(role)})"

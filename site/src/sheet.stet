@@ -45,3 +45,5 @@ pub fn Label.style(self) -> Literal {
 
 pub const faintness = 0.3
 pub const cut_width = 0.25
+pub const cut_color: Literal = "#000000"
+pub const typeface: Literal = "Palatino, Georgia, serif"

@@ -4,7 +4,7 @@ import markup
 import ./design { Design }
 import ./detail { Mark, line_width, marks }
 import ./layout { pairs_over }
-import ./sheet { Label, Piece, Rule, Sheet, Window, cut_width, faintness }
+import ./sheet { Label, Piece, Rule, Sheet, Window, cut_color, cut_width, faintness, typeface }
 import ./svg
 import ./tiling { Role }
 
@@ -14,13 +14,13 @@ pub fn write(design: Design, sheet: Sheet) -> Text {
   file: Html = """
     <svg xmlns="http://www.w3.org/2000/svg" xmlns:xlink="http://www.w3.org/1999/xlink"
       width="{sheet.size.x}mm" height="{sheet.size.y}mm" viewBox="0 0 {sheet.size.x} {sheet.size.y}"
-      font-family="Palatino, Georgia, serif" stroke-linecap="round" stroke-linejoin="round">
+      font-family="{typeface}" stroke-linecap="round" stroke-linejoin="round">
     <title>{design.title()}</title>
-    <g id="print" fill="#1f2233">
+    <g id="print" fill="{svg.dark}">
     {tiles}{sheet.pieces.map(piece => faint_coloring(design, piece))}
     {sheet.rules.map(rule)}{sheet.labels.map(label)}
     </g>
-    <g id="cut" fill="none" stroke="#000000" stroke-width="{cut_width}">{sheet.pieces.map(cut)}</g>
+    <g id="cut" fill="none" stroke="{cut_color}" stroke-width="{cut_width}">{sheet.pieces.map(cut)}</g>
     </svg>
     """
   file.xml()
@@ -48,7 +48,7 @@ fn laid(transform: Str) -> Html {
 fn body(design: Design, role: Role) -> Html {
   """
     {coloring(design, role)}
-    <path d="{svg.outline_path(design.tiling, role)}" fill="none" stroke="#1f2233" stroke-width="22"/>
+    <path d="{svg.outline_path(design.tiling, role)}" fill="none" stroke="{svg.dark}" stroke-width="{svg.outline_width}"/>
     """
 }
 
@@ -91,7 +91,7 @@ fn cut(piece: Piece) -> Html {
 
 fn rule(line: Rule) -> Html {
   """
-    <path d="{line.path}" fill="none" stroke="#1f2233" stroke-width="{line.width}"/>
+    <path d="{line.path}" fill="none" stroke="{svg.dark}" stroke-width="{line.width}"/>
     """
 }
 

@@ -9,6 +9,9 @@ import ./motion { Motion }
 import ./tiling { Role, Tiling }
 import ./vector { Bounds, Vector }
 
+pub const dark: Literal = "#1f2233"
+pub const outline_width = 22.0
+
 pub fn open_path(points: [Vector], places: Size = 1) -> Text {
   "M" + points.map(point => "{point.x.to_fixed(places)},{point.y.to_fixed(places)}").join(" ")
 }
