@@ -1,3 +1,4 @@
+import ./crossings { expect_rings_on_crossings }
 import ./floor { Floor }
 import ./helpers { Dent, covers_once, dented, path_of }
 import ./layout { placed }
@@ -33,7 +34,7 @@ test "an edge can't be pulled through another" {
   expect pulled(Vector(1000.0, 0.0), Vector(1000.0, 2100.0)) fails Collision { role: :first, .. }
 }
 
-test "any pull is either refused, or takes the edge there with the page still covered" (
+test "any pull is either refused where it crosses, or takes the edge there with the page still covered" (
   floor: Floor,
   dents: List<Dent>,
   which: u8,
@@ -49,7 +50,12 @@ test "any pull is either refused, or takes the edge there with the page still co
   to = from + Vector(F64(x), F64(y)) * 8.0
 
   grip = grab(tiling, from, 100.0) else panic("the point is on an edge")
-  after = grip.pull(tiling, to) catch _ { return }
+  after = grip.pull(tiling, to) catch found {
+    expect_rings_on_crossings(found.outline + found.outline[..1], found.places)
+    expect line.distance(found.outline + found.outline[..1], to) < 3.0
+    return
+  }
+
   expect covers_once(after, Bounds.around([from]).grown(1500.0))
   expect not seams_near(after, to, 3.0).is_empty()
 }

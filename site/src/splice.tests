@@ -1,6 +1,7 @@
 import math
 import random
 
+import ./crossings { expect_rings_on_crossings }
 import ./floor { Floor }
 import ./helpers { Dent, covers_once, dented, path_of, stroke }
 import ./layout { pairs_over, placed }
@@ -141,7 +142,13 @@ test "a stroke is refused if it runs into a tied copy of an earlier one" {
   expect splice(with_fin, spike, 200.0) fails Collision { role: :second, .. }
 }
 
-test "any stroke is either refused, or drawn where it was made with the page still covered" (
+// A stroke whose ends are both on one edge can miss in only two ways.
+fn is_fair(miss: Miss, tiling: Tiling, drawn: [Vector]) -> Bool {
+  if line.length(drawn) < 100.0 { return miss == :too_short }
+  miss == :undoes_itself and not pins_passed(tiling, drawn, 100.0).is_empty()
+}
+
+test "any stroke is either refused with good reason, or drawn where it was made with the page still covered" (
   floor: Floor,
   dents: List<Dent>,
   which: u8,
@@ -149,6 +156,7 @@ test "any stroke is either refused, or drawn where it was made with the page sti
   to: u8,
   wander: List<(i8, i8)>,
 ) {
+  set_time_limit(2m)
   tiling = dented(floor, dents)
   pairs = floor.plan().pairs
   path = tiling.paths()[Int(which) % tiling.edges.size]
@@ -156,7 +164,17 @@ test "any stroke is either refused, or drawn where it was made with the page sti
   (start, end) = (seam[Int(from) % seam.size], seam[Int(to) % seam.size])
   middle = wander.map(((x, y)) => start.toward(end, 0.5) + Vector(F64(x), F64(y)) * 10.0)
 
-  after = splice(tiling, [start] + middle + [end], 100.0) catch _ { return }
+  drawn = [start] + middle + [end]
+  after = splice(tiling, drawn, 100.0) catch refusal {
+    match refusal {
+      Collision(found) =>
+        expect_rings_on_crossings(found.outline + found.outline[..1], found.places)
+      Miss(miss) => expect is_fair(miss, tiling, drawn)
+    }
+
+    return
+  }
+
   expect covers_once(after, Bounds.around([start, end]).grown(1500.0))
   for point in middle {
     if min(point.distance_to(start), point.distance_to(end)) > 400.0 {

@@ -2,6 +2,7 @@
 // pins, and compares what the page makes of them with a plain splice.
 import random
 
+import ./crossings { expect_rings_on_crossings, lies_on, pieces }
 import ./floor { Floor }
 import ./geometry { Point }
 import ./helpers { Dent, dented, tiles_over }
@@ -14,9 +15,6 @@ import ./tiling { Role, Tiling }
 import ./vector { Bounds, Vector }
 
 const reach = 40.0
-
-// A stroke is simplified, and rounded to the grid. This is a third of a pixel at the usual zoom.
-const tolerance = 3.0
 
 // A point on the segment that starts at `path[index]`.
 data Stop { index: Int, at: Point }
@@ -92,10 +90,6 @@ fn draw_parts(tiling: Tiling, edit rng: random.Rng) -> List<Part> {
   parts
 }
 
-fn pieces(points: [Vector]) -> List<List<Vector>> {
-  List.filled_by(points.size - 1, i => points[i..=i + 1].list())
-}
-
 // Whether there's only one way to read a stroke: it doesn't graze a pin or pass one twice, and
 // neither end is near a second stretch of outline. This doesn't ask whether anything crosses.
 fn is_unmistakable(tiling: Tiling, parts: [Part], stroke: [Vector]) -> Bool {
@@ -136,37 +130,8 @@ fn outline_of(floor: Floor, paths: [List<Point>], role: Role) -> List<Point> {
   points
 }
 
-fn lies_on(points: [Vector], other: [Vector]) -> Bool {
-  points.all(point => line.distance(other, point) < tolerance)
-}
-
 fn are_alike(a: [Vector], b: [Vector]) -> Bool {
   lies_on(line.subdivided(a, 400.0), b) and lies_on(line.subdivided(b, 400.0), a)
-}
-
-// How far a point is to one side of the line through a piece.
-fn offset(piece: [Vector], point: Vector) -> F64 {
-  (along, away) = (piece[1] - piece[0], point - piece[0])
-  (along.x * away.y - along.y * away.x) / along.length()
-}
-
-fn straddles(piece: [Vector], other: [Vector]) -> Bool {
-  (start, end) = (offset(piece, other[0]), offset(piece, other[1]))
-  min(start, end) < -tolerance and max(start, end) > tolerance
-}
-
-// Each two pieces of an outline, apart from neighbors that have only their joint in common.
-fn rivals(outline: [Vector]) -> List<(List<Vector>, List<Vector>)> {
-  all = pieces(outline)
-  var found = List<(List<Vector>, List<Vector>)>()
-  for j, b in all {
-    for i, a in all[..j] {
-      are_neighbors = j == i + 1 or (i == 0 and j == all.size - 1)
-      if not are_neighbors or lies_on(a, b) or lies_on(b, a) { found.push((a, b)) }
-    }
-  }
-
-  found
 }
 
 fn is_inside_out(outline: [Vector]) -> Bool {
@@ -181,20 +146,11 @@ fn expect_deserved(tiling: Tiling, paths: [List<Point>], stroke: [Vector], found
       .first_where(it => are_alike(placed(floor, it, meant), shown))
     else panic("the outline that's shown isn't the one that was drawn")
 
+  expect_rings_on_crossings(placed(floor, pair, meant), found.places)
   if found.places.is_empty() {
     expect is_inside_out(placed(floor, Motion {}, meant))
   } else {
     expect found.places.any(place => lies_on([place], stroke))
-  }
-
-  // Each ring is on a crossing, and each crossing has a ring.
-  both = rivals(placed(floor, pair, meant))
-  for place in found.places {
-    expect both.any(((a, b)) => lies_on([place], a) and lies_on([place], b))
-  }
-
-  for (a, b) in both.filter(((a, b)) => straddles(a, b) and straddles(b, a)) {
-    expect found.places.any(place => lies_on([place], a) and lies_on([place], b))
   }
 }
 
