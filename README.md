@@ -28,38 +28,56 @@ The browser keeps the design that's open, but not its history. "Keep a copy" sav
 ## The rules
 
 Every edge has the first creature on one side and the second on the other. Each edge is drawn once,
-on a grid of whole numbers, and both outlines are made from it. So nothing below depends on rounding.
+on a grid of whole numbers, and both outlines are made from it. The proofs are about that grid. Going
+between the grid and the page takes floating point, and is only tested.
 
-**Proved,** for every floor and every design, including one that's read from a file. The proofs are
-about calls that return, and say nothing of a number that's too large for the arithmetic.
+**Proved,** for each of the six floors and every design, including one that's read from a file. Where
+a proof is about a call, it says nothing of one that panics, as on a number that's too large.
 
-- Whatever area one creature gains, the other loses, and the two shares that are worked out for the
-  page add up to 100% (`theorems.stet`).
-- Each edge of the first creature is exactly one side of the second, after a slide, a turn or a flip.
-  Both outlines are closed (`floor.stet`, `tiling.stet`, `theorems.stet`).
-- Across every edge of every tile, the floor lays a tile of the other kind with that same edge. The
-  build works this out for each of the six floors (`floor.stet`).
-- No outline crosses or touches itself, or is inside out. That's checked at every change, and what's
-  proved is that no design can skip the check, that the check misses no shared point, and that edges
-  which pass it are taken as they are (`tiling.stet`, `outline.stet`, `geometry.stet`).
+- The tiles cover the endless pattern with no gap or overlap. Every point whose coordinates are
+  fractions is in exactly one tile, so no sliver is too thin to count (`cover/cover.stet`).
+- Every edge borders exactly two tiles, one of each kind. A third can meet them only at single
+  points (`cover/borders.stet`).
+- Each edge of the first creature is exactly one side of the second, and both outlines are closed.
+  Edges are carried and tiles are laid only by slides, turns and flips, which keep every length
+  (`floor.stet`, `tiling.stet`, `theorems.stet`).
+- Whatever area one creature gains, the other loses. Each share is that creature's part of the area
+  to the nearest 0.1%, and the two add up to 100%. The gain that's reported is both the rise in one
+  share and the fall in the other (`theorems.stet`, `tiling.stet`, `report.stet`).
+- Redrawing some edges leaves the others as they were, on both creatures. A pull changes only the
+  edge that it holds (`tiling.stet`, `seam.stet`, `pull.stet`). Finding the edges that a stroke is
+  on is only tested.
 
-**Only tested.**
+**Checked at every change.** No outline crosses or touches itself, or is inside out. What's proved is
+that no design can skip that check, that it misses no shared point and finds none that isn't there,
+and that edges which pass it are taken as they are (`tiling.stet`, `outline.stet`, `geometry.stet`).
 
-- The tiles cover the page with no gaps or overlaps, and no third tile borders an edge. That follows
-  from the rules above by an argument about winding numbers, which the prover hasn't been given. The
-  tests count the tiles at points and along edges, in random designs on every floor.
-- The check finds no crossing where there isn't one.
-- A stroke or a pull goes into the edge where it was made, and a collision is shown where it happens.
-- Details appear in every creature of a kind.
-- All that's drawn or printed: the page, its percentages, the poster and the templates.
+**Only tested,** on every floor unless it says otherwise.
+
+- The page draws that pattern: every tile that's in view, once, and where the rules lay it.
+- A stroke goes into the edges where it was made, through any pins. If it's refused, the finished
+  outline really crosses itself at each ring, or is inside out, and each crossing in the outline
+  that's shown has a ring. Random strokes are compared with a plain splice (`strokes.tests`). A
+  stroke that grazes a pin, ends beside two edges or goes over one edge twice can be read in several
+  ways, and how it's read has only a few fixed cases.
+- A pull takes the edge to the pointer, or is refused where it really crosses.
+- A detail shows where it was drawn and in every creature of its kind, and can be erased in any.
+- On the templates, the sides that have one letter fit together.
+- A preview paints the same shapes and words as its file, in the same order and colors. That's tried
+  on two designs, by comparing their SVG. No test compares pixels, or sees what a style sheet does.
+- The rest of what's drawn or printed, such as the captions and the layout of a sheet, in fixed cases.
 
 ## Choices where the brief is silent
 
 - The corners of a floor are pinned. Only the edges between them move.
 - An outline that just touches itself is refused too, since a piece cut from it would fall apart.
+- A stroke through pins is taken or refused whole, by the outlines that it would finish with. If it
+  goes over two copies of one edge, the later part is spliced into what the earlier one made, and the
+  stroke is refused if that has left it nowhere to join.
 - A pull that goes too far stays at the last shape that was sound, and rings what stopped it.
 - A detail belongs to the creature where it began, and is cut off at the outline. It stays in place
   when an edge moves. Patches lie under lines, and lines under eyes.
+- A creature's color is solid, even if a design's file says otherwise.
 - A change in another tab replaces the design here, and clears Undo.
 - A saved design isn't read if its outline reaches more than about 30 tiles from where it began, and
   nor is a file of over 5 MB.
@@ -71,12 +89,18 @@ It's all in site/src, and most files have their tests beside them.
 | For | Files |
 |-|-|
 | The rules | geometry, motion, floor, outline, edge, tiling, theorems |
+| The proof of the cover, which is never built | cover/ |
 | From the grid to the page | vector, layout, svg |
 | From a stroke to a change | line, seam, splice, pull, tools, gesture, report |
 | A design | design, detail, curve, examples |
 | Paper | sheet, poster, templates, sheet_file |
 | State | studio, camera, hand, keys |
 | Views | app, stage, pattern, guides, toolbar, pair, gallery, saving, sheet_view, design_file |
+
+To read cover/, start at cover.stet and borders.stet, which state the two rules. ray, walk, nudge,
+jordan, area and laying show that a sound outline never winds backward round a point. blocks,
+neighbors and tally show that the windings of all the tiles add up to 1. A new floor needs two more
+lines in neighbors.stet, and the prover then works out whether it fits together.
 
 The page uses Stet's look, icons, dialog, toasts, tooltips, shortcuts and file button, with
 extra/undo and extra/gestures. It leaves extra/zoomable, which is for a picture that has edges and
