@@ -65,7 +65,7 @@ and that edges which pass it are taken as they are (`tiling.stet`, `outline.stet
 - On the templates, the sides that have one letter fit together.
 - A preview paints the same shapes and words as its file, in the same order and colors. That's tried
   on two designs, by comparing their SVG. No test compares pixels, or sees what a style sheet does.
-- The rest of what's drawn or printed, such as the captions and the layout of a sheet, in fixed cases.
+- The rest of what's drawn or printed, such as the captions, mostly in fixed cases.
 
 ## Choices where the brief is silent
 

@@ -1,4 +1,4 @@
-// A plain way to see where an outline on the page crosses itself, which shares nothing with the rules.
+// A plain way to see where an outline on the page crosses itself, apart from the rules' own check.
 import ./line
 import ./vector { Vector }
 
@@ -24,7 +24,8 @@ fn straddles(piece: [Vector], other: [Vector]) -> Bool {
   min(start, end) < -tolerance and max(start, end) > tolerance
 }
 
-// Whether two pieces of an outline may not meet. Neighbors share a joint, but mustn't fold together.
+// Whether two pieces of an outline may not meet. Neighbors share a joint, but mustn't fold
+// together.
 fn are_rivals(all: [List<Vector>], i: Int, j: Int) -> Bool {
   are_neighbors = j == i + 1 or (i == 0 and j == all.size - 1)
   not are_neighbors or lies_on(all[i], all[j]) or lies_on(all[j], all[i])

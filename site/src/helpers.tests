@@ -71,8 +71,10 @@ pub data Somewhere { pair: u8, across: i8, down: i8 }
 
 pub fn Somewhere.on(self, floor: Floor) -> Motion {
   plan = floor.plan()
-  plan.pairs[Int(@pair) % plan.pairs.size]
-    .shifted(Int(@across) % 4 * plan.repeat.x, Int(@down) % 4 * plan.repeat.y)
+  plan.pairs[Int(@pair) % plan.pairs.size].shifted(
+    Int(@across) % 4 * plan.repeat.x,
+    Int(@down) % 4 * plan.repeat.y,
+  )
 }
 
 fn number(text: Str) -> F64 { text.to_float() else panic("{text} isn't a number") }

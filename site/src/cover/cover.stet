@@ -85,6 +85,7 @@ pub proof fn there_is_no_overlap(tiling: Tiling, at: Position, one: Tile, other:
 // The page finds the tile under the pointer by `contains`, which asks just what `covers` does.
 pub proof fn the_page_agrees(tiling: Tiling, tile: Tile, outline: [Segment], point: Point) {
   require is_tile(tiling, tile) and identical(outline.map(line_of), lines_of(tiling, tile))
+
   spec at = position(arrow(point))
   claim contains(outline, point) == covers(tiling, tile, at)
 
