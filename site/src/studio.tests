@@ -1,6 +1,6 @@
 import test_tabs { css, open_tab }
 
-import ./driver { beak, begin, caption, draw, open_squares, path_at, shares }
+import ./driver { beak, begin, caption, draw, open_squares, path_at, shares, stage }
 
 with test_tabs
 
@@ -38,6 +38,25 @@ test "the design is still there after a reload, as it was last undone" {
   tab.reload()
   expect path_at(tab, ".tiles .body.second") == outline
   expect tab.value(first_name) == "Heron" and tab.count(css(".tiles .details path")) == 4
+}
+
+test "a stroke that reaches across dozens of tiles doesn't cost a person their design" {
+  tab = open_squares()
+  tab.click("Slide")
+  tab.type(first_name, "Heron")
+  tab.resize(3200, 800)
+  for _ in 0..2 { tab.click("Zoom out") }
+  tab.scroll_by(stage(), 1300.0, 0.0)
+
+  // Two edges are drawn out into spikes, one inside the other, so that nothing crosses.
+  draw(tab, [
+    (0, 1500), (1500, 1100), (64_000, 750), (1500, 400), (1500, 0), (3000, 400), (65_500, 750),
+    (3000, 1100), (3000, 1500),
+  ])
+  outline = path_at(tab, ".tiles .body.first")
+
+  tab.reload()
+  expect tab.value(first_name) == "Heron" and path_at(tab, ".tiles .body.first") == outline
 }
 
 test "a change in another tab replaces the design, and ends the stroke and the history here" {
