@@ -192,3 +192,8 @@ pub Tiling is StandIn {
     Tiling(saved.floor, saved.paths) catch _ { none }
   }
 }
+
+// Whatever can be made can be read back.
+pub proof fn every_tiling_reads_back(tiling: Tiling) {
+  claim Tiling.from_stand_in(tiling.stand_in()) == tiling
+}
