@@ -6,7 +6,7 @@ import ./layout { Tile, tile_at, unplaced }
 import ./line
 import ./pull { Grip, grab }
 import ./report { Report, trade, try_stroke }
-import ./seam { Collision }
+import ./seam { Collision, TooFar }
 import ./tiling { Role, Tiling }
 import ./tools { Tool }
 import ./vector { Vector }
@@ -14,7 +14,7 @@ import ./vector { Vector }
 pub type Gesture =
   | redrawing(stroke: List<Vector>)
   // An edge that's pulled too far stays at the last shape that was sound.
-  | pulling(grip: Grip, sound: Tiling, blocked_by: Collision?)
+  | pulling(grip: Grip, sound: Tiling, blocked_by: Report?)
   | sketching(Sketch)
   | erasing(role: Role, index: Size)
 
@@ -46,8 +46,12 @@ pub fn Gesture.follow(edit self, design: Design, at: Vector, reach: F64) {
     :redrawing(stroke) => extend(edit stroke, at, reach)
     :pulling(grip, sound, blocked_by) => {
       blocked_by = none
-      sound = grip.pull(design.tiling, at) catch collision {
-        blocked_by = collision
+      sound = grip.pull(design.tiling, at) catch refusal {
+        blocked_by = match refusal {
+          Collision(collision) => Report.collided(collision)
+          TooFar(_) => Report.overreached
+        }
+
         return
       }
     }
@@ -97,8 +101,7 @@ pub fn Gesture.finish(self, design: Design, reach: F64) -> (Design, Report?) {
       (after, report) = try_stroke(design.tiling, stroke, reach)
       (Design { ..design, tiling: after else design.tiling }, report)
     }
-    :pulling(_, sound, blocked_by) if sound == design.tiling =>
-      (design, blocked_by.map(it => Report.collided(it)))
+    :pulling(_, sound, blocked_by) if sound == design.tiling => (design, blocked_by)
     :pulling(_, sound, _) => (@preview(design), trade(design.tiling, sound))
     :sketching(_) | :erasing(_, _) => (@preview(design), none)
   }
@@ -108,7 +111,7 @@ pub fn Gesture.finish(self, design: Design, reach: F64) -> (Design, Report?) {
 pub fn Gesture.forecast(self, design: Design, reach: F64) -> Report? {
   match self {
     :redrawing(stroke) => try_stroke(design.tiling, stroke, reach).1
-    :pulling(_, _, blocked_by) => blocked_by.map(it => Report.collided(it))
+    :pulling(_, _, blocked_by) => blocked_by
     :sketching(_) | :erasing(_, _) => none
   }
 }

@@ -3,7 +3,7 @@ import math { pi }
 
 import ./edge { points }
 import ./line { Spot }
-import ./seam { Collision, Seam, redraw, seams_near }
+import ./seam { Collision, Seam, TooFar, redraw, seams_near }
 import ./tiling { Tiling, keeps_edge }
 import ./vector { Vector }
 
@@ -19,7 +19,7 @@ pub fn grab(tiling: Tiling, at: Vector, reach: F64) -> Grip? {
 }
 
 // `tiling` is as it was when the grip was taken.
-pub fn Grip.pull(self, tiling: Tiling, to: Vector) -> Tiling fails Collision {
+pub fn Grip.pull(self, tiling: Tiling, to: Vector) -> Tiling fails Collision | TooFar {
   claim if succeeds {
     every edge in 0..tiling.edges.size { edge == @seam.edge or keeps_edge(tiling, result, edge) }
   }

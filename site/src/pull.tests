@@ -1,5 +1,6 @@
 import ./crossings { expect_rings_on_crossings }
 import ./floor { Floor }
+import ./geometry { Point }
 import ./helpers { Dent, covers_once, dented, path_of }
 import ./layout { placed }
 import ./vector { Bounds }
@@ -34,6 +35,16 @@ test "an edge can't be pulled through another" {
   expect pulled(Vector(1000.0, 0.0), Vector(1000.0, 2100.0)) fails Collision { role: :first, .. }
 }
 
+test "a limb can't be pulled farther than a tiling may reach" {
+  var paths = Tiling.plain(:slide).paths()
+  paths[1] = [Point(1500, 0), Point(59_990, 700), Point(59_990, 800), Point(0, 1500)]
+  paths[2] = [Point(0, 1500), Point(58_490, 800), Point(58_490, 700), Point(-1500, 0)]
+  long = Tiling(:slide, paths)
+  grip = grab(long, Vector(59_990.0, 750.0), 10.0) else panic("the tip is on an edge")
+  expect grip.pull(long, Vector(60_000.0, 750.0)) != long
+  expect grip.pull(long, Vector(60_010.0, 750.0)) fails TooFar {}
+}
+
 test "any pull is either refused where it crosses, or takes the edge there with the page still covered" (
   floor: Floor,
   dents: List<Dent>,
@@ -50,7 +61,7 @@ test "any pull is either refused where it crosses, or takes the edge there with 
   to = from + Vector(F64(x), F64(y)) * 8.0
 
   grip = grab(tiling, from, 100.0) else panic("the point is on an edge")
-  after = grip.pull(tiling, to) catch found {
+  after = grip.pull(tiling, to) catch Collision(found) {
     expect_rings_on_crossings(found.outline + found.outline[..1], found.places)
     expect line.distance(found.outline + found.outline[..1], to) < 3.0
     return

@@ -1,6 +1,6 @@
 // What came of the last thing that a person drew, and the words for it.
 import ./design { Design }
-import ./seam { Collision }
+import ./seam { Collision, TooFar }
 import ./splice { Miss, splice }
 import ./theorems { area_is_only_traded, more_area_is_no_less_share }
 import ./tiling { Role, Tiling }
@@ -10,6 +10,7 @@ pub type Report =
   | traded(gainer: Role, share: Int, before: Tiling)
   | missed(miss: Miss, stroke: List<Vector>)
   | collided(Collision)
+  | overreached
 
 pub fn trade(before: Tiling, after: Tiling) -> Report {
   require before.floor == after.floor
@@ -38,6 +39,7 @@ pub fn try_stroke(tiling: Tiling, stroke: [Vector], reach: F64) -> (Tiling?, Rep
     match refusal {
       Miss(miss) => return (none, :missed(miss, stroke))
       Collision(collision) => return (none, :collided(collision))
+      TooFar(_) => return (none, :overreached)
     }
   }
 
@@ -55,6 +57,7 @@ pub fn Report.words(self, design: Design) -> Text {
       "Refused: that would turn {design.name(collision.role)} inside out."
     :collided(collision) =>
       "Refused: {design.name(collision.role)}’s outline would cross itself where it’s ringed."
+    :overreached => "Refused: a creature can’t reach more than about 30 tiles."
   }
 }
 
@@ -65,6 +68,7 @@ pub fn Report.forecast(self) -> Str {
     :missed(:starts_off_edge, _) => advice(:starts_off_edge)
     :missed(_, _) => "Bring it back to the edge where you began."
     :collided(_) => "That would make an outline cross itself."
+    :overreached => "That would reach too far."
   }
 }
 

@@ -31,6 +31,9 @@ pub fn Seam.pins(self) -> List<Vector> { [@line[0], @line[@line.size - 1]] }
 // where that runs into itself. There are no such places if it would have been inside out.
 pub data Collision { role: Role, outline: List<Vector>, places: List<Vector> }
 
+// The outlines would be sound, but a limb would be longer than a tiling may have.
+pub data TooFar {}
+
 // A new path for an edge, which nothing has checked yet. `drawn` is its new stretch, on the seam.
 pub data Change { seam: Seam, drawn: List<Vector>, path: List<Point> }
 
@@ -52,7 +55,7 @@ pub fn Seam.change(
 }
 
 // Makes all of the changes at once. If an edge has several, the last one counts.
-pub fn redraw(tiling: Tiling, changes: [Change]) -> Tiling fails Collision {
+pub fn redraw(tiling: Tiling, changes: [Change]) -> Tiling fails Collision | TooFar {
   claim if succeeds {
     every edge in 0..tiling.edges.size {
       changes.any(change => change.seam.edge == edge) or keeps_edge(tiling, result, edge)
@@ -68,7 +71,10 @@ pub fn redraw(tiling: Tiling, changes: [Change]) -> Tiling fails Collision {
     paths[change.seam.edge] = change.path
   }
 
-  tiling.with_paths(paths) catch refusal { fail collision(tiling, changes, refusal) }
+  tiling.with_paths(paths) catch refusal {
+    if refusal is :too_far { fail TooFar {} }
+    fail collision(tiling, changes, refusal)
+  }
 }
 
 // Each changed seam has the creature beside it. This takes the one where what was drawn crosses.

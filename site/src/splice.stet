@@ -4,7 +4,7 @@ import ./floor { Floor }
 import ./geometry { Point }
 import ./layout { pins_over, placed }
 import ./line { Spot }
-import ./seam { Change, Collision, Seam, redraw, seams_near }
+import ./seam { Change, Collision, Seam, TooFar, redraw, seams_near }
 import ./tiling { Tiling }
 import ./vector { Bounds, Vector }
 
@@ -23,7 +23,8 @@ pub data Fit { seam: Seam, start: Spot, middle: List<Vector>, end: Spot, cost: F
 
 // A stroke that runs through a pin carries on along the next edge. It's taken or refused whole, so
 // only the finished outlines are checked: one part may need the room that a later one makes.
-pub fn splice(tiling: Tiling, stroke: [Vector], reach: F64) -> Tiling fails Miss | Collision {
+pub fn splice(tiling: Tiling, stroke: [Vector], reach: F64) -> Tiling
+    fails Miss | Collision | TooFar {
   var changes = List<Change>()
   for (part, found) in fitted_parts(tiling, stroke, reach) {
     changes.push(match changes.last_where(change => change.seam.edge == found.seam.edge) {

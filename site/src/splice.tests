@@ -170,6 +170,7 @@ test "any stroke is either refused with good reason, or drawn where it was made 
       Collision(found) =>
         expect_rings_on_crossings(found.outline + found.outline[..1], found.places)
       Miss(miss) => expect is_fair(miss, tiling, drawn)
+      TooFar(_) => panic("these strokes stay near their edges")
     }
 
     return

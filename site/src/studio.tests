@@ -53,6 +53,7 @@ test "a stroke that reaches across dozens of tiles doesn't cost a person their d
     (0, 1500), (1500, 1100), (64_000, 750), (1500, 400), (1500, 0), (3000, 400), (65_500, 750),
     (3000, 1100), (3000, 1500),
   ])
+  expect caption(tab) == "Refused: a creature can’t reach more than about 30 tiles."
   outline = path_at(tab, ".tiles .body.first")
 
   tab.reload()

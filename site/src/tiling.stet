@@ -15,6 +15,7 @@ pub fn Role.partner(self) -> Role {
 
 pub type Refusal =
   | loose_corner
+  | too_far
   | collision(role: Role, outline: List<Segment>, clashes: List<Clash>)
 
 // `edges` go round the first creature, and `sides` round the second.
@@ -27,6 +28,14 @@ pub type Tiling {
   // Each side of the second creature is an edge of the first, slid, turned or flipped.
   claim are_tied(@floor.plan(), @edges, @sides)
   claim is_sound(joined(@edges)) and is_sound(joined(@sides))
+  claim every edge in @edges {
+    every segment in edge {
+      segment.from.is_within(farthest) and segment.to.is_within(farthest)
+    }
+  }
+
+// This is 30 tiles. A longer limb could ask for more tiles than a page can draw.
+const farthest = 60_000
 
 // Whether there's one unbroken edge between each corner and the next.
 pub spec fn are_pinned(corners: [Point], edges: [List<Segment>]) -> Bool {
@@ -82,7 +91,14 @@ pub fn Tiling.new(floor: Floor, paths: [List<Point>]) -> Tiling fails Refusal {
 
   check(:first, edges.flat_map(edge => edge))
   check(:second, sides.flat_map(side => side))
+
+  // This comes last, so that a stroke which also crosses is shown where it does.
+  if not are_in_range(paths) { fail Refusal.too_far }
   Tiling { floor, edges, sides }
+}
+
+fn are_in_range(paths: [List<Point>]) -> Bool {
+  paths.all(path => path.all(point => point.is_within(farthest)))
 }
 
 fn check(role: Role, outline: [Segment]) fails Refusal {
@@ -176,19 +192,14 @@ pub fn Tiling.share(self, role: Role) -> Int {
 // stroke does.
 pub data SavedTiling is Json { floor: Floor, paths: List<List<Point>> }
 
-// This is 30 tiles. A file with a longer limb could ask for more tiles than a page can draw.
-const farthest_saved = 60_000
-
 pub Tiling is StandIn {
   fn stand_in(self) -> SavedTiling { SavedTiling { floor: @floor, paths: @paths() } }
 
   rejection = "must be two outlines that fit together"
 
   fn from_stand_in(take saved: SavedTiling) -> Tiling? {
-    if not saved.paths.all(path => path.all(point => point.is_within(farthest_saved))) {
-      return none
-    }
-
+    // A damaged file's numbers could overflow the check for crossings.
+    if not are_in_range(saved.paths) { return none }
     Tiling(saved.floor, saved.paths) catch _ { none }
   }
 }
@@ -196,4 +207,15 @@ pub Tiling is StandIn {
 // Whatever can be made can be read back.
 pub proof fn every_tiling_reads_back(tiling: Tiling) {
   claim Tiling.from_stand_in(tiling.stand_in()) == tiling
+
+  spec paths = tiling.paths()
+  prove are_in_range(paths)
+  prove every other: Tiling {
+    if is_made_of(other, tiling.floor, paths) { other == tiling }
+  } by {
+    prove every i in 0..paths.size { other.edges[i] == tiling.edges[i] }
+    prove other.edges == tiling.edges
+    sides_follow_edges(tiling, other)
+    prove other.sides == tiling.sides
+  }
 }

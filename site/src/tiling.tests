@@ -42,3 +42,18 @@ test "the corners can't move, and no edge can be left out" {
   expect with_path(plain, 0, []) fails Refusal.loose_corner
   expect Tiling(:half_turn, plain.paths()[1..]) fails Refusal.loose_corner
 }
+
+// Draws out two edges of a diamond into spikes, one inside the other, and the longer as far as `x`.
+fn with_spikes(x: Int) -> Tiling {
+  var paths = Tiling.plain(:slide).paths()
+  paths[1].insert(1, Point(x, 750))
+  paths[2].insert(1, Point(x - 1500, 750))
+  Tiling(:slide, paths)
+}
+
+test "a limb may reach as far as can be read back, and no farther" {
+  longest = with_spikes(60_000)
+  expect json.try_decode<Tiling>(json.encode(longest)) == longest
+  expect with_spikes(60_001) fails Refusal.too_far
+  expect with_top([(1000, 70_000)]) fails Refusal.collision(:first, _, [_, _])
+}
