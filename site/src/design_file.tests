@@ -1,6 +1,8 @@
-import test_tabs { css }
+import test_tabs { css, open_tab }
 
+import ./detail { Detail }
 import ./driver { beak, draw, open_squares, path_at, shares }
+import ./geometry { Point }
 
 with test_tabs
 
@@ -26,4 +28,24 @@ test "a file whose outlines cross is turned away" {
   tab.type(css("input[type=file]"), "crossed.json")
   expect tab.is_visible("crossed.json isn’t a pair of creatures that this page can open.")
   expect shares(tab) == ["53.5%", "46.5%"]
+}
+
+// Plain squares called Heron, with lines of a thousand points each.
+fn scribbled(lines: Size) -> Design {
+  var design = Design.plain(:half_turn)
+  design.first.name = "Heron"
+  points = List.filled_by(1000, i => Point(1000 + i, 1000 + i % 7))
+  design.first.details = List.filled(lines, Detail { shape: :line, ink: :black, points })
+  design
+}
+
+test "a copy of a design that has outgrown the browser's storage can be opened" {
+  set_time_limit(2m)
+  copied = json.encode(scribbled(270))
+  expect copied.size > 5 * 1024 * 1024
+
+  tab = open_tab("/")
+  tab.add_file("Heron.json", "application/json", copied.bytes)
+  tab.type(css("input[type=file]"), "Heron.json")
+  expect tab.value("Name of the first creature") == "Heron"
 }
