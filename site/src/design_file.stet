@@ -33,8 +33,7 @@ fn download() {
 action open(file: File) {
   restart if running
 
-  text = if Files.size(file) <= largest_file { await Files.read_text(file) } else { none }
-  if text is some(found) and json.try_decode<Design>(found) is some(design) {
+  if await design_in(file) is some(design) {
     studio.start_from(design)
   } else {
     toasts.show(
@@ -42,4 +41,14 @@ action open(file: File) {
       kind: :error,
     )
   }
+}
+
+fn design_in(file: File) -> Design? {
+  // A file is judged only by what's in it, so any design that could be kept can be opened.
+  claim any Files.read_text(_) returned text {
+    result == if text is some(found) { json.try_decode<Design>(found) } else { none }
+  }
+
+  if Files.size(file) > largest_file { return none }
+  json.try_decode<Design>(try await Files.read_text(file))
 }
