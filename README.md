@@ -48,7 +48,8 @@ a proof is about a call, it says nothing of one that panics, as on a number that
   edge that it holds (`tiling.stet`, `seam.stet`, `pull.stet`). Finding the edges that a stroke is
   on is only tested.
 - Any outlines that the page takes pass its checks for a saved design, and come back the same
-  (`tiling.stet`). Writing a whole design as JSON and reading it back is only tested.
+  (`tiling.stet`). A file is never turned away for its size (`design_file.stet`). Writing a whole
+  design as JSON and reading it back is only tested.
 
 **Checked at every change.** No outline crosses or touches itself, or is inside out. What's proved is
 that no design can skip that check, that it misses no shared point and finds none that isn't there,
@@ -83,7 +84,6 @@ and that edges which pass it are taken as they are (`tiling.stet`, `outline.stet
 - A change in another tab replaces the design here, and clears Undo.
 - An outline can't reach more than about 30 tiles from where it began. A stroke, a pull or a file
   that would take it farther is refused.
-- A file of over 5 MB isn't read.
 
 ## The code
 

@@ -7,9 +7,6 @@ import widgets/toasts
 import ./design { Design }
 import ./studio
 
-// This is about what a browser would agree to keep.
-const largest_file = 5_000_000
-
 pub view DesignFileButtons() {
   <button class="ghost small" on.click={download()}>
     <Icon name={icons.download}/>"Keep a copy"
@@ -49,6 +46,5 @@ fn design_in(file: File) -> Design? {
     result == if text is some(found) { json.try_decode<Design>(found) } else { none }
   }
 
-  if Files.size(file) > largest_file { return none }
   json.try_decode<Design>(try await Files.read_text(file))
 }
