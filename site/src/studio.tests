@@ -40,6 +40,16 @@ test "the design is still there after a reload, as it was last undone" {
   expect tab.value(first_name) == "Heron" and tab.count(css(".tiles .details path")) == 4
 }
 
+// A browser that's killed can lose its latest writes to any area but `:unsent`.
+test "a stroke outlasts a browser that's killed" {
+  tab = open_squares()
+  on_disk = tab.stored(:local, "design")
+  draw(tab, beak)
+  tab.store(:local, "design", on_disk, is_heard: false)
+  tab.reload()
+  expect shares(tab) == ["53.5%", "46.5%"]
+}
+
 test "a stroke that reaches across dozens of tiles doesn't cost a person their design" {
   tab = open_squares()
   tab.click("Slide")
