@@ -1,4 +1,4 @@
-import test_tabs { css, open_tab }
+import test_tabs { BrowserTab, TabStorageArea, css, open_tab }
 
 import ./driver { beak, begin, caption, draw, open_squares, path_at, shares, stage }
 
@@ -48,6 +48,47 @@ test "a stroke outlasts a browser that's killed" {
   tab.store(:local, "design", on_disk, is_heard: false)
   tab.reload()
   expect shares(tab) == ["53.5%", "46.5%"]
+}
+
+fn copy_of_design(tab: BrowserTab) -> Text {
+  tab.click("Keep a copy")
+  tab.downloads().last()?.text() else panic("there should be a download")
+}
+
+// A browser that's killed can lose its latest writes to any area but `:unsent`.
+fn kill_and_reopen(tab: BrowserTab) {
+  for area in TabStorageArea.all.filter(area => area != :unsent) {
+    for key in tab.stored_keys(area) { tab.store(area, key, none, is_heard: false) }
+  }
+
+  tab.reload()
+}
+
+type Work = stroke | detail | name | color | example | undo | redo
+
+fn carry_out(tab: BrowserTab, work: Work) {
+  match work {
+    :stroke => draw(tab, [(400, 2000), (600, 2500), (1200, 2000)])
+    :detail => {
+      tab.click("Eye")
+      draw(tab, [(500, 500)])
+    }
+    :name => tab.type(first_name, "Heron")
+    :color => tab.type("Color of the second creature", "#aa3300")
+    :example => tab.click("Bat & Ghost")
+    :undo => tab.click("Undo")
+    :redo => for button in ["Undo", "Redo"] { tab.click(button) }
+  }
+}
+
+test "every kind of work outlasts a browser that's killed" {
+  set_time_limit(2m)
+  tab = open_squares()
+  draw(tab, beak)
+  carry_out(tab, each(Work.all))
+  made = copy_of_design(tab)
+  kill_and_reopen(tab)
+  expect copy_of_design(tab) == made
 }
 
 test "a stroke that reaches across dozens of tiles doesn't cost a person their design" {
