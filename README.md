@@ -23,7 +23,8 @@ edges are tied by slides, turns and flips. Any tile on the page will do to draw 
 The keys 1 to 7 pick a tool, Ctrl+Z undoes, and Escape drops a stroke. The wheel or two fingers move
 the page, and Ctrl with the wheel or a pinch zooms. Drawing needs a mouse, a pen or a finger.
 
-The browser keeps the design that's open, but not its history. "Keep a copy" saves it as a file.
+The browser keeps the design that's open, even through a crash, but not its history. "Keep a copy"
+saves it as a file.
 
 ## The rules
 

@@ -8,9 +8,13 @@ import ./design { Design, Name }
 import ./examples
 import ./tiling { Role }
 
-live saved = storage.slot("design", examples.all[0], on.outside_change: adopt())
+// Only this area outlasts a browser that's killed. Any other can lose a minute's work.
+live saved = storage.slot("design", examples.all[0], area: :unsent, on.outside_change: adopt())
 
-pub var design = @saved.value
+// Earlier versions of the page kept the design here.
+live saved_earlier = storage.slot("design", examples.all[0], area: :local)
+
+pub var design = @saved.found else @saved_earlier.value
 var history = History<Design>.new(max_steps: 200)
 
 // This goes up at every change, so that work which began on an earlier design can be dropped.

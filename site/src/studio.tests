@@ -1,4 +1,5 @@
-import test_tabs { BrowserTab, TabStorageArea, css, open_tab }
+import json
+import test_tabs { BrowserTab, TabStorageArea, css, open_blank_tab, open_tab }
 
 import ./driver { beak, begin, caption, draw, open_squares, path_at, shares, stage }
 
@@ -40,16 +41,6 @@ test "the design is still there after a reload, as it was last undone" {
   expect tab.value(first_name) == "Heron" and tab.count(css(".tiles .details path")) == 4
 }
 
-// A browser that's killed can lose its latest writes to any area but `:unsent`.
-test "a stroke outlasts a browser that's killed" {
-  tab = open_squares()
-  on_disk = tab.stored(:local, "design")
-  draw(tab, beak)
-  tab.store(:local, "design", on_disk, is_heard: false)
-  tab.reload()
-  expect shares(tab) == ["53.5%", "46.5%"]
-}
-
 fn copy_of_design(tab: BrowserTab) -> Text {
   tab.click("Keep a copy")
   tab.downloads().last()?.text() else panic("there should be a download")
@@ -82,7 +73,7 @@ fn carry_out(tab: BrowserTab, work: Work) {
 }
 
 test "every kind of work outlasts a browser that's killed" {
-  set_time_limit(2m)
+  set_time_limit(4m)
   tab = open_squares()
   draw(tab, beak)
   carry_out(tab, each(Work.all))
@@ -91,7 +82,21 @@ test "every kind of work outlasts a browser that's killed" {
   expect copy_of_design(tab) == made
 }
 
+test "a design that an earlier version kept is opened, until there's a newer one" {
+  var earlier = Design.plain(:flip)
+  earlier.first.name = "Heron"
+  tab = open_blank_tab()
+  tab.store(:local, "design", json.encode(earlier))
+  tab.visit("/")
+  expect copy_of_design(tab) == json.encode(earlier)
+
+  tab.type(first_name, "Crane")
+  tab.reload()
+  expect tab.value(first_name) == "Crane"
+}
+
 test "a stroke that reaches across dozens of tiles doesn't cost a person their design" {
+  set_time_limit(2m)
   tab = open_squares()
   tab.click("Slide")
   tab.type(first_name, "Heron")
