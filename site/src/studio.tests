@@ -1,5 +1,5 @@
 import json
-import test_tabs { BrowserTab, TabStorageArea, css, open_blank_tab, open_tab }
+import test_tabs { BrowserTab, TabStorageArea, css, open_blank_tab, open_tab, wait }
 
 import ./driver { beak, begin, caption, draw, open_squares, path_at, shares, stage }
 
@@ -124,6 +124,14 @@ test "a change in another tab replaces the design, and ends the stroke and the h
   tab.pointer_up()
   expect path_at(tab, ".tiles .body.first") == "M0.0,0.0 3000.0,0.0 3000.0,3000.0Z"
   expect tab.is_disabled("Undo")
+}
+
+test "clearing the browser's storage leaves the design that's open" {
+  tab = open_squares()
+  draw(tab, beak)
+  tab.store(:unsent, "design", none)
+  wait(1s)
+  expect shares(tab) == ["53.5%", "46.5%"] and tab.is_enabled("Undo")
 }
 
 test "drawing goes on when the browser has no room to keep it" {
