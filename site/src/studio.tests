@@ -1,5 +1,5 @@
 import json
-import test_tabs { BrowserTab, TabStorageArea, css, open_blank_tab, open_tab, wait }
+import test_tabs { BrowserTab, TabStorageArea, becomes_true, css, open_blank_tab, open_tab, wait }
 
 import ./driver { beak, begin, caption, draw, open_squares, path_at, shares, stage }
 
@@ -132,6 +132,24 @@ test "clearing the browser's storage leaves the design that's open" {
   tab.store(:unsent, "design", none)
   wait(1s)
   expect shares(tab) == ["53.5%", "46.5%"] and tab.is_enabled("Undo")
+}
+
+test "whatever is done to the storage, only another design takes the place of the one that's open" {
+  set_time_limit(2m)
+  tab = open_squares()
+  draw(tab, beak)
+  made = copy_of_design(tab)
+  others: List<Text?> = ["", "null", made.first_bytes(90), made.replace("-700", "2700"), none]
+  for area in [TabStorageArea.local, :unsent] {
+    for other in others {
+      tab.store(area, "design", other)
+      wait(1s)
+      expect shares(tab) == ["53.5%", "46.5%"] and tab.is_enabled("Undo")
+    }
+  }
+
+  tab.store(:unsent, "design", made.replace("Day", "Heron"))
+  expect becomes_true(1s, () => tab.value(first_name) == "Heron")
 }
 
 test "drawing goes on when the browser has no room to keep it" {
