@@ -77,7 +77,8 @@ fn changed() {
 
 // Another tab has changed the design. The history goes, or Undo would erase that tab's work.
 fn adopt() {
-  @design = @saved.value
+  // If the storage has only been cleared, what's open here is the last copy.
+  @design = @saved.found else return
   @history.clear()
   @revision += 1
   @last_setting = none

@@ -126,14 +126,6 @@ test "a change in another tab replaces the design, and ends the stroke and the h
   expect tab.is_disabled("Undo")
 }
 
-test "clearing the browser's storage leaves the design that's open" {
-  tab = open_squares()
-  draw(tab, beak)
-  tab.store(:unsent, "design", none)
-  wait(1s)
-  expect shares(tab) == ["53.5%", "46.5%"] and tab.is_enabled("Undo")
-}
-
 test "whatever is done to the storage, only another design takes the place of the one that's open" {
   set_time_limit(2m)
   tab = open_squares()
