@@ -31,6 +31,15 @@ test "a detail that runs over an edge is cut off there, and doesn't change the e
   expect path_at(tab, "#clip-0-1 path") == path_at(tab, ".tiles .body.second")
 }
 
+test "a line that's begun on an outline goes to the creature that it's drawn in" {
+  tab = open_squares()
+  tab.click("Line")
+
+  // This begins on the dark line between the squares, one pixel to the second one's side of it.
+  draw(tab, [(2010, 1000), (1500, 1000), (800, 1200)])
+  expect mark_counts(tab) == (1, 0)
+}
+
 test "a click makes no patch, and leaves nothing to undo" {
   tab = open_squares()
   tab.click("Eye")
