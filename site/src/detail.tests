@@ -119,3 +119,29 @@ test "a detail can be erased in any tile of its kind, but only where it shows" (
     expect after_using(:erase, design, [at]) == design
   }
 }
+
+test "a line or a patch that's begun anywhere on an outline shows in the creature it's drawn in" (
+  floor: Floor,
+  role: Role,
+  is_patch: Bool,
+  here: Somewhere,
+  side: u8,
+  along: u8,
+  slip: (i8, i8),
+) {
+  (plain, pair) = (Design.plain(floor), here.on(floor))
+  corners = placed(floor, pair, ring(plain.tiling, role))
+  (from, to) = (corners[Int(side) % corners.size], corners[(Int(side) + 1) % corners.size])
+
+  // It begins within the outline's paint, perhaps at a pin, and follows the edge for a while.
+  off = Vector(F64(slip.0), F64(slip.1)) / 128.0 * (svg.outline_width / 3.0)
+  start = from.toward(to, F64(along) / 256.0)
+  inside = landmarks(plain, role, pair)
+  stroke = [start + off, start.toward(to, 0.2) + off] + inside
+  design = after_using(if is_patch { :patch } else { :line }, plain, stroke)
+  expect design.creature(role.partner()).details.is_empty()
+
+  [mark] = marks(floor, design.creature(role).details) else panic("there should be one mark")
+  shown = transformed(svg.transform(floor, pair), path_points(mark.path))
+  expect inside.all(at => line.distance(shown, at) < 2.0)
+}
