@@ -79,8 +79,9 @@ and that edges which pass it are taken as they are (`tiling.stet`, `outline.stet
   goes over two copies of one edge, the later part is spliced into what the earlier one made, and the
   stroke is refused if that has left it nowhere to join.
 - A pull that goes too far stays at the last shape that was sound, and rings what stopped it.
-- A detail belongs to the creature where it began, and is cut off at the outline. It stays in place
-  when an edge moves. Patches lie under lines, and lines under eyes.
+- A detail belongs to the creature where it began, and is cut off at the outline. A line or a patch
+  that's begun on an outline goes to whichever creature there has the most of it. A detail stays in
+  place when an edge moves. Patches lie under lines, and lines under eyes.
 - A creature's color is solid, even if a design's file says otherwise.
 - A change in another tab replaces the design here, and clears Undo.
 - An outline can't reach more than about 30 tiles from where it began. A stroke, a pull or a file

@@ -2,11 +2,13 @@
 import ./design { Design }
 import ./detail { Detail, Ink, Shape, topmost }
 import ./floor { Floor }
-import ./layout { Tile, tile_at, unplaced }
+import ./layout { Tile, tile_at, tiles_meeting, to_grid, unplaced }
 import ./line
+import ./outline { contains }
 import ./pull { Grip, grab }
 import ./report { Report, trade, try_stroke }
 import ./seam { Collision, TooFar }
+import ./svg
 import ./tiling { Role, Tiling }
 import ./tools { Tool }
 import ./vector { Vector }
@@ -18,19 +20,19 @@ pub type Gesture =
   | sketching(Sketch)
   | erasing(role: Role, index: Size)
 
-// A detail that's being drawn. It belongs to the tile where it began.
-pub data Sketch { tile: Tile, shape: Shape, ink: Ink, stroke: List<Vector>, reach: F64 }
+// A detail that's being drawn.
+pub data Sketch { shape: Shape, ink: Ink, stroke: List<Vector>, reach: F64 }
 
 // Returns none if the tool has nothing to work on there.
 pub fn Gesture.begin(tool: Tool, ink: Ink, design: Design, at: Vector, reach: F64) -> Gesture? {
-  tile = tile_at(design.tiling, at)
   match tool {
     :edge => :redrawing([at])
     :pull => :pulling(try grab(design.tiling, at, reach), design.tiling, none)
-    :line => :sketching(Sketch { tile, shape: :line, ink, stroke: [at], reach })
-    :patch => :sketching(Sketch { tile, shape: :patch, ink, stroke: [at], reach })
-    :eye => :sketching(Sketch { tile, shape: :eye, ink, stroke: [at], reach })
+    :line => :sketching(Sketch { shape: :line, ink, stroke: [at], reach })
+    :patch => :sketching(Sketch { shape: :patch, ink, stroke: [at], reach })
+    :eye => :sketching(Sketch { shape: :eye, ink, stroke: [at], reach })
     :erase => {
+      tile = tile_at(design.tiling, at)
       (floor, details) = (design.tiling.floor, design.creature(tile.role).details)
       :erasing(
         tile.role,
@@ -71,8 +73,11 @@ pub fn Gesture.preview(self, design: Design) -> Design {
   match self {
     :redrawing(_) => {}
     :pulling(_, sound, _) => shown.tiling = sound
-    :sketching(sketch) => if sketch.detail(design.tiling.floor) is some(detail) {
-      shown.creature(sketch.tile.role).details.push(detail)
+    :sketching(sketch) => {
+      tile = sketch.tile(design.tiling)
+      if sketch.detail(design.tiling.floor, tile) is some(detail) {
+        shown.creature(tile.role).details.push(detail)
+      }
     }
     :erasing(role, index) => _ = shown.creature(role).details.remove(index)
   }
@@ -80,8 +85,23 @@ pub fn Gesture.preview(self, design: Design) -> Design {
   shown
 }
 
+// A detail belongs to the tile where it began. Nobody can aim at one side of an outline, so a line
+// or a patch that began on one goes to whichever tile there has the most of it.
+fn Sketch.tile(self, tiling: Tiling) -> Tile {
+  meeting = tiles_meeting(tiling, @stroke[0], svg.outline_width / 2.0 + @reach / 8.0)
+  if @shape == :eye or meeting.is_empty() { return tile_at(tiling, @stroke[0]) }
+
+  points = line.subdivided(@stroke, @reach / 4.0).map(at => to_grid(tiling.floor, at))
+  shares = meeting.map(tile => {
+    outline = tile.outline(tiling)
+    (points.count(point => contains(outline, point)), tile)
+  })
+
+  shares.max_by(((count, _)) => count)?.1 else panic("some tiles meet there")
+}
+
 // Returns none for a patch that has no inside yet.
-fn Sketch.detail(self, floor: Floor) -> Detail? {
+fn Sketch.detail(self, floor: Floor, tile: Tile) -> Detail? {
   (first, last) = (@stroke[0], @stroke[@stroke.size - 1])
   path: List<Vector> = match @shape {
     // A finger slips a little as it taps, which shouldn't make a tiny eye.
@@ -91,7 +111,7 @@ fn Sketch.detail(self, floor: Floor) -> Detail? {
   }
 
   if @shape == :patch and path.size < 3 { return none }
-  Detail { shape: @shape, ink: @ink, points: unplaced(floor, @tile.pair, path) }
+  Detail { shape: @shape, ink: @ink, points: unplaced(floor, tile.pair, path) }
 }
 
 // The design once the gesture is let go, and what there is to say about it.

@@ -38,6 +38,10 @@ test "a line that's begun on an outline goes to the creature that it's drawn in"
   // This begins on the dark line between the squares, one pixel to the second one's side of it.
   draw(tab, [(2010, 1000), (1500, 1000), (800, 1200)])
   expect mark_counts(tab) == (1, 0)
+
+  // Five pixels is clear of it, so this one is the second square's, wherever it goes next.
+  draw(tab, [(2050, 500), (1500, 500), (800, 700)])
+  expect mark_counts(tab) == (1, 1)
 }
 
 test "a click makes no patch, and leaves nothing to undo" {

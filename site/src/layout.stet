@@ -1,6 +1,8 @@
 // Lays a tiling out on the page: where its grid points are, and which tiles reach a given area.
+import ./edge
 import ./floor { Floor }
-import ./geometry { Point }
+import ./geometry { Point, Segment }
+import ./line
 import ./motion { Motion }
 import ./outline { contains }
 import ./tiling { Role, Tiling }
@@ -89,14 +91,28 @@ pub fn pins_over(tiling: Tiling, area: Bounds) -> List<Vector> {
 // One creature, somewhere on the page.
 pub data Tile { role: Role, pair: Motion }
 
+pub fn Tile.outline(self, tiling: Tiling) -> List<Segment> {
+  tiling.outline(@role).map(segment => @pair.move_segment(segment))
+}
+
 pub fn tile_at(tiling: Tiling, at: Vector) -> Tile {
   point = to_grid(tiling.floor, at)
   for pair in pairs_over(tiling, Bounds.around([at]).grown(1.0)) {
     for role in Role.all {
-      outline = tiling.outline(role).map(segment => pair.move_segment(segment))
-      if contains(outline, point) { return Tile { role, pair } }
+      tile = Tile { role, pair }
+      if contains(tile.outline(tiling), point) { return tile }
     }
   }
 
   panic("the tiles cover the page")
+}
+
+// The tiles whose outlines come within `slack` of a position.
+pub fn tiles_meeting(tiling: Tiling, at: Vector, slack: F64) -> List<Tile> {
+  pairs_over(tiling, Bounds.around([at]).grown(slack))
+    .flat_map(pair => Role.all.map(role => Tile { role, pair }))
+    .filter(tile => {
+      border = placed(tiling.floor, tile.pair, edge.points(tiling.outline(tile.role)))
+      line.distance(border, at) <= slack
+    })
 }
