@@ -49,3 +49,12 @@ test "a copy of a design that has outgrown the browser's storage can be opened" 
   tab.type(css("input[type=file]"), "Heron.json")
   expect tab.value("Name of the first creature") == "Heron"
 }
+
+test "the bar of shares is as solid as the creatures, whatever their file says" {
+  faded = json.encode(Design.plain(:slide)).replace("#f6e3bd", "#f6e3bd00")
+  tab = open_tab("/")
+  tab.add_file("faded.json", "application/json", faded.bytes)
+  tab.type(css("input[type=file]"), "faded.json")
+  expect tab.attribute(css(".tiles .body.first"), "fill") == "#f6e3bdff"
+  expect tab.attribute(css(".bar i:first-child"), "style")?.contains("rgb(246, 227, 189)") == true
+}
