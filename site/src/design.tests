@@ -32,3 +32,11 @@ test "a design that an earlier version saved is still read" {
   expect design.title() == "Day & Night" and design.first.details.size == 1
   expect design.tiling.share(:first) == 600
 }
+
+test "a creature's color is read as solid, however faint its file has it" (alpha: u8, role: Role) {
+  design = Design.plain(:slide)
+  color = if role == :first { "#f6e3bd" } else { "#23808f" }
+  faded = json.encode(design).replace(color, color + Int(alpha).hex(2))
+  expect faded != json.encode(design)
+  expect json.try_decode<Design>(faded) == design
+}
