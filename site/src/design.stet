@@ -10,15 +10,26 @@ pub const longest_name = 20
 
 pub type Name = Text where it.char_count() <= longest_name
 
-pub data Creature { name: Name, color: Color, details: List<Detail> = [] }
+// A color that nothing shows through, even if it was read from a file that says otherwise.
+pub type Solid { pub readonly rgb: Color }
+  claim @rgb.alpha() == 255
+
+pub fn Solid.new(color: Color) -> Solid { Solid { rgb: color.with_alpha(255) } }
+
+pub Solid is StandIn {
+  fn stand_in(self) -> Color { @rgb }
+  fn from_stand_in(take color: Color) -> Solid? { Solid(color) }
+}
+
+pub data Creature { name: Name, color: Solid, details: List<Detail> = [] }
 
 pub data Design is Json { tiling: Tiling, first: Creature, second: Creature }
 
 pub fn Design.plain(floor: Floor) -> Design {
   Design {
     tiling: Tiling.plain(floor),
-    first: Creature { name: "Day", color: colors.rgb(0xf6, 0xe3, 0xbd) },
-    second: Creature { name: "Night", color: colors.rgb(0x23, 0x80, 0x8f) },
+    first: Creature { name: "Day", color: Solid(colors.rgb(0xf6, 0xe3, 0xbd)) },
+    second: Creature { name: "Night", color: Solid(colors.rgb(0x23, 0x80, 0x8f)) },
   }
 }
 

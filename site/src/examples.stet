@@ -2,7 +2,7 @@
 import colors
 
 import ./curve { Knot, knots, through }
-import ./design { Creature, Design }
+import ./design { Creature, Design, Solid }
 import ./detail { Detail, Ink, Shape }
 import ./floor { Floor, chord }
 import ./layout { to_grid, to_page }
@@ -48,7 +48,7 @@ const birds = Design {
   ]),
   first: Creature {
     name: "Bird",
-    color: colors.rgb(0xf6, 0xe3, 0xbd),
+    color: Solid(colors.rgb(0xf6, 0xe3, 0xbd)),
     details: details(:slide, [
       (:patch, :gold, "-74,-16! -80,-150! 54,-160! 54,-90! 46,-42! 30,6 -20,16 -74,-16"),
       (:patch, :coral, "138,-64! 180,-47! 141,-31! 131,-47!"),
@@ -68,7 +68,7 @@ const birds = Design {
   },
   second: Creature {
     name: "Fish",
-    color: colors.rgb(0x23, 0x80, 0x8f),
+    color: Solid(colors.rgb(0x23, 0x80, 0x8f)),
     details: details(:slide, [
       (:patch, :light, "150,-6! 182,20! 176,62! 152,68 126,86!"),
       (:patch, :light, "-6,146! 72,158! 86,188 84,220! 44,266! 30,190!"),
@@ -97,7 +97,7 @@ const bats = Design {
   ]),
   first: Creature {
     name: "Bat",
-    color: colors.rgb(0x5b, 0x47, 0x94),
+    color: Solid(colors.rgb(0x5b, 0x47, 0x94)),
     details: details(:flip, [
       (:patch, :shade, "34,-66! 98,-110! 160,-70! 160,80! 32,98! 40,10"),
       (:patch, :shade, "-34,-66! -84,-94! -160,-10! -90,80! -32,98! -40,10"),
@@ -117,7 +117,7 @@ const bats = Design {
   },
   second: Creature {
     name: "Ghost",
-    color: colors.rgb(0xf4, 0xf0, 0xe8),
+    color: Solid(colors.rgb(0xf4, 0xf0, 0xe8)),
     details: details(:flip, [
       (:eye, :black, "134,58 149,58"),
       (:eye, :black, "174,56 189,56"),
@@ -139,7 +139,7 @@ const foxes = Design {
   ]),
   first: Creature {
     name: "Fox",
-    color: colors.rgb(0xe8, 0x84, 0x3a),
+    color: Solid(colors.rgb(0xe8, 0x84, 0x3a)),
     details: details(:third_turn, [
       (:patch, :white, "10,17! 17,-10! 157,25! 182,59! 129,80 78,75 39,47"),
       (:patch, :white, "10,17! -17,10! -57,149! -40,187! 5,152 26,105 21,57"),
@@ -155,7 +155,7 @@ const foxes = Design {
   },
   second: Creature {
     name: "Elephant",
-    color: colors.rgb(0xa9, 0xb8, 0xcc),
+    color: Solid(colors.rgb(0xa9, 0xb8, 0xcc)),
     details: details(:third_turn, [
       (:patch, :rose, "262,-70 222,-76 212,-102 246,-128 278,-122 290,-92 262,-70"),
       (:patch, :rose, "262,70 222,76 212,102 246,128 278,122 290,92 262,70"),

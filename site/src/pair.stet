@@ -22,7 +22,7 @@ pub view Pair() {
         for role in Role.all {
           <i
             style.flex-grow="{hand.shown.tiling.share(role)}"
-            style.background-color="{hand.shown.creature(role).color}"
+            style.background-color="{hand.shown.creature(role).color.rgb}"
           ></i>
         }
       </div>
@@ -48,7 +48,7 @@ view Portrait(role: Role) {
     <input
       type="color"
       aria-label="Color of the {role.name} creature"
-      value={svg.hex(@creature.color)}
+      value={svg.hex(@creature.color.rgb)}
       on.input={studio.recolor(role, colors.parse(value) else return)}
     />
     <input

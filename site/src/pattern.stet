@@ -37,9 +37,7 @@ pub view Body(number: Int, design: Design, role: Role) {
 // A creature's details are cut off at its outline, so that they never stray onto a neighbor.
 pub view Coloring(number: Int, design: Design, role: Role) {
   live outline = svg.outline_path(design.tiling, role)
-
-  // A design's file could give a color that's see-through, but a saved sheet's is always solid.
-  live color = design.creature(role).color.with_alpha(255)
+  live color = design.creature(role).color.rgb
   live floor = design.tiling.floor
   live details = design.creature(role).details
 

@@ -65,7 +65,7 @@ fn coloring(design: Design, role: Role) -> Html {
   coats = marks(design.tiling.floor, design.creature(role).details).map(coat)
   """
     <clipPath id="inside-{Int(role)}"><path d="{outline}"/></clipPath>
-    <path d="{outline}" fill="{svg.hex(design.creature(role).color)}"/>
+    <path d="{outline}" fill="{svg.hex(design.creature(role).color.rgb)}"/>
     <g clip-path="url(#inside-{Int(role)})" stroke-width="{line_width}">{coats}</g>
     """
 }

@@ -124,11 +124,10 @@ fn painted_by(take root: Element) -> List<Text> {
   paints(root, root, Map(), "")
 }
 
-// This has every ink as a line and as a patch, and what only a design's file can hold.
+// This has every ink as a line and as a patch, and a name that has to be escaped.
 fn sampler() -> Design {
   var design = Design.plain(:tumble)
   design.first.name = "<b> & \"Co\""
-  design.second.color = colors.rgb(0x23, 0x80, 0x8f).with_alpha(0x40)
   for ink in Ink.all {
     points: List<Point> = [Point(200 * Int(ink), 100), Point(2500, 900), Point(300, 1500)]
     design.first.details.push(Detail { shape: :line, ink, points })
@@ -143,7 +142,8 @@ test "a preview paints just what its file does" {
   (design, paper) = each((sampler(), "us"), (examples.all[2], "iso"))
   product = each("Poster", "Templates")
   tab = open_tab("/")
-  tab.add_file("design.json", "application/json", json.encode(design).bytes)
+  see_through = json.encode(design).replace("#23808f", "#23808f40")
+  tab.add_file("design.json", "application/json", see_through.bytes)
   tab.type(css("input[type=file]"), "design.json")
   tab.click(product)
   tab.type("Paper", paper)

@@ -4,7 +4,7 @@ import storage
 import extra/undo { History }
 import widgets/toasts
 
-import ./design { Design, Name }
+import ./design { Design, Name, Solid }
 import ./examples
 import ./tiling { Role }
 
@@ -51,7 +51,7 @@ pub fn rename(role: Role, text: Str) {
 }
 
 pub fn recolor(role: Role, color: Color) {
-  adjust(:color(role), it => it.creature(role).color = color)
+  adjust(:color(role), it => it.creature(role).color = Solid(color))
 }
 
 fn adjust(setting: Setting, change: fn(edit Design)) {
