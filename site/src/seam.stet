@@ -62,10 +62,21 @@ pub fn redraw(tiling: Tiling, changes: [Change]) -> Tiling fails Collision | Too
     }
   }
 
+  claim if succeeds {
+    every i, change in changes {
+      is_replaced(changes, i) or follows(result.edges[change.seam.edge], change.path)
+    }
+  }
+
   var paths = tiling.paths()
   for at, change in changes {
     invariant paths.size == tiling.edges.size and every i, edge in tiling.edges {
       changes[..at].any(done => done.seam.edge == i) or follows(edge, paths[i])
+    }
+
+    invariant every i in 0..at {
+      0 <= changes[i].seam.edge < paths.size
+        and (is_replaced(changes, i) or paths[changes[i].seam.edge] == changes[i].path)
     }
 
     paths[change.seam.edge] = change.path
@@ -75,6 +86,12 @@ pub fn redraw(tiling: Tiling, changes: [Change]) -> Tiling fails Collision | Too
     if refusal is :too_far { fail TooFar {} }
     fail collision(tiling, changes, refusal)
   }
+}
+
+spec fn is_replaced(changes: [Change], index: Int) -> Bool {
+  require 0 <= index < changes.size
+
+  any later in index + 1..changes.size { changes[later].seam.edge == changes[index].seam.edge }
 }
 
 // Each changed seam has the creature beside it. This takes the one where what was drawn crosses.
