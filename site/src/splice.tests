@@ -59,6 +59,11 @@ test "a stroke that runs through a pin redraws the edges on both sides of it" {
   expect path_of(tiling, 1) == [(2000, 0), (2300, 700), (2000, 1000), (2000, 2000)]
 }
 
+test "a stroke that misses a pin by a few pixels still goes through it" {
+  tiling = on_squares([(1000, 0), (1500, -150), (2060, -60), (2150, 500), (2000, 1000)])
+  expect path_of(tiling, 0).has((1500, -150)) and path_of(tiling, 1).has((2150, 500))
+}
+
 test "one stroke can go all the way round a creature" {
   tiling = on_squares([
     (0, 0), (1000, -300), (2000, 0), (2300, 1000), (2000, 2000), (1000, 2300), (0, 2000),
