@@ -3,7 +3,7 @@ import random
 
 import ./crossings { expect_rings_on_crossings }
 import ./floor { Floor }
-import ./helpers { Dent, covers_once, dented, path_of, stroke }
+import ./helpers { Dent, Somewhere, covers_once, dented, path_of, stroke }
 import ./layout { pairs_over, placed }
 import ./line
 import ./motion { Motion }
@@ -217,6 +217,38 @@ test "a shaky hand isn't refused for a crossing that's only made by joining its 
   var rng = random.new(seed)
   for _ in 0..10 {
     expect splice(plain, shaky_arch(edge, edit rng), 200.0) != plain
+  }
+}
+
+fn arch(from: Vector, to: Vector, height: F64) -> List<Vector> {
+  outward = Vector((to - from).y, -(to - from).x) / from.distance_to(to)
+  List.filled_by(21, i => {
+    share = F64(i) / 20.0
+    from.toward(to, share) + outward * (height * (share * math.pi).sin())
+  })
+}
+
+test "a gentle stroke round any corner is taken, wherever it passes within reach of the pin" (
+  floor: Floor,
+  here: Somewhere,
+  corner: u8,
+  heights: (i8, i8),
+  miss: u8,
+  direction: u8,
+) {
+  plain = Tiling.plain(floor)
+  pins = placed(floor, here.on(floor), floor.plan().corners)
+  [before, pin, after] =
+    [0, 1, 2].map(i => pins[(Int(corner) + i) % pins.size]) else panic("there are three")
+
+  angle = F64(direction) / 128.0 * math.pi
+  passing = pin + Vector(angle.cos(), angle.sin()) * (F64(miss) / 256.0 * 100.0)
+  drawn = arch(before.toward(pin, 0.4), passing, F64(heights.0) * 0.75)
+    + arch(passing, pin.toward(after, 0.6), F64(heights.1) * 0.75)
+
+  tiling = splice(plain, drawn, 200.0)
+  for point in drawn.filter(point => point.distance_to(pin) > 220.0) {
+    expect not seams_near(tiling, point, 15.0).is_empty()
   }
 }
 
