@@ -75,6 +75,7 @@ and that edges which pass it are taken as they are (`tiling.stet`, `outline.stet
 
 - The corners of a floor are pinned. Only the edges between them move.
 - An outline that just touches itself is refused too, since a piece cut from it would fall apart.
+- A stroke within 10 pixels of a pin goes through it, and is straightened for 20 pixels each side.
 - A stroke through pins is taken or refused whole, by the outlines that it would finish with. If it
   goes over two copies of one edge, the later part is spliced into what the earlier one made, and the
   stroke is refused if that has left it nowhere to join.

@@ -41,7 +41,8 @@ fn fitted_parts(tiling: Tiling, stroke: [Vector], reach: F64) -> List<(List<Vect
     fails Miss {
   passes = pins_passed(tiling, stroke, reach)
   if not passes.is_empty() {
-    parts = cut_at(stroke, passes).filter_map(part => { (part, try try_fit(tiling, part, reach)) })
+    parts =
+      cut_at(stroke, passes, reach).filter_map(part => { (part, try try_fit(tiling, part, reach)) })
     cost = parts.sum(((_, found)) => found.cost)
     if parts.size > passes.size and not is_on_one_edge(tiling, stroke, passes, cost, reach) {
       return parts
@@ -64,14 +65,30 @@ fn is_on_one_edge(
   passes.all(pass => whole.seam.pins().has(pass.at)) and whole.cost < cost_of_parts + reach / 2.0
 }
 
-fn cut_at(stroke: [Vector], passes: [Spot]) -> List<List<Vector>> {
+fn cut_at(stroke: [Vector], passes: [Spot], reach: F64) -> List<List<Vector>> {
   var parts = List<List<Vector>>(), from = Spot { index: 0, at: stroke[0], along: 0.0 }
   for pass in passes {
     parts.push([from.at] + stroke[from.index + 1..=pass.index] + [pass.at])
     from = pass
   }
 
-  parts + [[from.at] + stroke[from.index + 1..]]
+  parts.push([from.at] + stroke[from.index + 1..])
+  for i in 0..passes.size {
+    parts[i] = straight_from_pin(parts[i].reversed(), reach).reversed()
+    parts[i + 1] = straight_from_pin(parts[i + 1], reach)
+  }
+
+  parts
+}
+
+// A hand misses a pin by a little, which would leave a hook that crosses the other edges there. So
+// a part that starts at a pin goes straight to where the stroke is clear of it.
+fn straight_from_pin(part: [Vector], reach: F64) -> List<Vector> {
+  pin = part[0]
+  clear = part.find_where(point => point.distance_to(pin) > reach) else return part
+  exit = line.subdivided(part[clear - 1..=clear], reach / 8.0)
+    .first_where(point => point.distance_to(pin) > reach)
+  [pin, exit else part[clear]] + part[clear..]
 }
 
 // The pins that a stroke runs through on its way, in order.
