@@ -115,6 +115,13 @@ test "where a stroke goes over two copies of one edge, the later part is spliced
   expect path_of(tiling, 0) == [(0, 0), (800, 0), (1500, 500), (2000, 0)]
 }
 
+test "a stroke is refused if its later part would wipe out its first" {
+  // On this floor, both halves are on copies of edge 0.
+  tiling = dented(:flip, [Dent { edge: 3, segment: 0, across: -84, down: -19 }])
+  drawn = stroke([(-2368, -1055), (-2244, -884), (-2954, -1604), (-2904, -314), (-2120, -753)])
+  expect splice(tiling, drawn, 100.0) fails Miss.undoes_itself
+}
+
 test "a stroke is refused if its first part takes away the place where it ends" {
   expect on_squares([
     (400, 0), (1200, -1200), (2000, 0), (2400, -500), (2800, 0),
