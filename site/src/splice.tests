@@ -259,6 +259,34 @@ test "a gentle stroke round any corner is taken, wherever it passes within reach
   }
 }
 
+test "a stroke from any edge to any other at its pin is either refused or all there" (
+  floor: Floor,
+  corner: u8,
+  edges: (u8, u8),
+  heights: (i8, i8),
+) {
+  (plain, corners) = (Tiling.plain(floor), floor.plan().corners)
+  pin = placed(floor, Motion {}, corners)[Int(corner) % corners.size]
+  ends = seams_near(plain, pin, 1.0).flat_map(seam => seam.pins().filter(end => end != pin))
+  (first, second) = (Int(edges.0) % ends.size, Int(edges.1) % ends.size)
+  if first == second { return }
+
+  drawn = arch(pin.toward(ends[first], 0.6), pin, F64(heights.0) * 2.0)
+    + arch(pin, pin.toward(ends[second], 0.6), F64(heights.1) * 2.0)
+  tiling = splice(plain, drawn, 100.0) catch refusal {
+    match refusal {
+      Collision(found) =>
+        expect_rings_on_crossings(found.outline + found.outline[..1], found.places)
+      Miss(miss) => expect miss == :undoes_itself
+      TooFar(_) => panic("these strokes stay near their edges")
+    }
+
+    return
+  }
+
+  for point in drawn[6..drawn.size - 6] { expect not seams_near(tiling, point, 40.0).is_empty() }
+}
+
 test "a collision is shown where the stroke was drawn, on any copy of any edge" (
   floor: Floor,
   which: u8,
