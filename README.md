@@ -77,8 +77,7 @@ and that edges which pass it are taken as they are (`tiling.stet`, `outline.stet
 - An outline that just touches itself is refused too, since a piece cut from it would fall apart.
 - A stroke within 10 pixels of a pin goes through it, and is straightened for 20 pixels each side.
 - A stroke through pins is taken or refused whole, by the outlines that it would finish with. If it
-  goes over two copies of one edge, the later part is spliced into what the earlier one made, and the
-  stroke is refused if that has left it nowhere to join.
+  goes over two copies of one edge, it's refused unless it gives them the same shape.
 - A pull that goes too far stays at the last shape that was sound, and rings what stopped it.
 - A detail belongs to the creature where it began, and is cut off at the outline. A line or a patch
   that's begun on an outline goes to whichever creature there has the most of it. A detail stays in

@@ -90,7 +90,9 @@ test "a stroke that misses says why, and changes nothing" {
   expect caption(tab).starts_with("That didn’t come back.")
   draw(tab, [(1000, 0), (1000, 1000), (2000, 1000)])
   expect caption(tab).starts_with("That ended on another edge.")
-  draw(tab, [(400, 0), (1200, -1200), (2000, 0), (2400, -500), (2800, 0)])
+  begin(tab, [(400, 0), (1200, -1200), (2000, 0), (2400, -500), (2800, 0)])
+  expect caption(tab).starts_with("That went over two copies of one edge")
+  tab.pointer_up()
   expect caption(tab).starts_with("That went over two copies of one edge")
   expect shares(tab) == ["50.0%", "50.0%"]
 }

@@ -66,6 +66,7 @@ pub fn Report.forecast(self) -> Str {
   match self {
     :traded(_, _, _) => "Let go to splice it in."
     :missed(:starts_off_edge, _) => advice(:starts_off_edge)
+    :missed(:undoes_itself, _) => advice(:undoes_itself)
     :missed(_, _) => "Bring it back to the edge where you began."
     :collided(_) => "That would make an outline cross itself."
     :overreached => "That would reach too far."

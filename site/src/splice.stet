@@ -33,7 +33,26 @@ pub fn splice(tiling: Tiling, stroke: [Vector], reach: F64) -> Tiling
     })
   }
 
-  redraw(tiling, changes)
+  // A crossing is looked for first, so that it's shown even if the stroke has this fault too.
+  after = redraw(tiling, changes)
+  if changes.any(change => is_undone(tiling.floor, change, changes, stroke, reach)) {
+    fail Miss.undoes_itself
+  }
+
+  after
+}
+
+// Whether a later part has given the edge another shape where this one was drawn. The start of the
+// stroke doesn't count, since one that goes all the way round may overshoot it.
+fn is_undone(floor: Floor, change: Change, all: [Change], stroke: [Vector], reach: F64) -> Bool {
+  last = all.last_where(other => other.seam.edge == change.seam.edge) else panic("it's among them")
+  if last == change { return false }
+
+  finished = placed(floor, change.seam.pair, last.path)
+  line.subdivided(change.drawn, reach / 3.0).any(point => {
+    line.distance(finished, point) > reach / 3.0
+      and line.nearest(stroke, point).along > overshoot * reach
+  })
 }
 
 // Each part of a stroke, with where it would go if it were drawn by itself.

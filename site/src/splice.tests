@@ -109,10 +109,21 @@ test "a collision is ringed on the part of a stroke that made it" {
   expect found.places.size == 1 and found.places[0].distance_to(Vector(2933.0, -667.0)) < 2.0
 }
 
-test "where a stroke goes over two copies of one edge, the later part is spliced into the earlier" {
+test "a stroke over two copies of one edge is taken only if it gives them one shape" {
   // The top edge is turned about the pin at (2000, 0), so (3200, 0) is a copy of (800, 0).
-  tiling = on_squares([(1400, 0), (1700, -400), (2000, 0), (2500, -500), (3200, 0)])
+  tiling = on_squares([(800, 0), (1500, 480), (2000, 0), (2500, -500), (3200, 0)])
   expect path_of(tiling, 0) == [(0, 0), (800, 0), (1500, 500), (2000, 0)]
+  expect on_squares([
+    (1400, 0), (1700, -400), (2000, 0), (2500, -500), (3200, 0),
+  ]) fails Miss.undoes_itself
+}
+
+test "a stroke may go all the way round from the middle of an edge, and overshoot its start" {
+  tiling = on_squares([
+    (1000, 0), (1500, -300), (2000, 0), (2300, 1000), (2000, 2000), (1000, 2300), (0, 2000),
+    (-300, 1000), (0, 0), (500, -300), (1250, -150),
+  ])
+  expect path_of(tiling, 0) == [(0, 0), (500, -300), (1250, -150), (1500, -300), (2000, 0)]
 }
 
 test "a stroke is refused if its later part would wipe out its first" {
