@@ -8,6 +8,21 @@ It's written in Stet, whose pages are experimental. It has only been tried in Ch
     stet run --watch    # serves it at http://127.0.0.1:8080
     stet release        # writes the site to site/dist
 
+## Questions for the owner
+
+- **Should the browser keep more than one design?** Starting afresh, or opening a copy, replaces the
+  one that it has, in every tab. Only Undo in the tab that did it brings that back, until the tab is
+  closed or 200 steps have gone by. A shelf of recent designs would end that way of losing one.
+- **Should drawing be possible by keyboard?** The keys can choose, name, color, move, zoom, undo and
+  save. They can't draw, pull, add or erase a detail, or light up the edges that are tied together.
+  That would take a pen that the arrow keys move.
+- **Should a pen ignore a resting hand?** Any second touch drops the stroke and moves the page.
+- **Should the page say when what the browser kept can't be read?** It opens the bird and the fish
+  without a word. The unread text stays in the browser, but the page offers no way to get at it.
+- **Should there be a limit on an outline's points?** The check for crossings tries every pair of
+  segments. With 4,000, a stroke lags by a tenth of a second. A file that's made with 80,000 takes a
+  minute to open, and the browser then keeps it.
+
 ## Using it
 
 The page opens on a bird and a fish. Draw on those, or start from one of six plain floors, whose
@@ -45,27 +60,31 @@ a proof is about a call, it says nothing of one that panics, as on a number that
 - Whatever area one creature gains, the other loses. Each share is that creature's part of the area
   to the nearest 0.1%, and the two add up to 100%. The gain that's reported is both the rise in one
   share and the fall in the other (`theorems.stet`, `tiling.stet`, `report.stet`).
-- Redrawing some edges leaves the others as they were, on both creatures. A pull changes only the
-  edge that it holds (`tiling.stet`, `seam.stet`, `pull.stet`). Finding the edges that a stroke is
-  on is only tested.
+- Redrawing some edges gives them their new paths, and leaves the others as they were, on both
+  creatures. A pull changes no edge but the one that it holds (`tiling.stet`, `seam.stet`,
+  `pull.stet`). Getting those edges and paths from a stroke or a pull is only tested.
 - Any outlines that the page takes pass its checks for a saved design, and come back the same
   (`tiling.stet`). A file is never turned away for its size (`design_file.stet`). Writing a whole
   design as JSON and reading it back is only tested.
 
 **Checked at every change.** No outline crosses or touches itself, or is inside out. What's proved is
 that no design can skip that check, that it misses no shared point and finds none that isn't there,
-and that edges which pass it are taken as they are (`tiling.stet`, `outline.stet`, `geometry.stet`).
+and that edges which pass it, and reach no more than about 30 tiles, make a tiling just as they are
+(`tiling.stet`, `outline.stet`, `geometry.stet`).
 
 **Only tested,** on every floor unless it says otherwise.
 
 - The page draws that pattern: every tile that's in view, once, and where the rules lay it.
-- A stroke goes into the edges where it was made, through any pins. If it's refused, the finished
-  outline really crosses itself at each ring, or is inside out, and each crossing in the outline
-  that's shown has a ring. Random strokes are compared with a plain splice (`strokes.tests`). A
-  stroke that grazes a pin, ends beside two edges or goes over one edge twice can be read in several
-  ways, and how it's read has only a few fixed cases.
+- A stroke goes into the edges where it was made, through any pins. If it's refused for its shape,
+  the finished outline really crosses itself at each ring, or is inside out, and each crossing in
+  the outline that's shown has a ring. Random strokes are compared with a plain splice
+  (`strokes.tests`). Those that miss a pin by a little, or go over two copies of one edge, are drawn
+  at random as arches on plain floors. One that ends beside two edges can be read in several ways,
+  and how it's read has only a few fixed cases.
 - A pull takes the edge to the pointer, or is refused where it really crosses.
 - A detail shows where it was drawn and in every creature of its kind, and can be erased in any.
+- On one floor, each kind of work outlasts a crash, which a test stands in for by wiping the storage
+  that a crash can undo. Clearing or damaging the storage leaves the design that's open.
 - On the templates, the sides that have one letter fit together.
 - A preview paints the same shapes and words as its file, in the same order and colors. That's tried
   on two designs, by comparing their SVG. No test compares pixels, or sees what a style sheet does.
@@ -77,7 +96,8 @@ and that edges which pass it are taken as they are (`tiling.stet`, `outline.stet
 - An outline that just touches itself is refused too, since a piece cut from it would fall apart.
 - A stroke within 10 pixels of a pin goes through it, and is straightened for 20 pixels each side.
 - A stroke through pins is taken or refused whole, by the outlines that it would finish with. If it
-  goes over two copies of one edge, it's refused unless it gives them the same shape.
+  goes over two copies of one edge, it's refused unless it gives them about the same shape. Its
+  first 60 pixels are let off, since a stroke that goes all the way round may overshoot them.
 - A pull that goes too far stays at the last shape that was sound, and rings what stopped it.
 - A detail belongs to the creature where it began, and is cut off at the outline. A line or a patch
   that's begun on an outline goes to whichever creature there has the most of it. A detail stays in
