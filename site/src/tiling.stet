@@ -214,8 +214,6 @@ pub proof fn every_tiling_reads_back(tiling: Tiling) {
     if is_made_of(other, tiling.floor, paths) { other == tiling }
   } by {
     prove every i in 0..paths.size { other.edges[i] == tiling.edges[i] }
-    prove other.edges == tiling.edges
     sides_follow_edges(tiling, other)
-    prove other.sides == tiling.sides
   }
 }
