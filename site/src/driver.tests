@@ -1,5 +1,7 @@
 // Steps and questions that the page tests share. Positions are in the pattern's own units.
-import test_tabs { BrowserTab, css, open_tab, role }
+import test_tabs { BrowserTab, TabStorageArea, css, open_tab, role }
+
+pub const first_name = "Name of the first creature"
 
 pub fn stage() -> Text { css("#stage") }
 
@@ -41,4 +43,35 @@ pub fn has_pair(tab: BrowserTab, x: Int, y: Int, is_turned: Bool = false) -> Boo
   one = if is_turned { "-1.000000" } else { "1.000000" }
   matrix = "matrix({one} 0.000000 0.000000 {one} {x}.000000 {y}.000000)"
   tab.count(css(".tiles use[href='#pair-0'][transform='{matrix}']")) == 1
+}
+
+pub fn copy_of_design(tab: BrowserTab) -> Text {
+  tab.click("Keep a copy")
+  tab.downloads().last()?.text() else panic("there should be a download")
+}
+
+// A browser that's killed can lose its latest writes to any area but `:unsent`.
+pub fn kill_and_reopen(tab: BrowserTab) {
+  for area in TabStorageArea.all.filter(area => area != :unsent) {
+    for key in tab.stored_keys(area) { tab.store(area, key, none, is_heard: false) }
+  }
+
+  tab.reload()
+}
+
+// The titles on the shelf, in order.
+pub fn shelved(tab: BrowserTab) -> List<Text> { tab.texts(css(".shelf .open")) }
+
+// These count from 0, at the front of the shelf.
+pub fn choose(tab: BrowserTab, place: Int) {
+  tab.click(css(".shelf li:nth-child({place + 1}) .open"))
+}
+
+pub fn ask_to_remove(tab: BrowserTab, place: Int) {
+  tab.click(css(".shelf li:nth-child({place + 1}) .remove"))
+}
+
+pub fn make_heron(tab: BrowserTab) {
+  draw(tab, beak)
+  tab.type(first_name, "Heron")
 }

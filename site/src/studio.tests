@@ -1,11 +1,12 @@
 import json
 import test_tabs { BrowserTab, TabStorageArea, becomes_true, css, open_blank_tab, open_tab, wait }
 
-import ./driver { beak, begin, caption, draw, open_squares, path_at, shares, stage }
+import ./driver {
+  beak, begin, caption, copy_of_design, draw, first_name, kill_and_reopen, open_squares, path_at,
+  shares, stage,
+}
 
 with test_tabs
-
-const first_name = "Name of the first creature"
 
 test "a creature's name and color are its own, and the page uses them" {
   tab = open_squares()
@@ -39,20 +40,6 @@ test "the design is still there after a reload, as it was last undone" {
   tab.reload()
   expect path_at(tab, ".tiles .body.second") == outline
   expect tab.value(first_name) == "Heron" and tab.count(css(".tiles .details path")) == 4
-}
-
-fn copy_of_design(tab: BrowserTab) -> Text {
-  tab.click("Keep a copy")
-  tab.downloads().last()?.text() else panic("there should be a download")
-}
-
-// A browser that's killed can lose its latest writes to any area but `:unsent`.
-fn kill_and_reopen(tab: BrowserTab) {
-  for area in TabStorageArea.all.filter(area => area != :unsent) {
-    for key in tab.stored_keys(area) { tab.store(area, key, none, is_heard: false) }
-  }
-
-  tab.reload()
 }
 
 type Work = stroke | detail | name | color | example | undo | redo
