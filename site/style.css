@@ -218,6 +218,12 @@ button.ink[aria-pressed="true"] { box-shadow: 0 0 0 2px var(--paper), 0 0 0 4px 
 .choices [aria-pressed="true"] { font-weight: 600; }
 .choices button[aria-pressed="true"] svg { outline: 2px solid var(--primary); outline-offset: 1px; }
 
+/* The shelf */
+
+.shelf ul { grid-template-columns: repeat(auto-fill, minmax(5.5rem, 1fr)); margin: 0; padding: 0; }
+.shelf li { position: relative; margin: 0; list-style: none; }
+.shelf .open { width: 100%; white-space: normal; overflow-wrap: anywhere; }
+
 /* Saving */
 
 .saving { margin-top: auto; display: grid; grid-template-columns: 1fr 1fr; gap: 0.5rem; }

@@ -1,4 +1,5 @@
 // The page: a stage to draw on, and a panel beside it.
+import widgets/dialog { ConfirmDialog }
 import widgets/toasts { ToastList }
 import widgets/tooltips { Tooltips }
 
@@ -6,6 +7,7 @@ import ./gallery { Gallery }
 import ./keys
 import ./pair { Pair }
 import ./saving { SaveButtons }
+import ./shelf_view { Shelf }
 import ./stage { Stage, Status }
 import ./toolbar { Toolbar }
 
@@ -16,7 +18,9 @@ view Page() {
       <p>"Redraw one, and its partner gives up exactly that space."</p>
     </header>
     <main><Stage/><Toolbar/><Status/></main>
-    <aside><Pair/><Gallery/><SaveButtons/></aside>
+    // The shelf comes last, so that however long it grows, it buries nothing.
+    <aside><Pair/><Gallery/><SaveButtons/><Shelf/></aside>
+    <ConfirmDialog/>
     <ToastList/>
     <Tooltips/>
   </div>

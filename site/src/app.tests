@@ -25,7 +25,7 @@ test "starting again says how to get one's own work back" {
   expect tab.count(css(".toast")) == 0
   draw(tab, beak)
   tab.click("Flip")
-  expect tab.is_visible("Undo brings back Day & Night, until you leave this page.")
+  expect tab.is_visible("Day & Night is kept with your designs.")
 }
 
 test "every control fits on a narrow phone" {

@@ -1,4 +1,4 @@
-// The browser keeps only the design that's open, so others are kept as files.
+// A design as a file, to keep outside the browser.
 import icons { Icon }
 import json
 import uploads { FileButton }

@@ -1,11 +1,14 @@
 // The design that's open, and its history. It's kept in the browser at every change.
 import colors { Color }
+import json
 import storage
 import extra/undo { History }
+import widgets/dialog
 import widgets/toasts
 
 import ./design { Design, Name, Solid }
 import ./examples
+import ./shelf
 import ./tiling { Role }
 
 // Only this area outlasts a browser that's killed. Any other can lose a minute's work.
@@ -35,14 +38,41 @@ pub fn change_to(take design: Design) {
   changed()
 }
 
-// Replaces the whole design, and says how to get the old one back if it was the person's own.
-pub fn start_from(take design: Design) {
-  is_own = not examples.all.has(@design) and @design != Design.plain(@design.tiling.floor)
-  if is_own and design != @design {
-    toasts.show("Undo brings back {@design.title()}, until you leave this page.")
+// Replaces the whole design. If the one that's open is the person's own, it first goes on the shelf.
+pub action start_from(take design: Design) {
+  restart if running
+
+  while design != @design and is_own(@design) {
+    leaving = copy @design
+    if shelf.put(json.encode(leaving)) {
+      toasts.show("{leaving.title()} is kept with your designs.")
+      break
+    }
+
+    if not await agrees_to_lose(leaving) { return }
+
+    // Another tab may have changed the design meanwhile, and the answer wasn't about that one.
+    if @design == leaving {
+      toasts.show("Undo brings back {leaving.title()}, until you leave this page.")
+      break
+    }
   }
 
   change_to(design)
+}
+
+fn is_own(design: Design) -> Bool {
+  not examples.all.has(design) and design != Design.plain(design.tiling.floor)
+}
+
+fn agrees_to_lose(design: Design) -> Bool {
+  await dialog.confirm(
+    "This browser has no room to keep {design.title()}",
+    detail: "To save it, leave it open, and then keep a copy or remove some of your designs.",
+    accept: "Go on without it",
+    decline: "Leave it open",
+    is_destructive: true,
+  )
 }
 
 pub fn rename(role: Role, text: Str) {
