@@ -224,6 +224,21 @@ button.ink[aria-pressed="true"] { box-shadow: 0 0 0 2px var(--paper), 0 0 0 4px 
 .shelf li { position: relative; margin: 0; list-style: none; }
 .shelf .open { width: 100%; white-space: normal; overflow-wrap: anywhere; }
 
+.shelf .remove {
+  position: absolute;
+  inset: 0.2rem 0.2rem auto auto;
+  place-content: center;
+  width: 1.5rem;
+  height: 1.5rem;
+  min-width: 0;
+  min-height: 0;
+  border-radius: 50%;
+  background: var(--paper);
+  box-shadow: 0 1px 4px #0006;
+}
+
+.shelf button.remove svg, .shelf button.remove:hover svg { width: 0.9rem; outline: none; }
+
 /* Saving */
 
 .saving { margin-top: auto; display: grid; grid-template-columns: 1fr 1fr; gap: 0.5rem; }

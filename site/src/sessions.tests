@@ -1,5 +1,7 @@
-// Sessions that are made up at random, in two tabs.
+// Sessions that are made up at random, in two tabs. A tab is slow to open, so there are a few long
+// ones.
 import json
+import random
 import test_tabs { BrowserTab, css, open_tab, role, wait }
 
 import ./design { Design, Name }
@@ -8,8 +10,15 @@ import ./examples
 
 with test_tabs
 
-type Few = Int where 0 <= it <= 2
-type Source = floor | finished_pair | copy_of_wren | shelf(place: Few)
+type Source = floor | finished_pair | copy_of_wren | shelf(place: Int)
+
+const sources: List<Source> = [
+  :floor, :finished_pair, :copy_of_wren, :shelf(0), :shelf(1), :shelf(2),
+]
+
+fn pick<T: Copy + Owned>(edit rng: random.Rng, choices: [T]) -> T {
+  copy choices[rng.below(choices.size)]
+}
 
 fn named(name: Name) -> Design {
   var design = Design.plain(:slide)
@@ -20,7 +29,7 @@ fn named(name: Name) -> Design {
 fn open_from(tab: BrowserTab, source: Source) {
   match source {
     :floor => tab.click("Flip")
-    :finished_pair => tab.click("Bat & Ghost")
+    :finished_pair => tab.click(css(".choices > button", text: "Bat & Ghost"))
     :copy_of_wren => {
       tab.add_file("wren.json", "application/json", json.encode(named("Wren")).bytes)
       tab.type(css("input[type=file]"), "wren.json")
@@ -36,41 +45,43 @@ fn open_design(tab: BrowserTab) -> Design {
   json.try_decode<Design>(copy_of_design(tab)) else panic("a copy should be a design")
 }
 
-// With so few names and colors, designs often share a title, or are the same in every respect.
-type Change = none_made | rename(Few) | recolor(Few)
-type Sequel = go_on | remove(place: Few, agrees: Bool) | undo | crash
-data Turn { is_in_second: Bool, change: Change, source: Source, sequel: Sequel }
-type Turns = List<Turn> where it.size <= 6
+type Change = none_made | rename | recolor
+type Sequel = go_on | remove | undo | crash
 
-test "the shelf is a plain list of what was replaced, and is the same in both tabs" (turns: Turns) {
+test "the shelf is a plain list of what was replaced, and is the same in both tabs" {
   set_time_limit(4m)
+  var rng = random.new(each(0..3))
   tabs = [open_tab("/"), open_tab("/")]
-  untouched = examples.all + [Design.plain(:flip)]
+  untouched = examples.all + [Design.plain(:flip), Design.plain(:slide)]
   var shelf = List<Design>()
-  for turn in turns {
-    tab = tabs[if turn.is_in_second { 1 } else { 0 }]
-    match turn.change {
+  for _ in 0..20 {
+    tab = pick(edit rng, tabs)
+
+    // With so few names and colors, designs often share a title, or are the same in every respect.
+    match pick(edit rng, Change.all) {
       :none_made => {}
-      :rename(n) => tab.type(first_name, ["Heron", "Crane", "Day"][n])
-      :recolor(n) => tab.type("Color of the second creature", "#aa330{n}")
+      :rename => tab.type(first_name, ["Heron", "Crane", "Day"][rng.below(3)])
+      :recolor => tab.type("Color of the second creature", "#aa330{rng.below(2)}")
     }
 
     before = open_design(tab)
-    wanted = match turn.source {
+    source = pick(edit rng, sources)
+    wanted = match source {
       :floor => Design.plain(:flip)
       :finished_pair => examples.all[1]
       :copy_of_wren => named("Wren")
       :shelf(place) => copy shelf.get(place) else before
     }
 
-    open_from(tab, turn.source)
+    open_from(tab, source)
     for either in tabs { expect open_design(either) == wanted }
     if wanted != before and not untouched.has(before) {
       shelf = [before] + shelf.filter(other => other != before)
     }
 
-    match turn.sequel {
-      :remove(place, agrees) if place < shelf.size => {
+    match pick(edit rng, Sequel.all) {
+      :remove if not shelf.is_empty() => {
+        (place, agrees) = (rng.below(shelf.size), rng.below(2) == 0)
         ask_to_remove(tab, place)
         tab.click(role(:button, if agrees { "Remove" } else { "Keep it" }))
         if agrees { _ = shelf.remove(place) }
@@ -92,9 +103,7 @@ test "the shelf is a plain list of what was replaced, and is the same in both ta
 
 // A tab that's frozen doesn't hear what another has saved.
 type Mishap = nothing | storage_fills | room_is_made | storage_is_cleared | unheard_save
-type Deed = rename | open(Source, agrees: Bool)
-data Risk { mishap: Mishap, is_in_second: Bool, deed: Deed }
-type Risks = List<Risk> where it.size <= 8
+type Deed = rename | open
 
 fn open_title(tab: BrowserTab) -> Text {
   "{tab.value(first_name)} & {tab.value("Name of the second creature")}"
@@ -110,13 +119,14 @@ fn reachable(tabs: [BrowserTab]) -> List<Text> {
   titles.filter(title => title.starts_with("Own"))
 }
 
-test "whatever befalls the storage, no design is lost unless the person agrees" (risks: Risks) {
+test "whatever befalls the storage, no design is lost unless the person agrees" {
   set_time_limit(4m)
+  var rng = random.new(each(0..3))
   tabs = [open_tab("/"), open_tab("/")]
   tabs[0].type(first_name, "Own")
-  for i, risk in risks {
-    (tab, other) = if risk.is_in_second { (tabs[1], tabs[0]) } else { (tabs[0], tabs[1]) }
-    match risk.mishap {
+  for i in 0..40 {
+    tab = pick(edit rng, tabs)
+    match pick(edit rng, Mishap.all) {
       :nothing => {}
       :storage_fills => for either in tabs { either.set_storage_full(true) }
       :room_is_made => for either in tabs { either.set_storage_full(false) }
@@ -128,15 +138,16 @@ test "whatever befalls the storage, no design is lost unless the person agrees" 
     wait(1s)
     var owed = reachable(tabs)
     leaving = open_title(tab)
-    match risk.deed {
+    match pick(edit rng, Deed.all) {
       :rename => {
         tab.type(first_name, "Own {i}")
         owed.retain(title => title != leaving)
       }
-      :open(source, agrees) => {
-        open_from(tab, source)
+      :open => {
+        open_from(tab, pick(edit rng, sources))
         if tab.count(css("dialog")) > 0 {
           expect tab.has_text(css("dialog"), leaving)
+          agrees = rng.below(2) == 0
           tab.click(if agrees { "Go on without it" } else { "Leave it open" })
           if agrees { owed.retain(title => title != leaving) }
         }

@@ -20,18 +20,27 @@ live other_tabs = storage.watch("shelf", on.outside_change: refresh())
 
 fn refresh() { @entries = read_entries(@entries) }
 
+fn ids() -> List<Text> { Storage.keys(:unsent).filter(key => key.starts_with(prefix)) }
+
 // It's slow to check a design's outlines, so those that are `known` aren't read again.
 fn read_entries(known: [Entry]) -> List<Entry> {
-  keys = Storage.keys(:unsent).filter(key => key.starts_with(prefix))
   order = json.try_decode<List<Text>>(Storage.get(:unsent, order_key) else "[]") else []
-  arranged(keys, order).filter_map(id => {
-    text = try Storage.get(:unsent, id)
-    if known.first_where(entry => entry.id == id and entry.text == text) is some(entry) {
-      return copy entry
+  var found = List<Entry>()
+  for id in arranged(ids(), order) {
+    text = Storage.get(:unsent, id) else continue
+
+    // Two tabs can shelve one design at the same moment.
+    if found.any(entry => entry.text == text) { continue }
+    design = if known.first_where(entry => entry.text == text) is some(entry) {
+      copy entry.design
+    } else {
+      json.try_decode<Design>(text)
     }
 
-    Entry { id, text, design: json.try_decode<Design>(text) }
-  })
+    found.push(Entry { id, text, design })
+  }
+
+  found
 }
 
 // Puts a design's text at the front. Returns false if the browser has no room for it.
@@ -50,4 +59,12 @@ fn id_of(text: Str) -> Text? { @entries.first_where(entry => entry.text == text)
 fn store(text: Str) -> Text? {
   id = "{prefix}{page.uuid()}"
   if Storage.set(:unsent, id, text) { id } else { none }
+}
+
+pub fn remove(text: Str) {
+  for id in ids() {
+    if Storage.get(:unsent, id) == text { _ = Storage.set(:unsent, id, none) }
+  }
+
+  refresh()
 }

@@ -1,7 +1,8 @@
-import test_tabs { BrowserTab, css, open_tab }
+import test_tabs { BrowserTab, css, open_tab, wait }
 
 import ./driver {
-  choose, copy_of_design, draw, first_name, make_heron, open_squares, shares, shelved,
+  ask_to_remove, choose, copy_of_design, draw, first_name, make_heron, open_squares, shares,
+  shelved,
 }
 
 with test_tabs
@@ -121,4 +122,44 @@ test "a finished pair that's been kept and read back is still untouched" {
   }
 
   expect shelved(tab).is_empty()
+}
+
+test "both tabs have one shelf, and a design leaves it only when the person agrees" {
+  set_time_limit(2m)
+  tab = open_squares()
+  other = open_tab("/")
+  make_heron(tab)
+  other.click("Quarter turn")
+  for either in [tab, other] {
+    expect either.texts(css(".choices [aria-pressed=true]")) == ["Quarter turn"]
+    expect shelved(either) == ["Heron & Night"]
+  }
+
+  tab.click("Remove Heron & Night")
+  expect tab.is_visible("Remove Heron & Night from your designs?")
+  tab.click("Keep it")
+  expect shelved(tab) == ["Heron & Night"]
+
+  tab.click("Remove Heron & Night")
+  tab.click("Remove")
+  for either in [tab, other] { expect not either.is_visible("Your designs") }
+  tab.reload()
+  expect not tab.is_visible("Your designs")
+}
+
+test "what two tabs shelve at the same moment is all there, once, whichever order was saved" {
+  plain = json.encode(Design.plain(:slide))
+  tab = open_tab("/")
+  for (id, name) in [("a", "Heron"), ("b", "Heron"), ("c", "Crane")] {
+    tab.store(:unsent, "shelf/{id}", plain.replace("Day", name))
+  }
+
+  tab.store(:unsent, "shelf-order", `["shelf/a"]`)
+  wait(1s)
+  expect shelved(tab) == ["Heron & Night", "Crane & Night"]
+  ask_to_remove(tab, 0)
+  tab.click("Remove")
+  tab.store(:unsent, "shelf-order", `["shel`)
+  tab.reload()
+  expect shelved(tab) == ["Crane & Night"]
 }

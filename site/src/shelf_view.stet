@@ -1,4 +1,7 @@
 // The person's own designs, to go back to.
+import icons { Icon }
+import widgets/dialog
+
 import ./pattern { Thumbnail }
 import ./shelf
 import ./studio
@@ -7,7 +10,7 @@ pub view Shelf() {
   if not shelf.entries.is_empty() {
     <section class="shelf">
       <h2>"Your designs"</h2>
-      <ul class="choices">
+      <ul class="choices" tabindex="-1">
         for i, entry in shelf.entries {
           design = entry.design else continue
           <li>
@@ -15,9 +18,30 @@ pub view Shelf() {
               <Thumbnail number={200 + i} design={design}/>
               {design.title()}
             </button>
+            <button
+              class="icon remove"
+              aria-label="Remove {design.title()}"
+              data-tip="Remove"
+              on.click={ask_to_remove(design.title(), entry.text)}
+            >
+              <Icon name={icons.x}/>
+            </button>
           </li>
         }
       </ul>
     </section>
   }
+}
+
+action ask_to_remove(title: Text, text: Text) {
+  skip if running
+
+  agrees = await dialog.confirm(
+    "Remove {title} from your designs?",
+    detail: "Undo won’t put it back.",
+    accept: "Remove",
+    decline: "Keep it",
+    is_destructive: true,
+  )
+  if agrees { shelf.remove(text) }
 }
