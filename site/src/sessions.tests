@@ -124,6 +124,9 @@ test "whatever befalls the storage, no design is lost unless the person agrees" 
   var rng = random.new(each(0..3))
   tabs = [open_tab("/"), open_tab("/")]
   tabs[0].type(first_name, "Own")
+
+  // Those that were drawn over or given up may go, unless they're on the shelf.
+  var let_go = List<Text>()
   for i in 0..40 {
     tab = pick(edit rng, tabs)
     match pick(edit rng, Mishap.all) {
@@ -136,12 +139,11 @@ test "whatever befalls the storage, no design is lost unless the person agrees" 
     }
 
     wait(1s)
-    var owed = reachable(tabs)
-    leaving = open_title(tab)
+    (before, on_shelf, leaving) = (reachable(tabs), shelved(tab), open_title(tab))
     match pick(edit rng, Deed.all) {
       :rename => {
         tab.type(first_name, "Own {i}")
-        owed.retain(title => title != leaving)
+        let_go.push(leaving)
       }
       :open => {
         open_from(tab, pick(edit rng, sources))
@@ -149,12 +151,14 @@ test "whatever befalls the storage, no design is lost unless the person agrees" 
           expect tab.has_text(css("dialog"), leaving)
           agrees = rng.below(2) == 0
           tab.click(if agrees { "Go on without it" } else { "Leave it open" })
-          if agrees { owed.retain(title => title != leaving) }
+          if agrees { let_go.push(leaving) }
         }
       }
     }
 
     wait(1s)
-    for title in owed { expect reachable(tabs).has(title) }
+    (after, still_on_shelf) = (reachable(tabs), shelved(tab))
+    for title in before { expect after.has(title) or let_go.has(title) }
+    for title in on_shelf { expect still_on_shelf.has(title) }
   }
 }

@@ -163,3 +163,42 @@ test "what two tabs shelve at the same moment is all there, once, whichever orde
   tab.reload()
   expect shelved(tab) == ["Crane & Night"]
 }
+
+const no_room_for_both = "This browser has no room to keep both this design and another tab’s. This one isn’t saved, so keep a copy."
+
+test "a design that only one tab still has isn't lost when another tab opens something" {
+  is_full = each(false, true)
+  tab = open_tab("/")
+  tab.type(first_name, "Heron")
+  tab.store(:unsent, "design", none)
+  other = open_tab("/")
+  tab.set_storage_full(is_full)
+  tab.store(:unsent, "design", json.encode(Design.plain(:slide)))
+  wait(1s)
+  expect tab.value(first_name) == if is_full { "Heron" } else { "Day" }
+  expect shelved(other) == if is_full { [] } else { ["Heron & Fish"] }
+  expect tab.is_visible(no_room_for_both) == is_full
+}
+
+test "a tab that has fallen behind doesn't write over a design that it never saw" {
+  crane = json.encode(Design.plain(:slide)).replace("Day", "Crane")
+  tab = open_tab("/")
+  tab.store(:unsent, "design", crane, is_heard: false)
+  tab.set_storage_full(true)
+  tab.click("Flip")
+  expect tab.is_visible(no_room_for_both) and tab.stored(:unsent, "design") == crane
+
+  tab.set_storage_full(false)
+  tab.click("Half turn")
+  tab.reload()
+  expect tab.value(first_name) == "Day" and shelved(tab) == ["Crane & Night"]
+}
+
+test "drawing by turns in two tabs shelves nothing" {
+  tab = open_tab("/")
+  other = open_tab("/")
+  tab.type(first_name, "Heron")
+  other.type(first_name, "Crane")
+  tab.type(first_name, "Wren")
+  expect other.value(first_name) == "Wren" and shelved(other).is_empty()
+}

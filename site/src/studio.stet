@@ -20,6 +20,12 @@ live saved_earlier = storage.slot("design", examples.all[0], area: :local)
 pub var design = @saved.found else @saved_earlier.value
 var history = History<Design>.new(max_steps: 200)
 
+// The kept text, as this tab last saved it or took it in.
+var seen_text = kept_text()
+
+// Whether the browser lacks the open design, since a save failed, or it was cleared or damaged.
+var is_last_copy = false
+
 // This goes up at every change, so that work which began on an earlier design can be dropped.
 pub var revision = 0
 
@@ -38,7 +44,8 @@ pub fn change_to(take design: Design) {
   changed()
 }
 
-// Replaces the whole design. If the one that's open is the person's own, it first goes on the shelf.
+// Replaces the whole design. If the one that's open is the person's own, it first goes on the
+// shelf.
 pub action start_from(take design: Design) {
   restart if running
 
@@ -102,14 +109,63 @@ pub fn redo() {
 fn changed() {
   @revision += 1
   @last_setting = none
+  save()
+}
+
+fn kept_text() -> Text? { Storage.get(:unsent, "design") }
+
+fn save() {
+  if not shelve_unseen() {
+    @is_last_copy = true
+    warn_of_no_room()
+    return
+  }
+
   @saved.set(@design)
+  @seen_text = kept_text()
+  @is_last_copy = @saved.has_failed
+}
+
+// A tab misses what others save while it's frozen, or after a save of its own has failed. Their
+// design mustn't be written over, so this returns false if there's no room to shelve it.
+fn shelve_unseen() -> Bool {
+  text = kept_text() else return true
+  if text == @seen_text { return true }
+  unseen = json.try_decode<Design>(text) else return true
+  unseen == @design or not is_own(unseen) or shelf.put(json.encode(unseen))
 }
 
 // Another tab has changed the design. The history goes, or Undo would erase that tab's work.
 fn adopt() {
-  // If the storage has only been cleared, what's open here is the last copy.
-  @design = @saved.found else return
+  found = @saved.found else {
+    @is_last_copy = true
+    return
+  }
+
+  // The other tab can't have shelved a design that only this one has.
+  if @is_last_copy
+      and found != @design
+      and is_own(@design)
+      and not shelf.put(json.encode(@design)) {
+    warn_of_no_room()
+    return
+  }
+
+  @design = found
+  @seen_text = kept_text()
+  @is_last_copy = false
   @history.clear()
   @revision += 1
   @last_setting = none
+}
+
+action warn_of_no_room() {
+  skip if running
+
+  toasts.show(
+    "This browser has no room to keep both this design and another tab’s. This one isn’t saved, so keep a copy.",
+    kind: :error,
+    duration: 10s,
+  )
+  await sleep(10s)
 }
