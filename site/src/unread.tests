@@ -1,6 +1,6 @@
-import test_tabs { BrowserTab, css, open_tab }
+import test_tabs { BrowserTab, TabStorageArea, css, open_tab, wait }
 
-import ./driver { first_name }
+import ./driver { choose, first_name, shelved }
 
 with test_tabs
 
@@ -33,4 +33,74 @@ test "a kept design that can't be read is announced and offered, until that's di
   dismiss_first(tab)
   tab.reload()
   expect tab.value(first_name) == "Wren" and tab.count(css("[role=alert]")) == 0
+}
+
+// Opens the page with two designs on the shelf, one that's open, and one of an earlier version's.
+fn open_with_work() -> BrowserTab {
+  tab = open_tab("/")
+  for name in ["Heron", "Crane", "Stork", "Egret"] {
+    tab.click("Slide")
+    tab.type(first_name, name)
+    if name == "Heron" {
+      tab.store(:local, "design", tab.stored(:unsent, "design")?.replace("Heron", "Robin"))
+    }
+  }
+
+  tab
+}
+
+// Wherever the browser has the design of this name.
+fn find(tab: BrowserTab, name: Str) -> (TabStorageArea, Text, Text) {
+  for area in [TabStorageArea.unsent, :local] {
+    for key in tab.stored_keys(area) {
+      if tab.stored(area, key) is some(text) and text.contains(name) { return (area, key, text) }
+    }
+  }
+
+  panic("{name} should be stored")
+}
+
+test "any design that's damaged is offered as it is, whatever is done next, and costs no other" {
+  set_time_limit(4m)
+  tab = open_with_work()
+  name = each("Robin", "Crane", "Egret")
+  (area, key, text) = find(tab, name)
+  is_full = each(false, true)
+  others =
+    ["Stork", "Crane", "Heron"].filter(other => other != name).map(other => "{other} & Night")
+
+  damages: List<Text> = [
+    text.first_bytes(90),
+    text.replace("1500", "1400").replace("Night", "Nüt") + "\r\n",
+    "",
+  ]
+
+  // The open design is saved afresh each time, so it can be damaged again.
+  times = if name == "Egret" and not is_full { damages.size } else { 1 }
+  var owed = List<Text>()
+  for damage in damages[..times] {
+    tab.store(area, key, damage, is_heard: false)
+    owed.push(damage)
+    tab.set_storage_full(is_full)
+    tab.reload()
+    tab.type(first_name, "Wren")
+    expect offered(tab).sorted() == owed.sorted()
+    tab.set_storage_full(false)
+  }
+
+  tab.type(first_name, "Finch")
+  tab.reload()
+  expect offered(tab).sorted() == owed.sorted() and shelved(tab) == others
+  choose(tab, 0)
+  expect tab.value(first_name) == "Stork"
+
+  while not owed.is_empty() {
+    gone = offered(tab)[0]
+    dismiss_first(tab)
+    owed.retain(damage => damage != gone)
+    tab.reload()
+    expect offered(tab).sorted() == owed.sorted()
+  }
+
+  expect shelved(tab) == ["Finch & Night"] + others
 }
