@@ -24,6 +24,9 @@
 .app > header em { color: var(--primary-text); }
 .app > header p { margin: 0.3rem 0 0; color: var(--muted-foreground); font-size: 0.875rem; }
 
+.unread { max-height: 40dvh; overflow-y: auto; }
+.unread .alert { display: grid; gap: 0.3rem; margin-top: 0.5rem; font-size: 0.875rem; }
+
 .app > main { grid-area: stage; position: relative; overflow: hidden; }
 
 .app > aside {

@@ -10,12 +10,14 @@ import ./saving { SaveButtons }
 import ./shelf_view { Shelf }
 import ./stage { Stage, Status }
 import ./toolbar { Toolbar }
+import ./unread { UnreadNotices }
 
 view Page() {
   <div class="app" on.keydown={keys.press(event)}>
     <header>
       <h1>"Two Creatures, " <em>"One Edge"</em></h1>
       <p>"Redraw one, and its partner gives up exactly that space."</p>
+      <UnreadNotices/>
     </header>
     <main><Stage/><Toolbar/><Status/></main>
     // The shelf comes last, so that however long it grows, it buries nothing.

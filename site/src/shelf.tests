@@ -164,7 +164,7 @@ test "what two tabs shelve at the same moment is all there, once, whichever orde
   expect shelved(tab) == ["Crane & Night"]
 }
 
-const no_room_for_both = "This browser has no room to keep both this design and another tab’s. This one isn’t saved, so keep a copy."
+const no_room_for_both = "This browser has no room to keep both this design and the one that it has. This one isn’t saved, so keep a copy."
 
 test "a design that only one tab still has isn't lost when another tab opens something" {
   is_full = each(false, true)

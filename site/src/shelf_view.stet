@@ -7,7 +7,7 @@ import ./shelf
 import ./studio
 
 pub view Shelf() {
-  if not shelf.entries.is_empty() {
+  if shelf.entries.any(entry => entry.design is not none) {
     <section class="shelf">
       <h2>"Your designs"</h2>
       <ul class="choices" tabindex="-1">

@@ -17,11 +17,14 @@ live saved = storage.slot("design", examples.all[0], area: :unsent, on.outside_c
 // Earlier versions of the page kept the design here.
 live saved_earlier = storage.slot("design", examples.all[0], area: :local)
 
+pub live is_kept_unreadable = @saved.is_unreadable
+pub live is_earlier_unreadable = @saved_earlier.is_unreadable
+
 pub var design = @saved.found else @saved_earlier.value
 var history = History<Design>.new(max_steps: 200)
 
 // The kept text, as this tab last saved it or took it in.
-var seen_text = kept_text()
+var seen_text: Text? = if @saved.is_unreadable { none } else { kept_text() }
 
 // Whether the browser lacks the open design, since a save failed, or it was cleared or damaged.
 var is_last_copy = false
@@ -127,11 +130,12 @@ fn save() {
 }
 
 // A tab misses what others save while it's frozen, or after a save of its own has failed. Their
-// design mustn't be written over, so this returns false if there's no room to shelve it.
+// design mustn't be written over, and nor must a text that can't be read. This returns false if
+// there's no room to shelve it.
 fn shelve_unseen() -> Bool {
   text = kept_text() else return true
   if text == @seen_text { return true }
-  unseen = json.try_decode<Design>(text) else return true
+  unseen = json.try_decode<Design>(text) else return shelf.put(text)
   unseen == @design or not is_own(unseen) or shelf.put(json.encode(unseen))
 }
 
@@ -163,7 +167,7 @@ action warn_of_no_room() {
   skip if running
 
   toasts.show(
-    "This browser has no room to keep both this design and another tab’s. This one isn’t saved, so keep a copy.",
+    "This browser has no room to keep both this design and the one that it has. This one isn’t saved, so keep a copy.",
     kind: :error,
     duration: 10s,
   )

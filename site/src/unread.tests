@@ -104,3 +104,34 @@ test "any design that's damaged is offered as it is, whatever is done next, and 
 
   expect shelved(tab) == ["Finch & Night"] + others
 }
+
+test "a notice comes and goes in every tab, and a shelf with nothing readable isn't shown" {
+  tab = open_tab("/")
+  other = open_tab("/")
+  tab.type(first_name, "Heron")
+  tab.click("Slide")
+  (area, key, _) = find(tab, "Heron")
+  tab.store(area, key, "null")
+  tab.store(:unsent, "design", cut_short)
+  wait(1s)
+  for either in [tab, other] {
+    expect offered(either) == [cut_short, "null"] and not either.is_visible("Your designs")
+  }
+
+  for _ in 0..2 {
+    dismiss_first(tab)
+    wait(1s)
+  }
+
+  for either in [tab, other] { expect offered(either).is_empty() }
+}
+
+test "a text that an earlier version couldn't read, and set aside, is offered too" {
+  tab = open_tab("/")
+  tab.store(each(TabStorageArea.local, :unsent), "design.unread", cut_short, is_heard: false)
+  tab.reload()
+  expect offered(tab) == [cut_short]
+  dismiss_first(tab)
+  tab.reload()
+  expect offered(tab).is_empty()
+}
