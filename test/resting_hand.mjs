@@ -79,4 +79,93 @@ await withSite(async start => {
     await lift(2)
     assert.equal(await viewBox(), "-2500.0 -2500.0 5000.0 5000.0")
   })
+
+  // All that a touch could have changed.
+  async function state() {
+    await page.settle()
+    return await page.run(() => ({
+      stored: Object.values(localStorage).filter(text => text.startsWith('{"tiling"')).sort(),
+      viewBox: document.querySelector("#stage").getAttribute("viewBox"),
+      guides: document.querySelector(".guides").innerHTML,
+      words: document.body.innerText,
+      tool: document.querySelector(".tool[aria-pressed=true]").textContent,
+      isTyping: document.activeElement.matches("input"),
+      window: [scrollY, visualViewport.scale],
+    }))
+  }
+
+  let seed = 1
+  const below = count => (seed = (seed * 48271) % 2147483647) % count
+
+  // Up to three touches land before the pen or while it's down. Each may slide once the pen is down,
+  // and lifts before it or after it. The result has what they do before each of the pen's steps.
+  function restingHand(spots, steps) {
+    const moments = Array.from({ length: steps + 1 }, () => [])
+    for (let id = 1, count = 1 + below(3); id <= count; id++) {
+      const spot = spots[below(spots.length)]
+      const lands = below(steps)
+      const first = Math.max(lands, 1)
+      const lifts = first + below(steps + 1 - first)
+      moments[lands].push(() => land(id, spot))
+      if (below(2) === 0) {
+        for (let i = first; i <= lifts; i++) {
+          moments[i].push(() => slide(id, { x: spot.x + 9 * i * id, y: spot.y - 40 * i }))
+        }
+      }
+      moments[lifts].push(() => lift(id))
+    }
+    return moments
+  }
+
+  // Returns what the page is like halfway through the stroke, and after it.
+  async function drawWith(tool, stroke, handAt) {
+    await page.run(() => localStorage.clear())
+    await page.load()
+    await page.run(() => document.querySelectorAll(".choices button")[2].click())
+
+    // This gives Erase something to take, and Undo something to undo.
+    await page.click("Eye")
+    await penDown(stroke[0])
+    await penUp(stroke[0])
+    await page.click(tool)
+
+    const seen = []
+    const steps = [
+      () => penDown(stroke[0]),
+      () => penMove(stroke[1]),
+      async () => seen.push(await state()),
+      () => penMove(stroke[2]),
+      () => penUp(stroke[2]),
+    ]
+    const moments = handAt ? restingHand(await handAt(), steps.length) : []
+    for (const [i, step] of [...steps, async () => seen.push(await state())].entries()) {
+      for (const happen of moments[i] ?? []) await happen()
+      await step()
+    }
+    return seen
+  }
+
+  async function compare(tool, stroke, handAt, times) {
+    await test(`with ${tool}, a pen does the same wherever and whenever a hand rests`, tool, async () => {
+      const alone = await drawWith(tool, stroke)
+      for (let i = 0; i < times; i++) assert.deepEqual(await drawWith(tool, stroke, handAt), alone)
+    })
+  }
+
+  const buttons = labels => Promise.all(labels.map(label => page.middleOf(label)))
+  for (const tool of ["Edge", "Pull", "Line", "Patch", "Eye", "Erase", "Move"]) {
+    await compare(tool, beak, async () => [
+      at(3000, 1000), at(1000, 2000), beak[0], at(-2500, 3000), { x: 100, y: 228 },
+      ...await buttons(["Undo", "Zoom in", "Move", "Slide", "Poster"]),
+    ], 8)
+  }
+
+  // On a narrow screen, a touch beside the stage could scroll the whole page.
+  await page.resize(700, 1000)
+  await compare(
+    "Line",
+    [{ x: 300, y: 400 }, { x: 340, y: 430 }, { x: 380, y: 400 }],
+    async () => [{ x: 200, y: 850 }, { x: 500, y: 980 }],
+    8,
+  )
 })
