@@ -30,8 +30,7 @@ await withSite(async start => {
   const unmoved = "-5000.0 -5000.0 10000.0 10000.0"
 
   async function test(title, tool, steps) {
-    await page.run(() => localStorage.clear())
-    await page.load()
+    await page.reset()
     await page.click("Half turn")
     await page.click(tool)
     try {
@@ -119,8 +118,7 @@ await withSite(async start => {
 
   // Returns what the page is like halfway through the stroke, and after it.
   async function drawWith(tool, stroke, handAt) {
-    await page.run(() => localStorage.clear())
-    await page.load()
+    await page.reset()
     await page.run(() => document.querySelectorAll(".choices button")[2].click())
 
     // This gives Erase something to take, and Undo something to undo.

@@ -6,6 +6,7 @@ import widgets/tooltips { Tooltips }
 import ./gallery { Gallery }
 import ./keys
 import ./pair { Pair }
+import ./palm
 import ./saving { SaveButtons }
 import ./shelf_view { Shelf }
 import ./stage { Stage, Status }
@@ -13,7 +14,7 @@ import ./toolbar { Toolbar }
 import ./unread { UnreadNotices }
 
 view Page() {
-  <div class="app" on.keydown={keys.press(event)}>
+  <div class="app" on.mount={palm.listen()} on.keydown={keys.press(event)}>
     <header>
       <h1>"Two Creatures, " <em>"One Edge"</em></h1>
       <p>"Redraw one, and its partner gives up exactly that space."</p>

@@ -80,6 +80,13 @@ pub fn lose(event: PointerEvent) {
   cancel()
 }
 
+// A touch has turned out to be a resting hand, and no more will be heard of it.
+pub fn forget(pointer: Int) {
+  @pointers.cancel(PointerEvent { id: pointer })
+  if @held?.pointer == pointer { @held = none }
+  @position = none
+}
+
 pub fn leave() { @position = none }
 
 pub fn cancel() {

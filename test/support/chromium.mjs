@@ -90,6 +90,12 @@ class Browser {
     await this.settle()
   }
 
+  // Loads the page as on a first visit.
+  async reset() {
+    await this.send("Storage.clearDataForOrigin", { origin: new URL(this.#url).origin, storageTypes: "all" })
+    await this.load()
+  }
+
   // Runs a function in the page.
   async run(code, ...args) {
     const expression = `(${code})(...${JSON.stringify(args)})`
