@@ -45,6 +45,9 @@ fn read_entries(known: [Entry]) -> List<Entry> {
 
 // Puts a design's text at the front. Returns false if the browser has no room for it.
 pub fn put(text: Str) -> Bool {
+  // It removes nothing.
+  claim before Storage.set(_, _, value) { value is not none }
+
   refresh()
   id = id_of(text) else store(text) else return false
 
@@ -54,7 +57,13 @@ pub fn put(text: Str) -> Bool {
   true
 }
 
-fn id_of(text: Str) -> Text? { @entries.first_where(entry => entry.text == text)?.id }
+fn id_of(text: Str) -> Text? {
+  for id in ids() {
+    if Storage.get(:unsent, id) == text { return id }
+  }
+
+  none
+}
 
 fn store(text: Str) -> Text? {
   id = "{prefix}{page.uuid()}"

@@ -52,37 +52,46 @@ pub fn change_to(take design: Design) {
 pub action start_from(take design: Design) {
   restart if running
 
-  while design != @design and is_own(@design) {
+  while design != @design {
     leaving = copy @design
-    if shelf.put(json.encode(leaving)) {
-      toasts.show("{leaving.title()} is kept with your designs.")
-      break
-    }
-
-    if not await agrees_to_lose(leaving) { return }
+    if not await may_leave(leaving) { return }
 
     // Another tab may have changed the design meanwhile, and the answer wasn't about that one.
-    if @design == leaving {
-      toasts.show("Undo brings back {leaving.title()}, until you leave this page.")
-      break
-    }
+    if @design == leaving { change_to(copy design) }
   }
-
-  change_to(design)
 }
 
 fn is_own(design: Design) -> Bool {
   not examples.all.has(design) and design != Design.plain(design.tiling.floor)
 }
 
-fn agrees_to_lose(design: Design) -> Bool {
-  await dialog.confirm(
+fn may_leave(design: Design) -> Bool {
+  // The browser has all of a person's design, or they've agreed to lose it.
+  spec text = json.encode(design)
+  claim if result and is_own(design) {
+    Storage.set(:unsent, _, text) returned true
+      or Storage.get(:unsent, _) returned some(text)
+      or dialog.confirm returned true
+  }
+
+  if not is_own(design) { return true }
+  if shelf.put(json.encode(design)) {
+    toasts.show("{design.title()} is kept with your designs.")
+    return true
+  }
+
+  agrees = await dialog.confirm(
     "This browser has no room to keep {design.title()}",
     detail: "To save it, leave it open, and then keep a copy or remove some of your designs.",
     accept: "Go on without it",
     decline: "Leave it open",
     is_destructive: true,
   )
+  if agrees and design == @design {
+    toasts.show("Undo brings back {design.title()}, until you leave this page.")
+  }
+
+  agrees
 }
 
 pub fn rename(role: Role, text: Str) {
