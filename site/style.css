@@ -225,6 +225,7 @@ button.ink[aria-pressed="true"] { box-shadow: 0 0 0 2px var(--paper), 0 0 0 4px 
 
 .shelf ul { grid-template-columns: repeat(auto-fill, minmax(5.5rem, 1fr)); margin: 0; padding: 0; }
 .shelf li { position: relative; margin: 0; list-style: none; }
+.shelf .open > svg { aspect-ratio: 4 / 3; content-visibility: auto; }
 .shelf .open { width: 100%; white-space: normal; overflow-wrap: anywhere; }
 
 .shelf .remove {

@@ -10,8 +10,9 @@ import ./order { arranged, to_front }
 const prefix = "shelf/"
 const order_key = "shelf-order"
 
-// `design` is none if the text can't be read.
-pub data Entry { key id: Text, text: Text, design: Design? }
+// `design` is none if the text can't be read. An entry keeps its number in this tab as it moves, so
+// that its picture isn't drawn again.
+pub data Entry { key number: Int, id: Text, text: Text, design: Design? }
 
 // The newest is first.
 pub var entries = read_entries([])
@@ -25,19 +26,18 @@ fn ids() -> List<Text> { Storage.keys(:unsent).filter(key => key.starts_with(pre
 // It's slow to check a design's outlines, so those that are `known` aren't read again.
 fn read_entries(known: [Entry]) -> List<Entry> {
   order = json.try_decode<List<Text>>(Storage.get(:unsent, order_key) else "[]") else []
-  var found = List<Entry>()
+  var found = List<Entry>(), last_number = known.map(entry => entry.number).max() else 0
   for id in arranged(ids(), order) {
     text = Storage.get(:unsent, id) else continue
 
     // Two tabs can shelve one design at the same moment.
     if found.any(entry => entry.text == text) { continue }
-    design = if known.first_where(entry => entry.text == text) is some(entry) {
-      copy entry.design
+    if known.first_where(entry => entry.text == text) is some(entry) {
+      found.push(Entry { ..entry, id })
     } else {
-      json.try_decode<Design>(text)
+      last_number += 1
+      found.push(Entry { number: last_number, id, text, design: json.try_decode<Design>(text) })
     }
-
-    found.push(Entry { id, text, design })
   }
 
   found

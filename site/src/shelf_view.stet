@@ -11,11 +11,11 @@ pub view Shelf() {
     <section class="shelf">
       <h2>"Your designs"</h2>
       <ul class="choices" tabindex="-1">
-        for i, entry in shelf.entries {
+        for entry in shelf.entries {
           design = entry.design else continue
           <li>
             <button class="plain open" on.click={studio.start_from(design)}>
-              <Thumbnail number={200 + i} design={design}/>
+              <Thumbnail number={200 + entry.number} design={design}/>
               {design.title()}
             </button>
             <button
