@@ -8,21 +8,6 @@ It's written in Stet, whose pages are experimental. It has only been tried in Ch
     stet run --watch    # serves it at http://127.0.0.1:8080
     stet release        # writes the site to site/dist
 
-## Questions for the owner
-
-- **Should the browser keep more than one design?** Starting afresh, or opening a copy, replaces the
-  one that it has, in every tab. Only Undo in the tab that did it brings that back, until the tab is
-  closed or 200 steps have gone by. A shelf of recent designs would end that way of losing one.
-- **Should drawing be possible by keyboard?** The keys can choose, name, color, move, zoom, undo and
-  save. They can't draw, pull, add or erase a detail, or light up the edges that are tied together.
-  That would take a pen that the arrow keys move.
-- **Should a pen ignore a resting hand?** Any second touch drops the stroke and moves the page.
-- **Should the page say when what the browser kept can't be read?** It opens the bird and the fish
-  without a word. The unread text stays in the browser, but the page offers no way to get at it.
-- **Should there be a limit on an outline's points?** The check for crossings tries every pair of
-  segments. With 4,000, a stroke lags by a tenth of a second. A file that's made with 80,000 takes a
-  minute to open, and the browser then keeps it.
-
 ## Using it
 
 The page opens on a bird and a fish. Draw on those, or start from one of six plain floors, whose
@@ -36,10 +21,20 @@ edges are tied by slides, turns and flips. Any tile on the page will do to draw 
   one scale, with matching edges lettered, and with the lines to cut in a group of their own.
 
 The keys 1 to 7 pick a tool, Ctrl+Z undoes, and Escape drops a stroke. The wheel or two fingers move
-the page, and Ctrl with the wheel or a pinch zooms. Drawing needs a mouse, a pen or a finger.
+the page, and Ctrl with the wheel or a pinch zooms. While a pen is down, touches do nothing, anywhere
+on the page. Nor does a hand that was already resting there, and both stay ignored until they lift.
 
 The browser keeps the design that's open, even through a crash, but not its history. "Keep a copy"
 saves it as a file.
+
+**Your designs** is a shelf, newest first, which is the same in every tab and outlasts a crash too.
+When a floor, a finished pair, a copy or a design from the shelf replaces the open design, that one
+first goes on the shelf, unless it's an untouched floor or pair. One that's there already moves to
+the front. If there's no room, the page asks before it goes on. Choosing a design is one step to
+undo, and leaves it on the shelf as it was. Only its × takes it off, after a question.
+
+If a kept design can't be read, whether it was open or on the shelf, a notice offers its text as a
+download, until that's dismissed.
 
 ## The rules
 
@@ -67,6 +62,17 @@ a proof is about a call, it says nothing of one that panics, as on a number that
   (`tiling.stet`). A file is never turned away for its size (`design_file.stet`). Writing a whole
   design as JSON and reading it back is only tested.
 
+**Proved about keeping work.**
+
+- The check that's made before a design is replaced passes only if it's untouched, or the browser
+  has its whole text, or the person has said yes (`studio.stet`). That every way of opening a design
+  makes that check, and where the text is put, are only tested.
+- Shelving a design removes nothing from the storage (`shelf.stet`). Moving one to the front keeps
+  the others in order, and no saved order, however damaged, drops or repeats one (`order.stet`).
+- A touch counts as a resting hand if it's down when a pen lands, or lands while one is down. Nothing
+  that lifts changes that, and a new touch with no pen down counts as a finger (`contacts.stet`).
+  Keeping a resting hand's events from the page is only tested.
+
 **Checked at every change.** No outline crosses or touches itself, or is inside out. What's proved is
 that no design can skip that check, that it misses no shared point and finds none that isn't there,
 and that edges which pass it, and reach no more than about 30 tiles, make a tiling just as they are
@@ -85,13 +91,24 @@ and that edges which pass it, and reach no more than about 30 tiles, make a tili
 - A detail shows where it was drawn and in every creature of its kind, and can be erased in any.
 - On one floor, each kind of work outlasts a crash, which a test stands in for by wiping the storage
   that a crash can undo. Clearing or damaging the storage leaves the design that's open.
+- In random sessions in two tabs, the shelf matches a plain list, and a design comes back just as it
+  was. None is lost without consent, though the storage fills, is cleared or is written unheard
+  (`sessions.tests`). One script really fills Chromium's storage, and kills it (`test/`).
+- A damaged design is offered unchanged, and costs no other. That's tried on a few fixed texts.
+- On one floor, with each tool, a pen does the same with and without touches at random places and
+  times (`test/`). That's Chromium's imitation of a pen. No real tablet has been tried.
 - On the templates, the sides that have one letter fit together.
 - A preview paints the same shapes and words as its file, in the same order and colors. That's tried
   on two designs, by comparing their SVG. No test compares pixels, or sees what a style sheet does.
 - The rest of what's drawn or printed, such as the captions, mostly in fixed cases.
 
-## Choices where the brief is silent
+## Choices and limits
 
+- Drawing needs a mouse, a pen or a finger, and there will be no pen for the keyboard. The keys can
+  choose, name, color, move, zoom, undo and save.
+- An outline's points have no limit, but the check for crossings tries every pair of segments. With
+  4,000, a stroke lags by a tenth of a second. A design with 20,000 takes 3 seconds to open, and one
+  with 80,000 takes up to a minute. While it's open or on the shelf, each load of the page does too.
 - The corners of a floor are pinned. Only the edges between them move.
 - An outline that just touches itself is refused too, since a piece cut from it would fall apart.
 - A stroke within 10 pixels of a pin goes through it, and is straightened for 20 pixels each side.
@@ -103,13 +120,22 @@ and that edges which pass it, and reach no more than about 30 tiles, make a tili
   that's begun on an outline goes to whichever creature there has the most of it. A detail stays in
   place when an edge moves. Patches lie under lines, and lines under eyes.
 - A creature's color is solid, even if a design's file says otherwise.
-- A change in another tab replaces the design here, and clears Undo.
+- A change in another tab replaces the design here, and clears Undo. If this tab had the only copy,
+  as when the storage was cleared, that first goes on the shelf. A tab whose last save failed keeps
+  its own design, and shelves the other tab's before it saves over it. If there's no room for either
+  of those, both designs stay where they are, and the page says so.
+- The shelf shares about 5 MB with the open design, which is some 500 like the bird and the fish.
+  That many take 2 seconds to load. It's below the buttons for saving, so it can't bury them.
+- Undo and Redo shelve nothing.
+- Dismissing the notice of an unreadable design deletes its text.
+- Until a pen comes down, a hand is taken for fingers, so it can still draw or move the page.
 - An outline can't reach more than about 30 tiles from where it began. A stroke, a pull or a file
   that would take it farther is refused.
 
 ## The code
 
-It's all in site/src, and most files have their tests beside them.
+It's all in site/src, and most files have their tests beside them. The scripts in test/ drive the
+built site in Chromium, which they find on PATH.
 
 | For | Files |
 |-|-|
@@ -119,8 +145,9 @@ It's all in site/src, and most files have their tests beside them.
 | From a stroke to a change | line, seam, splice, pull, tools, gesture, report |
 | A design | design, detail, curve, examples |
 | Paper | sheet, poster, templates, sheet_file |
-| State | studio, camera, hand, keys |
-| Views | app, stage, pattern, guides, toolbar, pair, gallery, saving, sheet_view, design_file |
+| The shelf's order, and a resting hand | order, contacts |
+| State | studio, shelf, camera, hand, palm, keys |
+| Views | app, stage, pattern, guides, toolbar, pair, gallery, saving, sheet_view, design_file, shelf_view, unread |
 
 To read cover/, start at cover.stet and borders.stet, which state the two rules. ray, walk, nudge,
 jordan, area and laying show that a sound outline never winds backward round a point. blocks,
