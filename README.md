@@ -65,8 +65,8 @@ a proof is about a call, it says nothing of one that panics, as on a number that
 **Proved about keeping work.**
 
 - The check that's made before a design is replaced passes only if it's untouched, or the browser
-  has its whole text, or the person has said yes (`studio.stet`). That every way of opening a design
-  makes that check, and where the text is put, are only tested.
+  has its whole text, or the person has said yes (`studio.stet`). Which designs are untouched,
+  where the text is put, and that every way of opening one makes the check are only tested.
 - Shelving a design removes nothing from the storage (`shelf.stet`). Moving one to the front keeps
   the others in order, and no saved order, however damaged, drops or repeats one (`order.stet`).
 - A touch counts as a resting hand if it's down when a pen lands, or lands while one is down. Nothing
