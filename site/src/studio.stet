@@ -144,7 +144,10 @@ fn save() {
 fn shelve_unseen() -> Bool {
   text = kept_text() else return true
   if text == @seen_text { return true }
-  unseen = json.try_decode<Design>(text) else return shelf.put(text)
+
+  // The slot would keep a second copy of such a text, and can't save over one that isn't UTF-8.
+  unseen = json.try_decode<Design>(text)
+    else return shelf.put(text) and Storage.set(:unsent, "design", none)
   unseen == @design or not is_own(unseen) or shelf.put(json.encode(unseen))
 }
 

@@ -7,7 +7,7 @@ import storage
 import ./shelf
 import ./studio
 
-// Where such a text may be, apart from the shelf. A slot copies it to the second key when it saves.
+// Where such a text may be, apart from the shelf. Earlier versions set it aside when they saved.
 table Place         | area: StorageArea | key_name: Str {
   kept              | :unsent           | "design"
   set_aside         | :unsent           | "design.unread"

@@ -26,7 +26,10 @@ test "a kept design that can't be read is announced and offered, until that's di
   expect tab.value(first_name) == "Bird" and tab.is_visible("A kept design couldn’t be read.")
 
   tab.type(first_name, "Wren")
-  expect offered(tab) == [cut_short]
+  expect offered(tab) == [cut_short] and tab.is_enabled("Undo")
+  tab.click("Undo")
+  expect tab.value(first_name) == "Bird"
+  tab.click("Redo")
   tab.reload()
   expect tab.value(first_name) == "Wren" and offered(tab) == [cut_short]
 
