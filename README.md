@@ -19,6 +19,7 @@ edges are tied by slides, turns and flips. Any tile on the page will do to draw 
 - **Line, Patch, Eye and Erase:** decorate one creature, and so all of its kind.
 - **Poster and Templates** save SVG files at their real size. The templates have both creatures at
   one scale, with matching edges lettered, and with the lines to cut in a group of their own.
+- **Panel** cuts a whole rectangle of the pattern into numbered pieces, and lays them out on sheets.
 
 The keys 1 to 7 pick a tool, Ctrl+Z undoes, and Escape drops a stroke. The wheel or two fingers move
 the page, and Ctrl with the wheel or a pinch zooms. While a pen is down, touches do nothing, anywhere
@@ -35,6 +36,24 @@ undo, and leaves it on the shelf as it was. Only its × takes it off, after a qu
 
 If a kept design can't be read, whether it was open or on the shelf, a notice offers its text as a
 download, until that's dismissed.
+
+## Cutting a panel
+
+A panel has a width and a height of 50 to 3000 mm, a tile size of 20 to 300 mm, and a shift right and
+down of -1000 to 1000 mm. The tile size is the shortest distance between two pins of a tile. These
+five belong to the design, and an older design has their first values. An entry counts on Enter or on
+leaving its field, and a bad one changes nothing.
+
+Tiles are trimmed at the border. Each separate part is a piece, even if it meets another at a point,
+and one under 100 mm² is counted and ringed. **The plan** shows them all in place, at real size and
+numbered from 1. **A sheet** has pieces of one creature, face up and at real size, 3 mm from each
+other and 10 mm from its edges. Two rules must always hold:
+
+- Laid face up as the plan shows, the pieces fill the panel with no gap, overlap or overhang.
+- Every piece on the plan is on exactly one sheet, once, and no two cuts meet.
+
+A panel of over 1,000 pieces is refused, and so is one with a piece that's too large for the sheet
+both as it lies on the plan and after a quarter turn. Nothing is ever shrunk to fit.
 
 ## The rules
 
