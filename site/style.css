@@ -173,6 +173,11 @@ button.ink[aria-pressed="true"] { box-shadow: 0 0 0 2px var(--paper), 0 0 0 4px 
 
 .caption.refusal { background: var(--alarm); color: white; }
 
+/* Toasts go above the caption, even if it has three lines. On a phone they're below the stage. */
+@media (width > 50rem) {
+  .toasts { --toasts-inset: auto 1rem 7rem auto; }
+}
+
 /* The two creatures */
 
 .pair { display: grid; grid-template-columns: repeat(2, minmax(0, 1fr)); gap: 0.5rem 0.75rem; }

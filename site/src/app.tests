@@ -1,6 +1,6 @@
-import test_tabs { css, open_tab }
+import test_tabs { css, open_tab, wait }
 
-import ./driver { beak, draw, open_squares }
+import ./driver { beak, draw, first_name, open_squares }
 
 with test_tabs
 
@@ -26,6 +26,20 @@ test "starting again says how to get one's own work back" {
   draw(tab, beak)
   tab.click("Flip")
   expect tab.is_visible("Day & Night is kept with your designs.")
+}
+
+test "a toast doesn't cover the caption" {
+  set_time_limit(2m)
+  tab = open_squares()
+  tab.type(first_name, "Heron")
+  tab.click("Flip")
+  tab.click("Line")  // This has the longest hint.
+  wait(1s)
+  for width in [1328, 1000, 810] {
+    tab.resize(width, 800)
+    toast = tab.bounding_box(css(".toast"))
+    expect toast.y + toast.height <= tab.bounding_box(css(".caption")).y
+  }
 }
 
 test "every control fits on a narrow phone" {

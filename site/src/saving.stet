@@ -74,6 +74,9 @@ view Options(product: Product) {
     </select>
   </label>
   if product == :poster {
-    <label>"Creatures across" <input type="range" min="3" max="16" value={edit @density}/></label>
+    <label>
+      <span>"Creatures across: " <output>"{@density}"</output></span>
+      <input type="range" aria-label="Creatures across" min="3" max="16" value={edit @density}/>
+    </label>
   }
 }

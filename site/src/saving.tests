@@ -36,3 +36,11 @@ test "the templates have the beak on one piece and the notch in the other" {
   expect file.text()
     .contains("M58.830,178.660 95.766,178.660 123.468,210.979 132.702,178.660 151.170,178.660 ")
 }
+
+test "the poster's slider shows its number" {
+  tab = open_squares()
+  tab.click("Poster")
+  expect tab.texts(css("dialog output")) == ["8"]
+  tab.type("Creatures across", "13")
+  expect tab.texts(css("dialog output")) == ["13"]
+}
