@@ -250,8 +250,10 @@ button.ink[aria-pressed="true"] { box-shadow: 0 0 0 2px var(--paper), 0 0 0 4px 
 
 /* Saving */
 
-.saving { margin-top: auto; display: grid; grid-template-columns: 1fr 1fr; gap: 0.5rem; }
-.saving h2 { grid-column: 1 / -1; margin: 0; }
+.saving { margin-top: auto; display: flex; flex-wrap: wrap; gap: 0.5rem; }
+.saving h2 { width: 100%; margin: 0; }
+.saving > * { flex: auto; }
+.saving > button:not(.small) { gap: 0.3rem; padding-inline: 0.45rem; }
 
 dialog.preview {
   display: grid;
@@ -272,6 +274,11 @@ dialog.preview {
 
 .preview > .stack { display: flex; flex-direction: column; margin: 0; }
 .preview footer { margin-top: auto; }
+
+/* The panel */
+
+.settings { display: grid; grid-template-columns: repeat(3, minmax(0, 1fr)); gap: 0.5rem; }
+.settings input { width: 100%; }
 
 @media (max-width: 50rem) {
   dialog.preview { grid-template-columns: minmax(0, 1fr); }

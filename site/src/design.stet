@@ -1,9 +1,11 @@
-// All that a person has made: the tiling, and the two creatures who live in it.
+// All that a person has made: the tiling, the two creatures who live in it, and a panel of them.
 import colors { Color }
+import format { Flat }
 import json { Json }
 
 import ./detail { Detail }
 import ./floor { Floor }
+import ./panel { Panel }
 import ./tiling { Role, Tiling }
 
 pub const longest_name = 20
@@ -23,7 +25,12 @@ pub Solid is StandIn {
 
 pub data Creature { name: Name, color: Solid, details: List<Detail> = [] }
 
-pub data Design is Json { tiling: Tiling, first: Creature, second: Creature }
+pub data Design is Json {
+  tiling: Tiling,
+  first: Creature,
+  second: Creature,
+  panel: Flat<Panel> = Flat(Panel {}),
+}
 
 pub fn Design.plain(floor: Floor) -> Design {
   Design {

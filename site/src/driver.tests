@@ -75,3 +75,9 @@ pub fn make_heron(tab: BrowserTab) {
   draw(tab, beak)
   tab.type(first_name, "Heron")
 }
+
+// Finishes an entry in the panel's dialog.
+pub fn enter(tab: BrowserTab, label: Str, entry: Str) {
+  tab.type(label, entry)
+  tab.press_in(label, "enter")
+}

@@ -3,6 +3,7 @@ import icons { Icon }
 import widgets/dialog { Dialog }
 
 import ./design_file { DesignFileButtons }
+import ./panel_view { PanelDialog }
 import ./poster { Density, poster }
 import ./sheet { Paper, Sheet }
 import ./sheet_file
@@ -16,6 +17,7 @@ table Product | title: Str          | about: Str {
 }
 
 var previewed: Product? = none
+var is_panel_open = false
 var paper = Paper.iso
 var density: Density = 8
 
@@ -26,9 +28,11 @@ pub view SaveButtons() {
       <Icon name={icons.image}/>"Poster"
     </button>
     <button on.click={@previewed = :templates}><Icon name={icons.scissors}/>"Templates"</button>
+    <button on.click={@is_panel_open = true}><Icon name={icons.puzzle}/>"Panel"</button>
     <DesignFileButtons/>
   </section>
   if @previewed is some(product) { <Preview product={product}/> }
+  if @is_panel_open { <PanelDialog on.close={@is_panel_open = false}/> }
 }
 
 fn sheet_for(product: Product) -> Sheet {

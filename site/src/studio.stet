@@ -8,6 +8,7 @@ import widgets/toasts
 
 import ./design { Design, Name, Solid }
 import ./examples
+import ./panel { Measure }
 import ./shelf
 import ./tiling { Role }
 
@@ -33,7 +34,7 @@ var is_last_copy = false
 pub var revision = 0
 
 // A run of changes to one setting, such as the letters of a name, is one step to undo.
-type Setting = name(Role) | color(Role)
+type Setting = name(Role) | color(Role) | measure(Measure)
 
 var last_setting: Setting? = none
 
@@ -101,6 +102,13 @@ pub fn rename(role: Role, text: Str) {
 
 pub fn recolor(role: Role, color: Color) {
   adjust(:color(role), it => it.creature(role).color = Solid(color))
+}
+
+// Returns false, and changes nothing, if the panel can't have that measure.
+pub fn set_measure(measure: Measure, millimeters: Int) -> Bool {
+  panel = @design.panel.value.changed(measure, millimeters) else return false
+  if panel != @design.panel.value { adjust(:measure(measure), it => it.panel.value = panel) }
+  true
 }
 
 fn adjust(setting: Setting, change: fn(edit Design)) {
