@@ -1,4 +1,5 @@
 // Ways to make tilings at random and to check them, which several tests share.
+import ./design { Design }
 import ./floor { Floor }
 import ./geometry { Point, Segment }
 import ./layout { pairs_over, to_grid }
@@ -103,4 +104,35 @@ pub fn stroke(points: [(Int, Int)]) -> List<Vector> {
 
 pub fn path_of(tiling: Tiling, edge: Size) -> List<(Int, Int)> {
   tiling.paths()[edge].map(point => (point.x, point.y))
+}
+
+// Plain squares, with a beak on top of the first creature.
+pub fn heron() -> Design {
+  var design = Design.plain(:half_turn)
+  beak = [Point(0, 0), Point(400, 0), Point(600, -700), Point(1200, 0), Point(2000, 0)]
+  design.tiling = with_path(design.tiling, 0, beak) catch _ { panic("the beak is sound") }
+  design.first.name = "Heron"
+  design
+}
+
+// The area inside a ring, which is negative if that runs counterclockwise.
+pub fn area_of(ring: [Vector]) -> F64 {
+  var total = 0.0
+  for i, from in ring {
+    to = ring[(i + 1) % ring.size]
+    total += from.x * to.y - to.x * from.y
+  }
+
+  total / 2.0
+}
+
+pub fn is_inside(ring: [Vector], at: Vector) -> Bool {
+  var crossings = 0
+  for i, from in ring {
+    to = ring[(i + 1) % ring.size]
+    if (from.y > at.y) == (to.y > at.y) { continue }
+    if from.toward(to, (at.y - from.y) / (to.y - from.y)).x > at.x { crossings += 1 }
+  }
+
+  crossings % 2 == 1
 }

@@ -22,7 +22,7 @@ pub fn to_grid(floor: Floor, at: Vector) -> Point {
   Point(whole(at.x - y / 2.0), whole(y))
 }
 
-fn whole(number: F64) -> Int { number.round().to_int() else panic("a position is finite") }
+pub fn whole(number: F64) -> Int { number.round().to_int() else panic("a position is finite") }
 
 // Where some points are on the page, once `pair` has moved them.
 pub fn placed(floor: Floor, pair: Motion, points: [Point]) -> List<Vector> {

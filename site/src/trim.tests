@@ -1,6 +1,6 @@
 import random
 
-import ./helpers { stroke }
+import ./helpers { area_of, stroke }
 import ./outline { clashes, double_area, segments }
 
 fn closed(points: [Point]) -> List<Segment> { segments(points.list() + [points[0]]) }
@@ -63,12 +63,7 @@ fn area_inside(points: [Point], frame: Frame) -> F64 {
     ring = kept
   }
 
-  var total = 0.0
-  for i, from in ring {
-    total += from.x * ring[(i + 1) % ring.size].y - from.y * ring[(i + 1) % ring.size].x
-  }
-
-  total / 2.0
+  area_of(ring)
 }
 
 // Every crossing is a multiple of a sixtieth, since no segment is over 6 long each way.

@@ -1,0 +1,194 @@
+// Cuts a panel into its pieces.
+import ./floor { Floor, chord }
+import ./geometry { Point, Segment }
+import ./layout { pairs_over, ring, to_page, whole }
+import ./motion { Motion }
+import ./outline { segments }
+import ./panel { Panel }
+import ./tiling { Role, Tiling }
+import ./trim { Frame, parts, position }
+import ./vector { Bounds, Vector }
+
+pub const most_pieces = 1000
+
+// In square millimeters.
+pub const small_area = 100
+
+// A piece is measured in whole micrometers, so that sliding and turning it are exact.
+pub const micrometers = 1000
+
+pub fn in_millimeters(point: Point) -> Vector { position(point) / F64(micrometers) }
+
+// The shape of a piece, face up. Whole tiles that lie the same way share one.
+pub data Cutout {
+  role: Role,
+  is_whole: Bool,
+  // It runs clockwise, and its bounding box is from (0, 0) to `size`.
+  outline: List<Point>,
+  size: Point,
+  area: F64,
+  // How the pattern has turned or flipped its tile, and where that pair's origin is, in
+  // millimeters.
+  pose: Motion,
+  origin: Vector,
+}
+
+pub fn Cutout.is_mirrored(self) -> Bool { @pose.flips() }
+
+// The allowance is for rounding, which could make a square of just 10 mm small.
+pub fn Cutout.is_small(self) -> Bool { @area < F64(small_area) - 1e-7 }
+
+// `cutout` is an index, and `at` is measured from the panel's top left corner.
+pub data Piece { cutout: Size, at: Point }
+
+// The pieces are in the order that they're numbered in.
+pub data Cutting { cutouts: List<Cutout> = [], pieces: List<Piece> = [] }
+
+pub fn Cutting.cutout(self, piece: Size) -> read Cutout { @cutouts[@pieces[piece].cutout] }
+
+// Millimeters to a unit of the pattern.
+pub fn scale(floor: Floor, panel: Panel) -> F64 {
+  corners = floor.plan().corners
+  lengths = List.filled_by(corners.size, i => {
+    to_page(floor, chord(corners, i).from).distance_to(to_page(floor, chord(corners, i).to))
+  })
+
+  F64(panel.tile_size) / (lengths.min() else panic("a tile has corners"))
+}
+
+// Tiles are trimmed on a fine, upright grid, which has every point of the floor's own. It has the
+// border too, wherever that can meet such a point, and is otherwise within 0.0003 mm of it.
+data Grid { floor: Floor, steps: Int, border: Frame, step: Vector }
+
+fn Grid.new(floor: Floor, panel: Panel) -> Grid {
+  // The corner of one cell of the floor's grid, once that's upright.
+  slant = if floor.plan().is_slanted { to_page(floor, Point(0, 1)) } else { Vector(1.0, 1.0) }
+  step = slant * scale(floor, panel) / F64(panel.tile_size)
+  shown = window(panel)
+  [low, high] = [shown.low, shown.high].map(at => Point(whole(at.x / step.x), whole(at.y / step.y)))
+    else panic("there are two")
+  Grid {
+    floor,
+    steps: panel.tile_size,
+    border: Frame { low, high },
+    step: Vector(F64(panel.width) / F64(high.x - low.x), F64(panel.height) / F64(high.y - low.y)),
+  }
+}
+
+// Where the panel is, in millimeters from the pattern's origin.
+fn window(panel: Panel) -> Bounds {
+  middle = -Vector(F64(panel.shift_right), F64(panel.shift_down))
+  half = Vector(F64(panel.width), F64(panel.height)) / 2.0
+  Bounds { low: middle - half, high: middle + half }
+}
+
+fn Grid.point(self, point: Point) -> Point {
+  across = if @floor.plan().is_slanted { 2 * point.x + point.y } else { point.x }
+  Point(across * @steps, point.y * @steps)
+}
+
+fn Grid.millimeters(self, steps: Vector) -> Vector { Vector(steps.x * @step.x, steps.y * @step.y) }
+
+fn Grid.micrometers(self, steps: Vector) -> Point {
+  at = @millimeters(steps) * F64(micrometers)
+  Point(whole(at.x), whole(at.y))
+}
+
+// One creature in one pose, on the fine grid. `pins` is the sum of its corners, and so stands for
+// its middle.
+data Stencil { role: Role, pose: Motion, outline: List<Segment>, box: Frame, pins: Point }
+
+fn Grid.stencil(self, tiling: Tiling, role: Role, pose: Motion) -> Stencil {
+  var points = ring(tiling, role).map(point => @point(pose.move(point)))
+  if pose.flips() { points.reverse() }
+  plan = @floor.plan()
+  corners = if role == :first { plan.corners } else { plan.partner_corners }
+  pins = Point(corners.sum(corner => corner.x), corners.sum(corner => corner.y))
+  Stencil {
+    role,
+    pose,
+    outline: segments(points + [points[0]]),
+    box: Frame.around(points),
+    pins: @point(pose.move(pins)),
+  }
+}
+
+// `corner` is the top left of the part's bounding box.
+fn Grid.cutout(self, stencil: Stencil, part: [Vector], corner: Vector, is_whole: Bool) -> Cutout {
+  outline = part.map(at => @micrometers(at - corner))
+  var double_area = 0.0
+  for i in 1..part.size {
+    (from, to) = (part[i - 1] - part[0], part[i] - part[0])
+    double_area += from.x * to.y - to.x * from.y
+  }
+
+  Cutout {
+    role: stencil.role,
+    is_whole,
+    size: Frame.around(outline).high,
+    outline,
+    area: double_area / 2.0 * @step.x * @step.y,
+    pose: stencil.pose,
+    origin: -@millimeters(corner),
+  }
+}
+
+// None if there would be too many pieces.
+pub fn cut_up(tiling: Tiling, panel: Panel) -> Cutting? {
+  claim if result is some(cutting) { cutting.pieces.size <= most_pieces }
+
+  (floor, grid) = (tiling.floor, Grid(tiling.floor, panel))
+  stencils = floor.plan().pairs.flat_map(pair => {
+    Role.all.map(role => grid.stencil(tiling, role, pose_of(pair)))
+  })
+
+  // A whole tile's cutout has the same index as its stencil.
+  var cutouts = stencils.map(stencil => {
+    part = stencil.outline.map(segment => position(segment.from))
+    grid.cutout(stencil, part, position(stencil.box.low), true)
+  })
+
+  var pieces = List<Piece>()
+  for (index, slide) in grid.tiles(tiling, panel, stencils) {
+    // It's quicker to slide the border back than to slide the tile.
+    (stencil, border) = (stencils[index], grid.border.shifted(-slide.x, -slide.y))
+    if border.holds(stencil.box) {
+      at = grid.micrometers(position(stencil.box.low) - position(border.low))
+      pieces.push(Piece { cutout: index, at })
+    } else if border.is_entered_by(stencil.box.low, stencil.box.high) {
+      for part in parts(stencil.outline, border) {
+        corner = Bounds.around(part).low
+        pieces.push(Piece {
+          cutout: cutouts.size,
+          at: grid.micrometers(corner - position(border.low)),
+        })
+
+        cutouts.push(grid.cutout(stencil, part, corner, false))
+      }
+    }
+
+    if pieces.size > most_pieces { return none }
+  }
+
+  Cutting { cutouts, pieces }
+}
+
+fn pose_of(pair: Motion) -> Motion { Motion { ..pair, dx: 0, dy: 0 } }
+
+// The tiles that may reach the panel, row by row. Each is a stencil's index and how far it's slid.
+fn Grid.tiles(self, tiling: Tiling, panel: Panel, stencils: [Stencil]) -> List<(Size, Point)> {
+  (shown, size) = (window(panel), scale(@floor, panel))
+  var tiles = List<(Size, Point)>()
+  for pair in pairs_over(tiling, Bounds { low: shown.low / size, high: shown.high / size }) {
+    for index, stencil in stencils {
+      if stencil.pose == pose_of(pair) { tiles.push((index, @point(Point(pair.dx, pair.dy)))) }
+    }
+  }
+
+  corners = @floor.plan().corners.size
+  tiles.sort_by(((index, slide)) => {
+    (stencils[index].pins.y + corners * slide.y, stencils[index].pins.x + corners * slide.x)
+  })
+
+  tiles
+}

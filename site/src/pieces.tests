@@ -1,0 +1,170 @@
+import random
+
+import ./examples
+import ./helpers { Dent, area_of, dented, heron, is_inside }
+import ./layout { placed, tile_at }
+import ./line
+
+fn cut(tiling: Tiling, panel: Panel) -> List<Cutout> {
+  cutting = cut_up(tiling, panel) else panic("there are too many pieces")
+  cutting.pieces.map(piece => copy cutting.cutouts[piece.cutout])
+}
+
+fn sized(width: Int, height: Int) -> Panel { Panel { width, height, tile_size: 100 } }
+
+// Each creature's numbers of pieces, whole pieces and mirrored pieces.
+fn counts(pieces: [Cutout]) -> List<(Int, Int, Int)> {
+  Role.all.map(role => {
+    own = pieces.filter(piece => piece.role == role)
+    (Int(own.size), Int(own.count(it => it.is_whole)), Int(own.count(it => it.is_mirrored())))
+  })
+}
+
+fn total_area(pieces: [Cutout]) -> Text { pieces.sum(piece => piece.area).to_fixed(3) }
+
+fn small_areas(pieces: [Cutout]) -> List<Text> {
+  pieces.filter(piece => piece.is_small()).map(piece => piece.area.to_fixed(1))
+}
+
+const squares = Tiling.plain(:half_turn)
+
+test "plain squares are whole or trimmed, and one that touches the border gives no piece" {
+  fitted = cut(squares, sized(400, 200))
+  expect counts(fitted) == [(4, 4, 0), (4, 4, 0)]
+  expect fitted.all(piece => piece.size == Point(100_000, 100_000) and piece.outline.size == 4)
+
+  shifted = cut(squares, Panel { ..sized(400, 200), shift_right: 50 })
+  expect shifted.size == 10 and shifted.count(piece => piece.is_whole) == 6
+
+  larger = cut(squares, sized(450, 250))
+  expect counts(larger) == [(12, 4, 0), (12, 4, 0)] and total_area(larger) == "112500.000"
+  for corner in [0, 5, 18, 23] { expect larger[corner].size == Point(25_000, 25_000) }
+}
+
+test "a beak changes the areas, and not the distance between the pins" {
+  pieces = cut(heron().tiling, sized(400, 200))
+  expect counts(pieces) == [(4, 4, 0), (4, 4, 0)]
+  for piece in pieces {
+    expect piece.area.to_fixed(3) == if piece.role == :first { "10700.000" } else { "9300.000" }
+    expect piece.size.x == 100_000
+  }
+}
+
+test "the tip of a beak is a piece, though its body is outside" {
+  pieces = cut(heron().tiling, sized(400, 350))
+  expect counts(pieces).map(it => it.0) == [12, 8]
+  expect small_areas(pieces) == ["57.1", "57.1", "57.1", "57.1"]
+
+  lower = cut(heron().tiling, Panel { ..sized(400, 350), shift_down: 10 })
+  expect counts(lower).map(it => it.0) == [10, 8] and small_areas(lower).is_empty()
+  expect lower[..2].map(piece => piece.area.to_fixed(1)) == ["228.6", "228.6"]
+}
+
+test "a beak parts a creature if it reaches the border, even at a point" {
+  (height, nights) = each((60, 8), (70, 8), (72, 4))
+  expect counts(cut(heron().tiling, sized(400, height))) == [(4, 0, 0), (nights, 0, 0)]
+}
+
+test "a piece is mirrored if its tile is flipped" {
+  expect counts(cut(Tiling.plain(:tumble), sized(400, 200))) == [(4, 4, 2), (4, 4, 2)]
+}
+
+test "triangles and birds are counted as the ticket has them" {
+  triangles = cut(Tiling.plain(:third_turn), sized(300, 200))
+  expect counts(triangles) == [(10, 3, 0), (10, 3, 0)] and small_areas(triangles).is_empty()
+
+  birds = cut(examples.all[0].tiling, Panel {})
+  expect counts(birds) == [(30, 9, 0), (24, 8, 0)]
+  expect small_areas(birds).size == 5 and total_area(birds) == "120000.000"
+}
+
+test "a piece of just 100 mm² isn't small" {
+  expect small_areas(cut(squares, sized(220, 220))).is_empty()
+  expect small_areas(cut(squares, sized(220, 219))) == ["95.0", "95.0", "95.0", "95.0"]
+}
+
+test "there can be a thousand pieces, and no more" {
+  most = Panel { width: 800, height: 500, tile_size: 20, shift_down: 10 }
+  expect cut(squares, most).size == 1000
+  expect cut_up(squares, Panel {
+    width: 1540,
+    height: 260,
+    tile_size: 20,
+    shift_right: 10,
+    shift_down: 10,
+  }) is none
+
+  expect cut_up(squares, Panel { width: 3000, height: 3000, tile_size: 20 }) is none
+}
+
+test "a panel can lie inside one tile" {
+  panel = Panel { width: 50, height: 50, tile_size: 300, shift_right: -100, shift_down: -100 }
+  pieces = cut(squares, panel)
+  expect counts(pieces) == [(1, 0, 0), (0, 0, 0)] and total_area(pieces) == "2500.000"
+}
+
+// The shortest distance between two pins, worked out by hand.
+table pin_distance(floor: Floor) -> F64 {
+  :slide or :flip       => 1500.0 * 2.0.sqrt()
+  :half_turn or :tumble => 2000.0
+  :third_turn           => 1800.0 * 3.0.sqrt()
+  :quarter_turn         => 3000.0
+}
+
+fn check_fills(tiling: Tiling, panel: Panel, edit rng: random.Rng) {
+  cutting = cut_up(tiling, panel) else panic("there are too many pieces")
+  rings = cutting.pieces.map(piece => {
+    cutting.cutouts[piece.cutout].outline.map(at => in_millimeters(at) + in_millimeters(piece.at))
+  })
+
+  size = Vector(F64(panel.width), F64(panel.height))
+  room = Bounds { low: Vector(0.0, 0.0), high: size }.grown(0.0011)
+  expect rings.all(ring => ring.all(at => room.has(at)))
+  expect (cutting.pieces.sum(piece => cutting.cutouts[piece.cutout].area) - size.x * size.y).abs()
+    < 1e-4
+  for i, ring in rings {
+    expect (area_of(ring) - cutting.cutout(i).area).abs() <= 0.001 * line.length(ring + [ring[0]])
+  }
+
+  // Any point is in just one piece, which is a part of the tile that the page draws there.
+  unit = F64(panel.tile_size) / pin_distance(tiling.floor)
+  origin = size / 2.0 + Vector(F64(panel.shift_right), F64(panel.shift_down))
+  for _ in 0..20 {
+    at = Vector(size.x * rng.float(), size.y * rng.float())
+    tile = tile_at(tiling, (at - origin) / unit)
+    corners = placed(tiling.floor, tile.pair, ring(tiling, tile.role)).map(it => origin + it * unit)
+    edge = corners + [corners[0]]
+    if line.distance(edge, at) < unit or not room.grown(-0.01).has(at) { continue }
+
+    expect rings.count(ring => is_inside(ring, at)) == 1
+    index = rings.find_where(ring => is_inside(ring, at)) else panic("there is one")
+    cutout = cutting.cutout(index)
+    expect cutout.role == tile.role and cutout.is_mirrored() == tile.pair.flips()
+    expect cutout.is_whole == corners.all(corner => room.grown(-0.001).has(corner))
+    for point in rings[index] {
+      is_corner = room.corners().any(corner => corner.distance_to(point) < 0.004)
+      expect is_corner or line.distance(edge, point) < 0.003
+    }
+  }
+}
+
+test "the pieces fill the panel, and each is a part of the tile that's there" (
+  floor: Floor,
+  dents: List<Dent>,
+  panel: Panel,
+) {
+  set_time_limit(2m)
+
+  // A panel that's many tiles across is only more of the same.
+  most = 6 * panel.tile_size
+  few = Panel { ..panel, width: min(panel.width, most), height: min(panel.height, most) }
+  var rng = random.new(panel.width)
+  check_fills(dented(floor, dents), few, edit rng)
+}
+
+test "the finished pairs fill a panel of many tiles" {
+  set_time_limit(2m)
+  var rng = random.new(1)
+  panel = Panel { width: 901, height: 333, tile_size: 31, shift_right: -1000, shift_down: 997 }
+  check_fills(each(examples.all).tiling, panel, edit rng)
+}
