@@ -277,6 +277,21 @@ dialog.preview {
 
 /* The panel */
 
+dialog.panel {
+  grid-template: minmax(0, 1fr) / minmax(0, 1fr) 23rem;
+  width: 80rem;
+  height: min(100dvh - 2rem, 52rem);
+  max-height: none;
+}
+
+.viewer { display: grid; grid-template: minmax(0, 1fr) auto / minmax(0, 1fr); gap: 0.5rem; }
+.viewer > .alert { place-self: center; max-width: 28rem; }
+.panel > .stack { gap: 0.75rem; overflow-y: auto; }
+
+.viewer .zoomable-frame { container-type: size; background: var(--muted); }
+.paper { display: grid; place-content: center; width: 100cqw; height: 100cqh; }
+.paper .sheet { width: min(96cqw, 96cqh * var(--shape)); height: auto; }
+
 .settings { display: grid; grid-template-columns: repeat(3, minmax(0, 1fr)); gap: 0.5rem; }
 .settings input { width: 100%; }
 

@@ -52,7 +52,7 @@ pub view Coloring(number: Int, design: Design, role: Role) {
   </g>
 }
 
-view Coat(mark: Mark) {
+pub view Coat(mark: Mark) {
   if mark.is_filled {
     <path d={mark.path} fill="{mark.ink.color}" fill-opacity={mark.ink.opacity}/>
   } else {

@@ -1,4 +1,5 @@
 // Cuts a panel into its pieces.
+import ./clearing { Clearing, clearing_in }
 import ./floor { Floor, chord }
 import ./geometry { Point, Segment }
 import ./layout { pairs_over, ring, to_page, whole }
@@ -27,6 +28,7 @@ pub data Cutout {
   outline: List<Point>,
   size: Point,
   area: F64,
+  clearing: Clearing,
   // How the pattern has turned or flipped its tile, and where that pair's origin is, in
   // millimeters.
   pose: Motion,
@@ -41,13 +43,13 @@ pub fn Cutout.is_small(self) -> Bool { @area < F64(small_area) - 1e-7 }
 // `cutout` is an index, and `at` is measured from the panel's top left corner.
 pub data Piece { cutout: Size, at: Point }
 
-// The pieces are in the order that they're numbered in.
-pub data Cutting { cutouts: List<Cutout> = [], pieces: List<Piece> = [] }
+// The pieces are in the order that they're numbered in. `scale` is in millimeters to a unit of the
+// pattern.
+pub data Cutting { scale: F64, cutouts: List<Cutout>, pieces: List<Piece> }
 
 pub fn Cutting.cutout(self, piece: Size) -> read Cutout { @cutouts[@pieces[piece].cutout] }
 
-// Millimeters to a unit of the pattern.
-pub fn scale(floor: Floor, panel: Panel) -> F64 {
+fn scale(floor: Floor, panel: Panel) -> F64 {
   corners = floor.plan().corners
   lengths = List.filled_by(corners.size, i => {
     to_page(floor, chord(corners, i).from).distance_to(to_page(floor, chord(corners, i).to))
@@ -126,6 +128,7 @@ fn Grid.cutout(self, stencil: Stencil, part: [Vector], corner: Vector, is_whole:
     role: stencil.role,
     is_whole,
     size: Frame.around(outline).high,
+    clearing: clearing_in(outline.map(in_millimeters)),
     outline,
     area: double_area / 2.0 * @step.x * @step.y,
     pose: stencil.pose,
@@ -170,7 +173,7 @@ pub fn cut_up(tiling: Tiling, panel: Panel) -> Cutting? {
     if pieces.size > most_pieces { return none }
   }
 
-  Cutting { cutouts, pieces }
+  Cutting { scale: scale(floor, panel), cutouts, pieces }
 }
 
 fn pose_of(pair: Motion) -> Motion { Motion { ..pair, dx: 0, dy: 0 } }

@@ -1,10 +1,12 @@
 // Shows a sheet on the page, as its file will look. Colors and widths are attributes here, and not
 // in the style sheet, so that a test can compare them with the file's.
 import ./design { Design }
+import ./detail { line_width, marks }
 import ./layout { pairs_over }
-import ./pattern { Coloring, Pattern }
-import ./sheet { Sheet, Window, cut_color, cut_width, faintness, typeface }
+import ./pattern { Coat, Coloring, Pattern }
+import ./sheet { Inlay, Sheet, Window, cut_color, cut_width, cutout_path, faintness, typeface }
 import ./svg
+import ./tiling { Role }
 
 pub view SheetView(design: Design, sheet: Sheet) {
   <svg
@@ -18,6 +20,7 @@ pub view SheetView(design: Design, sheet: Sheet) {
     stroke-linejoin="round"
   >
     if sheet.window is some(window) { <WindowView design={design} window={window}/> }
+    if sheet.inlay is some(inlay) { <InlayView design={design} inlay={inlay}/> }
     for piece in sheet.pieces key piece.role {
       <g
         opacity={faintness}
@@ -27,7 +30,7 @@ pub view SheetView(design: Design, sheet: Sheet) {
       </g>
     }
     for i, rule in sheet.rules key i {
-      <path d={rule.path} fill="none" stroke={svg.dark} stroke-width={rule.width}/>
+      <path d={rule.path} fill="none" stroke={rule.color} stroke-width={rule.width}/>
     }
     for i, label in sheet.labels key i {
       <text
@@ -44,6 +47,7 @@ pub view SheetView(design: Design, sheet: Sheet) {
       for piece in sheet.pieces key piece.role {
         <path class="cut" d={svg.closed_path(piece.outline, places: 3)}/>
       }
+      if sheet.inlay is some(inlay) and inlay.look == :for_cutting { <Outlines inlay={inlay}/> }
     </g>
   </svg>
 }
@@ -61,4 +65,46 @@ view WindowView(design: Design, window: Window) {
   >
     <Pattern number={3} design={design} pairs={pairs_over(design.tiling, window.area)}/>
   </svg>
+}
+
+view InlayView(design: Design, inlay: Inlay) {
+  if inlay.look != :for_cutting { <rect width="100%" height="100%" fill="#ffffff"/> }
+  <defs>
+    for role in Role.all {
+      <g id="details-{Int(role)}" stroke-width={line_width}>
+        for i, mark in marks(design.tiling.floor, design.creature(role).details) key i {
+          <Coat mark={mark}/>
+        }
+      </g>
+    }
+    for index, cutout in inlay.cutouts {
+      <clipPath id="inside-cutout-{index}">
+        <path id="outline-{index}" d={cutout_path(cutout)}/>
+      </clipPath>
+      <g id="cutout-{index}">
+        <use href="#outline-{index}" fill="{design.creature(cutout.role).color.rgb}"/>
+        <g clip-path="url(#inside-cutout-{index})">
+          <use
+            href="#details-{Int(cutout.role)}"
+            transform={inlay.details_transform(design.tiling.floor, cutout)}
+          />
+        </g>
+      </g>
+    }
+  </defs>
+  <g opacity={inlay.opacity()}>
+    for i, piece in inlay.pieces key i {
+      <use href="#cutout-{piece.cutout}" transform={piece.transform()}/>
+    }
+  </g>
+  if inlay.look is :finished(width) {
+    <g fill="none" stroke={svg.dark} stroke-width={width}><Outlines inlay={inlay}/></g>
+  }
+}
+
+// A file spells each one out, which would be slow here for a thousand pieces.
+view Outlines(inlay: Inlay) {
+  for i, piece in inlay.pieces key i {
+    <use class="piece" href="#outline-{piece.cutout}" transform={piece.transform()}/>
+  }
 }

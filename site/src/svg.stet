@@ -28,6 +28,14 @@ pub fn circle(middle: Vector, radius: F64) -> Text {
   open_path([middle - Vector(radius, 0.0)]) + "a{r},{r} 0 1 0 {across},0a{r},{r} 0 1 0 -{across},0Z"
 }
 
+pub fn rounded(box: Bounds, radius: F64) -> Text {
+  (r, straight) = (radius.to_fixed(2), box.size() - 2.0 * radius)
+  (across, down, arc) =
+    (straight.x.abs().to_fixed(2), straight.y.abs().to_fixed(2), "a{r},{r} 0 0 1 ")
+  open_path([box.low + Vector(radius, 0.0)], places: 2)
+    + "h{across}{arc}{r},{r}v{down}{arc}-{r},{r}h-{across}{arc}-{r},-{r}v-{down}{arc}{r},-{r}Z"
+}
+
 pub fn outline_path(tiling: Tiling, role: Role) -> Text {
   closed_path(placed(tiling.floor, Motion {}, ring(tiling, role)))
 }
