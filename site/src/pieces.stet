@@ -49,6 +49,8 @@ pub data Cutting { scale: F64, cutouts: List<Cutout>, pieces: List<Piece> }
 
 pub fn Cutting.cutout(self, piece: Size) -> read Cutout { @cutouts[@pieces[piece].cutout] }
 
+pub fn Cutting.sizes(self) -> List<Point> { @pieces.map(piece => @cutouts[piece.cutout].size) }
+
 fn scale(floor: Floor, panel: Panel) -> F64 {
   corners = floor.plan().corners
   lengths = List.filled_by(corners.size, i => {
