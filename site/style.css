@@ -278,15 +278,22 @@ dialog.preview {
 /* The panel */
 
 dialog.panel {
-  grid-template: minmax(0, 1fr) / minmax(0, 1fr) 23rem;
+  grid-template: minmax(0, 1fr) / minmax(0, 1fr) 25rem;
   width: 80rem;
   height: min(100dvh - 2rem, 52rem);
   max-height: none;
 }
 
 .viewer { display: grid; grid-template: minmax(0, 1fr) auto / minmax(0, 1fr); gap: 0.5rem; }
-.viewer > .alert { place-self: center; max-width: 28rem; }
-.panel > .stack { gap: 0.75rem; overflow-y: auto; }
+.pager { display: flex; justify-content: center; gap: 0.5rem; }
+.pager select { flex: 0 1 20rem; min-width: 0; }
+.panel > .stack { gap: 0.75rem; margin: -4px; padding: 4px; overflow-y: auto; }
+.panel > .stack > * { flex: none; margin-bottom: 0; }
+.panel .stack > p { font-size: 0.875rem; }
+.panel footer { display: flex; flex-wrap: wrap; gap: 0.5rem; }
+.panel .progress { width: 100%; margin: 0; }
+.tallies :is(th, td) { padding-inline: 0.35rem; }
+.tallies td:first-child { overflow-wrap: anywhere; white-space: normal; }
 
 .viewer .zoomable-frame { container-type: size; background: var(--muted); }
 .paper { display: grid; place-content: center; width: 100cqw; height: 100cqh; }
@@ -297,6 +304,9 @@ dialog.panel {
 
 @media (max-width: 50rem) {
   dialog.preview { grid-template-columns: minmax(0, 1fr); }
+  dialog.panel { grid-template: max(48dvh, 16rem) auto / minmax(0, 1fr); gap: 0; padding: 0.75rem; }
+  .panel > .stack { overflow-y: visible; }
+  .settings { grid-template-columns: repeat(2, minmax(0, 1fr)); }
   .sheet { height: 40dvh; justify-self: center; }
   .app { grid-template: "header" auto "stage" 72dvh "panel" auto / minmax(0, 1fr); height: auto; }
   .app > header { padding-block: 0.75rem; }

@@ -6,8 +6,10 @@ import json
 import test_tabs { BrowserTab, css, open_tab }
 
 import ./detail { Detail, Ink }
+import ./driver { enter }
 import ./examples
 import ./geometry { Point }
+import ./helpers { path_points, transformed }
 
 with test_tabs
 
@@ -37,6 +39,10 @@ fn read_preview(tab: BrowserTab, selector: Str) -> Element {
   var element = Element { tag: tag.lower_ascii() }
   for name in inherited + placing + linking {
     if tab.attribute(css(selector), name) is some(value) { element.attributes[name] = value }
+  }
+
+  if tag == "use" and tab.attribute(css(selector), "class") == "piece" {
+    element.attributes["class"] = "piece"
   }
 
   if tag == "text" { element.words = tab.texts(css(selector)).join("") }
@@ -92,6 +98,15 @@ fn setting(name: Str, value: Str) -> Text {
   "{name}={value}"
 }
 
+// A preview uses one outline for several pieces, and a file has each where it lies.
+fn spelled_out(root: Element, piece: Element) -> Element {
+  shared = root.target(piece.attributes.get("href") else "").attributes.get("d") else ""
+  points = transformed(piece.attributes.get("transform") else "", path_points(shared))
+  var path = Element { tag: "path" }
+  path.attributes["d"] = svg.closed_path(points, places: 3)
+  path
+}
+
 // A line for each shape that an element paints, with all that affects how it looks.
 fn paints(root: Element, element: Element, outer: Map<Text, Text>, frame: Str) -> List<Text> {
   var style = copy outer, inner = "{frame}"
@@ -110,6 +125,8 @@ fn paints(root: Element, element: Element, outer: Map<Text, Text>, frame: Str) -
   match element.tag {
     "defs" | "clippath" | "title" => []
     "svg" | "g" => element.children.flat_map(child => paints(root, child, style, inner))
+    "use" if element.attributes.has("class") =>
+      paints(root, spelled_out(root, element), style, frame)
     "use" => paints(root, root.target(element.attributes.get("href") else ""), style, inner)
     else => {
       looks = style.map((name, value) => setting(name, value)).sorted().join(" ")
@@ -156,4 +173,29 @@ test "a preview paints just what its file does" {
   expect saved.count(paint => paint.contains(" inside=")) >= 16
   for i in 0..min(shown.size, saved.size) { expect shown[i] == saved[i] }
   expect shown.size == saved.size
+}
+
+test "so do a panel's plan and its sheets" {
+  set_time_limit(2m)
+  tab = open_tab("/")
+  tab.add_file("design.json", "application/json", json.encode(sampler()).bytes)
+  tab.type(css("input[type=file]"), "design.json")
+  tab.click("Panel")
+
+  // Some of these pieces are whole, some small, some mirrored, and some turned on their sheet.
+  for (label, entry) in [
+    ("Width", "404"), ("Height", "130"), ("Tile size", "100"), ("Shift down", "37"),
+  ] {
+    enter(tab, label, entry)
+  }
+
+  for button in ["Download plan", "Download sheet"] {
+    tab.click(button)
+    shown = painted_by(read_preview(tab, ".sheet"))
+    saved = painted_by(read_file(tab.downloads().last()?.text() else ""))
+    expect saved.count(paint => paint.contains(" inside=")) >= 16
+    for i in 0..min(shown.size, saved.size) { expect shown[i] == saved[i] }
+    expect shown.size == saved.size
+    tab.click("Next")
+  }
 }

@@ -71,6 +71,7 @@ pub fn Nesting.pieces_on(self, sheet: Size) -> List<Size> {
   claim every piece: Size {
     result.has(piece) == (piece < @slots.size and @slots[piece].sheet == sheet)
   }
+
   claim every i in 1..result.size { result[i - 1] < result[i] }
 
   var found = List<Size>()
