@@ -58,9 +58,14 @@ pub fn pack(sizes: [Point], room: Point) -> List<Slot> {
     }
   }
 
-  best = tries.min_by(slots => sheet_count(slots)) else panic("there have been tries")
+  best = tries.min_by(slots => reach(slots, sizes)) else panic("there have been tries")
   if not is_packing(best, sizes, room) { panic("rows keep their boxes apart") }
   best
+}
+
+// The last sheet that's used, and how far down it.
+fn reach(slots: [Slot], sizes: [Point]) -> (Size, Int) {
+  List.filled_by(slots.size, i => (slots[i].sheet, slots[i].end(sizes[i]).y)).max() else (0, 0)
 }
 
 fn in_rows(sizes: [Point], room: Point, posture: Posture) -> List<List<Slot>> {

@@ -24,6 +24,13 @@ test "a box is turned if it has to be, or if that saves a sheet" {
   expect not fits_either_way(Point(190_001, 190_001), a4)
 }
 
+test "of the ways that take one sheet, the one that leaves the most of it is chosen" {
+  (tall, low) = (Point(90_000, 100_000), Point(90_000, 10_000))
+  sizes = [tall, low, tall, low]
+  slots = pack(sizes, a4)
+  expect every i, slot in slots { slot.end(sizes[i]).y <= 113_000 }
+}
+
 // Plain rows: each box goes after the last, or else starts a row, which may start a sheet.
 fn plain_rows(sizes: [Point], room: Point) -> Int {
   var sheets = 0, x = 0, top = 0, bottom = 0
