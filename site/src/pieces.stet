@@ -140,7 +140,7 @@ fn Grid.cutout(self, stencil: Stencil, part: [Vector], corner: Vector, is_whole:
 
 // None if there would be too many pieces.
 pub fn cut_up(tiling: Tiling, panel: Panel) -> Cutting? {
-  claim if result is some(cutting) { cutting.pieces.size <= most_pieces }
+  claim if result is some(cutting) { cutting.pieces.size <= 1000 }
 
   (floor, grid) = (tiling.floor, Grid(tiling.floor, panel))
   stencils = floor.plan().pairs.flat_map(pair => {

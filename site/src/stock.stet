@@ -1,7 +1,7 @@
 // Shares out a panel's pieces among the sheets that they're cut from. Lengths are in micrometers.
 import ./clearing { least_size }
 import ./geometry { Point }
-import ./motion { Motion }
+import ./motion { Motion, is_rigid }
 import ./packing { Slot, fits_either_way, is_packing, pack, sheet_count }
 import ./pieces { Cutout, Cutting }
 import ./tiling { Role }
@@ -30,7 +30,12 @@ pub data Nesting { stock: Stock, slots: List<Slot>, headings: List<Heading> }
 
 // None if a piece is too large.
 pub fn nest(cutting: Cutting, stock: Stock) -> Nesting? {
-  claim (result is none) == not stock.takes(cutting)
+  spec across = stock.size.x - 20_000
+  spec down = stock.size.y - 20_000
+  claim (result is none) == any size in cutting.sizes() {
+    (size.x > across or size.y > down) and (size.y > across or size.x > down)
+  }
+
   claim if result is some(nesting) { nesting.stock == stock and nesting.is_sound(cutting) }
 
   if not stock.takes(cutting) { return none }
@@ -94,7 +99,51 @@ pub fn roomy_box(cutout: Cutout, number: Int) -> Point {
 
 // Takes a cutout of this size to its slot on the sheet.
 pub fn motion_to(slot: Slot, size: Point) -> Motion {
+  // It's still face up, and at real size.
+  claim not result.flips() and is_rigid(result, false)
+
   (dx, dy) = (margin + slot.at.x, margin + slot.at.y)
   if not slot.is_turned { return Motion { dx, dy } }
   Motion { xx: 0, xy: -1, yx: 1, yy: 0, dx: dx + size.y, dy }
+}
+
+spec fn is_in_box(point: Point, size: Point) -> Bool {
+  0 <= point.x <= size.x and 0 <= point.y <= size.y
+}
+
+// Where a point of a piece's bounding box is on its sheet.
+fn Nesting.place(self, cutting: Cutting, piece: Size, point: Point) -> Point {
+  motion_to(@slots[piece], cutting.cutout(piece).size).move(point)
+}
+
+// No cut comes within 10 mm of a sheet's edge.
+pub proof fn cuts_keep_off_the_edges(
+  nesting: Nesting,
+  cutting: Cutting,
+  piece: Size,
+  point: Point,
+) {
+  require nesting.is_sound(cutting)
+  require piece < cutting.pieces.size and is_in_box(point, cutting.cutout(piece).size)
+
+  spec (at, sheet) = (nesting.place(cutting, piece, point), nesting.stock.size)
+  claim 10_000 <= at.x <= sheet.x - 10_000 and 10_000 <= at.y <= sheet.y - 10_000
+}
+
+// No two cuts meet, or even come within 3 mm.
+pub proof fn cuts_keep_apart(
+  nesting: Nesting,
+  cutting: Cutting,
+  one: Size,
+  a: Point,
+  other: Size,
+  b: Point,
+) {
+  require nesting.is_sound(cutting)
+  require one < other < cutting.pieces.size
+    and nesting.slots[one].sheet == nesting.slots[other].sheet
+  require is_in_box(a, cutting.cutout(one).size) and is_in_box(b, cutting.cutout(other).size)
+
+  spec (from, to) = (nesting.place(cutting, one, a), nesting.place(cutting, other, b))
+  claim (to.x - from.x).abs() >= 3000 or (to.y - from.y).abs() >= 3000
 }
