@@ -1,5 +1,5 @@
 import json
-import test_tabs { BrowserTab, css, open_tab, role, wait }
+import test_tabs { BrowserTab, css, open_tab, wait }
 
 import ./design { Design }
 import ./driver { choose, copy_of_design, enter, make_heron, open_squares, shelved }
@@ -48,6 +48,15 @@ test "each setting has a field of its own, and is a step to undo" with test_tabs
   expect settings(tab) == entries
   tab.click("Undo")
   expect settings(tab) == entries[..4].list() + ["0"]
+}
+
+test "each number that's typed is a step to undo, and a run of nudges joins it" with test_tabs {
+  tab = open_tab("/")
+  tab.click("Panel")
+  for entry in ["500", "450", "451", "452"] { enter(tab, "Width", entry) }
+  tab.click("Close")
+  tab.click("Undo")
+  expect width(tab) == "500"
 }
 
 test "a bad entry changes nothing, and the page says what's allowed" with test_tabs {

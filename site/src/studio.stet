@@ -107,7 +107,11 @@ pub fn recolor(role: Role, color: Color) {
 // Returns false, and changes nothing, if the panel can't have that measure.
 pub fn set_measure(measure: Measure, millimeters: Int) -> Bool {
   panel = @design.panel.value.changed(measure, millimeters) else return false
-  if panel != @design.panel.value { adjust(:measure(measure), it => it.panel.value = panel) }
+  distance = (millimeters - @design.panel.value.get(measure)).abs()
+
+  // A run of presses on a field's arrows is one step to undo, but each number that's typed is another.
+  if distance > 1 { @last_setting = none }
+  if distance > 0 { adjust(:measure(measure), it => it.panel.value = panel) }
   true
 }
 
