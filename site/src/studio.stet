@@ -109,7 +109,7 @@ pub fn set_measure(measure: Measure, millimeters: Int) -> Bool {
   panel = @design.panel.value.changed(measure, millimeters) else return false
   distance = (millimeters - @design.panel.value.get(measure)).abs()
 
-  // A run of presses on a field's arrows is one step to undo, but each number that's typed is another.
+  // Each number that's typed is a step to undo, but a press on a field's arrows joins the last.
   if distance > 1 { @last_setting = none }
   if distance > 0 { adjust(:measure(measure), it => it.panel.value = panel) }
   true
