@@ -92,6 +92,19 @@ a proof is about a call, it says nothing of one that panics, as on a number that
   that lifts changes that, and a new touch with no pen down counts as a finger (`contacts.stet`).
   Keeping a resting hand's events from the page is only tested.
 
+**Proved about panels.**
+
+- A setting takes a whole number just when it's in the range that the page gives, and changes no
+  other (`panel.stet`). Reading that number from its field is only tested.
+- No panel of over 1,000 pieces is offered (`pieces.stet`). That one of 1,000 is, is only tested. A
+  panel is refused for a piece's size just when its bounding box fits neither way (`stock.stet`).
+- Going onto a sheet never flips a piece or changes its size (`stock.stet`).
+
+**Checked for every panel.** Each piece has one place, on one of its own creature's sheets. What's
+proved is that no layout can skip that check, and that in one which passes, no point of a piece's
+bounding box is within 3 mm of another's or 10 mm of the edge (`packing.stet`, `stock.stet`). That an
+outline is inside its box, and is written to the file there, is only tested.
+
 **Checked at every change.** No outline crosses or touches itself, or is inside out. What's proved is
 that no design can skip that check, that it misses no shared point and finds none that isn't there,
 and that edges which pass it, and reach no more than about 30 tiles, make a tiling just as they are
@@ -117,8 +130,16 @@ and that edges which pass it, and reach no more than about 30 tiles, make a tili
 - On one floor, with each tool, a pen does the same with and without touches at random places and
   times (`test/`). That's Chromium's imitation of a pen. No real tablet has been tried.
 - On the templates, the sides that have one letter fit together.
+- A panel's pieces fill it: their areas add up, and random points are each in one piece, which is a
+  part of the tile that's there. Trimming is compared with a plain method, on random outlines that
+  often touch the border (`trim.tests`, `pieces.tests`).
+- Read back from the files, every piece on the plan is on one sheet, once, with its number, and
+  matches after a slide and a turn (`cutting_sheet.tests`). That its details match is tried on one
+  floor. The sheets are no more than plain rows would take, in the plan's order or tallest first.
+- The largest panels don't freeze Chromium, on two designs, and all the files arrive (`test/`).
 - A preview paints the same shapes and words as its file, in the same order and colors. That's tried
-  on two designs, by comparing their SVG. No test compares pixels, or sees what a style sheet does.
+  on two designs, and one panel, by comparing their SVG. No test compares pixels, or sees what a
+  style sheet does.
 - The rest of what's drawn or printed, such as the captions, mostly in fixed cases.
 
 ## Choices and limits
@@ -150,6 +171,18 @@ and that edges which pass it, and reach no more than about 30 tiles, make a tili
 - Until a pen comes down, a hand is taken for fingers, so it can still draw or move the page.
 - An outline can't reach more than about 30 tiles from where it began. A stroke, a pull or a file
   that would take it farther is refused.
+- A panel's outlines are written to 0.001 mm. A piece has no least size, so a tip that barely crosses
+  the border is a piece, however hard it is to cut.
+- Pieces are packed by their bounding boxes, and only given quarter turns. So one that would fit
+  only on a slant is refused. The size of the sheets isn't part of the design.
+- Mirrored pieces include trimmed ones. Sheets are counted for each creature, as in "Bird, sheet 2
+  of 3". Their words and ruler are in the margin, as near as 4 mm to the edge.
+- Pieces are numbered by their tiles, row by row. A number that won't fit inside its piece goes in
+  the plan's margin, with a line to it. On a sheet it goes underneath, and is smaller if more room
+  for it would take another sheet.
+- Each number that's typed into a panel's setting is a step to undo, once the dialog is closed.
+- "Download all" saves about eight files a second, and can be stopped. A browser may first ask
+  whether to allow several. A panel takes under a second to show, even with 4,000 points an outline.
 
 ## The code
 
@@ -164,9 +197,11 @@ built site in Chromium, which they find on PATH.
 | From a stroke to a change | line, seam, splice, pull, tools, gesture, report |
 | A design | design, detail, curve, examples |
 | Paper | sheet, poster, templates, sheet_file |
+| A panel's pieces | panel, trim, pieces, clearing |
+| Its plan and sheets | packing, stock, plan, cutting_sheet, panel_files, panel_words |
 | The shelf's order, and a resting hand | order, contacts |
 | State | studio, shelf, camera, hand, palm, keys |
-| Views | app, stage, pattern, guides, toolbar, pair, gallery, saving, sheet_view, design_file, shelf_view, unread |
+| Views | app, stage, pattern, guides, toolbar, pair, gallery, saving, sheet_view, panel_view, design_file, shelf_view, unread |
 
 To read cover/, start at cover.stet and borders.stet, which state the two rules. ray, walk, nudge,
 jordan, area and laying show that a sound outline never winds backward round a point. blocks,
@@ -174,5 +209,6 @@ neighbors and tally show that the windings of all the tiles add up to 1. A new f
 lines in neighbors.stet, and the prover then works out whether it fits together.
 
 The page uses Stet's look, icons, dialog, toasts, tooltips, shortcuts and file button, with
-extra/undo and extra/gestures. It leaves extra/zoomable, which is for a picture that has edges and
-takes every drag for itself, and widgets/tabs, since the tools have no panels.
+extra/undo and extra/gestures, and for a panel extra/zoomable and extra/data_table. The stage leaves
+extra/zoomable, which is for a picture that has edges and takes every drag for itself. The page leaves
+widgets/tabs, since the tools have no panels, and there can be hundreds of sheets to look through.
