@@ -285,7 +285,7 @@ dialog.panel {
 }
 
 /* A toast that's still showing mustn't cover the buttons for downloading. */
-:root:has(dialog.panel) .toasts { --toasts-inset: 1rem auto auto 1rem; }
+dialog.panel .toasts { --toasts-inset: 1rem auto auto 1rem; }
 
 .viewer { display: grid; grid-template: minmax(0, 1fr) auto / minmax(0, 1fr); gap: 0.5rem; }
 .pager { display: flex; justify-content: center; gap: 0.5rem; }
