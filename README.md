@@ -55,6 +55,25 @@ other and 10 mm from its edges. Two rules must always hold:
 A panel of over 1,000 pieces is refused, and so is one with a piece that's too large for the sheet
 both as it lies on the plan and after a quarter turn. Nothing is ever shrunk to fit.
 
+**Join small pieces** belongs to the design too, and is unticked at first. When it's ticked, each
+small piece becomes part of the neighbor with which it shares the most outline on the unticked plan.
+Meeting at a point doesn't count. Lengths within 0.01 mm of the greatest are a tie, which goes to the
+lowest number. The joined piece has one outline, and the neighbor's creature, mirroring and place in
+the order. It isn't whole, and the added part is plain. The limit of 1,000 is counted before joining,
+and all else after. Two more rules must always hold:
+
+- With the box unticked, or with no small piece, the plan and the sheets are as if there were no box.
+- A piece that isn't small, and takes none in, keeps its shape and its place on the plan.
+
+The ticket for joining left three cases open, and these answers are for the owner to confirm.
+
+- If the neighbor is small too, both go wherever the neighbor goes.
+- If small pieces choose each other, the largest takes in the rest. If that's still small, it joins
+  a neighbor in its turn, so no small piece is ever left.
+- A join is passed over if it would close a ring round another piece, even at a point, since one
+  outline couldn't then be cut without overlapping that piece or touching itself. What's still small
+  joins its next best neighbor.
+
 ## The rules
 
 Every edge has the first creature on one side and the second on the other. Each edge is drawn once,
@@ -167,6 +186,7 @@ and that edges which pass it, and reach no more than about 30 tiles, make a tili
 - The shelf shares about 5 MB with the open design, which is some 500 like the bird and the fish.
   That many take 2 seconds to load. It's below the buttons for saving, so it can't bury them.
 - Undo and Redo shelve nothing.
+- Toasts keep off the caption, and off the buttons of any dialog that's open.
 - Dismissing the notice of an unreadable design deletes its text.
 - Until a pen comes down, a hand is taken for fingers, so it can still draw or move the page.
 - An outline can't reach more than about 30 tiles from where it began. A stroke, a pull or a file
