@@ -178,6 +178,9 @@ button.ink[aria-pressed="true"] { box-shadow: 0 0 0 2px var(--paper), 0 0 0 4px 
   .toasts { --toasts-inset: auto 1rem 7rem auto; }
 }
 
+/* An open dialog takes in the toasts, and none has a button at its top left. */
+dialog .toasts { --toasts-inset: 1rem auto auto 1rem; }
+
 /* The two creatures */
 
 .pair { display: grid; grid-template-columns: repeat(2, minmax(0, 1fr)); gap: 0.5rem 0.75rem; }
@@ -283,9 +286,6 @@ dialog.panel {
   height: min(100dvh - 2rem, 52rem);
   max-height: none;
 }
-
-/* A toast that's still showing mustn't cover the buttons for downloading. */
-dialog.panel .toasts { --toasts-inset: 1rem auto auto 1rem; }
 
 .viewer { display: grid; grid-template: minmax(0, 1fr) auto / minmax(0, 1fr); gap: 0.5rem; }
 .pager { display: flex; justify-content: center; gap: 0.5rem; }

@@ -42,6 +42,28 @@ test "a toast doesn't cover the caption" {
   }
 }
 
+test "toasts keep off the buttons of every dialog" {
+  set_time_limit(2m)
+  tab = open_squares()
+  draw(tab, beak)
+  for name in ["Heron", "Egret", "Stork"] {
+    tab.type(first_name, name)
+    tab.click("Slide")
+  }
+
+  tab.click(each("Poster", "Templates", "Panel", "Remove Heron & Night"))
+  wait(1s)
+  for (width, height) in [(1328, 1000), (1000, 600), (740, 360), (340, 600)] {
+    tab.resize(width, height)
+    toasts = tab.bounding_boxes(css(".toast"))
+    buttons = tab.bounding_boxes(css("dialog button:not(.toast button)"))
+    expect toasts.size == 3 and buttons.size >= 2
+    for toast in toasts {
+      expect buttons.all(it => toast.x + toast.width <= it.x or toast.y + toast.height <= it.y)
+    }
+  }
+}
+
 test "every control fits on a narrow phone" {
   tab = open_tab("/")
   tab.resize(340, 700)
