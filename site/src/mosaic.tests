@@ -1,33 +1,7 @@
+import ./cells { drawn }
 import ./helpers { stroke }
 
-// Each row of letters is a row of square cells, and each letter a piece, from "a" on.
-pub fn drawn(rows: [Str], cell: Vector = Vector(1.0, 1.0)) -> Mosaic {
-  var sides = Map<u8, Map<(Int, Int), (Int, Int)>>()
-  for y, row in rows {
-    for x, letter in row.bytes {
-      corners: List<(Int, Int)> = [(x, y), (x + 1, y), (x + 1, y + 1), (x, y + 1)]
-      for i, (dx, dy) in [(0, -1), (1, 0), (0, 1), (-1, 0)] {
-        if rows.get(y + dy)?.bytes.get(x + dx) != letter {
-          sides.get_or_insert(letter, Map())[corners[i]] = corners[(i + 1) % 4]
-        }
-      }
-    }
-  }
-
-  shapes = sides.keys().sorted().map(letter => {
-    next = sides.get(letter) else panic("it's a key")
-    var corners: List<(Int, Int)> = [next.keys()[0]]
-    for i in 1..next.size {
-      corners.push(next.get(corners[i - 1]) else panic("it's closed"))
-    }
-
-    Shape { outline: stroke(corners), pins: stroke(corners) }
-  })
-
-  Mosaic(shapes, Bounds.around(stroke([(0, 0), (rows[0].size, rows.size)])), cell)
-}
-
-fn first_two(rows: [Str]) -> List<Vector>? {
+fn first_two(rows: [Text]) -> List<Vector>? {
   mosaic = drawn(rows)
   mosaic.outline(try mosaic.united(mosaic.rings[0], mosaic.rings[1]))
 }

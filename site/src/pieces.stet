@@ -37,8 +37,10 @@ pub data Cutout {
 
 pub fn Cutout.is_mirrored(self) -> Bool { @pose.flips() }
 
+pub fn Cutout.is_small(self) -> Bool { is_small_area(@area) }
+
 // The allowance is for rounding, which could make a square of just 10 mm small.
-pub fn Cutout.is_small(self) -> Bool { @area < F64(small_area) - 1e-7 }
+pub fn is_small_area(area: F64) -> Bool { area < F64(small_area) - 1e-7 }
 
 // `cutout` is an index, and `at` is measured from the panel's top left corner.
 pub data Piece { cutout: Size, at: Point }

@@ -1,0 +1,80 @@
+// Decides which neighbor each small piece becomes part of. Pieces go by their indexes on the plan
+// before any is joined.
+import ./layout { whole }
+import ./mosaic { Mosaic }
+import ./pieces { is_small_area }
+
+// `length` is how much outline it shares, in nanometers.
+data Neighbor { piece: Size, length: Int }
+
+const tie = 10_000
+
+fn favorite(neighbors: [Neighbor]) -> Size {
+  longest = neighbors.map(it => it.length).max() else panic("a small piece isn't the whole panel")
+  tied = neighbors.filter(it => it.length >= longest - tie)
+  tied.map(it => it.piece).min() else panic("the longest is among them")
+}
+
+// Each piece is a part of its host, which may be itself. A host's ring and area are those of all
+// its parts together.
+pub type Joining {
+  pub readonly hosts: List<Size>,
+  pub readonly rings: List<List<Size>>,
+  areas: List<F64>,
+}
+
+pub fn join_small(mosaic: Mosaic, areas: [F64]) -> Joining {
+  pieces: List<Size> = List.filled_by(areas.size, i => i)
+  var joining = Joining { hosts: pieces, rings: mosaic.rings, areas }
+
+  // Of pieces that choose each other, the one that comes last here is left as the host.
+  small = pieces.filter(i => is_small_area(areas[i])).sorted_by(i => (whole(areas[i] * 1e6), -i))
+  joining.grant(mosaic, small.map(piece => (piece, favorite(joining.neighbors(mosaic, piece)))))
+
+  for piece in small {
+    if joining.hosts[piece] != piece or not is_small_area(joining.areas[piece]) { continue }
+
+    // If a join would shut something in, that's a neighbor too. So there's always another to try.
+    var neighbors = joining.neighbors(mosaic, piece)
+    loop {
+      chosen = favorite(neighbors)
+      if joining.join(mosaic, piece, chosen) { break }
+      neighbors.retain(it => it.piece != chosen)
+    }
+  }
+
+  joining
+}
+
+// A join that would shut a piece in waits, since that piece may yet join one of the two.
+fn Joining.grant(edit self, mosaic: Mosaic, take wishes: List<(Size, Size)>) {
+  loop {
+    var waiting = List<(Size, Size)>()
+    for (piece, neighbor) in wishes {
+      if not @join(mosaic, piece, neighbor) { waiting.push((piece, neighbor)) }
+    }
+
+    if waiting.size == wishes.size { return }
+    wishes = waiting
+  }
+}
+
+fn Joining.neighbors(self, mosaic: Mosaic, host: Size) -> List<Neighbor> {
+  var lengths = Map<Size, Int>()
+  for (piece, length) in mosaic.across(@rings[host]) {
+    lengths.get_or_insert(@hosts[piece], 0) += length
+  }
+
+  lengths.map((piece, length) => Neighbor { piece, length })
+}
+
+// Makes a host part of whatever its neighbor is part of. Returns false, and changes nothing, if the
+// two would shut in another piece.
+fn Joining.join(edit self, mosaic: Mosaic, piece: Size, neighbor: Size) -> Bool {
+  host = @hosts[neighbor]
+  if host == piece { return true }
+  @rings[host] = mosaic.united(@rings[host], @rings[piece]) else return false
+  @areas[host] += @areas[piece]
+  @hosts = @hosts.map(it => if it == piece { host } else { it })
+  true
+}
