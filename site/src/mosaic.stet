@@ -18,7 +18,7 @@ data Stretch { piece: Size, start: Size, end: Size }
 // A stretch's twin is the same line in its neighbor's outline, and `step` is one unit in
 // millimeters.
 pub type Mosaic {
-  shapes: List<Shape>,
+  pub readonly shapes: List<Shape>,
   step: Vector,
   stretches: List<Stretch> = [],
   twins: List<Size?> = [],

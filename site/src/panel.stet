@@ -12,6 +12,7 @@ pub data Panel {
   tile_size: TileSize = 60,
   shift_right: Shift = 0,
   shift_down: Shift = 0,
+  joins_small: Bool = false,
 }
 
 // The shelf tells designs apart by their text. A setting that has its first value isn't written, so
@@ -43,6 +44,7 @@ pub fn Panel.get(self, measure: Measure) -> Int {
 pub fn Panel.changed(self, measure: Measure, millimeters: Int) -> Panel? {
   // What's taken is just what the page says is allowed, and it changes no other setting.
   claim (result is not none) == (measure.least <= millimeters <= measure.most)
+  claim if result is some(after) { after.joins_small == @joins_small }
   claim if result is some(after) {
     every other: Measure {
       after.get(other) == if other == measure { millimeters } else { @get(other) }

@@ -26,7 +26,7 @@ pub fn tally(design: Design, cutting: Cutting, nesting: Nesting?, role: Role) ->
 }
 
 pub fn small_pieces(cutting: Cutting) -> Text {
-  match cutting.pieces.count(piece => cutting.cutouts[piece.cutout].is_small()) {
+  match cutting.small_count() {
     0 => "No piece is small (under {small_area} mm²)."
     1 => "1 piece is small (under {small_area} mm²), and is ringed on the plan. {advice}"
     count =>

@@ -2,7 +2,9 @@
 import ./clearing { Clearing, clearing_in }
 import ./floor { Floor, chord }
 import ./geometry { Point, Segment }
+import ./joining { join_small }
 import ./layout { pairs_over, ring, to_page, whole }
+import ./mosaic { Mosaic, Shape }
 import ./motion { Motion }
 import ./outline { segments }
 import ./panel { Panel }
@@ -33,6 +35,8 @@ pub data Cutout {
   // millimeters.
   pose: Motion,
   origin: Vector,
+  // If it has taken in other pieces, this is the part that was its own, and that has its details.
+  body: List<Point>? = none,
 }
 
 pub fn Cutout.is_mirrored(self) -> Bool { @pose.flips() }
@@ -46,12 +50,16 @@ pub fn is_small_area(area: F64) -> Bool { area < F64(small_area) - 1e-7 }
 pub data Piece { cutout: Size, at: Point }
 
 // The pieces are in the order that they're numbered in. `scale` is in millimeters to a unit of the
-// pattern.
-pub data Cutting { scale: F64, cutouts: List<Cutout>, pieces: List<Piece> }
+// pattern. `joined` counts the small pieces that have become parts of these.
+pub data Cutting { scale: F64, cutouts: List<Cutout>, pieces: List<Piece>, joined: Int = 0 }
 
 pub fn Cutting.cutout(self, piece: Size) -> read Cutout { @cutouts[@pieces[piece].cutout] }
 
 pub fn Cutting.sizes(self) -> List<Point> { @pieces.map(piece => @cutouts[piece.cutout].size) }
+
+pub fn Cutting.small_count(self) -> Int {
+  @pieces.count(piece => @cutouts[piece.cutout].is_small())
+}
 
 fn scale(floor: Floor, panel: Panel) -> F64 {
   corners = floor.plan().corners
@@ -100,27 +108,32 @@ fn Grid.micrometers(self, steps: Vector) -> Point {
   Point(whole(at.x), whole(at.y))
 }
 
-// One creature in one pose, on the fine grid. `pins` is the sum of its corners, and so stands for
-// its middle.
-data Stencil { role: Role, pose: Motion, outline: List<Segment>, box: Frame, pins: Point }
+// One creature in one pose, on the fine grid.
+data Stencil { role: Role, pose: Motion, outline: List<Segment>, box: Frame, pins: List<Point> }
 
 fn Grid.stencil(self, tiling: Tiling, role: Role, pose: Motion) -> Stencil {
   var points = ring(tiling, role).map(point => @point(pose.move(point)))
   if pose.flips() { points.reverse() }
   plan = @floor.plan()
   corners = if role == :first { plan.corners } else { plan.partner_corners }
-  pins = Point(corners.sum(corner => corner.x), corners.sum(corner => corner.y))
   Stencil {
     role,
     pose,
     outline: segments(points + [points[0]]),
     box: Frame.around(points),
-    pins: @point(pose.move(pins)),
+    pins: corners.map(corner => @point(pose.move(corner))),
   }
 }
 
 // `corner` is the top left of the part's bounding box.
-fn Grid.cutout(self, stencil: Stencil, part: [Vector], corner: Vector, is_whole: Bool) -> Cutout {
+fn Grid.cutout(
+  self,
+  role: Role,
+  pose: Motion,
+  part: [Vector],
+  corner: Vector,
+  is_whole: Bool,
+) -> Cutout {
   outline = part.map(at => @micrometers(at - corner))
   var double_area = 0.0
   for i in 1..part.size {
@@ -129,18 +142,18 @@ fn Grid.cutout(self, stencil: Stencil, part: [Vector], corner: Vector, is_whole:
   }
 
   Cutout {
-    role: stencil.role,
+    role,
     is_whole,
     size: Frame.around(outline).high,
     clearing: clearing_in(outline.map(in_millimeters)),
     outline,
     area: double_area / 2.0 * @step.x * @step.y,
-    pose: stencil.pose,
+    pose,
     origin: -@millimeters(corner),
   }
 }
 
-// None if there would be too many pieces.
+// None if there would be too many pieces, before any is joined.
 pub fn cut_up(tiling: Tiling, panel: Panel) -> Cutting? {
   claim if result is some(cutting) { cutting.pieces.size <= 1000 }
 
@@ -152,11 +165,12 @@ pub fn cut_up(tiling: Tiling, panel: Panel) -> Cutting? {
   // A whole tile's cutout has the same index as its stencil.
   var cutouts = stencils.map(stencil => {
     part = stencil.outline.map(segment => position(segment.from))
-    grid.cutout(stencil, part, position(stencil.box.low), true)
+    grid.cutout(stencil.role, stencil.pose, part, position(stencil.box.low), true)
   })
 
+  tiles = grid.tiles(tiling, panel, stencils)
   var pieces = List<Piece>()
-  for (index, slide) in grid.tiles(tiling, panel, stencils) {
+  for (index, slide) in tiles {
     // It's quicker to slide the border back than to slide the tile.
     (stencil, border) = (stencils[index], grid.border.shifted(-slide.x, -slide.y))
     if border.holds(stencil.box) {
@@ -170,14 +184,56 @@ pub fn cut_up(tiling: Tiling, panel: Panel) -> Cutting? {
           at: grid.micrometers(corner - position(border.low)),
         })
 
-        cutouts.push(grid.cutout(stencil, part, corner, false))
+        cutouts.push(grid.cutout(stencil.role, stencil.pose, part, corner, false))
       }
     }
 
     if pieces.size > most_pieces { return none }
   }
 
-  Cutting { scale: scale(floor, panel), cutouts, pieces }
+  apart = Cutting { scale: scale(floor, panel), cutouts, pieces }
+  if not panel.joins_small or apart.small_count() == 0 { return apart }
+  shapes = tiles.flat_map(((index, slide)) => grid.shapes(stencils[index], slide))
+  border = Bounds { low: position(grid.border.low), high: position(grid.border.high) }
+  grid.joined(apart, Mosaic(shapes, border, grid.step))
+}
+
+// A tile's pieces again, but where they lie. Two tiles that share a segment then work out the very
+// same numbers for where it crosses the border.
+fn Grid.shapes(self, stencil: Stencil, slide: Point) -> List<Shape> {
+  (motion, box) = (Motion { dx: slide.x, dy: slide.y }, stencil.box.shifted(slide.x, slide.y))
+  pins = stencil.pins.map(pin => position(motion.move(pin)))
+  if @border.holds(box) {
+    return [Shape { outline: stencil.outline.map(it => position(motion.move(it.from))), pins }]
+  }
+
+  if not @border.is_entered_by(box.low, box.high) { return [] }
+  slid = stencil.outline.map(segment => motion.move_segment(segment))
+  parts(slid, @border).map(outline => Shape { outline, pins })
+}
+
+fn Grid.joined(self, apart: Cutting, mosaic: Mosaic) -> Cutting {
+  joining = join_small(mosaic, apart.pieces.map(piece => apart.cutouts[piece.cutout].area))
+  var cutouts = copy apart.cutouts, pieces = List<Piece>()
+  for host, piece in apart.pieces {
+    if joining.hosts[host] != host { continue }
+    if joining.hosts.count(it => it == host) == 1 {
+      pieces.push(piece)
+      continue
+    }
+
+    (own, body) = (apart.cutout(host), mosaic.shapes[host].outline)
+    outline = mosaic.outline(joining.rings[host])
+    corner = Bounds.around(outline).low
+    pieces.push(Piece { cutout: cutouts.size, at: @micrometers(corner - position(@border.low)) })
+    cutouts.push(Cutout {
+      ..@cutout(own.role, own.pose, outline, corner, false),
+      origin: own.origin + @millimeters(Bounds.around(body).low - corner),
+      body: body.map(at => @micrometers(at - corner)),
+    })
+  }
+
+  Cutting { scale: apart.scale, cutouts, joined: apart.pieces.size - pieces.size, pieces }
 }
 
 fn pose_of(pair: Motion) -> Motion { Motion { ..pair, dx: 0, dy: 0 } }
@@ -192,9 +248,10 @@ fn Grid.tiles(self, tiling: Tiling, panel: Panel, stencils: [Stencil]) -> List<(
     }
   }
 
-  corners = @floor.plan().corners.size
+  // The sum of a tile's pins stands for its middle.
   tiles.sort_by(((index, slide)) => {
-    (stencils[index].pins.y + corners * slide.y, stencils[index].pins.x + corners * slide.x)
+    pins = stencils[index].pins
+    (pins.sum(pin => pin.y + slide.y), pins.sum(pin => pin.x + slide.x))
   })
 
   tiles

@@ -111,12 +111,15 @@ table pin_distance(floor: Floor) -> F64 {
   :quarter_turn         => 3000.0
 }
 
-fn check_fills(tiling: Tiling, panel: Panel, edit rng: random.Rng) {
-  cutting = cut_up(tiling, panel) else panic("there are too many pieces")
-  rings = cutting.pieces.map(piece => {
+fn rings_of(cutting: Cutting) -> List<List<Vector>> {
+  cutting.pieces.map(piece => {
     cutting.cutouts[piece.cutout].outline.map(at => in_millimeters(at) + in_millimeters(piece.at))
   })
+}
 
+fn check_fills(tiling: Tiling, panel: Panel, edit rng: random.Rng) {
+  cutting = cut_up(tiling, panel) else panic("there are too many pieces")
+  rings = rings_of(cutting)
   size = Vector(F64(panel.width), F64(panel.height))
   room = Bounds { low: Vector(0.0, 0.0), high: size }.grown(0.0011)
   expect rings.all(ring => ring.all(at => room.has(at)))
@@ -159,7 +162,7 @@ test "the pieces fill the panel, and each is a part of the tile that's there" (
   most = 6 * panel.tile_size
   few = Panel { ..panel, width: min(panel.width, most), height: min(panel.height, most) }
   var rng = random.new(panel.width)
-  check_fills(dented(floor, dents), few, edit rng)
+  check_fills(dented(floor, dents), Panel { ..few, joins_small: false }, edit rng)
 }
 
 test "the finished pairs fill a panel of many tiles" {
@@ -167,4 +170,165 @@ test "the finished pairs fill a panel of many tiles" {
   var rng = random.new(1)
   panel = Panel { width: 901, height: 333, tile_size: 31, shift_right: -1000, shift_down: 997 }
   check_fills(each(examples.all).tiling, panel, edit rng)
+}
+
+fn joined(tiling: Tiling, panel: Panel) -> Cutting {
+  cut_up(tiling, Panel { ..panel, joins_small: true }) else panic("there are too many pieces")
+}
+
+fn cut_joined(tiling: Tiling, panel: Panel) -> List<Cutout> {
+  cut(tiling, Panel { ..panel, joins_small: true })
+}
+
+fn in_whole_mm(sizes: [Point]) -> List<(Int, Int)> {
+  expect sizes.all(size => size.x % 1000 == 0 and size.y % 1000 == 0)
+  sizes.map(size => (size.x / 1000, size.y / 1000))
+}
+
+test "the tip of a beak joins the piece that it's in, which is then a plain rectangle" {
+  pieces = cut_joined(heron().tiling, sized(400, 350))
+  expect counts(pieces) == [(8, 4, 0), (8, 4, 0)] and small_areas(pieces).is_empty()
+  expect joined(heron().tiling, sized(400, 350)).joined == 4
+  hosts = pieces.filter(piece => piece.body is not none)
+  expect hosts.map(it => (it.role, it.size, Int(it.outline.size)))
+    == List.filled(4, (Role.second, Point(100_000, 75_000), 4))
+}
+
+test "a corner joins the strip that shares its longer side, unless it's just 100 mm²" {
+  expect counts(cut_joined(squares, sized(210, 216))) == [(6, 2, 0), (6, 2, 0)]
+  (strips, row) = ([(105, 8), (105, 8)].list(), [(5, 100), (100, 100), (100, 100), (5, 100)].list())
+  expect in_whole_mm(joined(squares, sized(210, 216)).sizes()) == strips + row + row + strips
+  expect counts(cut_joined(squares, sized(220, 220))) == [(8, 2, 0), (8, 2, 0)]
+}
+
+test "a tie goes to the lowest number, and the pieces keep their order" {
+  expect in_whole_mm(joined(squares, sized(216, 216)).sizes()) == [
+    (108, 8), (108, 8),
+    (8, 100), (100, 100), (100, 100), (8, 100),
+    (8, 108), (100, 100), (100, 100), (8, 108),
+    (100, 8), (100, 8),
+  ]
+}
+
+test "a whole piece that takes one in is no longer whole" {
+  panel = Panel { width: 381, height: 380, tile_size: 190 }
+  expect counts(cut(squares, panel)) == [(4, 2, 0), (4, 2, 0)]
+  expect counts(cut_joined(squares, panel)) == [(2, 0, 0), (2, 0, 0)]
+  expect joined(squares, panel).sizes() == List.filled(4, Point(190_500, 190_000))
+}
+
+test "the finished pairs are joined as the ticket has them" {
+  (bats, foxes) = (examples.all[1].tiling, examples.all[2].tiling)
+  expect joined(bats, Panel {}).joined == 20
+  expect counts(cut_joined(bats, Panel {})) == [(25, 9, 10), (24, 8, 12)]
+  smaller = Panel { width: 300, height: 200 }
+  expect joined(foxes, smaller).joined == 11
+  expect counts(cut_joined(foxes, smaller)) == [(27, 10, 0), (21, 10, 0)]
+}
+
+test "the thousand are counted before joining" {
+  // It has 40 rows of 25, and then a small strip on each side of every row.
+  panel = Panel { width: 500, height: 800, tile_size: 20, shift_right: 10, joins_small: true }
+  expect cut(squares, panel).size == 1000
+  expect cut_up(squares, Panel { ..panel, width: 502 }) is none
+  expect cut(squares, Panel { ..panel, width: 502, height: 720 }).size == 900
+}
+
+// Compares the joined plan with the unticked one. For each piece of that, it returns the joined
+// piece that it's now in, or none if it's too thin to tell.
+fn check_joins(apart: Cutting, after: Cutting) -> List<Size?> {
+  rings = rings_of(after)
+  expect after.small_count() == 0 and after.pieces.size + after.joined == apart.pieces.size
+  var owners = List<Size?>(), areas = List.filled(rings.size, 0.0), unplaced = 0.0, last = -1
+  for i, piece in apart.pieces {
+    before = apart.cutout(i)
+    if before.clearing.radius < 0.005 {
+      owners.push(none)
+      unplaced += before.area
+      continue
+    }
+
+    middle = in_millimeters(piece.at) + before.clearing.middle
+    expect rings.count(ring => is_inside(ring, middle)) == 1
+    owner = rings.find_where(ring => is_inside(ring, middle)) else panic("there is one")
+    owners.push(owner)
+    areas[owner] += before.area
+    if before.is_small() { continue }
+
+    now = after.cutout(owner)
+    expect owner > last and now.role == before.role and now.pose == before.pose
+    last = owner
+    if now.body is none {
+      expect now == before and after.pieces[owner].at == piece.at
+    } else {
+      expect now.area > before.area - 1e-9 and not now.is_whole
+    }
+  }
+
+  for i, ring in rings {
+    expect -1e-6 < after.cutout(i).area - areas[i] < unplaced + 1e-6
+    expect (area_of(ring) - after.cutout(i).area).abs() <= 0.001 * line.length(ring + [ring[0]])
+  }
+
+  [before, now] = [apart, after].map(it => it.pieces.sum(piece => it.cutouts[piece.cutout].area))
+    else panic("there are two")
+  expect (now - before).abs() < 1e-4
+  owners
+}
+
+test "joined pieces cover just what their parts did, and the others are as they were" (
+  floor: Floor,
+  dents: List<Dent>,
+  panel: Panel,
+) {
+  set_time_limit(2m)
+  tile_size = 20 + panel.tile_size % 40
+  (width, height) = (50 + panel.width % (3 * tile_size), 50 + panel.height % (3 * tile_size))
+  (tiling, few) = (dented(floor, dents), Panel { ..panel, tile_size, width, height })
+  apart = cut_up(tiling, Panel { ..few, joins_small: false }) else panic("there are few pieces")
+  _ = check_joins(apart, joined(tiling, few))
+}
+
+// A plain way to measure it: try every side of one against every side of the other.
+fn shared_length(one: [Vector], other: [Vector]) -> F64 {
+  var length = 0.0
+  for i, from in one {
+    to = one[(i + 1) % one.size]
+    if any j in 0..other.size {
+      other[j].distance_to(to) < 0.003 and other[(j + 1) % other.size].distance_to(from) < 0.003
+    } {
+      length += from.distance_to(to)
+    }
+  }
+
+  length
+}
+
+test "each small piece is joined to the neighbor that shares the most with it" {
+  set_time_limit(2m)
+  floor = each(Floor.all)
+  var rng = random.new(Int(floor)), compared = 0
+  for _ in 0..30 {
+    dents = List.filled_by(rng.below(30), _ => Dent {
+      edge: u8(rng.below(4)),
+      segment: u8(rng.below(256)),
+      across: i8(rng.below(101) - 50),
+      down: i8(rng.below(101) - 50),
+    })
+
+    tiling = dented(floor, dents)
+    panel = Panel { width: 50 + rng.below(60), height: 70, tile_size: 20 + rng.below(30) }
+    apart = cut_up(tiling, panel) else panic("there are few pieces")
+    (owners, rings) = (check_joins(apart, joined(tiling, panel)), rings_of(apart))
+    for i, ring in rings {
+      if not apart.cutout(i).is_small() { continue }
+      lengths = rings.map(other => shared_length(ring, other))
+      longest = lengths.max() else panic("there are pieces")
+      chosen = lengths.find_where(it => it > 0.0 and it >= longest - 0.01) else panic("it has one")
+      expect (owners[i] else continue) == (owners[chosen] else continue)
+      compared += 1
+    }
+  }
+
+  expect compared > 50
 }
