@@ -4,7 +4,7 @@ import html
 import ./detail { Detail }
 import ./examples
 import ./floor { Floor }
-import ./helpers { Dent, dented, is_inside, stroke, transformed }
+import ./helpers { Dent, are_close, dented, heron, is_inside, path_points, stroke, transformed }
 import ./panel { Panel }
 import ./pieces { cut_up }
 import ./plan { plan }
@@ -146,7 +146,11 @@ test "every piece is on one sheet, face up, apart from the rest and with its num
 test "so is every piece of the finished pairs" {
   set_time_limit(2m)
   design = examples.all[each(0..3)]
-  (panel, stock) = each((Panel {}, Stock.a4), (sized(401, 333, tile_size: 20), Stock.large))
+  (panel, stock) = each(
+    (Panel {}, Stock.a4),
+    (Panel { joins_small: true }, Stock.a4),
+    (sized(401, 333, tile_size: 20), Stock.large),
+  )
   expect files(design, panel, stock: stock) is not none
   check_sheets(design, panel, stock)
 }
@@ -209,4 +213,49 @@ test "a piece that's slid and turned onto its number on the plan matches it, eye
   }
 
   expect compared == expected.size
+}
+
+fn ticked(panel: Panel) -> Panel { Panel { ..panel, joins_small: true } }
+
+test "with no small piece, joining changes no file" {
+  panel = Panel { ..sized(400, 350), shift_down: 10 }
+  expect files(heron(), panel) is not none
+    and files(heron(), ticked(panel)) == files(heron(), panel)
+}
+
+test "it's the joined pieces that have to fit" {
+  expect titles(squares, ticked(sized(381, 380, tile_size: 190))) == two_each
+  expect titles(squares, sized(381, 381, tile_size: 190)) is not none
+  expect titles(squares, ticked(sized(381, 381, tile_size: 190))) is none
+}
+
+// The outline that the file cuts off each piece's details at, in turn.
+fn detailed_parts(file: Str) -> List<List<Vector>> {
+  var clips = Map<Text, List<Vector>>(), clip: Text? = none, found = List<List<Vector>>()
+  for token in html.tokens(file) {
+    :start(tag) = token else continue
+    if clip.take() is some(link) { clips[link] = path_points(attribute(tag, "d")) }
+    if tag.name == "clippath" { clip = attribute(tag, "id").replace("inside-", "#") }
+    if clips.get(attribute(tag, "xlink:href")) is some(points) {
+      found.push(transformed(attribute(tag, "transform"), points))
+    }
+  }
+
+  found
+}
+
+test "a joined piece's details stay where they were, and don't run on into the added part" {
+  (design, panel) = (examples.all[1], Panel {})
+  [apart, joined] = [panel, ticked(panel)].map(it => (files(design, it) else panic("it fits"))[0])
+    else panic("there are two")
+  cutting = cut_up(design.tiling, panel) else panic("it has files")
+  kept = List.filled_by(cutting.pieces.size, i => i).filter(i => not cutting.cutout(i).is_small())
+  (parts, eyes) = (detailed_parts(joined), drawn_at(joined, Vector(300.0, 500.0)))
+  (outlines, eyes_before) = (Printout(apart).outlines, drawn_at(apart, Vector(300.0, 500.0)))
+  expect parts.size == 49 and kept.size == 49
+  for now, before in kept {
+    expect are_close(parts[now], outlines[before], 0.003)
+    expect eyes[now].map(at => at.distance_to(eyes_before[before] else panic("it's a bat")) < 0.003)
+      == eyes_before[before].map(_ => true)
+  }
 }

@@ -71,15 +71,14 @@ fn mark_pieces(edit sheet: Sheet, cutting: Cutting, panel: Bounds, number_size: 
   for index, piece in cutting.pieces {
     (cutout, number) = (cutting.cutout(index), index + 1)
     corner = panel.low + in_millimeters(piece.at)
-    if cutout.is_small() {
-      box = Bounds { low: corner, high: corner + in_millimeters(cutout.size) }
-      sheet.rules.push(ring(box, 0.5 * number_size))
-    }
+    box = Bounds { low: corner, high: corner + in_millimeters(cutout.size) }
+    if cutout.is_small() { sheet.rules.push(ring(box, 0.5 * number_size)) }
 
-    // Only a trimmed piece is sure to be near the margin.
+    // Only a trimmed piece is sure to be near the margin. Whole tiles can be joined far from it.
+    is_trimmed = not cutout.is_whole and not box.grown(0.01).corners().all(at => panel.has(at))
     middle = corner + cutout.clearing.middle
     size = min(number_size, 0.85 * cutout.clearing.size_for(number))
-    if cutout.is_whole or size >= max(least_size, number_size / 3.0) {
+    if not is_trimmed or size >= max(least_size, number_size / 3.0) {
       shown = max(size, least_size)
       disc = 1.1 * shown * number_box(number).length()
       sheet.rules.push(Rule { path: svg.dots([middle]), width: disc, color: "#ffffff" })

@@ -31,6 +31,7 @@ test "the small pieces are ringed" {
 
 const panels: List<Panel> = [
   Panel {},
+  Panel { joins_small: true },
   Panel { width: 50, height: 50, tile_size: 300 },
   Panel { width: 1800, height: 51, tile_size: 20, shift_down: 3 },
   Panel { width: 50, height: 3000, tile_size: 300, shift_right: 25 },
@@ -57,4 +58,16 @@ test "each piece has its number inside it or at the end of a line, clear of the 
       expect not Bounds { low: other.low - box.size(), high: other.high }.has(box.low)
     }
   }
+}
+
+test "a joined piece that's far from the border keeps its number, however little room it has" {
+  panel = Panel { width: 200, height: 200, tile_size: 20 }
+  var design = heron()
+  design.panel.value = panel
+  var cutting = cut_up(design.tiling, panel) else panic("there are few pieces")
+  cutting.pieces = [cutting.pieces[55]]
+  for edit cutout in cutting.cutouts { (cutout.is_whole, cutout.clearing.radius) = (false, 0.5) }
+  expect plan(design, cutting).rules.all(rule => rule.color != svg.dark)
+  cutting.pieces[0].at.x = 0
+  expect plan(design, cutting).rules.any(rule => rule.color == svg.dark)
 }

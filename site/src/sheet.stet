@@ -65,8 +65,8 @@ pub fn Laid.transform(self) -> Text {
   "matrix({motion.xx} {motion.yx} {motion.xy} {motion.yy} {at.x} {at.y})"
 }
 
-pub fn cutout_path(cutout: Cutout) -> Text {
-  svg.closed_path(cutout.outline.map(in_millimeters), places: 3)
+pub fn cutout_path(outline: [Point]) -> Text {
+  svg.closed_path(outline.map(in_millimeters), places: 3)
 }
 
 pub data Rule { path: Text, width: F64, color: Literal = svg.dark }

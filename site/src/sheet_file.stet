@@ -109,10 +109,11 @@ fn details(design: Design, role: Role) -> Html {
 }
 
 fn cutout_coloring(design: Design, inlay: Inlay, index: Int, cutout: Cutout) -> Html {
-  outline = cutout_path(cutout)
+  outline = cutout_path(cutout.outline)
+  body = cutout.body.map(points => cutout_path(points)) else outline
   transform = inlay.details_transform(design.tiling.floor, cutout)
   """
-    <clipPath id="inside-cutout-{index}"><path d="{outline}"/></clipPath>
+    <clipPath id="inside-cutout-{index}"><path d="{body}"/></clipPath>
     <g id="cutout-{index}">
     <path d="{outline}" fill="{svg.hex(design.creature(cutout.role).color.rgb)}"/>
     <g clip-path="url(#inside-cutout-{index})"><use xlink:href="#details-{Int(cutout.role)}" transform="{transform}"/></g>

@@ -78,9 +78,14 @@ view InlayView(design: Design, inlay: Inlay) {
       </g>
     }
     for index, cutout in inlay.cutouts {
-      <clipPath id="inside-cutout-{index}">
-        <path id="outline-{index}" d={cutout_path(cutout)}/>
-      </clipPath>
+      if cutout.body is some(body) {
+        <clipPath id="inside-cutout-{index}"><path d={cutout_path(body)}/></clipPath>
+        <path id="outline-{index}" d={cutout_path(cutout.outline)}/>
+      } else {
+        <clipPath id="inside-cutout-{index}">
+          <path id="outline-{index}" d={cutout_path(cutout.outline)}/>
+        </clipPath>
+      }
       <g id="cutout-{index}">
         <use href="#outline-{index}" fill="{design.creature(cutout.role).color.rgb}"/>
         <g clip-path="url(#inside-cutout-{index})">

@@ -178,11 +178,14 @@ test "a preview paints just what its file does" {
 test "so do a panel's plan and its sheets" {
   set_time_limit(2m)
   tab = open_tab("/")
-  tab.add_file("design.json", "application/json", json.encode(sampler()).bytes)
+  var design = sampler()
+  design.panel.value.joins_small = each(false, true)
+  tab.add_file("design.json", "application/json", json.encode(design).bytes)
   tab.type(css("input[type=file]"), "design.json")
   tab.click("Panel")
 
-  // Some of these pieces are whole, some small, some mirrored, and some turned on their sheet.
+  // Some of these pieces are whole, some small or joined, some mirrored, and some turned on their
+  // sheet.
   for (label, entry) in [
     ("Width", "404"), ("Height", "130"), ("Tile size", "100"), ("Shift down", "37"),
   ] {
