@@ -2,7 +2,7 @@ import json
 import test_tabs { BrowserTab, css, open_tab, wait }
 
 import ./design { Design }
-import ./driver { choose, copy_of_design, enter, make_heron, open_squares, shelved }
+import ./driver { choose, copy_of_design, enter, first_name, make_heron, open_squares, shelved }
 
 fn settings(tab: BrowserTab) -> List<Text> {
   tab.click("Panel")
@@ -17,6 +17,17 @@ fn set(tab: BrowserTab, label: Str, entry: Str) {
   tab.click("Panel")
   enter(tab, label, entry)
   tab.click("Close")
+}
+
+fn is_ticked(tab: BrowserTab) -> Bool {
+  tab.click("Panel")
+  found = tab.is_checked("Join small pieces")
+  tab.click("Close")
+  found
+}
+
+fn toggle(tab: BrowserTab) {
+  for label in ["Panel", "Join small pieces", "Close"] { tab.click(label) }
 }
 
 fn open_copy(tab: BrowserTab, text: Str) {
@@ -100,6 +111,33 @@ test "the settings are undone, kept, copied and shelved with their design" with 
   expect width(tab) == "450"
 }
 
+test "so is the box for joining" with test_tabs {
+  set_time_limit(2m)
+  tab = open_squares()
+  make_heron(tab)
+  toggle(tab)
+  tab.click("Undo")
+  expect not is_ticked(tab) and tab.value(first_name) == "Heron"
+  tab.click("Redo")
+  expect is_ticked(tab) and is_ticked(open_tab("/"))
+  tab.reload()
+  expect is_ticked(tab)
+
+  kept = copy_of_design(tab)
+  tab.click("Slide")
+  expect not is_ticked(tab)
+  choose(tab, 0)
+  expect is_ticked(tab)
+  tab.click("Slide")
+  open_copy(tab, kept)
+  expect is_ticked(tab)
+
+  // Each click is a step of its own.
+  for _ in 0..2 { toggle(tab) }
+  tab.click("Undo")
+  expect not is_ticked(tab)
+}
+
 test "a plain floor with a panel of its own is shelved" with test_tabs {
   tab = open_tab("/")
   tab.click("Slide")
@@ -124,6 +162,18 @@ test "an older design has the first values, and isn't shelved a second time" wit
   tab.reload()
   if each(true, false) { choose(tab, 0) } else { open_copy(tab, old_heron) }
   expect settings(tab) == first_values and copy_of_design(tab) == old_heron
+  tab.click("Slide")
+  expect shelved(tab) == ["Heron & Night"]
+}
+
+test "a design from before the box opens unticked, and isn't shelved a second time" with test_tabs {
+  set_time_limit(2m)
+  text = old_heron.replace("[]}}", `[]},"height":350,"tile_size":100}`)
+  tab = open_tab("/")
+  tab.store(:unsent, "shelf/old", text)
+  tab.reload()
+  choose(tab, 0)
+  expect not is_ticked(tab) and settings(tab)[1] == "350" and copy_of_design(tab) == text
   tab.click("Slide")
   expect shelved(tab) == ["Heron & Night"]
 }

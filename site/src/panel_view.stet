@@ -7,7 +7,7 @@ import widgets/dialog { Dialog }
 import ./cutting_sheet { sheet_title }
 import ./panel { Measure }
 import ./panel_files
-import ./panel_words { small_pieces, tally, too_large, too_many }
+import ./panel_words { joined_pieces, small_pieces, tally, too_large, too_many }
 import ./pieces { Cutting, cut_up }
 import ./sheet_view { SheetView }
 import ./stock { Nesting, Stock, nest }
@@ -40,7 +40,10 @@ pub view PanelDialog(on.close) {
           <p class="alert danger" role="alert">{too_large(studio.design, cutting, @stock)}</p>
         }
         <Tallies cutting={cutting} nesting={@nesting}/>
-        <p class="small-pieces" role="status">{small_pieces(cutting)}</p>
+        <p class="small-pieces" role="status">
+          if studio.design.panel.value.joins_small { "{joined_pieces(cutting)} " }
+          {small_pieces(cutting)}
+        </p>
       } else {
         <p class="alert danger" role="alert">{too_many()}</p>
       }
@@ -162,5 +165,13 @@ view Settings() {
       </select>
     </label>
   </div>
+  <label>
+    <input
+      type="checkbox"
+      checked={studio.design.panel.value.joins_small}
+      on.change={studio.set_joins_small(checked)}
+    />
+    "Join small pieces"
+  </label>
   if @mistaken is some(measure) { <p class="alert warning" role="alert">{measure.rule()}</p> }
 }

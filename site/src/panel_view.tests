@@ -28,9 +28,12 @@ fn tallies(tab: BrowserTab) -> List<Text> {
 }
 
 fn rings(tab: BrowserTab) -> Int { tab.count(css(".sheet [stroke='{ring_color}']")) }
+fn about_small(tab: BrowserTab) -> Text { tab.texts(css(".small-pieces")).join("") }
 fn refusal(tab: BrowserTab) -> List<Text> { tab.texts(css("dialog .alert.danger")) }
 fn buttons(tab: BrowserTab) -> List<Text> { tab.texts(css("dialog footer button")) }
 fn file_names(tab: BrowserTab) -> List<Text> { tab.downloads().map(file => copy file.name) }
+
+const none_small = "No piece is small (under 100 mm²)."
 
 test "a first visit has a panel of birds and fish" {
   tab = open_tab("/")
@@ -56,6 +59,36 @@ test "the counts follow the settings" {
   tab.click("Panel")
   resize(tab, 400, 200)
   expect tallies(tab) == ["Day 4 4 2 2", "Night 4 4 2 2"]
+}
+
+test "small pieces can be joined, and the page says how many were" {
+  set_time_limit(2m)
+  tab = open_squares()
+  make_heron(tab)
+  tab.click("Panel")
+  resize(tab, 400, 350)
+  tab.click("Join small pieces")
+  expect tallies(tab) == ["Heron 8 4 0 2", "Night 8 4 0 2"] and rings(tab) == 0
+  expect tab.count(css(".sheet .piece")) == 16
+  expect about_small(tab) == "4 pieces were joined to their neighbors. {none_small}"
+
+  enter(tab, "Shift down", "10")
+  expect about_small(tab) == "No pieces were joined. {none_small}"
+
+  enter(tab, "Shift down", "0")
+  tab.click("Join small pieces")
+  expect tallies(tab) == ["Heron 12 4 0 2", "Night 8 4 0 2"] and rings(tab) == 4
+  expect about_small(tab)
+    == "4 pieces are small (under 100 mm²), and are ringed on the plan. Tick “Join small pieces”, or try another size or shift."
+}
+
+test "a joined piece that's too large is refused, until it's apart again" {
+  tab = open_panel(381, 381, tile_size: 190)
+  tab.click("Join small pieces")
+  expect refusal(tab)[0].starts_with("Piece 1 (Day) is too large for A4 sheets")
+  expect refusal(tab)[0].contains("190.5 × 190.5 mm") and buttons(tab) == ["Close"]
+  tab.click("Join small pieces")
+  expect refusal(tab).is_empty()
 }
 
 test "a person can look through the plan and the sheets, and download one or all" {

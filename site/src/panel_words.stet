@@ -34,7 +34,15 @@ pub fn small_pieces(cutting: Cutting) -> Text {
   }
 }
 
-const advice = "Another size or shift may avoid that."
+const advice = "Tick “Join small pieces”, or try another size or shift."
+
+pub fn joined_pieces(cutting: Cutting) -> Text {
+  match cutting.joined {
+    0 => "No pieces were joined."
+    1 => "1 piece was joined to its neighbor."
+    count => "{count} pieces were joined to their neighbors."
+  }
+}
 
 pub fn too_many() -> Text {
   "This panel would have too many pieces: over {most_pieces.with_commas()}. "

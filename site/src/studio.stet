@@ -115,6 +115,12 @@ pub fn set_measure(measure: Measure, millimeters: Int) -> Bool {
   true
 }
 
+pub fn set_joins_small(joins_small: Bool) {
+  var after = @design
+  after.panel.value.joins_small = joins_small
+  change_to(after)
+}
+
 fn adjust(setting: Setting, change: fn(edit Design)) {
   if @last_setting != setting { @history.record(@design) }
   change(edit @design)
