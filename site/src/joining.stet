@@ -46,6 +46,16 @@ pub fn join_small(mosaic: Mosaic, areas: [F64]) -> Joining {
   joining
 }
 
+// The other pieces that have become parts of this one.
+pub fn Joining.guests_of(self, host: Size) -> List<Size> {
+  var guests = List<Size>()
+  for piece, it in @hosts {
+    if it == host and piece != host { guests.push(piece) }
+  }
+
+  guests
+}
+
 // A join that would shut a piece in waits, since that piece may yet join one of the two.
 fn Joining.grant(edit self, mosaic: Mosaic, take wishes: List<(Size, Size)>) {
   loop {

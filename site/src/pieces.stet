@@ -215,25 +215,44 @@ fn Grid.shapes(self, stencil: Stencil, slide: Point) -> List<Shape> {
 fn Grid.joined(self, apart: Cutting, mosaic: Mosaic) -> Cutting {
   joining = join_small(mosaic, apart.pieces.map(piece => apart.cutouts[piece.cutout].area))
   var cutouts = copy apart.cutouts, pieces = List<Piece>()
+
+  // Whole tiles that are joined in the same way share a cutout too. Each is kept with the way from
+  // its host's first point to its corner.
+  var made = Map<List<(Size, Point)>, (Size, Vector)>()
   for host, piece in apart.pieces {
     if joining.hosts[host] != host { continue }
-    if joining.hosts.count(it => it == host) == 1 {
+    guests = joining.guests_of(host)
+    if guests.is_empty() {
       pieces.push(piece)
       continue
     }
 
-    (own, body) = (apart.cutout(host), mosaic.shapes[host].outline)
-    outline = mosaic.outline(joining.rings[host])
-    corner = Bounds.around(outline).low
-    pieces.push(Piece { cutout: cutouts.size, at: @micrometers(corner - position(@border.low)) })
-    cutouts.push(Cutout {
-      ..@cutout(own.role, own.pose, outline, corner, false),
-      origin: own.origin + @millimeters(Bounds.around(body).low - corner),
-      body: body.map(at => @micrometers(at - corner)),
+    body = mosaic.shapes[host].outline
+    layout = ([Size(host)] + guests).map(part => {
+      (apart.pieces[part].cutout, @micrometers(mosaic.shapes[part].outline[0] - body[0]))
     })
+
+    if not made.has(layout) {
+      outline = mosaic.outline(joining.rings[host])
+      made[layout] = (cutouts.size, Bounds.around(outline).low - body[0])
+      cutouts.push(@enlarged(apart.cutout(host), body, outline))
+    }
+
+    (cutout, to_corner) = made.get(layout) else panic("it has been made")
+    pieces.push(Piece { cutout, at: @micrometers(body[0] + to_corner - position(@border.low)) })
   }
 
   Cutting { scale: apart.scale, cutouts, joined: apart.pieces.size - pieces.size, pieces }
+}
+
+// A cutout that lay at `body`, and now runs on to `outline`.
+fn Grid.enlarged(self, own: Cutout, body: [Vector], outline: [Vector]) -> Cutout {
+  corner = Bounds.around(outline).low
+  Cutout {
+    ..@cutout(own.role, own.pose, outline, corner, false),
+    origin: own.origin + @millimeters(Bounds.around(body).low - corner),
+    body: body.map(at => @micrometers(at - corner)),
+  }
 }
 
 fn pose_of(pair: Motion) -> Motion { Motion { ..pair, dx: 0, dy: 0 } }

@@ -1,7 +1,7 @@
 import random
 
 import ./examples
-import ./helpers { Dent, area_of, dented, heron, is_inside }
+import ./helpers { Dent, area_of, dented, heron, is_inside, with_path }
 import ./layout { placed, tile_at }
 import ./line
 
@@ -287,6 +287,17 @@ test "joined pieces cover just what their parts did, and the others are as they 
   (tiling, few) = (dented(floor, dents), Panel { ..panel, tile_size, width, height })
   apart = cut_up(tiling, Panel { ..few, joins_small: false }) else panic("there are few pieces")
   _ = check_joins(apart, joined(tiling, few))
+}
+
+test "whole tiles that are small are joined too, and those that are alike share a cutout" {
+  notch = [Point(2000, 0), Point(400, 50), Point(400, 1950), Point(2000, 2000)]
+  thin = with_path(squares, 1, notch)
+  panel = Panel { width: 160, height: 120, tile_size: 20 }
+  (apart, after) = (cut_up(thin, panel) else panic("there are few pieces"), joined(thin, panel))
+  _ = check_joins(apart, after)
+  expect counts(cut_joined(thin, panel)) == [(0, 0, 0), (24, 0, 0)]
+  expect after.sizes() == List.filled(24, Point(40_000, 20_000))
+  expect Set.of(after.pieces.map(piece => piece.cutout)).size == 2
 }
 
 // A plain way to measure it: try every side of one against every side of the other.
