@@ -21,8 +21,8 @@ await withSite(async start => {
     for (const [label, value] of Object.entries(settings)) {
       const before = await busySeconds()
       await page.run((label, value) => {
-        const field = document.querySelector(`[aria-label='${label}']`)
-        field.value = value
+        const field = document.querySelector(label === "Join" ? "dialog [type=checkbox]" : `[aria-label='${label}']`)
+        field[field.type === "checkbox" ? "checked" : "value"] = value
         field.dispatchEvent(new Event("change", { bubbles: true }))
       }, label, value)
       await page.settle()
@@ -31,13 +31,22 @@ await withSite(async start => {
     }
   }
 
+  async function tryJoining(mostSeconds) {
+    await enter({ "Join": true }, mostSeconds)
+    const [words] = await page.texts(".small-pieces")
+    await enter({ "Join": false }, mostSeconds)
+    return words
+  }
+
   async function tryExtremes(mostSeconds) {
     await page.click("Panel")
     await enter({ "Tile size": 20, "Width": 3000, "Height": 3000 }, mostSeconds.toRefuse)
     assert.match((await page.texts("dialog .alert"))[0], /too many pieces/)
     await enter({ "Height": 50, "Width": 700 }, mostSeconds.toShow)
     await enter({ "Height": 480, "Showing": 1, "Shift right": 1 }, mostSeconds.toShow)
+    await tryJoining(mostSeconds.toShow)
     await enter({ "Showing": 0, "Tile size": 120, "Width": 3000, "Height": 3000 }, mostSeconds.toShow)
+    await tryJoining(mostSeconds.toShow)
     assert.ok((await page.texts(".sheet .piece")).length > 600)
     await page.click("Close")
   }
@@ -83,4 +92,28 @@ await withSite(async start => {
   await page.load()
   assert.ok(await page.run(() => document.querySelector(".tiles .body").getAttribute("d").length) > 40_000)
   await tryExtremes({ toRefuse: 3, toShow: 3 })
+
+  // Small pieces lie along the top and the bottom of a full panel.
+  await page.click("Panel")
+  await enter({ "Height": 2881 }, 3)
+  assert.match(await tryJoining(3), /^[1-9]\d* pieces were joined/)
+
+  async function reshape(change) {
+    const [key, text] = await page.run(() => Object.entries(localStorage).find(it => it[0].endsWith("/design")))
+    const { tiling, first, second } = JSON.parse(text)
+    change(tiling.paths)
+    await page.run((key, text) => localStorage.setItem(key, text), key, JSON.stringify({ tiling, first, second }))
+    await page.load()
+    await page.click("Panel")
+  }
+
+  // One creature is so thin that even its whole tiles are small.
+  await reshape(paths => paths[1].slice(1, -1).forEach(point => point.x -= 1600))
+  await enter({ "Width": 720, "Height": 480, "Shift right": 10, "Tile size": 20 }, 3)
+  assert.match(await tryJoining(3), /^456 pieces were joined/)
+
+  // The panel lies across long teeth, so that nearly every piece is a sliver.
+  await reshape(paths => paths[1].forEach(point => point.x += point.y % 2 * 1200))
+  await enter({ "Width": 50, "Height": 140, "Shift right": -150, "Tile size": 300 }, 3)
+  assert.match(await tryJoining(3), /^467 pieces were joined/)
 })
