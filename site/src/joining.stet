@@ -9,7 +9,15 @@ data Neighbor { piece: Size, length: Int }
 
 const tie = 10_000
 
+spec fn is_tied_for_most(one: Neighbor, neighbors: [Neighbor]) -> Bool {
+  every other in neighbors { other.length - one.length <= 10_000 }
+}
+
 fn favorite(neighbors: [Neighbor]) -> Size {
+  // It's within 0.01 mm of the longest, and no neighbor with a lower number is.
+  claim any it in neighbors { it.piece == result and is_tied_for_most(it, neighbors) }
+  claim every it in neighbors { it.piece >= result or not is_tied_for_most(it, neighbors) }
+
   longest = neighbors.map(it => it.length).max() else panic("a small piece isn't the whole panel")
   tied = neighbors.filter(it => it.length >= longest - tie)
   tied.map(it => it.piece).min() else panic("the longest is among them")
@@ -22,8 +30,14 @@ pub type Joining {
   pub readonly rings: List<List<Size>>,
   areas: List<F64>,
 }
+  // No piece is lost, since each is a part of one that's still cut.
+  claim every host in @hosts { host < @hosts.size and @hosts[host] == host }
 
 pub fn join_small(mosaic: Mosaic, areas: [F64]) -> Joining {
+  // Only a small piece ever becomes a part of another.
+  claim result.hosts.size == areas.size
+  claim every i, area in areas { is_small_area(area) or result.hosts[i] == i }
+
   pieces: List<Size> = List.filled_by(areas.size, i => i)
   var joining = Joining { hosts: pieces, rings: mosaic.rings, areas }
 
@@ -32,11 +46,17 @@ pub fn join_small(mosaic: Mosaic, areas: [F64]) -> Joining {
   joining.grant(mosaic, small.map(piece => (piece, favorite(joining.neighbors(mosaic, piece)))))
 
   for piece in small {
+    invariant joining.hosts.size == areas.size
+    invariant every i, area in areas { is_small_area(area) or joining.hosts[i] == i }
+
     if joining.hosts[piece] != piece or not is_small_area(joining.areas[piece]) { continue }
 
     // If a join would shut something in, that's a neighbor too. So there's always another to try.
     var neighbors = joining.neighbors(mosaic, piece)
     loop {
+      invariant joining.hosts.size == areas.size
+      invariant every i, area in areas { is_small_area(area) or joining.hosts[i] == i }
+
       chosen = favorite(neighbors)
       if joining.join(mosaic, piece, chosen) { break }
       neighbors.retain(it => it.piece != chosen)
@@ -48,6 +68,8 @@ pub fn join_small(mosaic: Mosaic, areas: [F64]) -> Joining {
 
 // The other pieces that have become parts of this one.
 pub fn Joining.guests_of(self, host: Size) -> List<Size> {
+  claim result.is_empty() == every piece, it in @hosts { it != host or piece == host }
+
   var guests = List<Size>()
   for piece, it in @hosts {
     if it == host and piece != host { guests.push(piece) }
@@ -57,15 +79,27 @@ pub fn Joining.guests_of(self, host: Size) -> List<Size> {
 }
 
 // A join that would shut a piece in waits, since that piece may yet join one of the two.
-fn Joining.grant(edit self, mosaic: Mosaic, take wishes: List<(Size, Size)>) {
+fn Joining.grant(edit self, mosaic: Mosaic, wishes: [(Size, Size)]) {
+  claim only_moves(wishes, old @hosts, @hosts)
+
+  var is_granted = List.filled(wishes.size, false)
   loop {
-    var waiting = List<(Size, Size)>()
-    for (piece, neighbor) in wishes {
-      if not @join(mosaic, piece, neighbor) { waiting.push((piece, neighbor)) }
+    invariant only_moves(wishes, old @hosts, @hosts)
+
+    granted = is_granted.count(it => it)
+    for i, (piece, neighbor) in wishes {
+      invariant only_moves(wishes, old @hosts, @hosts)
+
+      if not is_granted[i] { is_granted[i] = @join(mosaic, piece, neighbor) }
     }
 
-    if waiting.size == wishes.size { return }
-    wishes = waiting
+    if is_granted.count(it => it) == granted { return }
+  }
+}
+
+spec fn only_moves(wishes: [(Size, Size)], before: [Size], after: [Size]) -> Bool {
+  after.size == before.size and every i, host in before {
+    after[i] == host or any wish in wishes { wish.0 == host }
   }
 }
 

@@ -2,7 +2,7 @@
 import ./clearing { Clearing, clearing_in }
 import ./floor { Floor, chord }
 import ./geometry { Point, Segment }
-import ./joining { join_small }
+import ./joining { Joining, join_small }
 import ./layout { pairs_over, ring, to_page, whole }
 import ./mosaic { Mosaic, Shape }
 import ./motion { Motion }
@@ -155,7 +155,11 @@ fn Grid.cutout(
 
 // None if there would be too many pieces, before any is joined.
 pub fn cut_up(tiling: Tiling, panel: Panel) -> Cutting? {
-  claim if result is some(cutting) { cutting.pieces.size <= 1000 }
+  claim if result is some(cutting) {
+    cutting.joined >= 0 and cutting.pieces.size + cutting.joined <= 1000
+  }
+
+  claim if not panel.joins_small and result is some(cutting) { cutting.joined == 0 }
 
   (floor, grid) = (tiling.floor, Grid(tiling.floor, panel))
   stencils = floor.plan().pairs.flat_map(pair => {
@@ -195,7 +199,9 @@ pub fn cut_up(tiling: Tiling, panel: Panel) -> Cutting? {
   if not panel.joins_small or apart.small_count() == 0 { return apart }
   shapes = tiles.flat_map(((index, slide)) => grid.shapes(stencils[index], slide))
   border = Bounds { low: position(grid.border.low), high: position(grid.border.high) }
-  grid.joined(apart, Mosaic(shapes, border, grid.step))
+  mosaic = Mosaic(shapes, border, grid.step)
+  areas = apart.pieces.map(piece => apart.cutouts[piece.cutout].area)
+  grid.joined(apart, mosaic, join_small(mosaic, areas))
 }
 
 // A tile's pieces again, but where they lie. Two tiles that share a segment then work out the very
@@ -212,8 +218,18 @@ fn Grid.shapes(self, stencil: Stencil, slide: Point) -> List<Shape> {
   parts(slid, @border).map(outline => Shape { outline, pins })
 }
 
-fn Grid.joined(self, apart: Cutting, mosaic: Mosaic) -> Cutting {
-  joining = join_small(mosaic, apart.pieces.map(piece => apart.cutouts[piece.cutout].area))
+spec fn is_alone(hosts: [Size], piece: Int) -> Bool {
+  every other, host in hosts { (host == piece) == (other == piece) }
+}
+
+fn Grid.joined(self, apart: Cutting, mosaic: Mosaic, joining: Joining) -> Cutting {
+  // A piece that neither joins another nor takes one in keeps its shape and its place.
+  claim every i, piece in apart.pieces {
+    if is_alone(joining.hosts, i) { result.pieces.has(piece) }
+  }
+
+  claim every i, cutout in apart.cutouts { identical(result.cutouts[i], cutout) }
+
   var cutouts = copy apart.cutouts, pieces = List<Piece>()
 
   // Whole tiles that are joined in the same way share a cutout too. Each is kept with the way from
