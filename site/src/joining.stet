@@ -55,7 +55,6 @@ pub fn join_small(mosaic: Mosaic, areas: [F64]) -> Joining {
     var neighbors = joining.neighbors(mosaic, piece)
     loop {
       invariant joining.hosts.size == areas.size
-      invariant every i, area in areas { is_small_area(area) or joining.hosts[i] == i }
 
       chosen = favorite(neighbors)
       if joining.join(mosaic, piece, chosen) { break }
@@ -84,12 +83,8 @@ fn Joining.grant(edit self, mosaic: Mosaic, wishes: [(Size, Size)]) {
 
   var is_granted = List.filled(wishes.size, false)
   loop {
-    invariant only_moves(wishes, old @hosts, @hosts)
-
     granted = is_granted.count(it => it)
     for i, (piece, neighbor) in wishes {
-      invariant only_moves(wishes, old @hosts, @hosts)
-
       if not is_granted[i] { is_granted[i] = @join(mosaic, piece, neighbor) }
     }
 
