@@ -68,8 +68,8 @@ and all else after. Two more rules must always hold:
 The ticket for joining left three cases open, and these answers are for the owner to confirm.
 
 - If the neighbor is small too, both go wherever the neighbor goes.
-- If small pieces choose each other, the largest takes in the rest. If that's still small, it joins
-  a neighbor in its turn, so no small piece is ever left.
+- If small pieces choose each other, the largest takes in the rest, or of equals the lowest number.
+  If that's still small, it joins a neighbor in its turn, so no small piece is ever left.
 - A join is passed over if it would close a ring round another piece, even at a point, since one
   outline couldn't then be cut without overlapping that piece or touching itself. What's still small
   joins its next best neighbor.
@@ -115,8 +115,15 @@ a proof is about a call, it says nothing of one that panics, as on a number that
 
 - A setting takes a whole number just when it's in the range that the page gives, and changes no
   other (`panel.stet`). Reading that number from its field is only tested.
-- No panel of over 1,000 pieces is offered (`pieces.stet`). That one of 1,000 is, is only tested. A
-  panel is refused for a piece's size just when its bounding box fits neither way (`stock.stet`).
+- No panel of over 1,000 pieces, counting those that were joined, is offered (`pieces.stet`). That
+  one of 1,000 is, is only tested. A panel is refused for a piece's size just when its bounding box
+  fits neither way (`stock.stet`).
+- Nothing is joined while the box is unticked. Only a small piece ever becomes part of another, and
+  one that neither joins nor takes one in keeps its shape and its place (`pieces.stet`,
+  `joining.stet`).
+- Given the lengths that a piece shares with its neighbors, it chooses the lowest number of those
+  within 0.01 mm of the greatest (`joining.stet`). Measuring areas and lengths, carrying out that
+  choice and making the joined outline are only tested.
 - Going onto a sheet never flips a piece or changes its size (`stock.stet`).
 
 **Checked for every panel.** Each piece has one place, on one of its own creature's sheets. What's
@@ -152,10 +159,15 @@ and that edges which pass it, and reach no more than about 30 tiles, make a tili
 - A panel's pieces fill it: their areas add up, and random points are each in one piece, which is a
   part of the tile that's there. Trimming is compared with a plain method, on random outlines that
   often touch the border (`trim.tests`, `pieces.tests`).
+- Joining leaves no small piece and no hole, and matches the ticket's rule wherever that has an
+  answer, on random pieces made of squares (`joining.tests`). On random tilings, the joined pieces
+  cover what their parts did, in order, and each small one is with the neighbor that a plain method
+  finds (`pieces.tests`). On one panel each, details stay off the added parts, and with no small
+  piece the box changes no file.
 - Read back from the files, every piece on the plan is on one sheet, once, with its number, and
   matches after a slide and a turn (`cutting_sheet.tests`). That its details match is tried on one
   floor. The sheets are no more than plain rows would take, in the plan's order or tallest first.
-- The largest panels don't freeze Chromium, on two designs, and all the files arrive (`test/`).
+- The largest panels don't freeze Chromium, joined or not, on a few designs, and all the files arrive (`test/`).
 - A preview paints the same shapes and words as its file, in the same order and colors. That's tried
   on two designs, and one panel, by comparing their SVG. No test compares pixels, or sees what a
   style sheet does.
@@ -186,13 +198,15 @@ and that edges which pass it, and reach no more than about 30 tiles, make a tili
 - The shelf shares about 5 MB with the open design, which is some 500 like the bird and the fish.
   That many take 2 seconds to load. It's below the buttons for saving, so it can't bury them.
 - Undo and Redo shelve nothing.
-- Toasts keep off the caption, and off the buttons of any dialog that's open.
+- Toasts keep off the caption. While a dialog is open they go to the top left, off its buttons.
 - Dismissing the notice of an unreadable design deletes its text.
 - Until a pen comes down, a hand is taken for fingers, so it can still draw or move the page.
 - An outline can't reach more than about 30 tiles from where it began. A stroke, a pull or a file
   that would take it farther is refused.
 - A panel's outlines are written to 0.001 mm. A piece has no least size, so a tip that barely crosses
-  the border is a piece, however hard it is to cut.
+  the border is a piece, however hard it is to cut, unless small pieces are joined.
+- The number joined is how many fewer pieces there are. So two small ones that only join each other
+  count as one. A joined piece's details still stop at its old outline.
 - Pieces are packed by their bounding boxes, and only given quarter turns. So one that would fit
   only on a slant is refused. The size of the sheets isn't part of the design.
 - Mirrored pieces include trimmed ones. Sheets are counted for each creature, as in "Bird, sheet 2
@@ -200,7 +214,8 @@ and that edges which pass it, and reach no more than about 30 tiles, make a tili
 - Pieces are numbered by their tiles, row by row. A number that won't fit inside its piece goes in
   the plan's margin, with a line to it. On a sheet it goes underneath, and is smaller if more room
   for it would take another sheet.
-- Each number that's typed into a panel's setting is a step to undo, once the dialog is closed.
+- Each number that's typed into a panel's setting is a step to undo, once the dialog is closed, and
+  so is each click on its box.
 - "Download all" saves about eight files a second, and can be stopped. A browser may first ask
   whether to allow several. A panel takes under a second to show, even with 4,000 points an outline.
 
@@ -217,7 +232,7 @@ built site in Chromium, which they find on PATH.
 | From a stroke to a change | line, seam, splice, pull, tools, gesture, report |
 | A design | design, detail, curve, examples |
 | Paper | sheet, poster, templates, sheet_file |
-| A panel's pieces | panel, trim, pieces, clearing |
+| A panel's pieces | panel, trim, pieces, clearing, mosaic, joining |
 | Its plan and sheets | packing, stock, plan, cutting_sheet, panel_files, panel_words |
 | The shelf's order, and a resting hand | order, contacts |
 | State | studio, shelf, camera, hand, palm, keys |
