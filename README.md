@@ -77,64 +77,72 @@ The ticket for joining left three cases open, and these answers are for the owne
 ## The rules
 
 Every edge has the first creature on one side and the second on the other. Each edge is drawn once,
-on a grid of whole numbers, and both outlines are made from it. The proofs are about that grid. Going
-between the grid and the page takes floating point, and is only tested.
+on a grid of whole numbers, and both outlines are made from it. The proofs are about that grid.
 
-**Proved,** for each of the six floors and every design, including one that's read from a file. Where
-a proof is about a call, it says nothing of one that panics, as on a number that's too large.
+Two gaps apply to all of the proofs. What the page shows, or writes to a file, is only tested. And a
+step that stops with an error, as on a number that's too large, isn't covered.
 
-- The tiles cover the endless pattern with no gap or overlap. Every point whose coordinates are
-  fractions is in exactly one tile, so no sliver is too thin to count (`cover/cover.stet`).
+**Proved about the pattern,** for each of the six floors and every design, including one that's read
+from a file.
+
+- The tiles cover the endless pattern with no gap or overlap, however thin (`cover/cover.stet`).
 - Every edge borders exactly two tiles, one of each kind. A third can meet them only at single
   points (`cover/borders.stet`).
 - Each edge of the first creature is exactly one side of the second, and both outlines are closed.
-  Edges are carried and tiles are laid only by slides, turns and flips, which keep every length
-  (`floor.stet`, `tiling.stet`, `theorems.stet`).
+  Edges and tiles are only slid, turned and flipped, and never stretched (`floor.stet`,
+  `tiling.stet`, `theorems.stet`).
 - Whatever area one creature gains, the other loses. Each share is that creature's part of the area
   to the nearest 0.1%, and the two add up to 100%. The gain that's reported is both the rise in one
   share and the fall in the other (`theorems.stet`, `tiling.stet`, `report.stet`).
-- Redrawing some edges gives them their new paths, and leaves the others as they were, on both
-  creatures. A pull changes no edge but the one that it holds (`tiling.stet`, `seam.stet`,
-  `pull.stet`). Getting those edges and paths from a stroke or a pull is only tested.
-- Any outlines that the page takes pass its checks for a saved design, and come back the same
-  (`tiling.stet`). A file is never turned away for its size (`design_file.stet`). Writing a whole
-  design as JSON and reading it back is only tested.
+- An edge that's redrawn takes its new path, and the others stay as they were, on both creatures. A
+  pull changes only the edge that it holds (`tiling.stet`, `seam.stet`, `pull.stet`). Working out the
+  edges and paths from what you drew is only tested.
+- Any outlines that you can draw are accepted again when they're read back, unchanged
+  (`tiling.stet`). The page sets no limit on a file's size (`design_file.stet`). That a whole design
+  comes back from its file, with its details, names and colors, is only tested.
 
-**Proved about keeping work.**
+**Proved about keeping work.** These are parts of the rule that no design is lost. The whole rule is
+only tested.
 
-- The check that's made before a design is replaced passes only if it's untouched, or the browser
-  has its whole text, or the person has said yes (`studio.stet`). Which designs are untouched,
-  where the text is put, and that every way of opening one makes the check are only tested.
-- Shelving a design removes nothing from the storage (`shelf.stet`). Moving one to the front keeps
-  the others in order, and no saved order, however damaged, drops or repeats one (`order.stet`).
-- A touch counts as a resting hand if it's down when a pen lands, or lands while one is down. Nothing
-  that lifts changes that, and a new touch with no pen down counts as a finger (`contacts.stet`).
-  Keeping a resting hand's events from the page is only tested.
+- Before your design is replaced, a check passes only if the browser has all of it, or you've agreed
+  to lose it (`studio.stet`). That the browser's copy is on the shelf, that an untouched design is
+  told from yours, and that every way of opening one makes the check are only tested.
+- Shelving a design deletes nothing (`shelf.stet`). That it never writes over another design is only
+  tested.
+- Moving a design to the front of the shelf keeps the others in order. Damage to the saved order
+  can't drop or repeat one (`order.stet`).
+- A touch counts as a resting hand if it's down when a pen lands, or lands while one is down. It
+  still does after the pen lifts, and a new touch with no pen down is a finger (`contacts.stet`).
+  That the page then ignores a resting hand is only tested.
 
-**Proved about panels.**
+**Proved about panels.** That the pieces fill the panel is only tested. So is cutting the tiles into
+pieces, measuring them, telling which are small, making a joined outline and counting the joins. The
+proofs take those results as given.
 
-- A setting takes a whole number just when it's in the range that the page gives, and changes no
-  other (`panel.stet`). Reading that number from its field is only tested.
-- No panel of over 1,000 pieces, counting those that were joined, is offered (`pieces.stet`). That
-  one of 1,000 is, is only tested. A panel is refused for a piece's size just when its bounding box
-  fits neither way (`stock.stet`).
+- A setting takes every whole number in its range, and no other number. Changing it leaves the other
+  settings alone (`panel.stet`). Reading what you typed is only tested.
+- No panel of over 1,000 pieces is offered, counting those that were joined (`pieces.stet`). That a
+  panel within the limit is offered is only tested.
+- A panel is refused for a piece's size exactly when that piece's bounding box fits the sheet neither
+  way (`stock.stet`).
 - Nothing is joined while the box is unticked. Only a small piece ever becomes part of another, and
   one that neither joins nor takes one in keeps its shape and its place (`pieces.stet`,
   `joining.stet`).
-- Given the lengths that a piece shares with its neighbors, it chooses the lowest number of those
-  within 0.01 mm of the greatest (`joining.stet`). Measuring areas and lengths, carrying out that
-  choice and making the joined outline are only tested.
-- Going onto a sheet never flips a piece or changes its size (`stock.stet`).
+- A small piece chooses the neighbor that shares the most outline with it, and a tie within 0.01 mm
+  goes to the lowest number (`joining.stet`). That it's then joined to that neighbor, and that no
+  small piece is left, are only tested.
+- A piece is only slid and turned onto its sheet, and never flipped or resized (`stock.stet`). That
+  it had the right size, and was the right way up, to begin with is only tested.
 
-**Checked for every panel.** Each piece has one place, on one of its own creature's sheets. What's
-proved is that no layout can skip that check, and that in one which passes, no point of a piece's
-bounding box is within 3 mm of another's or 10 mm of the edge (`packing.stet`, `stock.stet`). That an
-outline is inside its box, and is written to the file there, is only tested.
+**Checked for every panel.** Each piece has one place, on one of its own creature's sheets. Its
+bounding box is at least 3 mm from the others and 10 mm from the edges. It's proved that no layout
+can skip this check, or pass it while breaking those rules (`packing.stet`, `stock.stet`). That an
+outline is inside its box is only tested.
 
-**Checked at every change.** No outline crosses or touches itself, or is inside out. What's proved is
-that no design can skip that check, that it misses no shared point and finds none that isn't there,
-and that edges which pass it, and reach no more than about 30 tiles, make a tiling just as they are
-(`tiling.stet`, `outline.stet`, `geometry.stet`).
+**Checked at every change.** No outline crosses or touches itself, or is inside out. It's proved that
+no design can skip this check, and that it finds every crossing and invents none. Edges that pass are
+taken just as they are, if they reach no more than about 30 tiles (`tiling.stet`, `outline.stet`,
+`geometry.stet`).
 
 **Only tested,** on every floor unless it says otherwise.
 
