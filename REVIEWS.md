@@ -64,3 +64,92 @@ All of it was on the built site, in Chromium.
   and a 3000 × 3000 panel with 280 details on one creature, which took 1.5 seconds.
 
 I didn't try a pen, any other browser, or outlines of many thousands of points.
+
+## 2027-01-09, at 98ea4fb
+
+A second look, where the review above didn't go. Four more bugs, of which one can lose work. I found
+no wrong cut or panic. The code hasn't changed since that review, so its two bugs still stand.
+
+"The beak" is the one in TICKET.md. Pixels are in a window of 1328 × 1000, where it runs from
+(868, 500) through (888, 430) to (948, 500).
+
+### Bugs
+
+**1. Making room, as the page advises, doesn't save the open design.**
+
+- Input: rename Bird, and click Half turn, which shelves it. Fill the browser's storage, draw the
+  beak, and click Slide. The page says "To save it, leave it open, and then keep a copy or remove
+  some of your designs." Click Leave it open, remove the shelved design, wait 15 seconds and reload.
+- Right: the beak is still there. There was room for it, and the person did what the page said would
+  save it.
+- Seen: plain Half turn opens, and the shelf is empty, so both designs are gone. The earlier notice,
+  "Your changes couldn't be saved on this device", did stay up, but nothing said that another step
+  was needed.
+
+**2. A patch that's drawn round a beak goes to the other creature.**
+
+- Input: on Half turn, draw the beak. With Patch, start on the outline at its foot, and go round it
+  about 3 pixels outside: (868, 500), (865, 499), (887, 425), (952, 499), (948, 500), and back.
+- Right: Day's beak is filled. 85% of the patch is on Day, and README.md says that a patch begun on
+  an outline "goes to whichever creature there has the most of it". The tool's hint is "Draw round a
+  wing, a belly or a spot to fill it with color."
+- Seen: the beak stays plain, and every Night gets a thin rim of color. It's the same at 1 pixel
+  outside, with 94% on Day. Of 40 tracings of the beak with a wobble of 3 pixels, 11 went to Night.
+
+**3. A hand that rests on Panel's picture spoils it, even after the hand has lifted.**
+
+- Input: open Panel, rest a touch on the plan, and tap Next with a pen. Lift the touch. Then swipe
+  left across the sheet with one finger.
+- Right: the next sheet shows, as it does if no hand has rested there. README.md says that a hand
+  that was already resting does nothing, "anywhere on the page".
+- Seen: the sheet zooms to 2.4 times its size, and doesn't turn. So it does on each later swipe, by
+  finger, pen or mouse, even after Show all, until Panel is closed. A pen that swipes while the hand
+  still rests zooms too. If the pen lands before the hand, all is well.
+
+**4. The ground that changes hands flashes black.**
+
+- Input: on Half turn, draw the beak, and watch the next second.
+- Right: the beaks glow gold. guides.stet says that it "lights up" that ground, and style.css gives it
+  the color `--glow`.
+- Seen: every beak on the stage turns nearly black, and then fades to Day's color. That's in
+  Chromium 156. The design and its files aren't affected.
+
+### For the owner to decide
+
+None of these is counted as a bug. I saw each one.
+
+- **Once the notice of a failed save is dismissed, more saves fail in silence.** Fill the storage,
+  add an eye, click Dismiss and draw the beak. Nothing warns, then or on leaving, and a reload loses
+  both. The notice did come back once a save had worked and another had failed.
+- **A sheet that's printed from Chromium comes out at 91%.** That's an A4 sheet on A4, printed to PDF
+  with the default margins. With none it's 100%. The ruler would show it, but neither Panel nor its
+  sheets say to turn the margins off, and a 400 mm panel would come out at 364.
+- **A palm that lands between two strokes of a pen draws.** With Line, it leaves a mark on every
+  creature of one kind. README.md does say that a hand is taken for fingers until a pen comes down.
+- **Holding an arrow key in a large panel's Width ties up the page.** On Bird & Fish at 2900 × 3000,
+  tile size 120, three seconds of ↑ at 30 repeats a second took 20 seconds to work off. The repeats
+  were simulated, and a real keyboard's may be thinned.
+- **A template's letter can be as near to another edge as to its own.** On 10 of 46 much-pulled
+  designs, a letter was up to 0.3 mm nearer to another edge. None was outside its piece.
+- **With storage blocked, the page says that it has "no room",** and advises removing designs, though
+  there are none.
+
+### What I tried
+
+All of it was on the built site, in Chromium.
+
+- Its imitation of a pen, with a resting hand in the dialogs, the barrel button, and a menu opened by
+  the pen. A dialog that opens under a finger or in mid-stroke, and a stroke let go off the stage.
+- 46 random designs from all nine starts, in light and dark mode. I compared the previews of the
+  poster, the templates, the plan and a sheet with their files, pixel by pixel. The first two
+  matched, and the others did on all but 0.4% of their pixels at most.
+- Outlines of 4,000 and 20,000 points, which are about as slow as README.md says. With 20,000, a beak
+  of some 20 pointer moves took 16 seconds.
+- A tab that's frozen, or brought back by the Back button. Another tab that changes the design during
+  a stroke or Download all, and two that type at once. A crash just after removing a design.
+- 14 sizes of window, most of them phones on their sides. The middle of every control could be
+  reached, and the page never scrolled sideways.
+- Undo from a name, a color, a dialog and a Russian keyboard. Names in Hebrew, and typed through a
+  Japanese input method.
+
+I didn't try a real pen or printer, a screen reader or any other browser.
