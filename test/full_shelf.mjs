@@ -7,12 +7,6 @@ import { withSite } from "./support/chromium.mjs"
 await withSite(async start => {
   let page = await start()
   const shelved = () => page.texts(".shelf .open")
-  const name = () => page.run(() => document.querySelector("[aria-label='Name of the first creature']").value)
-
-  async function rename(text) {
-    await page.run(() => document.querySelector("[aria-label='Name of the first creature']").select())
-    await page.send("Input.insertText", { text })
-  }
 
   async function open(title) {
     await page.run(it => [...document.querySelectorAll(".shelf .open")].find(b => b.textContent === it).click(), title)
@@ -20,7 +14,7 @@ await withSite(async start => {
   }
 
   for (const each of ["Heron", "Crane"]) {
-    await rename(each)
+    await page.rename(each)
     await page.click("Bird & Fish")
   }
 
@@ -40,36 +34,29 @@ await withSite(async start => {
     localStorage.removeItem(`${key}-${--count}`)
     return count
   })
-  const fill = () => page.run(() => {
-    for (let size = 1 << 16; size >= 1; size >>= 1) {
-      try {
-        localStorage.setItem("filler", (localStorage.filler ?? "") + "x".repeat(size))
-      } catch {}
-    }
-  })
 
   await page.load()
   await page.click("Slide")
-  await rename("Stork")
+  await page.rename("Stork")
   await page.click("Bird & Fish")
   assert.equal((await shelved()).length, copies + 3)
 
   // Moving a design to the front takes no room.
   await open("Heron & Fish")
-  await fill()
+  await page.fillStorage()
   await open("Crane & Fish")
   assert.deepEqual((await shelved()).slice(0, 2), ["Heron & Fish", "Stork & Night"])
 
-  await rename("Egret")
+  await page.rename("Egret")
   await page.click("Slide")
   assert.match((await page.texts("dialog"))[0], /no room to keep Egret & Fish/)
   await page.click("Leave it open")
-  assert.equal(await name(), "Egret")
+  assert.equal(await page.firstName(), "Egret")
   await page.click("Slide")
   await page.click("Go on without it")
-  assert.equal(await name(), "Day")
+  assert.equal(await page.firstName(), "Day")
 
-  await rename("Wren")
+  await page.rename("Wren")
   await page.click("Flip")
   const before = await shelved()
   assert.equal(before[0], "Wren & Night")

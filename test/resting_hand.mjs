@@ -29,17 +29,11 @@ await withSite(async start => {
   const viewBox = () => page.run(() => document.querySelector("#stage").getAttribute("viewBox"))
   const unmoved = "-5000.0 -5000.0 10000.0 10000.0"
 
-  async function test(title, tool, steps) {
-    await page.reset()
+  const test = (title, tool, steps) => page.test(title, async () => {
     await page.click("Half turn")
     await page.click(tool)
-    try {
-      await steps()
-    } catch (error) {
-      console.error(`failed: "${title}"\n${error.message}`)
-      process.exitCode = 1
-    }
-  }
+    await steps()
+  })
 
   await test("a hand that lands and slides in the middle of a stroke does nothing", "Edge", async () => {
     await penDown(beak[0])

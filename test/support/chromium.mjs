@@ -138,6 +138,46 @@ class Browser {
     await this.settle()
   }
 
+  // Drags the mouse through some pixels, each given as [x, y].
+  async draw(...pixels) {
+    const mouse = (type, [x, y]) => this.send("Input.dispatchMouseEvent", { type, x, y, button: "left", clickCount: 1 })
+    await mouse("mousePressed", pixels[0])
+    for (const pixel of pixels.slice(1)) await mouse("mouseMoved", pixel)
+    await mouse("mouseReleased", pixels.at(-1))
+    await this.settle()
+  }
+
+  firstName() {
+    return this.run(() => document.querySelector("[aria-label='Name of the first creature']").value)
+  }
+
+  async rename(text) {
+    await this.run(() => document.querySelector("[aria-label='Name of the first creature']").select())
+    await this.send("Input.insertText", { text })
+  }
+
+  // Takes all of the room that's left in the storage.
+  fillStorage() {
+    return this.run(() => {
+      for (let size = 1 << 23; size >= 1; size >>= 1) {
+        try {
+          localStorage.setItem("filler", (localStorage.filler ?? "") + "x".repeat(size))
+        } catch {}
+      }
+    })
+  }
+
+  // Runs one of a script's tests, as on a first visit. If it fails, the others still run.
+  async test(title, steps) {
+    await this.reset()
+    try {
+      await steps()
+    } catch (error) {
+      console.error(`failed: "${title}"\n${error.message}`)
+      process.exitCode = 1
+    }
+  }
+
   // Kills every process of this browser at once, as a crash would.
   async kill() {
     if (this.#process.exitCode === null && this.#process.signalCode === null) {
