@@ -103,19 +103,19 @@ test "the shelf is a plain list of what was replaced, and is the same in both ta
 
 // A tab that's frozen doesn't hear what another has saved.
 type Mishap = nothing | storage_fills | room_is_made | storage_is_cleared | unheard_save
-type Deed = rename | open
+type Deed = rename | open | remove
 
 fn open_title(tab: BrowserTab) -> Text {
   "{tab.value(first_name)} & {tab.value("Name of the second creature")}"
 }
 
+fn title_after_reload(tab: BrowserTab) -> Text {
+  (json.try_decode<Design>(tab.stored(:unsent, "design") else "") else examples.all[0]).title()
+}
+
 // The person's own designs that can still be reached: in a tab, on the shelf or by a new visit.
 fn reachable(tabs: [BrowserTab]) -> List<Text> {
-  var titles = tabs.map(tab => open_title(tab)) + shelved(tabs[0])
-  if json.try_decode<Design>(tabs[0].stored(:unsent, "design") else "") is some(kept) {
-    titles.push(kept.title())
-  }
-
+  titles = tabs.map(tab => open_title(tab)) + shelved(tabs[0]) + [title_after_reload(tabs[0])]
   titles.filter(title => title.starts_with("Own"))
 }
 
@@ -127,7 +127,7 @@ test "whatever befalls the storage, no design is lost unless the person agrees" 
 
   // Those that were drawn over or given up may go, unless they're on the shelf.
   var let_go = List<Text>()
-  for i in 0..40 {
+  for i in 0..60 {
     tab = pick(edit rng, tabs)
     match pick(edit rng, Mishap.all) {
       :nothing => {}
@@ -139,7 +139,8 @@ test "whatever befalls the storage, no design is lost unless the person agrees" 
     }
 
     wait(1s)
-    (before, on_shelf, leaving) = (reachable(tabs), shelved(tab), open_title(tab))
+    (before, leaving) = (reachable(tabs), open_title(tab))
+    var on_shelf = shelved(tab)
     match pick(edit rng, Deed.all) {
       :rename => {
         tab.type(first_name, "Own {i}")
@@ -153,6 +154,22 @@ test "whatever befalls the storage, no design is lost unless the person agrees" 
           tab.click(if agrees { "Go on without it" } else { "Leave it open" })
           if agrees { let_go.push(leaving) }
         }
+      }
+      :remove => if not on_shelf.is_empty() {
+        (place, leaves_room) = (rng.below(on_shelf.size), rng.below(3) > 0)
+        ask_to_remove(tab, place)
+        if leaves_room {
+          for either in tabs { either.set_storage_full(false) }
+        }
+
+        tab.click(role(:button, "Remove"))
+
+        // Giving up the shelf's copy isn't giving up the design that's open here.
+        removed = on_shelf.remove(place)
+        if removed != leaving { let_go.push(removed) }
+        wait(1s)
+        expect open_title(tab) == leaving
+        if leaves_room { expect title_after_reload(tab) == leaving }
       }
     }
 

@@ -1,0 +1,87 @@
+// What becomes of the open design while the browser has no room for it, and once it has.
+import json
+import test_tabs { BrowserTab, css, open_tab, role, wait }
+
+import ./design { Design }
+import ./driver { beak, choose, copy_of_design, draw, first_name, open_squares, shares, shelved }
+
+with test_tabs
+
+// Plain squares are open, and the shelf has "Heron & Night" and a text that can't be read.
+fn open_with_shelf() -> BrowserTab {
+  tab = open_squares()
+  tab.type(first_name, "Heron")
+  tab.click("Half turn")
+  tab.store(:unsent, "shelf/damaged", "null")
+  wait(1s)
+  tab
+}
+
+type Removal = design | unreadable_text
+
+// A test's storage is either full or not, so this frees it just before the last click.
+fn make_room(tab: BrowserTab, removal: Removal, tabs: [BrowserTab]) {
+  if removal == :design { tab.click("Remove Heron & Night") }
+  for either in tabs { either.set_storage_full(false) }
+  tab.click(match removal {
+    :design => role(:button, "Remove")
+    :unreadable_text => css(".unread button", text: "Dismiss")
+  })
+
+  wait(1s)
+}
+
+test "any removal that leaves room, in any tab, saves the open design and adds nothing to Undo" {
+  set_time_limit(2m)
+  tabs = [open_with_shelf(), open_tab("/")]
+  tab = tabs[0]
+  tab.set_storage_full(true)
+  draw(tab, beak)
+  make_room(tabs[each(0, 1)], each(Removal.all), tabs)
+  expect tab.stored(:unsent, "design") == copy_of_design(tab)
+  for either in tabs { expect shares(either) == ["53.5%", "46.5%"] }
+
+  tab.click("Undo")
+  expect shares(tab) == ["50.0%", "50.0%"] and tab.value(first_name) == "Day"
+}
+
+test "when room is made, the design that's open in that tab stays, and the other tab's isn't lost" {
+  set_time_limit(2m)
+  tabs = [open_with_shelf(), open_tab("/")]
+  (names, here) = (["Wren", "Crane"], each(0, 1))
+  tabs[0].set_storage_full(true)
+  tabs[0].type(first_name, names[0])
+  tabs[1].set_storage_full(each(false, true))
+  tabs[1].type(first_name, names[1])
+
+  make_room(tabs[here], :design, tabs)
+  tabs[here].reload()
+  expect tabs[here].value(first_name) == names[here]
+  (other, name) = (tabs[1 - here], names[1 - here])
+  expect other.value(first_name) == name or shelved(other) == ["{name} & Night"]
+}
+
+test "removing the shelf's copy of the open design doesn't let another tab save over it" {
+  tabs = [open_with_shelf(), open_tab("/")]
+  tabs[0].set_storage_full(true)
+  tabs[0].type(first_name, "Wren")
+  choose(tabs[1], 0)
+  tabs[0].type(first_name, "Crane")
+  make_room(tabs[1], :design, tabs)
+  expect tabs[1].value(first_name) == "Heron"
+
+  tabs[0].type(first_name, "Stork")
+  expect shelved(tabs[1]) == ["Heron & Night"]
+}
+
+test "a design that has just been saved isn't lost if another tab saves in the same moment" {
+  tab = open_with_shelf()
+  tab.set_storage_full(true)
+  tab.type(first_name, "Wren")
+  tab.click("Remove Heron & Night")
+  tab.set_storage_full(false)
+  tab.click(role(:button, "Remove"))
+  tab.store(:unsent, "design", json.encode(Design.plain(:slide)).replace("Day", "Crane"))
+  wait(1s)
+  expect tab.value(first_name) == "Wren" or shelved(tab) == ["Wren & Night"]
+}
