@@ -8,10 +8,15 @@ import ./keys
 import ./pair { Pair }
 import ./palm
 import ./saving { SaveButtons }
+import ./shelf
 import ./shelf_view { Shelf }
 import ./stage { Stage, Status }
+import ./studio
 import ./toolbar { Toolbar }
 import ./unread { UnreadNotices }
+
+// Nothing makes room on the shelf without offering it to the open design.
+claim never uses shelf.remove except [studio.discard]
 
 view Page() {
   <div class="app" on.mount={palm.listen()} on.keydown={keys.press(event)}>

@@ -64,9 +64,12 @@ test "when room is made, the design that's open in that tab stays, and the other
 test "removing the shelf's copy of the open design doesn't let another tab save over it" {
   tabs = [open_with_shelf(), open_tab("/")]
   tabs[0].set_storage_full(true)
-  tabs[0].type(first_name, "Wren")
+
+  // The first tab takes Heron in, unless it has a change of its own by then.
+  if each(false, true) { tabs[0].type(first_name, "Wren") }
   choose(tabs[1], 0)
-  tabs[0].type(first_name, "Crane")
+  tabs[0].click("Flip")
+  if tabs[0].is_visible("Go on without it") { tabs[0].click("Go on without it") }
   make_room(tabs[1], :design, tabs)
   expect tabs[1].value(first_name) == "Heron"
 

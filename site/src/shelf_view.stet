@@ -43,5 +43,5 @@ action ask_to_remove(title: Text, text: Text) {
     decline: "Keep it",
     is_destructive: true,
   )
-  if agrees { shelf.remove(text) }
+  if agrees { studio.discard(text) }
 }

@@ -24,7 +24,7 @@ pub live is_earlier_unreadable = @saved_earlier.is_unreadable
 pub var design = @saved.found else @saved_earlier.value
 var history = History<Design>.new(max_steps: 200)
 
-// The kept text, as this tab last saved it or took it in.
+// The kept text that this tab may save over, since it saved it, took it in or discarded it.
 var seen_text: Text? = if @saved.is_unreadable { none } else { kept_text() }
 
 // Whether the browser lacks the open design, since a save failed, or it was cleared or damaged.
@@ -60,6 +60,9 @@ pub action start_from(take design: Design) {
     // Another tab may have changed the design meanwhile, and the answer wasn't about that one.
     if @design == leaving { change_to(copy design) }
   }
+
+  // Until a save works, other tabs have the old design open, and may take its copy off the shelf.
+  if @is_last_copy and shelf.entries.any(entry => entry.text == @seen_text) { @seen_text = none }
 }
 
 fn is_own(design: Design) -> Bool {
@@ -152,9 +155,41 @@ fn save() {
   }
 
   @saved.set(@design)
-  @seen_text = kept_text()
   @is_last_copy = @saved.has_failed
+  if not @saved.has_failed { @seen_text = kept_text() }
 }
+
+// Takes a text off the shelf, as the person has asked, and gives its room to the open design.
+pub fn discard(text: Str) {
+  shelf.remove(text)
+
+  // If another tab saved that very design, saving over it mustn't put it back on the shelf.
+  if kept_text() == text { @seen_text = text }
+  save_again()
+}
+
+action save_again() {
+  overlap if running
+
+  if not @is_last_copy and not has_unseen_text() { return }
+  save()
+
+  // Another tab may be saving in the same room, and not have heard. While this runs, `adopt`
+  // doesn't count on the save.
+  await sleep(1s)
+}
+
+live shelf_changes = storage.watch("shelf/", on.outside_change: use_room_from_other_tab())
+
+// The person is in that tab, so its design has the first call on the room, and isn't replaced.
+action use_room_from_other_tab() {
+  restart if running
+
+  await sleep(250ms)
+  if not has_unseen_text() { save_again() }
+}
+
+fn has_unseen_text() -> Bool { kept_text() is some(text) and text != @seen_text }
 
 // A tab misses what others save while it's frozen, or after a save of its own has failed. Their
 // design mustn't be written over, and nor must a text that can't be read. This returns false if
@@ -177,7 +212,7 @@ fn adopt() {
   }
 
   // The other tab can't have shelved a design that only this one has.
-  if @is_last_copy
+  if (@is_last_copy or save_again.running)
       and found != @design
       and is_own(@design)
       and not shelf.put(json.encode(@design)) {

@@ -62,6 +62,6 @@ fn dismiss(text: Str) {
     if place.text() == text { _ = Storage.set(place.area, place.key_name, none) }
   }
 
-  shelf.remove(text)
+  studio.discard(text)
   refresh()
 }
