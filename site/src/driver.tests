@@ -59,6 +59,9 @@ pub fn kill_and_reopen(tab: BrowserTab) {
   tab.reload()
 }
 
+// Only the stage counts, since that's what is in view while a person draws.
+pub fn says_unsaved(tab: BrowserTab) -> Bool { tab.has_text(css("main"), "isn’t saved") }
+
 // The titles on the shelf, in order.
 pub fn shelved(tab: BrowserTab) -> List<Text> { tab.texts(css(".shelf .open")) }
 

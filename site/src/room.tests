@@ -1,9 +1,12 @@
 // What becomes of the open design while the browser has no room for it, and once it has.
 import json
-import test_tabs { BrowserTab, css, open_tab, role, wait }
+import test_tabs { BrowserTab, css, open_blank_tab, open_tab, role, wait }
 
 import ./design { Design }
-import ./driver { beak, choose, copy_of_design, draw, first_name, open_squares, shares, shelved }
+import ./driver {
+  beak, choose, copy_of_design, draw, enter, first_name, open_squares, says_unsaved, shares,
+  shelved,
+}
 
 with test_tabs
 
@@ -87,4 +90,63 @@ test "a design that has just been saved isn't lost if another tab saves in the s
   tab.store(:unsent, "design", json.encode(Design.plain(:slide)).replace("Day", "Crane"))
   wait(1s)
   expect tab.value(first_name) == "Wren" or shelved(tab) == ["Wren & Night"]
+}
+
+test "a design that a reload would bring back is never called unsaved, even with no room" {
+  var earlier = Design.plain(:flip)
+  earlier.first.name = "Heron"
+
+  // These are a first visit, two designs as earlier versions spelled them, and a damaged one.
+  older_text = json.encode(earlier).replace("#f6e3bd", "#f6e3bdff")
+  expect json.try_decode<Design>(older_text) == earlier and older_text != json.encode(earlier)
+  tab = open_blank_tab()
+  match each(0..4) {
+    1 => tab.store(:local, "design", older_text)
+    2 => tab.store(:unsent, "design", older_text)
+    3 => tab.store(:unsent, "design", "null")
+    else => {}
+  }
+
+  tab.set_storage_full(true)
+  tab.visit("/")
+  wait(1s)
+  expect not says_unsaved(tab)
+  tab.type(first_name, "Crane")
+  expect says_unsaved(tab)
+  tab.click("Undo")
+  expect not says_unsaved(tab)
+}
+
+test "the sign is in view, suggests a copy, and covers neither the caption nor a control" {
+  set_time_limit(2m)
+  tab = open_squares()
+  tab.set_storage_full(true)
+
+  // It has more to say if another tab's design is in the way.
+  if each(false, true) {
+    tab.store(:unsent, "design", copy_of_design(tab).replace("Day", "Crane"), is_heard: false)
+  }
+
+  draw(tab, beak)
+  tab.click("Line")  // This has the inks, and the longest hint.
+  expect tab.has_text(css(".unsaved"), "keep a copy") and tab.count(css(".unsaved button")) == 0
+  for (width, height) in [
+    (1328, 1000), (810, 500), (740, 360), (568, 320), (375, 667), (320, 568),
+  ] {
+    tab.resize(width, height)
+    sign = tab.bounding_box(css(".unsaved"))
+    expect sign.x >= 0.0 and sign.x + sign.width <= F64(width)
+    expect sign.y >= 0.0 and sign.y + sign.height <= F64(height)
+    expect not tab.bounding_boxes(css(".caption, button, input")).any(it => it.overlaps(sign))
+  }
+}
+
+test "Panel hides the stage, so it says for itself that a setting isn't saved" {
+  tab = open_squares()
+  tab.click("Panel")
+  enter(tab, "Width", "500")
+  expect not tab.has_text(css("dialog"), "isn’t saved")
+  tab.set_storage_full(true)
+  enter(tab, "Width", "1000")
+  expect tab.has_text(css("dialog"), "isn’t saved")
 }

@@ -5,7 +5,9 @@ import random
 import test_tabs { BrowserTab, css, open_tab, role, wait }
 
 import ./design { Design, Name }
-import ./driver { ask_to_remove, choose, copy_of_design, first_name, kill_and_reopen, shelved }
+import ./driver {
+  ask_to_remove, choose, copy_of_design, first_name, kill_and_reopen, says_unsaved, shelved,
+}
 import ./examples
 
 with test_tabs
@@ -119,7 +121,13 @@ fn reachable(tabs: [BrowserTab]) -> List<Text> {
   titles.filter(title => title.starts_with("Own"))
 }
 
-test "whatever befalls the storage, no design is lost unless the person agrees" {
+fn expect_true_signs(tabs: [BrowserTab]) {
+  for tab in tabs {
+    expect says_unsaved(tab) == (open_title(tab) != title_after_reload(tab))
+  }
+}
+
+test "whatever befalls the storage, the page says what isn't saved, and loses nothing unasked" {
   set_time_limit(4m)
   var rng = random.new(each(0..3))
   tabs = [open_tab("/"), open_tab("/")]
@@ -134,11 +142,15 @@ test "whatever befalls the storage, no design is lost unless the person agrees" 
       :storage_fills => for either in tabs { either.set_storage_full(true) }
       :room_is_made => for either in tabs { either.set_storage_full(false) }
       :storage_is_cleared => tab.store(:unsent, "design", none)
-      :unheard_save =>
+      :unheard_save => {
+        for either in tabs { either.hide() }
         tab.store(:unsent, "design", json.encode(named("Own unheard {i}")), is_heard: false)
+        for either in tabs { either.show() }
+      }
     }
 
     wait(1s)
+    expect_true_signs(tabs)
     (before, leaving) = (reachable(tabs), open_title(tab))
     var on_shelf = shelved(tab)
     match pick(edit rng, Deed.all) {
@@ -176,6 +188,7 @@ test "whatever befalls the storage, no design is lost unless the person agrees" 
     }
 
     wait(1s)
+    expect_true_signs(tabs)
     (after, still_on_shelf) = (reachable(tabs), shelved(tab))
     for title in before { expect after.has(title) or let_go.has(title) }
     for title in on_shelf { expect still_on_shelf.has(title) }

@@ -3,7 +3,7 @@ import test_tabs { BrowserTab, TabStorageArea, becomes_true, css, open_blank_tab
 
 import ./driver {
   beak, begin, caption, copy_of_design, draw, first_name, kill_and_reopen, open_squares, path_at,
-  shares, stage,
+  says_unsaved, shares, stage,
 }
 
 with test_tabs
@@ -67,6 +67,22 @@ test "every kind of work outlasts a browser that's killed" {
   made = copy_of_design(tab)
   kill_and_reopen(tab)
   expect copy_of_design(tab) == made
+}
+
+test "after every kind of work that can't be saved, the page says so for as long as that lasts" {
+  set_time_limit(4m)
+  tab = open_squares()
+  tab.set_storage_full(true)
+  tab.type(first_name, "Stork and a long name")
+  carry_out(tab, each(Work.all))
+  if tab.is_visible("Go on without it") { tab.click("Go on without it") }
+  wait(1m)
+  made = copy_of_design(tab)
+  expect says_unsaved(tab) == (tab.stored(:unsent, "design") != made)
+
+  tab.set_storage_full(false)
+  tab.type(first_name, "Crane")
+  expect not says_unsaved(tab)
 }
 
 test "a design that an earlier version kept is opened, until there's a newer one" {
