@@ -26,7 +26,9 @@ the page, and Ctrl with the wheel or a pinch zooms. While a pen is down, touches
 on the page. Nor does a hand that was already resting there, and both stay ignored until they lift.
 
 The browser keeps the design that's open, even through a crash, but not its history. "Keep a copy"
-saves it as a file.
+saves it as a file. Whenever a reload wouldn't bring back the open design, a sign under the tools, and
+in Panel, says that it isn't saved. The sign can't be dismissed, and goes once the design is saved.
+That's tried again at each change, and as soon as a design is removed, which adds nothing to Undo.
 
 **Your designs** is a shelf, newest first, which is the same in every tab and outlasts a crash too.
 When a floor, a finished pair, a copy or a design from the shelf replaces the open design, that one
@@ -109,6 +111,8 @@ only tested.
   told from yours, and that every way of opening one makes the check are only tested.
 - Shelving a design deletes nothing (`shelf.stet`). That it never writes over another design is only
   tested.
+- A design is only ever taken off the shelf by the step that then tries to save the open one
+  (`app.stet`). That it does save it is only tested.
 - Moving a design to the front of the shelf keeps the others in order. Damage to the saved order
   can't drop or repeat one (`order.stet`).
 - A touch counts as a resting hand if it's down when a pen lands, or lands while one is down. It
@@ -160,6 +164,9 @@ taken just as they are, if they reach no more than about 30 tiles (`tiling.stet`
 - In random sessions in two tabs, the shelf matches a plain list, and a design comes back just as it
   was. None is lost without consent, though the storage fills, is cleared or is written unheard
   (`sessions.tests`). One script really fills Chromium's storage, and kills it (`test/`).
+- In those sessions, each tab shows its sign exactly when a reload would lose its design, and a
+  removal that leaves room saves it. The sign's place is tried at six sizes (`room.tests`). A script
+  makes room in a storage that's really full, with up to three tabs waiting for it (`test/`).
 - A damaged design is offered unchanged, and costs no other. That's tried on a few fixed texts.
 - On one floor, with each tool, a pen does the same with and without touches at random places and
   times (`test/`). That's Chromium's imitation of a pen. No real tablet has been tried.
@@ -202,7 +209,11 @@ taken just as they are, if they reach no more than about 30 tiles (`tiling.stet`
 - A change in another tab replaces the design here, and clears Undo. If this tab had the only copy,
   as when the storage was cleared, that first goes on the shelf. A tab whose last save failed keeps
   its own design, and shelves the other tab's before it saves over it. If there's no room for either
-  of those, both designs stay where they are, and the page says so.
+  of those, both designs stay where they are, and the sign says so.
+- A removal's room goes first to the design in the tab where it was made. Another tab with changes
+  that aren't saved takes it a moment later, unless a design that it hasn't seen has been saved. If
+  two tabs save at once, one design goes on the shelf, or else stays open with the sign.
+- A design that's cleared from the storage isn't saved again until the next change or removal.
 - The shelf shares about 5 MB with the open design, which is some 500 like the bird and the fish.
   That many take 2 seconds to load. It's below the buttons for saving, so it can't bury them.
 - Undo and Redo shelve nothing.
@@ -244,7 +255,7 @@ built site in Chromium, which they find on PATH.
 | Its plan and sheets | packing, stock, plan, cutting_sheet, panel_files, panel_words |
 | The shelf's order, and a resting hand | order, contacts |
 | State | studio, shelf, camera, hand, palm, keys |
-| Views | app, stage, pattern, guides, toolbar, pair, gallery, saving, sheet_view, panel_view, design_file, shelf_view, unread |
+| Views | app, stage, pattern, guides, toolbar, pair, gallery, saving, sheet_view, panel_view, design_file, shelf_view, unread, unsaved |
 
 To read cover/, start at cover.stet and borders.stet, which state the two rules. ray, walk, nudge,
 jordan, area and laying show that a sound outline never winds backward round a point. blocks,

@@ -27,7 +27,7 @@
 .unread { max-height: 40dvh; overflow-y: auto; }
 .unread .alert { display: grid; gap: 0.3rem; margin-top: 0.5rem; font-size: 0.875rem; }
 
-.app > main { grid-area: stage; position: relative; overflow: hidden; }
+.app > main { grid-area: stage; position: relative; overflow: clip; }
 
 .app > aside {
   grid-area: panel;
@@ -116,9 +116,10 @@ aside > section > h2 {
 
 .toolbar {
   position: absolute;
-  inset: 0.75rem 0.75rem auto;
-  display: grid;
-  justify-items: center;
+  inset: 0.75rem 0.75rem 5rem;
+  display: flex;
+  flex-direction: column;
+  align-items: center;
   gap: 0.5rem;
   pointer-events: none;
 }
@@ -172,6 +173,19 @@ button.ink[aria-pressed="true"] { box-shadow: 0 0 0 2px var(--paper), 0 0 0 4px 
 }
 
 .caption.refusal { background: var(--alarm); color: white; }
+
+.unsaved {
+  margin: 0;
+  padding: 0.3rem 0.75rem;
+  border-radius: 0.8rem;
+  background: var(--alarm);
+  color: white;
+  font-size: 0.875rem;
+  text-align: center;
+}
+
+/* It leaves room for the tray at the side, and stays in view as a phone's page is scrolled. */
+.toolbar .unsaved { position: sticky; top: 0.75rem; margin-inline: 4.5rem; }
 
 /* Toasts go above the caption, even if it has three lines. On a phone they're below the stage. */
 @media (width > 50rem) {
@@ -316,6 +330,6 @@ dialog.panel {
   .app > aside { padding-top: 1rem; }
   .toolbar { inset-inline: 0; }
   .tray { gap: 0; }
-  .caption { font-size: 0.8rem; }
+  .caption, .unsaved { font-size: 0.8rem; }
   button.tool { min-width: min(3.4rem, 13vw); padding-inline: 0; }
 }

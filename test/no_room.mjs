@@ -1,6 +1,7 @@
 #!/usr/bin/env node
 // Saving the open design in a browser whose storage is really full.
 import assert from "node:assert/strict"
+import { setTimeout } from "node:timers/promises"
 import { withSite } from "./support/chromium.mjs"
 
 const beak = [[868, 500], [888, 430], [948, 500]]
@@ -78,5 +79,62 @@ await withSite(async start => {
 
     // An eye is four circles.
     assert.deepEqual([await dayShare(), await dayMarks()], ["53.5%", 8])
+  })
+
+  await page.test("the sign stays in view as a phone's page is scrolled", async () => {
+    await page.fillStorage()
+    await page.rename("Heron")
+    await page.resize(375, 667)
+    for (const down of [0, 150, 300]) {
+      const [sign, tray] = await page.run(y => {
+        scrollTo({ top: y, behavior: "instant" })
+        return [".unsaved", ".view-tray"].map(it => document.querySelector(it).getBoundingClientRect().toJSON())
+      }, down)
+      assert.ok(sign.top >= 0 && sign.bottom <= 667 && sign.right <= tray.left)
+    }
+    await page.resize(1328, 1000)
+  })
+
+  // These come last, since they leave their tabs open.
+  await page.test("with room, the sign doesn't show even for a moment as another tab saves", async () => {
+    await page.run(() => new MutationObserver(() => {
+      if (document.querySelector(".unsaved")) window.hasShown = true
+    }).observe(document.body, { childList: true, subtree: true }))
+    const goBack = await page.newTab()
+    await page.rename("Wren")
+    await goBack()
+    await page.until(() => document.querySelector(".portrait input:not([type=color])").value === "Wren")
+    assert.ok(!await page.run(() => window.hasShown))
+  })
+
+  await page.test("three tabs that all want the room lose no design", async () => {
+    await page.rename("Heron")
+    await page.click("Half turn")
+    const visits = [await page.newTab(), await page.newTab(), await page.newTab()]
+    const names = ["Egret", "Crane", "Stork"]
+    await page.fillStorage()
+    const filled = await page.run(() => localStorage.filler.length)
+    for (const [i, visit] of visits.entries()) {
+      await visit()
+
+      // Each tab has its own copy of the storage, which takes a moment to catch up.
+      await page.until(size => localStorage.filler?.length === size, filled)
+      await page.rename(names[i])
+      assert.ok(await saysUnsaved())
+    }
+
+    await page.newTab()
+    await remove("Heron & Fish")
+    await setTimeout(4000)
+    const found = await page.texts(".shelf .open")
+    const kept = await page.firstName()
+    assert.ok(names.includes(kept))
+    for (const visit of visits) {
+      await visit()
+      const name = await page.firstName()
+      assert.equal(await saysUnsaved(), name !== kept)
+      found.push(`${name} & Night`)
+    }
+    for (const name of names) assert.ok(found.includes(`${name} & Night`), `${name} was lost`)
   })
 })

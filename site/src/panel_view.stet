@@ -13,6 +13,7 @@ import ./sheet_view { SheetView }
 import ./stock { Nesting, Stock, nest }
 import ./studio
 import ./tiling { Role }
+import ./unsaved { UnsavedSign }
 
 var stock = Stock.a4
 
@@ -34,6 +35,7 @@ pub view PanelDialog(on.close) {
     </div>
     <div class="stack">
       <h2>"Panel"</h2>
+      <UnsavedSign/>
       <Settings/>
       if @cutting is some(cutting) {
         if @nesting is none {

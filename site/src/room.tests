@@ -1,6 +1,6 @@
 // What becomes of the open design while the browser has no room for it, and once it has.
 import json
-import test_tabs { BrowserTab, css, open_blank_tab, open_tab, role, wait }
+import test_tabs { BrowserTab, css, open_tab, role, wait }
 
 import ./design { Design }
 import ./driver {
@@ -99,16 +99,16 @@ test "a design that a reload would bring back is never called unsaved, even with
   // These are a first visit, two designs as earlier versions spelled them, and a damaged one.
   older_text = json.encode(earlier).replace("#f6e3bd", "#f6e3bdff")
   expect json.try_decode<Design>(older_text) == earlier and older_text != json.encode(earlier)
-  tab = open_blank_tab()
+  tab = open_tab("/")
   match each(0..4) {
-    1 => tab.store(:local, "design", older_text)
-    2 => tab.store(:unsent, "design", older_text)
-    3 => tab.store(:unsent, "design", "null")
+    1 => tab.store(:local, "design", older_text, is_heard: false)
+    2 => tab.store(:unsent, "design", older_text, is_heard: false)
+    3 => tab.store(:unsent, "design", "null", is_heard: false)
     else => {}
   }
 
   tab.set_storage_full(true)
-  tab.visit("/")
+  tab.reload()
   wait(1s)
   expect not says_unsaved(tab)
   tab.type(first_name, "Crane")

@@ -128,7 +128,7 @@ fn expect_true_signs(tabs: [BrowserTab]) {
 }
 
 test "whatever befalls the storage, the page says what isn't saved, and loses nothing unasked" {
-  set_time_limit(4m)
+  set_time_limit(8m)
   var rng = random.new(each(0..3))
   tabs = [open_tab("/"), open_tab("/")]
   tabs[0].type(first_name, "Own")

@@ -13,7 +13,13 @@ import ./shelf
 import ./tiling { Role }
 
 // Only this area outlasts a browser that's killed. Any other can lose a minute's work.
-live saved = storage.slot("design", examples.all[0], area: :unsent, on.outside_change: adopt())
+live saved = storage.slot(
+  "design",
+  examples.all[0],
+  area: :unsent,
+  shows_notice: false,
+  on.outside_change: adopt(),
+)
 
 // Earlier versions of the page kept the design here.
 live saved_earlier = storage.slot("design", examples.all[0], area: :local)
@@ -29,6 +35,17 @@ var seen_text: Text? = if @saved.is_unreadable { none } else { kept_text() }
 
 // Whether the browser lacks the open design, since a save failed, or it was cleared or damaged.
 var is_last_copy = false
+
+// What the browser has, whoever put it there. The slot doesn't say, once a save has failed.
+data Kept { text: Text?, design: Design? }
+
+var kept = Kept { text: kept_text(), design: @saved.found }
+
+// Whether a reload would bring back the open design.
+pub live is_saved = @design == (@kept.design else @saved_earlier.value)
+
+// Whether this design and another tab's are both held up, since neither can go on the shelf.
+pub var lacks_room_for_both = false
 
 // This goes up at every change, so that work which began on an earlier design can be dropped.
 pub var revision = 0
@@ -147,16 +164,42 @@ fn changed() {
 
 fn kept_text() -> Text? { Storage.get(:unsent, "design") }
 
-fn save() {
-  if not shelve_unseen() {
-    @is_last_copy = true
-    warn_of_no_room()
-    return
-  }
+fn refresh_kept() {
+  text = kept_text()
+  if text == @kept.text { return }
 
-  @saved.set(@design)
-  @is_last_copy = @saved.has_failed
-  if not @saved.has_failed { @seen_text = kept_text() }
+  // It's slow to check a design's outlines, so the open one isn't read again.
+  is_open = text == json.encode(@design)
+  @kept = Kept {
+    text,
+    design: if is_open { @design } else { json.try_decode<Design>(text else "") },
+  }
+}
+
+live design_changes = storage.watch("design", on.outside_change: refresh_after_slot())
+
+// The slot hears of another tab's design later than this, and may be about to take it in.
+action refresh_after_slot() {
+  restart if running
+
+  await sleep(1ms)
+  refresh_kept()
+}
+
+// A tab that's frozen hears nothing.
+task refresh_on_waking {
+  loop {
+    await Window.wait_for(["visibilitychange", "pageshow"])
+    refresh_kept()
+  }
+}
+
+fn save() {
+  @lacks_room_for_both = not shelve_unseen()
+  if not @lacks_room_for_both { @saved.set(@design) }
+  @is_last_copy = @lacks_room_for_both or @saved.has_failed
+  if not @is_last_copy { @seen_text = kept_text() }
+  refresh_kept()
 }
 
 // Takes a text off the shelf, as the person has asked, and gives its room to the open design.
@@ -171,7 +214,8 @@ pub fn discard(text: Str) {
 action save_again() {
   overlap if running
 
-  if not @is_last_copy and not has_unseen_text() { return }
+  refresh_kept()
+  if @is_saved { return }
   save()
 
   // Another tab may be saving in the same room, and not have heard. While this runs, `adopt`
@@ -186,10 +230,8 @@ action use_room_from_other_tab() {
   restart if running
 
   await sleep(250ms)
-  if not has_unseen_text() { save_again() }
+  if kept_text() == @seen_text { save_again() }
 }
-
-fn has_unseen_text() -> Bool { kept_text() is some(text) and text != @seen_text }
 
 // A tab misses what others save while it's frozen, or after a save of its own has failed. Their
 // design mustn't be written over, and nor must a text that can't be read. This returns false if
@@ -216,25 +258,17 @@ fn adopt() {
       and found != @design
       and is_own(@design)
       and not shelf.put(json.encode(@design)) {
-    warn_of_no_room()
+    @is_last_copy = true
+    @lacks_room_for_both = true
     return
   }
 
   @design = found
   @seen_text = kept_text()
+  @kept = Kept { text: @seen_text, design: found }
   @is_last_copy = false
+  @lacks_room_for_both = false
   @history.clear()
   @revision += 1
   @last_setting = none
-}
-
-action warn_of_no_room() {
-  skip if running
-
-  toasts.show(
-    "This browser has no room to keep both this design and the one that it has. This one isn’t saved, so keep a copy.",
-    kind: :error,
-    duration: 10s,
-  )
-  await sleep(10s)
 }

@@ -6,6 +6,7 @@ import ./detail { Ink }
 import ./hand
 import ./studio
 import ./tools { Tool }
+import ./unsaved { UnsavedSign }
 
 pub view Toolbar() {
   <div class="toolbar">
@@ -24,6 +25,7 @@ pub view Toolbar() {
       }
     </div>
     if hand.tool.uses_ink() { <Inks/> }
+    <UnsavedSign/>
   </div>
   <div class="tray view-tray">
     <Action label="Undo" disabled={not studio.can_undo} on.click={studio.undo()}>

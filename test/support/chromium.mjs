@@ -80,6 +80,17 @@ class Browser {
     return this
   }
 
+  // Opens another tab, and goes to it. The result is a function that goes back to the one it left.
+  async newTab() {
+    const left = this.#session
+    this.#session = undefined
+    await this.open(this.#url)
+    return async () => {
+      this.#session = left
+      await this.send("Page.bringToFront")
+    }
+  }
+
   async resize(width, height) {
     await this.send("Emulation.setDeviceMetricsOverride", { width, height, deviceScaleFactor: 1, mobile: false })
   }
