@@ -1,6 +1,6 @@
 import test_tabs { BrowserTab, css }
 
-import ./driver { begin, draw, open_squares, path_at, shares }
+import ./driver { beak, begin, draw, open_squares, path_at, shares }
 import ./helpers { are_close, path_points, stroke }
 
 with test_tabs
@@ -42,6 +42,39 @@ test "a line that's begun on an outline goes to the creature that it's drawn in"
   // Five pixels is clear of it, so this one is the second square's, wherever it goes next.
   draw(tab, [(2050, 500), (1500, 500), (800, 700)])
   expect mark_counts(tab) == (1, 1)
+}
+
+// Draws the beak, and then a stroke that comes back to its start.
+fn mark_counts_after(tool: Str, points: [(Int, Int)]) -> (Int, Int) {
+  tab = open_squares()
+  draw(tab, beak)
+  tab.click(tool)
+  draw(tab, points + [points[0]])
+  mark_counts(tab)
+}
+
+test "a patch that's drawn round a beak from its foot fills the beak" {
+  round_beak: List<(Int, Int)> = [(370, -10), (590, -750), (1240, -10), (1200, 0)]
+  points = [beak[0]] + each(round_beak, round_beak.reversed())
+  expect mark_counts_after("Patch", points) == (1, 0)
+}
+
+test "from an outline, a patch goes where most of its area is, and a line where most of it is" {
+  set_time_limit(2m)
+  spiked: List<(Int, Int)> = [
+    (1620, 0), (1620, -1700), (1660, -1700), (1660, 0), (1920, 50), (1920, 600), (1320, 600),
+    (1320, 50),
+  ]
+
+  expect mark_counts_after("Patch", spiked) == (1, 0)
+  expect mark_counts_after("Line", spiked) == (0, 1)
+  expect mark_counts_after("Patch", [
+    (1420, 0), (1420, -600), (1820, -600), (1820, 150), (1420, 150),
+  ]) == (0, 1)
+}
+
+test "a patch that's begun inside a creature is that one's, wherever most of it lies" {
+  expect mark_counts_after("Patch", [(1620, -150), (1870, 800), (1370, 800)]) == (0, 1)
 }
 
 test "a click makes no patch, and leaves nothing to undo" {
