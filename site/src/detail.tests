@@ -1,9 +1,12 @@
+import random
+
 import ./design { Design }
 import ./gesture { Gesture }
-import ./helpers { Somewhere, are_close, path_points, transformed }
-import ./layout { ring }
+import ./helpers { Dent, Somewhere, are_close, dented, heron, is_inside, path_points, transformed }
+import ./layout { ring, tiles_meeting }
 import ./tiling { Role }
 import ./tools { Tool }
+import ./vector { Bounds }
 
 const details: List<Detail> = [
   Detail { shape: :eye, ink: :black, points: [Point(500, 500), Point(560, 580)] },
@@ -144,4 +147,101 @@ test "a line or a patch that's begun anywhere on an outline shows in the creatur
   [mark] = marks(floor, design.creature(role).details) else panic("there should be one mark")
   shown = transformed(svg.transform(floor, pair), path_points(mark.path))
   expect inside.all(at => line.distance(shown, at) < 2.0)
+}
+
+// Whether SVG fills a point of a path, which it does if the path turns round it at all.
+fn is_filled(path: [Vector], at: Vector) -> Bool {
+  var angle = 0.0
+  for i, corner in path {
+    (from, to) = (corner - at, path[(i + 1) % path.size] - at)
+    angle += (from.x * to.y - from.y * to.x).atan2(from.dot(to))
+  }
+
+  angle.abs() > 3.0
+}
+
+// Points that are spread evenly over what a path fills.
+fn filled_points(edit rng: random.Rng, path: [Vector]) -> List<Vector> {
+  box = Bounds.around(path)
+  spread = List.filled_by(80 * 80, i => {
+    (across, down) = ((F64(i % 80) + rng.float()) / 80.0, (F64(i / 80) + rng.float()) / 80.0)
+    box.low + Vector(box.size().x * across, box.size().y * down)
+  })
+
+  spread.filter(at => is_filled(path, at))
+}
+
+test "a patch that's begun on an outline goes to the tile there that has the most of what it fills" (
+  floor: Floor,
+  dents: [Dent; 8],
+  here: Somewhere,
+  seed: u32,
+) {
+  var rng = random.new(seed)
+  before = Design { ..Design.plain(floor), tiling: dented(floor, dents) }
+  border = placed(floor, here.on(floor), ring(before.tiling, :first))
+
+  // It may begin at a pin, and may cross itself or go round twice. Its corners are too far apart
+  // to be smoothed.
+  side = rng.below(border.size)
+  start = border[side].toward(border[(side + 1) % border.size], F64(rng.below(3)) / 3.0)
+  var stroke: List<Vector> = [start]
+  for _ in 0..2 + rng.below(6) {
+    at = start + Vector(rng.float() - 0.5, rng.float() - 0.5) * 2500.0
+    if stroke.all(other => other.distance_to(at) > reach) { stroke.push(at) }
+  }
+
+  if rng.below(4) == 0 { stroke = stroke + stroke }
+  filled = filled_points(edit rng, stroke)
+
+  // Counting points is too rough for a sliver, which has a test of its own.
+  if filled.size < 500 { return }
+
+  design = after_using(:patch, before, stroke)
+  var counts = List<Int>(), chosen: Int? = none
+  for tile in tiles_meeting(before.tiling, start, 2.0) {
+    outline = placed(floor, tile.pair, ring(before.tiling, tile.role))
+    count = filled.count(at => is_inside(outline, at))
+    counts.push(count)
+    if design.creature(tile.role).details is [patch] {
+      shown = placed(floor, tile.pair, patch.points + [patch.points[0]])
+      if stroke.all(at => line.distance(shown, at) < 3.0) { chosen = count }
+    }
+  }
+
+  // Another outline may pass near enough to the start to count as being there too.
+  if tiles_meeting(before.tiling, start, reach).size > counts.size { return }
+  expect chosen is some(count) and counts.all(other => other - count <= filled.size / 20)
+}
+
+test "a sliver of a patch is weighed truly, at any slant, against a lump in the other creature" (
+  degrees: u8,
+  is_sliver_larger: Bool,
+) {
+  // The sliver is 1,000 long and 10 wide, in the square above the first one. The lump is 200 wide.
+  angle = (5.0 + F64(degrees % 171)).to_radians()
+  (start, slant) = (Vector(1000.0, 0.0), Vector(angle.cos(), -angle.sin()))
+  (foot, tip) = (start + Vector(10.0 / angle.sin(), 0.0), slant * 1000.0)
+  depth = if is_sliver_larger { 40.0 } else { 62.0 }
+  lump = [Vector(1200.0, 0.0), Vector(1200.0, depth), Vector(1000.0, depth)]
+  design =
+    after_using(:patch, Design.plain(:half_turn), [start, start + tip, foot + tip, foot] + lump)
+  expect design.creature(if is_sliver_larger { :second } else { :first }).details.size == 1
+}
+
+test "a beak that's traced with a wobble of up to 3 pixels is filled" (
+  seed: u32,
+  is_backward: Bool,
+) {
+  // A pixel is 10 units here, and so the reach is 200.
+  var rng = random.new(seed)
+  corners = [Vector(400.0, 0.0), Vector(600.0, -700.0), Vector(1200.0, 0.0)]
+  path = if is_backward { [corners[0], corners[2], corners[1]] } else { corners }
+  var gesture = Gesture.begin(:patch, :gold, heron(), corners[0], 200.0) else panic("it can begin")
+  for at in line.subdivided(path, 50.0)[1..] {
+    gesture.follow(heron(), at + Vector(rng.float() - 0.5, rng.float() - 0.5) * 60.0, 200.0)
+  }
+
+  design = gesture.finish(heron(), 200.0).0
+  expect design.first.details.size == 1 and design.second.details.is_empty()
 }
