@@ -159,6 +159,8 @@ taken just as they are, if they reach no more than about 30 tiles (`tiling.stet`
   and how it's read has only a few fixed cases.
 - A pull takes the edge to the pointer, or is refused where it really crosses.
 - A detail shows where it was drawn and in every creature of its kind, and can be erased in any.
+- A patch that's begun on an outline goes to the right tile. Random ones on tangled outlines are
+  compared with a count of the points that they fill, and slivers are tried on one floor.
 - On one floor, each kind of work outlasts a crash, which a test stands in for by wiping the storage
   that a crash can undo. Clearing or damaging the storage leaves the design that's open.
 - In random sessions in two tabs, the shelf matches a plain list, and a design comes back just as it
@@ -202,9 +204,11 @@ taken just as they are, if they reach no more than about 30 tiles (`tiling.stet`
   goes over two copies of one edge, it's refused unless it gives them about the same shape. Its
   first 60 pixels are let off, since a stroke that goes all the way round may overshoot them.
 - A pull that goes too far stays at the last shape that was sound, and rings what stopped it.
-- A detail belongs to the creature where it began, and is cut off at the outline. A line or a patch
-  that's begun on an outline goes to whichever creature there has the most of it. A detail stays in
+- A detail belongs to the creature where it began, and is cut off at the outline. A detail stays in
   place when an edge moves. Patches lie under lines, and lines under eyes.
+- A line that's begun on an outline goes to whichever tile there has the most of its length, and a
+  patch to the one that has the most of the area that it fills. If two are within a twentieth of the
+  patch's area, either may get it.
 - A creature's color is solid, even if a design's file says otherwise.
 - A change in another tab replaces the design here, and clears Undo. If this tab had the only copy,
   as when the storage was cleared, that first goes on the shelf. A tab whose last save failed keeps
@@ -248,7 +252,7 @@ built site in Chromium, which they find on PATH.
 | The rules | geometry, motion, floor, outline, edge, tiling, theorems |
 | The proof of the cover, which is never built | cover/ |
 | From the grid to the page | vector, layout, svg |
-| From a stroke to a change | line, seam, splice, pull, tools, gesture, report |
+| From a stroke to a change | line, seam, splice, pull, overlap, tools, gesture, report |
 | A design | design, detail, curve, examples |
 | Paper | sheet, poster, templates, sheet_file |
 | A panel's pieces | panel, trim, pieces, clearing, mosaic, joining |

@@ -4,7 +4,8 @@ import ./detail { Detail, Ink, Shape, topmost }
 import ./floor { Floor }
 import ./layout { Tile, tile_at, tiles_meeting, to_grid, unplaced }
 import ./line
-import ./outline { contains }
+import ./outline { contains, segments }
+import ./overlap { shared_area }
 import ./pull { Grip, grab }
 import ./report { Report, trade, try_stroke }
 import ./seam { Collision, TooFar }
@@ -86,30 +87,41 @@ pub fn Gesture.preview(self, design: Design) -> Design {
 }
 
 // A detail belongs to the tile where it began. Nobody can aim at one side of an outline, so a line
-// or a patch that began on one goes to whichever tile there has the most of it.
+// that began on one goes to whichever tile there has the most of its length, and a patch to the one
+// that has the most of its area.
 fn Sketch.tile(self, tiling: Tiling) -> Tile {
   meeting = tiles_meeting(tiling, @stroke[0], svg.outline_width / 2.0 + @reach / 8.0)
   if @shape == :eye or meeting.is_empty() { return tile_at(tiling, @stroke[0]) }
 
-  points = line.subdivided(@stroke, @reach / 4.0).map(at => to_grid(tiling.floor, at))
-  shares = meeting.map(tile => {
-    outline = tile.outline(tiling)
-    (points.count(point => contains(outline, point)), tile)
-  })
+  chosen = if @shape == :patch {
+    corners = @path().map(at => to_grid(tiling.floor, at))
+    patch = segments(corners + [corners[0]])
+    meeting.max_by(tile => shared_area(patch, tile.outline(tiling)))
+  } else {
+    points = line.subdivided(@stroke, @reach / 4.0).map(at => to_grid(tiling.floor, at))
+    meeting.max_by(tile => {
+      outline = tile.outline(tiling)
+      points.count(point => contains(outline, point))
+    })
+  }
 
-  shares.max_by(((count, _)) => count)?.1 else panic("some tiles meet there")
+  chosen else panic("some tiles meet there")
 }
 
-// Returns none for a patch that has no inside yet.
-fn Sketch.detail(self, floor: Floor, tile: Tile) -> Detail? {
+// The stroke as it's kept.
+fn Sketch.path(self) -> List<Vector> {
   (first, last) = (@stroke[0], @stroke[@stroke.size - 1])
-  path: List<Vector> = match @shape {
+  match @shape {
     // A finger slips a little as it taps, which shouldn't make a tiny eye.
     :eye if first.distance_to(last) < @reach / 3.0 => [first]
     :eye => [first, last]
     :line | :patch => line.simplified(line.steadied(@stroke, @reach), @reach / 60.0)
   }
+}
 
+// Returns none for a patch that has no inside yet.
+fn Sketch.detail(self, floor: Floor, tile: Tile) -> Detail? {
+  path = @path()
   if @shape == :patch and path.size < 3 { return none }
   Detail { shape: @shape, ink: @ink, points: unplaced(floor, tile.pair, path) }
 }
