@@ -1,0 +1,75 @@
+#!/usr/bin/env node
+// The colors on the screen, which depend on the style sheet and on how Chromium applies it.
+import assert from "node:assert/strict"
+import { withSite } from "./support/chromium.mjs"
+
+const beak = [[868, 500], [888, 430], [948, 500]]
+const [gold, day, night] = [[255, 201, 51], [246, 227, 189], [35, 128, 143]]
+
+await withSite(async start => {
+  const page = await start()
+
+  // Holds the page's animations this long after their start, however slow the machine is.
+  const holdAt = milliseconds => page.run(time => {
+    for (const animation of document.getAnimations()) {
+      animation.pause()
+      animation.currentTime = time
+    }
+  }, milliseconds)
+
+  // Leaves a picture of the window's pixels in the page, under this name.
+  async function takePicture(name) {
+    const { data } = await page.send("Page.captureScreenshot")
+    await page.run(async (name, png) => {
+      const bitmap = await createImageBitmap(new Blob([Uint8Array.from(atob(png), it => it.charCodeAt(0))]))
+      const pen = new OffscreenCanvas(bitmap.width, bitmap.height).getContext("2d")
+      pen.drawImage(bitmap, 0, 0)
+      window[name] = pen.getImageData(0, 0, bitmap.width, bitmap.height)
+    }, name, data)
+  }
+
+  async function expectColor(wanted, tolerance, pixels) {
+    await takePicture("picture")
+    for (const [x, y] of pixels) {
+      const found = await page.run((x, y) => [...picture.data.subarray((y * picture.width + x) * 4).slice(0, 3)], x, y)
+      assert.ok(found.every((part, i) => Math.abs(part - wanted[i]) <= tolerance), `(${x}, ${y}) is ${found}, and not ${wanted}`)
+    }
+  }
+
+  // A tenth of the creature's color shows through the glow.
+  async function expectGlow(pixels, colorAfter) {
+    await holdAt(100)
+    await expectColor(gold, 30, pixels)
+    await holdAt(2000)
+    await expectColor(colorAfter, 1, pixels)
+  }
+
+  async function test(title, steps) {
+    await page.test(title, async () => {
+      await page.send("Animation.setPlaybackRate", { playbackRate: 0 })
+      await page.click("Half turn")
+      await steps()
+    })
+  }
+
+  for (const value of ["light", "dark"]) {
+    await page.send("Emulation.setEmulatedMedia", { features: [{ name: "prefers-color-scheme", value }] })
+    await test(`every beak glows gold and then fades, in ${value} mode`, async () => {
+      await page.draw(...beak)
+      await expectGlow([[895, 480], [495, 480], [895, 880], [761, 520], [1161, 520]], day)
+    })
+  }
+
+  await test("the ground that a pull gains glows", async () => {
+    await page.click("Pull")
+    await page.draw([928, 500], [928, 450])
+    await expectGlow([[928, 480], [528, 480]], day)
+  })
+
+  await test("the ground that Night gains glows, after an earlier glow has faded", async () => {
+    await page.draw([868, 700], [888, 770], [948, 700])
+    await holdAt(2000)
+    await page.draw([868, 500], [888, 570], [948, 500])
+    await expectGlow([[895, 520], [495, 520]], night)
+  })
+})
