@@ -72,4 +72,67 @@ await withSite(async start => {
     await page.draw([868, 500], [888, 570], [948, 500])
     await expectGlow([[895, 520], [495, 520]], night)
   })
+
+  await test("all of the ground in view that changes color glows, even from a tile that's out of view", async () => {
+    await page.run(() => document.querySelector("#stage").dispatchEvent(new WheelEvent("wheel", { deltaY: 250 })))
+    for (const stroke of [[[868, 250], [900, 70], [948, 250]], [[850, 250], [900, 290], [970, 250]]]) {
+      await holdAt(2000)
+      await takePicture("before")
+      await page.draw(...stroke)
+      await holdAt(100)
+      await takePicture("during")
+      await holdAt(2000)
+      await takePicture("after")
+      const { changed, unlit } = await page.run((gold, day, night) => {
+        const counts = { changed: 0, unlit: 0 }
+        for (let at = 0; at < before.data.length; at += 4) {
+          // The bar beside the stage has the same colors.
+          if (at / 4 % before.width < 328) continue
+          const is = (picture, color, tolerance = 0) => color.every((part, i) => Math.abs(picture.data[at + i] - part) <= tolerance)
+          if (is(before, day) && is(after, night) || is(before, night) && is(after, day)) {
+            counts.changed++
+            if (!is(during, gold, 30)) counts.unlit++
+          }
+        }
+        return counts
+      }, gold, day, night)
+      assert.ok(changed > 10_000)
+      assert.equal(unlit, 0)
+    }
+  })
+
+  // A copy that <use> makes has no ancestors for a selector to match, and so can miss a style.
+  async function expectCopiesToLookAsWritten() {
+    await holdAt(100)
+    await takePicture("copied")
+    await page.run(() => {
+      for (let use; use = document.querySelector("use");) {
+        const group = document.createElementNS(use.namespaceURI, "g")
+        for (const { name, value } of use.attributes) group.setAttribute(name, value)
+        group.append(document.querySelector(use.getAttribute("href")).cloneNode(true))
+        use.replaceWith(group)
+      }
+    })
+    await takePicture("written")
+    assert.equal(await page.run(() => copied.data.filter((part, i) => Math.abs(part - written.data[i]) > 40).length), 0)
+  }
+
+  const mouse = (type, [x, y]) => page.send("Input.dispatchMouseEvent", { type, x, y, button: "left", clickCount: 1 })
+  for (const [when, steps] of Object.entries({
+    "after a stroke": () => page.draw(...beak),
+    "during a stroke": async () => {
+      await mouse("mousePressed", beak[0])
+      await mouse("mouseMoved", beak[1])
+    },
+    "on a poster": () => page.click("Poster"),
+    "on a plan": () => page.click("Panel"),
+    "on a sheet": () => page.click("Panel").then(() => page.click("Next")),
+  })) {
+    await test(`${when}, whatever is repeated looks as it would if it were written out`, async () => {
+      await steps()
+      await page.settle()
+      await expectCopiesToLookAsWritten()
+      await mouse("mouseReleased", [0, 0])
+    })
+  }
 })
