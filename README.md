@@ -186,8 +186,9 @@ taken just as they are, if they reach no more than about 30 tiles (`tiling.stet`
   floor. The sheets are no more than plain rows would take, in the plan's order or tallest first.
 - The largest panels don't freeze Chromium, joined or not, on a few designs, and all the files arrive (`test/`).
 - A preview paints the same shapes and words as its file, in the same order and colors. That's tried
-  on two designs, and one panel, by comparing their SVG. No test compares pixels, or sees what a
-  style sheet does.
+  on two designs, and one panel, by comparing their SVG. No test compares a file's pixels.
+- On one floor, all of the ground that changes hands glows gold on the screen, and then fades. What's
+  repeated on the stage and in the previews gets the styles that it would if written out (`test/`).
 - The rest of what's drawn or printed, such as the captions, mostly in fixed cases.
 
 ## Choices and limits

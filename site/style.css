@@ -63,7 +63,8 @@ aside > section > h2 {
 .details { stroke-linecap: round; stroke-linejoin: round; }
 .outline { stroke-linejoin: round; }
 
-/* The guides over the pattern keep their widths at any zoom. */
+/* The guides over the pattern keep their widths at any zoom. What's repeated by <use> isn't inside
+   .guides, so its rules have to begin at its own id. */
 
 .guides { pointer-events: none; }
 
@@ -82,7 +83,7 @@ aside > section > h2 {
 .stroke { --width: 3.5px; }
 .joins { --width: 11px; --line: var(--glow); }
 .missed { --width: 3px; --line: #ff8a9b; stroke-dasharray: 2 9; }
-.guides #exchange path { fill: var(--glow); }
+#exchange path { fill: var(--glow); }
 .exchange { opacity: 0; animation: glow 1.4s ease-in; }
 .veil { fill: white; opacity: 0.6; }
 .collision .ring { stroke: var(--ink); }

@@ -2,7 +2,7 @@
 import ./camera
 import ./edge { points }
 import ./hand
-import ./layout { placed, tile_at, unplaced }
+import ./layout { pairs_over, placed, tile_at, unplaced }
 import ./line
 import ./motion { Motion }
 import ./pattern { Repeated }
@@ -64,8 +64,11 @@ fn echo() -> List<Vector> {
 
 // Lights up the ground that has just changed hands, which is inside one outline and not the other.
 view Exchange(before: Tiling, pairs: [Motion]) {
+  // A tile that has lost a limb may no longer reach into view.
+  live either = Set.of(pairs + pairs_over(before, camera.visible)).keys()
+
   <g class="exchange">
-    <Repeated id="exchange" floor={@tiling.floor} pairs={pairs}>
+    <Repeated id="exchange" floor={@tiling.floor} pairs={@either}>
       <path
         fill-rule="evenodd"
         d={svg.outline_path(before, :first) + svg.outline_path(@tiling, :first)}
