@@ -2,6 +2,7 @@
 // A pen, and a hand that rests on the screen.
 import assert from "node:assert/strict"
 import { withSite } from "./support/chromium.mjs"
+import { penAndTouches } from "./support/pen.mjs"
 
 // The pixel at a point of the pattern. On plain squares, Day runs from (0, 0) to (2000, 2000).
 const at = (x, y) => ({ x: 828 + x / 10, y: 500 + y / 10 })
@@ -9,22 +10,7 @@ const beak = [at(400, 0), at(600, -700), at(1200, 0)]
 
 await withSite(async start => {
   const page = await start()
-
-  const pen = (type, point) => page.send("Input.dispatchMouseEvent", {
-    type, ...point, pointerType: "pen", button: "left", buttons: type === "mouseReleased" ? 0 : 1, clickCount: 1,
-  })
-  const penDown = point => pen("mousePressed", point)
-  const penMove = point => pen("mouseMoved", point)
-  const penUp = point => pen("mouseReleased", point)
-
-  const fingers = new Map()
-  const touch = (type, touchPoints) => page.send("Input.dispatchTouchEvent", { type, touchPoints })
-  const land = (id, point) => touch("touchStart", [...fingers.set(id, { id, ...point }).values()])
-  const slide = (id, point) => touch("touchMove", [...fingers.set(id, { id, ...point }).values()])
-  const lift = async id => {
-    await touch("touchEnd", [fingers.get(id)])
-    fingers.delete(id)
-  }
+  const { penDown, penMove, penUp, land, slide, lift } = penAndTouches(page)
 
   const viewBox = () => page.run(() => document.querySelector("#stage").getAttribute("viewBox"))
   const unmoved = "-5000.0 -5000.0 10000.0 10000.0"
