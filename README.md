@@ -171,7 +171,8 @@ taken just as they are, if they reach no more than about 30 tiles (`tiling.stet`
   makes room in a storage that's really full, with up to three tabs waiting for it (`test/`).
 - A damaged design is offered unchanged, and costs no other. That's tried on a few fixed texts.
 - On one floor, with each tool, a pen does the same with and without touches at random places and
-  times (`test/`). That's Chromium's imitation of a pen. No real tablet has been tried.
+  times. So it does on one panel's picture, as do fingers afterward (`test/`). That's Chromium's
+  imitation of a pen. No real tablet has been tried.
 - On the templates, the sides that have one letter fit together.
 - A panel's pieces fill it: their areas add up, and random points are each in one piece, which is a
   part of the tile that's there. Trimming is compared with a plain method, on random outlines that

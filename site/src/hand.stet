@@ -74,17 +74,11 @@ pub fn lift(event: PointerEvent) {
   @held = none
 }
 
-// The browser has taken the pointer away.
+// The browser has taken the pointer away, or it has turned out to be a resting hand.
 pub fn lose(event: PointerEvent) {
   @pointers.cancel(event)
   cancel()
-}
-
-// A touch has turned out to be a resting hand, and no more will be heard of it.
-pub fn forget(pointer: Int) {
-  @pointers.cancel(PointerEvent { id: pointer })
-  if @held?.pointer == pointer { @held = none }
-  @position = none
+  leave()
 }
 
 pub fn leave() { @position = none }

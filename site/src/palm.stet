@@ -3,9 +3,11 @@
 import browser
 
 import ./contacts { Contacts }
-import ./hand
 
 var contacts = Contacts()
+
+// What each finger landed on, and all that's round it, from the inside out.
+var under_finger = Map<Int, List<EventTarget>>()
 
 // Whether the latest pointer event was the resting hand's. A touch event comes straight after the
 // pointer event for the same touch, and shares no id with it.
@@ -34,16 +36,35 @@ pub fn listen() {
 
 fn press(event: browser.PointerEvent) {
   if event.pointer_type == "pen" {
-    for finger in @contacts.fingers { hand.forget(finger) }
+    fingers = @contacts.fingers.keys()
     @contacts.press_pen(event.pointer_id)
+    for finger in fingers { call_off(finger) }
   } else if event.pointer_type == "touch" {
     @contacts.touch(event.pointer_id)
+    @under_finger[event.pointer_id] = event.composed_path()
   }
 
   screen(event)
 }
 
+// Whatever heard this touch land will hear no more of it, so it's told that the touch is over. That
+// happens as the window's listener returns, and so before anything else hears of the pen.
+action call_off(finger: Int) {
+  overlap if running
+
+  // What the touch landed on may have gone since.
+  path = @under_finger.get(finger) else return
+  target = path.first_where(it => it.as<Node>()?.is_connected else false) else return
+  _ = await target.dispatch_event(
+    browser.PointerEvent("pointercancel", pointer_id: finger, pointer_type: "touch", bubbles: true)
+  )
+}
+
 fn lift(event: browser.PointerEvent) {
+  // This one is from `call_off`, and has to get through.
+  if not event.is_trusted and event.type == "pointercancel" { return }
+
+  _ = @under_finger.swap_remove(event.pointer_id)
   @contacts.lift(event.pointer_id)
   screen(event)
 }
