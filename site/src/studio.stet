@@ -204,6 +204,8 @@ fn save() {
 
 // Takes a text off the shelf, as the person has asked, and gives its room to the open design.
 pub fn discard(text: Str) {
+  claim after shelf.remove(_) returned _ { save_again called }
+
   shelf.remove(text)
 
   // If another tab saved that very design, saving over it mustn't put it back on the shelf.
