@@ -26,9 +26,14 @@ the page, and Ctrl with the wheel or a pinch zooms. While a pen is down, touches
 on the page. Nor does a hand that was already resting there, and both stay ignored until they lift.
 
 The browser keeps the design that's open, even through a crash, but not its history. "Keep a copy"
-saves it as a file. Whenever a reload wouldn't bring back the open design, a sign under the tools, and
-in Panel, says that it isn't saved. The sign can't be dismissed, and goes once the design is saved.
-That's tried again at each change, and as soon as a design is removed, which adds nothing to Undo.
+saves it as a file. If a save fails, a sign under the tools and in Panel says that the design isn't
+saved. It can't be dismissed, and goes when a save works. The page tries again at each change, and as
+soon as a design is removed, which adds nothing to Undo. Three rules must always hold:
+
+- Either a reload brings back the design that's shown, or the sign is up.
+- Making room loses no design without consent, including one that another tab saved.
+- A design that's already kept opens as it was, with each patch on the same creature, and gives the
+  same files.
 
 **Your designs** is a shelf, newest first, which is the same in every tab and outlasts a crash too.
 When a floor, a finished pair, a copy or a design from the shelf replaces the open design, that one
@@ -67,7 +72,7 @@ and all else after. Two more rules must always hold:
 - With the box unticked, or with no small piece, the plan and the sheets are as if there were no box.
 - A piece that isn't small, and takes none in, keeps its shape and its place on the plan.
 
-The ticket for joining left three cases open, and these answers are for the owner to confirm.
+There are three special cases.
 
 - If the neighbor is small too, both go wherever the neighbor goes.
 - If small pieces choose each other, the largest takes in the rest, or of equals the lowest number.
@@ -111,8 +116,8 @@ only tested.
   told from yours, and that every way of opening one makes the check are only tested.
 - Shelving a design deletes nothing (`shelf.stet`). That it never writes over another design is only
   tested.
-- A design is only ever taken off the shelf by the step that then tries to save the open one
-  (`app.stet`). That it does save it is only tested.
+- Every use of the shelf's function for removing a design is followed by a call to save the open one
+  (`app.stet`, `studio.stet`). That this call saves it, and loses no other, is only tested.
 - Moving a design to the front of the shelf keeps the others in order. Damage to the saved order
   can't drop or repeat one (`order.stet`).
 - A touch counts as a resting hand if it's down when a pen lands, or lands while one is down. It
@@ -210,7 +215,7 @@ taken just as they are, if they reach no more than about 30 tiles (`tiling.stet`
   place when an edge moves. Patches lie under lines, and lines under eyes.
 - A line that's begun on an outline goes to whichever tile there has the most of its length, and a
   patch to the one that has the most of the area that it fills. If two are within a twentieth of the
-  patch's area, either may get it.
+  patch's area, either may get it. Such a patch lags a little if it's a scribble of dozens of loops.
 - A creature's color is solid, even if a design's file says otherwise.
 - A change in another tab replaces the design here, and clears Undo. If this tab had the only copy,
   as when the storage was cleared, that first goes on the shelf. A tab whose last save failed keeps
@@ -222,14 +227,23 @@ taken just as they are, if they reach no more than about 30 tiles (`tiling.stet`
 - A design that's cleared from the storage isn't saved again until the next change or removal.
 - The shelf shares about 5 MB with the open design, which is some 500 like the bird and the fish.
   That many take 2 seconds to load. It's below the buttons for saving, so it can't bury them.
-- Undo and Redo shelve nothing.
-- Toasts keep off the caption. While a dialog is open they go to the top left, off its buttons.
+- Undo and Redo shelve nothing, so work that's undone is lost at the next change.
+- A storage that's blocked is reported as having no room.
+- Toasts keep off the caption. While a dialog is open they go to the top left. That's off its
+  buttons, except on a small phone, where they can cover its controls until they fade.
 - Dismissing the notice of an unreadable design deletes its text.
 - Until a pen comes down, a hand is taken for fingers, so it can still draw or move the page.
 - An outline can't reach more than about 30 tiles from where it began. A stroke, a pull or a file
   that would take it farther is refused.
+- Files must be printed at 100%, with no margins. A browser's usual margins shrink them.
+- On a cramped template, a letter can be as near to another edge as to its own.
 - A panel's outlines are written to 0.001 mm. A piece has no least size, so a tip that barely crosses
   the border is a piece, however hard it is to cut, unless small pieces are joined.
+- Small is judged by area alone. So a long sliver isn't small, and a whole thin creature can be
+  joined away.
+- Joining can make a piece too large for the sheet, and the panel is then refused.
+- Joined and unjoined sheets can have the same names, though their numbers differ. So cut from one
+  download.
 - The number joined is how many fewer pieces there are. So two small ones that only join each other
   count as one. A joined piece's details still stop at its old outline.
 - Pieces are packed by their bounding boxes, and only given quarter turns. So one that would fit
@@ -238,11 +252,13 @@ taken just as they are, if they reach no more than about 30 tiles (`tiling.stet`
   of 3". Their words and ruler are in the margin, as near as 4 mm to the edge.
 - Pieces are numbered by their tiles, row by row. A number that won't fit inside its piece goes in
   the plan's margin, with a line to it. On a sheet it goes underneath, and is smaller if more room
-  for it would take another sheet.
+  for it would take another sheet. On the plan, only a trimmed piece's number is moved, so that of a
+  very thin whole tile can spill over its outline.
 - Each number that's typed into a panel's setting is a step to undo, once the dialog is closed, and
-  so is each click on its box.
+  so is each click on its box. But two values of one setting that are 1 mm apart are one step.
 - "Download all" saves about eight files a second, and can be stopped. A browser may first ask
   whether to allow several. A panel takes under a second to show, even with 4,000 points an outline.
+  Each step of a setting shows it again, so holding an arrow key in a very large one's setting lags.
 
 ## The code
 
