@@ -81,6 +81,28 @@ await withSite(async start => {
     assert.deepEqual([await dayShare(), await dayMarks()], ["53.5%", 8])
   })
 
+  await page.test("another tab's design isn't saved over, even by one that would fit in its place", async () => {
+    await page.click("Half turn")
+
+    // A tab doesn't hear of its own writes.
+    await page.run(() => {
+      const key = Object.keys(localStorage).find(it => it.endsWith("/design"))
+      localStorage[key] = localStorage[key].replace("Day", "Sandhill crane")
+    })
+    await page.fillStorage()
+    await page.rename("Wren")
+    await page.settle()
+    assert.equal(await page.firstName(), "Wren")
+    assert.deepEqual(await page.texts(".shelf .open"), [])
+    assert.deepEqual(await page.texts(".unsaved"), [
+      "This browser has no room to keep both this design and the one that it has. This one isn’t saved, so keep a copy.",
+    ])
+
+    await page.load()
+    assert.equal(await page.firstName(), "Sandhill crane")
+    assert.deepEqual(await page.texts(".unsaved"), [])
+  })
+
   await page.test("the sign stays in view as a phone's page is scrolled", async () => {
     await page.fillStorage()
     await page.rename("Heron")

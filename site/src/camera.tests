@@ -15,6 +15,16 @@ test "zooming in keeps the middle, and a stroke still lands where it's drawn" {
   expect shares(tab) == ["53.5%", "46.5%"]
 }
 
+test "zooming in stops at the sixth click" {
+  tab = open_squares()
+  for _ in 0..6 {
+    expect tab.is_enabled("Zoom in")
+    tab.click("Zoom in")
+  }
+
+  expect tab.is_disabled("Zoom in") and view_box(tab) == "-833.3 -833.3 1666.7 1666.7"
+}
+
 test "zooming out stops while there are still only a few hundred tiles" {
   tab = open_squares()
   for _ in 0..4 { tab.click("Zoom out") }

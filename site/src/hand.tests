@@ -32,6 +32,13 @@ test "a stroke inward gives area to the partner" {
   expect caption(tab) == "Night gained 2.5% of the page, and Day gave up exactly that."
 }
 
+test "a stroke that gives as much as it takes is said to leave the areas as they were" {
+  tab = open_squares()
+  draw(tab, [(400, 0), (700, -400), (1300, 400), (1600, 0)])
+  expect shares(tab) == ["50.0%", "50.0%"]
+  expect caption(tab) == "The edge has changed, and each creature has about the area that it had."
+}
+
 test "the ground that changed hands is lit, until the next thing is done" {
   tab = open_squares()
   before = path_at(tab, ".tiles .body.first")
@@ -68,6 +75,13 @@ test "a stroke that crosses an outline is refused, with the crossing ringed" {
 
   draw(tab, beak)
   expect tab.count(css(".collision")) == 0 and shares(tab) == ["53.5%", "46.5%"]
+}
+
+test "a stroke that would turn a creature inside out is refused, with nothing to ring" {
+  tab = open_squares()
+  draw(tab, [(0, 0), (-380, 2400), (2380, 2400), (2000, 0)])
+  expect caption(tab) == "Refused: that would turn Day inside out."
+  expect tab.count(css(".ring")) == 0 and shares(tab) == ["50.0%", "50.0%"]
 }
 
 test "a crossing is ringed before the stroke is let go" {

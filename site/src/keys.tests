@@ -17,7 +17,7 @@ test "the usual keys undo and redo" {
   draw(tab, beak)
   tab.press("ctrl+z")
   expect shares(tab) == ["50.0%", "50.0%"]
-  tab.press("ctrl+shift+z")
+  tab.press(each("ctrl+shift+z", "ctrl+y"))
   expect shares(tab) == ["53.5%", "46.5%"]
 }
 

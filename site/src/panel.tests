@@ -146,6 +146,24 @@ test "a plain floor with a panel of its own is shelved" with test_tabs {
   expect shelved(tab) == ["Day & Night"]
 }
 
+test "the size of the sheets is no part of the design, and lasts until a reload" with test_tabs {
+  tab = open_tab("/")
+  tab.click("Panel")
+  tab.type("Sheet size", "large")
+  expect tab.texts(css(".settings option:checked")) == ["600 × 400 mm"]
+  tab.click("Close")
+  expect tab.is_disabled("Undo")
+
+  tab.click("Bat & Ghost")
+  expect shelved(tab).is_empty()
+  tab.click("Panel")
+  expect tab.value("Sheet size") == "large"
+
+  tab.reload()
+  tab.click("Panel")
+  expect tab.value("Sheet size") == "a4"
+}
+
 // As it was written before there were panels.
 const old_heron = """
   \{"tiling":\{"floor":"half_turn","paths":[[\{"x":0,"y":0},\{"x":400,"y":0},\{"x":600,"y":-700},

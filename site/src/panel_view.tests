@@ -82,6 +82,18 @@ test "small pieces can be joined, and the page says how many were" {
     == "4 pieces are small (under 100 mm²), and are ringed on the plan. Tick “Join small pieces”, or try another size or shift."
 }
 
+test "just one small piece is spoken of in the singular, and so is its joining" {
+  tab = open_panel(106, 106)
+  for shift in ["Shift right", "Shift down"] { enter(tab, shift, "-47") }
+  expect tallies(tab) == ["Day 2 1 0 1", "Night 2 0 0 1"] and rings(tab) == 1
+  expect about_small(tab)
+    == "1 piece is small (under 100 mm²), and is ringed on the plan. Tick “Join small pieces”, or try another size or shift."
+
+  tab.click("Join small pieces")
+  expect tallies(tab) == ["Day 1 1 0 1", "Night 2 0 0 1"] and rings(tab) == 0
+  expect about_small(tab) == "1 piece was joined to its neighbor. {none_small}"
+}
+
 test "a joined piece that's too large is refused, until it's apart again" {
   tab = open_panel(381, 381, tile_size: 190)
   tab.click("Join small pieces")

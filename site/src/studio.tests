@@ -27,6 +27,17 @@ test "typing a name is one step to undo" {
   expect tab.value(first_name) == "Day" and shares(tab) == ["53.5%", "46.5%"]
 }
 
+test "a run of colors for one creature is one step to undo" {
+  tab = open_squares()
+  (day, night) = ("Color of the first creature", "Color of the second creature")
+  for color in ["#aa0000", "#bb0000"] { tab.type(day, color) }
+  tab.type(night, "#0000cc")
+  tab.click("Undo")
+  expect tab.value(day) == "#bb0000" and tab.value(night) == "#23808f"
+  tab.click("Undo")
+  expect tab.value(day) == "#f6e3bd"
+}
+
 test "the design is still there after a reload, as it was last undone" {
   tab = open_squares()
   draw(tab, beak)
