@@ -7,7 +7,7 @@ import storage
 import ./design { Design }
 import ./order { arranged, to_front }
 
-const prefix = "shelf/"
+pub const prefix = "shelf/"
 const order_key = "shelf-order"
 
 // `design` is none if the text can't be read. An entry keeps its number in this tab as it moves, so

@@ -9,20 +9,19 @@ import widgets/toasts
 import ./design { Design, Name, Solid }
 import ./examples
 import ./panel { Measure }
+import ./places { Place, design_key }
 import ./shelf
 import ./tiling { Role }
 
-// Only this area outlasts a browser that's killed. Any other can lose a minute's work.
 live saved = storage.slot(
-  "design",
+  design_key,
   examples.all[0],
-  area: :unsent,
+  area: Place.kept.area,
   shows_notice: false,
   on.outside_change: adopt(),
 )
 
-// Earlier versions of the page kept the design here.
-live saved_earlier = storage.slot("design", examples.all[0], area: :local)
+live saved_earlier = storage.slot(design_key, examples.all[0], area: Place.kept_earlier.area)
 
 pub live is_kept_unreadable = @saved.is_unreadable
 pub live is_earlier_unreadable = @saved_earlier.is_unreadable
@@ -31,7 +30,7 @@ pub var design = @saved.found else @saved_earlier.value
 var history = History<Design>.new(max_steps: 200)
 
 // The kept text that this tab may save over, since it saved it, took it in or discarded it.
-var seen_text: Text? = if @saved.is_unreadable { none } else { kept_text() }
+var seen_text: Text? = if @saved.is_unreadable { none } else { Place.kept.text() }
 
 // Whether the browser lacks the open design, since a save failed, or it was cleared or damaged.
 var is_last_copy = false
@@ -39,7 +38,7 @@ var is_last_copy = false
 // What the browser has, whoever put it there. The slot doesn't say, once a save has failed.
 data Kept { text: Text?, design: Design? }
 
-var kept = Kept { text: kept_text(), design: @saved.found }
+var kept = Kept { text: Place.kept.text(), design: @saved.found }
 
 // Whether a reload would bring back the open design.
 pub live is_saved = @design == (@kept.design else @saved_earlier.value)
@@ -162,10 +161,8 @@ fn changed() {
   save()
 }
 
-fn kept_text() -> Text? { Storage.get(:unsent, "design") }
-
 fn refresh_kept() {
-  text = kept_text()
+  text = Place.kept.text()
   if text == @kept.text { return }
 
   // It's slow to check a design's outlines, so the open one isn't read again.
@@ -176,7 +173,7 @@ fn refresh_kept() {
   }
 }
 
-live design_changes = storage.watch("design", on.outside_change: refresh_after_slot())
+live design_changes = storage.watch(design_key, on.outside_change: refresh_after_slot())
 
 // The slot hears of another tab's design later than this, and may be about to take it in.
 action refresh_after_slot() {
@@ -198,7 +195,7 @@ fn save() {
   @lacks_room_for_both = not shelve_unseen()
   if not @lacks_room_for_both { @saved.set(@design) }
   @is_last_copy = @lacks_room_for_both or @saved.has_failed
-  if not @is_last_copy { @seen_text = kept_text() }
+  if not @is_last_copy { @seen_text = Place.kept.text() }
   refresh_kept()
 }
 
@@ -209,7 +206,7 @@ pub fn discard(text: Str) {
   shelf.remove(text)
 
   // If another tab saved that very design, saving over it mustn't put it back on the shelf.
-  if kept_text() == text { @seen_text = text }
+  if Place.kept.text() == text { @seen_text = text }
   save_again()
 }
 
@@ -225,26 +222,25 @@ action save_again() {
   await sleep(1s)
 }
 
-live shelf_changes = storage.watch("shelf/", on.outside_change: use_room_from_other_tab())
+live shelf_changes = storage.watch(shelf.prefix, on.outside_change: use_room_from_other_tab())
 
 // The person is in that tab, so its design has the first call on the room, and isn't replaced.
 action use_room_from_other_tab() {
   restart if running
 
   await sleep(250ms)
-  if kept_text() == @seen_text { save_again() }
+  if Place.kept.text() == @seen_text { save_again() }
 }
 
 // A tab misses what others save while it's frozen, or after a save of its own has failed. Their
 // design mustn't be written over, and nor must a text that can't be read. This returns false if
 // there's no room to shelve it.
 fn shelve_unseen() -> Bool {
-  text = kept_text() else return true
+  text = Place.kept.text() else return true
   if text == @seen_text { return true }
 
   // The slot would keep a second copy of such a text, and can't save over one that isn't UTF-8.
-  unseen = json.try_decode<Design>(text)
-    else return shelf.put(text) and Storage.set(:unsent, "design", none)
+  unseen = json.try_decode<Design>(text) else return shelf.put(text) and Place.kept.clear()
   unseen == @design or not is_own(unseen) or shelf.put(json.encode(unseen))
 }
 
@@ -266,7 +262,7 @@ fn adopt() {
   }
 
   @design = found
-  @seen_text = kept_text()
+  @seen_text = Place.kept.text()
   @kept = Kept { text: @seen_text, design: found }
   @is_last_copy = false
   @lacks_room_for_both = false

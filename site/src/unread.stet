@@ -1,25 +1,15 @@
 // Kept designs that can't be read. Each has a notice, and stays in the browser until that's
 // dismissed.
 import icons { Icon }
-import page { StorageArea }
 import storage
 
+import ./places { Place, design_key }
 import ./shelf
 import ./studio
 
-// Where such a text may be, apart from the shelf. Earlier versions set it aside when they saved.
-table Place         | area: StorageArea | key_name: Str {
-  kept              | :unsent           | "design"
-  set_aside         | :unsent           | "design.unread"
-  kept_earlier      | :local            | "design"
-  set_aside_earlier | :local            | "design.unread"
-}
-
-fn Place.text(self) -> Text? { Storage.get(@area, @key_name) }
-
 var stored = Place.all.map(place => place.text())
 
-live other_tabs = storage.watch("design", on.outside_change: refresh())
+live other_tabs = storage.watch(design_key, on.outside_change: refresh())
 
 fn refresh() { @stored = Place.all.map(place => place.text()) }
 
@@ -59,7 +49,7 @@ fn download(text: Str) {
 
 fn dismiss(text: Str) {
   for place in Place.all {
-    if place.text() == text { _ = Storage.set(place.area, place.key_name, none) }
+    if place.text() == text { _ = place.clear() }
   }
 
   studio.discard(text)
