@@ -11,7 +11,17 @@ import ./examples
 import ./panel { Measure }
 import ./places { Place, design_key }
 import ./shelf
+import ./standing { Standing }
 import ./tiling { Role }
+
+// The slot hears of another tab's design just after a watcher of its key does.
+const slot_lag = 1ms
+
+// The person is in the tab where room was made, so its design has this long to take the room first.
+const head_start = 250ms
+
+// Tabs that save into the same room within this time may not have heard of each other.
+const race_time = 1s
 
 live saved = storage.slot(
   design_key,
@@ -29,11 +39,10 @@ pub live is_earlier_unreadable = @saved_earlier.is_unreadable
 pub var design = @saved.found else @saved_earlier.value
 var history = History<Design>.new(max_steps: 200)
 
-// The kept text that this tab may save over, since it saved it, took it in or discarded it.
-var seen_text: Text? = if @saved.is_unreadable { none } else { Place.kept.text() }
+var standing = Standing(if @saved.is_unreadable { none } else { Place.kept.text() })
 
-// Whether the browser lacks the open design, since a save failed, or it was cleared or damaged.
-var is_last_copy = false
+// Whether another tab may yet write over this one's latest save, without having seen it.
+var is_racing = false
 
 // What the browser has, whoever put it there. The slot doesn't say, once a save has failed.
 data Kept { text: Text?, design: Design? }
@@ -44,7 +53,7 @@ var kept = Kept { text: Place.kept.text(), design: @saved.found }
 pub live is_saved = @design == (@kept.design else @saved_earlier.value)
 
 // Whether this design and another tab's are both held up, since neither can go on the shelf.
-pub var lacks_room_for_both = false
+pub live lacks_room_for_both = @standing.footing == :blocked
 
 // This goes up at every change, so that work which began on an earlier design can be dropped.
 pub var revision = 0
@@ -77,8 +86,7 @@ pub action start_from(take design: Design) {
     if @design == leaving { change_to(copy design) }
   }
 
-  // Until a save works, other tabs have the old design open, and may take its copy off the shelf.
-  if @is_last_copy and shelf.entries.any(entry => entry.text == @seen_text) { @seen_text = none }
+  if shelf.entries.any(entry => entry.text == @standing.spent) { @standing.hear(:left_on_shelf) }
 }
 
 fn is_own(design: Design) -> Bool {
@@ -175,11 +183,11 @@ fn refresh_kept() {
 
 live design_changes = storage.watch(design_key, on.outside_change: refresh_after_slot())
 
-// The slot hears of another tab's design later than this, and may be about to take it in.
+// The slot may be about to take that design in, and the sign mustn't show meanwhile.
 action refresh_after_slot() {
   restart if running
 
-  await sleep(1ms)
+  await sleep(slot_lag)
   refresh_kept()
 }
 
@@ -192,10 +200,13 @@ task refresh_on_waking {
 }
 
 fn save() {
-  @lacks_room_for_both = not shelve_unseen()
-  if not @lacks_room_for_both { @saved.set(@design) }
-  @is_last_copy = @lacks_room_for_both or @saved.has_failed
-  if not @is_last_copy { @seen_text = Place.kept.text() }
+  if shelve_unseen() {
+    @saved.set(@design)
+    @standing.hear(if @saved.has_failed { :save_failed } else { :agreed(Place.kept.text()) })
+  } else {
+    @standing.hear(:no_room_for_both)
+  }
+
   refresh_kept()
 }
 
@@ -204,32 +215,34 @@ pub fn discard(text: Str) {
   claim after shelf.remove(_) returned _ { save_again called }
 
   shelf.remove(text)
-
-  // If another tab saved that very design, saving over it mustn't put it back on the shelf.
-  if Place.kept.text() == text { @seen_text = text }
+  if Place.kept.text() == text { @standing.hear(:discarded(text)) }
   save_again()
 }
 
-action save_again() {
-  overlap if running
-
+fn save_again() {
   refresh_kept()
   if @is_saved { return }
+  begin_race()
   save()
+}
 
-  // Another tab may be saving in the same room, and not have heard. While this runs, `adopt`
-  // doesn't count on the save.
-  await sleep(1s)
+// A timer ends the race, and not the clock, since it can take seconds to read a rival's design.
+action begin_race() {
+  restart if running
+
+  @is_racing = true
+  await sleep(race_time)
+  @is_racing = false
 }
 
 live shelf_changes = storage.watch(shelf.prefix, on.outside_change: use_room_from_other_tab())
 
-// The person is in that tab, so its design has the first call on the room, and isn't replaced.
+// It never replaces a design that the other tab has saved meanwhile.
 action use_room_from_other_tab() {
   restart if running
 
-  await sleep(250ms)
-  if Place.kept.text() == @seen_text { save_again() }
+  await sleep(head_start)
+  if Place.kept.text() == @standing.spent { save_again() }
 }
 
 // A tab misses what others save while it's frozen, or after a save of its own has failed. Their
@@ -237,7 +250,7 @@ action use_room_from_other_tab() {
 // there's no room to shelve it.
 fn shelve_unseen() -> Bool {
   text = Place.kept.text() else return true
-  if text == @seen_text { return true }
+  if text == @standing.spent { return true }
 
   // The slot would keep a second copy of such a text, and can't save over one that isn't UTF-8.
   unseen = json.try_decode<Design>(text) else return shelf.put(text) and Place.kept.clear()
@@ -247,25 +260,23 @@ fn shelve_unseen() -> Bool {
 // Another tab has changed the design. The history goes, or Undo would erase that tab's work.
 fn adopt() {
   found = @saved.found else {
-    @is_last_copy = true
+    @standing.hear(:spoiled)
     return
   }
 
   // The other tab can't have shelved a design that only this one has.
-  if (@is_last_copy or save_again.running)
+  may_be_only_copy = @standing.footing != :in_step or @is_racing
+  if may_be_only_copy
       and found != @design
       and is_own(@design)
       and not shelf.put(json.encode(@design)) {
-    @is_last_copy = true
-    @lacks_room_for_both = true
+    @standing.hear(:no_room_for_both)
     return
   }
 
   @design = found
-  @seen_text = Place.kept.text()
-  @kept = Kept { text: @seen_text, design: found }
-  @is_last_copy = false
-  @lacks_room_for_both = false
+  @kept = Kept { text: Place.kept.text(), design: found }
+  @standing.hear(:agreed(@kept.text))
   @history.clear()
   @revision += 1
   @last_setting = none
