@@ -3,6 +3,7 @@ import widgets/dialog { ConfirmDialog }
 import widgets/toasts { ToastList }
 import widgets/tooltips { Tooltips }
 
+import ./autosave
 import ./gallery { Gallery }
 import ./keys
 import ./pair { Pair }
@@ -11,12 +12,11 @@ import ./saving { SaveButtons }
 import ./shelf
 import ./shelf_view { Shelf }
 import ./stage { Stage, Status }
-import ./studio
 import ./toolbar { Toolbar }
 import ./unread { UnreadNotices }
 
 // Nothing makes room on the shelf without offering it to the open design.
-claim never uses shelf.remove except [studio.discard]
+claim never uses shelf.remove except [autosave.discard]
 
 view Page() {
   <div class="app" on.mount={palm.listen()} on.keydown={keys.press(event)}>

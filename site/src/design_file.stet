@@ -5,6 +5,7 @@ import uploads { FileButton }
 import widgets/toasts
 
 import ./design { Design }
+import ./fresh_start
 import ./studio
 
 pub view DesignFileButtons() {
@@ -31,7 +32,7 @@ action open(file: File) {
   restart if running
 
   if await design_in(file) is some(design) {
-    studio.start_from(design)
+    fresh_start.open(design)
   } else {
     toasts.show(
       "{Files.name(file)} isn’t a pair of creatures that this page can open.",

@@ -172,3 +172,8 @@ const foxes = Design {
     ]),
   },
 }
+
+// Whether a design has any of a person's work in it, and isn't just as the page offers it.
+pub fn is_own(design: Design) -> Bool {
+  not all.has(design) and design != Design.plain(design.tiling.floor)
+}

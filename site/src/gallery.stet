@@ -2,6 +2,7 @@
 import ./design { Design }
 import ./examples
 import ./floor { Floor }
+import ./fresh_start
 import ./pattern { Thumbnail }
 import ./studio
 
@@ -14,7 +15,7 @@ pub view Gallery() {
           class="plain"
           aria-pressed={studio.design.tiling.floor == floor}
           data-tip={floor.summary}
-          on.click={studio.start_from(Design.plain(floor))}
+          on.click={fresh_start.open(Design.plain(floor))}
         >
           <Thumbnail number={10 + Int(floor)} design={examples.flagged(floor)}/>
           {floor.title}
@@ -26,7 +27,7 @@ pub view Gallery() {
     <h2>"Or from a finished pair"</h2>
     <div class="choices">
       for i, example in examples.all key i {
-        <button class="plain" on.click={studio.start_from(example)}>
+        <button class="plain" on.click={fresh_start.open(example)}>
           <Thumbnail number={100 + i} design={example}/>
           {example.title()}
         </button>

@@ -2,9 +2,10 @@
 import icons { Icon }
 import widgets/dialog
 
+import ./autosave
+import ./fresh_start
 import ./pattern { Thumbnail }
 import ./shelf
-import ./studio
 
 pub view Shelf() {
   if shelf.entries.any(entry => entry.design is not none) {
@@ -14,7 +15,7 @@ pub view Shelf() {
         for entry in shelf.entries {
           design = entry.design else continue
           <li>
-            <button class="plain open" on.click={studio.start_from(design)}>
+            <button class="plain open" on.click={fresh_start.open(design)}>
               <Thumbnail number={200 + entry.number} design={design}/>
               {design.title()}
             </button>
@@ -43,5 +44,5 @@ action ask_to_remove(title: Text, text: Text) {
     decline: "Keep it",
     is_destructive: true,
   )
-  if agrees { studio.discard(text) }
+  if agrees { autosave.discard(text) }
 }

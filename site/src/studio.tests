@@ -140,6 +140,20 @@ test "a change in another tab replaces the design, and ends the stroke and the h
   expect tab.is_disabled("Undo")
 }
 
+test "after a change in another tab, Undo goes back to that tab's design and no farther" {
+  (tab, other) = (open_tab("/"), open_tab("/"))
+  tab.type(first_name, "Heron")
+  tab.type("Name of the second creature", "Carp")
+  tab.click("Undo")
+  if each(false, true) { tab.type(first_name, "Egret") }
+  other.type(first_name, "Crane")
+  expect tab.is_disabled("Undo") and tab.is_disabled("Redo")
+
+  tab.type(first_name, "Wren")
+  tab.click("Undo")
+  expect tab.value(first_name) == "Crane" and tab.is_disabled("Undo")
+}
+
 test "whatever is done to the storage, only another design takes the place of the one that's open" {
   set_time_limit(2m)
   tab = open_squares()

@@ -3,9 +3,9 @@
 import icons { Icon }
 import storage
 
+import ./autosave
 import ./places { Place, design_key }
 import ./shelf
-import ./studio
 
 var stored = Place.all.map(place => place.text())
 
@@ -20,8 +20,8 @@ live texts: List<Text> = Set.of(
 
 fn is_unread(place: Place) -> Bool {
   match place {
-    :kept => studio.is_kept_unreadable
-    :kept_earlier => studio.is_earlier_unreadable
+    :kept => autosave.is_kept_unreadable
+    :kept_earlier => autosave.is_earlier_unreadable
     :set_aside | :set_aside_earlier => true
   }
 }
@@ -52,6 +52,6 @@ fn dismiss(text: Str) {
     if place.text() == text { _ = place.clear() }
   }
 
-  studio.discard(text)
+  autosave.discard(text)
   refresh()
 }
