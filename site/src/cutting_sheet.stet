@@ -5,10 +5,8 @@ import ./geometry { Point }
 import ./line
 import ./packing { Slot, turned }
 import ./pieces { Cutout, Cutting, in_millimeters }
-import ./plan { sizes }
 import ./sheet { Inlay, Label, Laid, Rule, Sheet, number_label }
 import ./stock { Heading, Nesting, has_room_for, motion_to, roomy_box }
-import ./tiling { Role }
 import ./vector { Bounds, Vector }
 
 // The pieces may take all the rest, so the words and the ruler keep to the margins.
@@ -28,7 +26,7 @@ pub fn cutting_sheet(design: Design, cutting: Cutting, nesting: Nesting, index: 
       is_centered: true,
     },
     Label {
-      words: sizes(design.panel.value),
+      words: design.panel.value.in_words(),
       at: Vector(margin, size.y - 5.0),
       size: 2.6,
       is_italic: true,
@@ -58,13 +56,7 @@ pub fn cutting_sheet(design: Design, cutting: Cutting, nesting: Nesting, index: 
 }
 
 pub fn sheet_title(design: Design, heading: Heading) -> Text {
-  "{creature_name(design, heading.role)}, sheet {heading.number} of {heading.count}"
-}
-
-// The two may have been given one name.
-pub fn creature_name(design: Design, role: Role) -> Text {
-  name = design.name(role)
-  if name == design.name(role.partner()) { "{name} ({role.name})" } else { name }
+  "{design.distinct_name(heading.role)}, sheet {heading.number} of {heading.count}"
 }
 
 fn number_inside(cutout: Cutout, slot: Slot, number: Int) -> Label {

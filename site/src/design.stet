@@ -51,3 +51,9 @@ pub fn Design.name(self, role: Role) -> Text {
 }
 
 pub fn Design.title(self) -> Text { "{@name(:first)} & {@name(:second)}" }
+
+// A name that tells the two apart, even if they've been given the same one.
+pub fn Design.distinct_name(self, role: Role) -> Text {
+  name = @name(role)
+  if name == @name(role.partner()) { "{name} ({role.name})" } else { name }
+}

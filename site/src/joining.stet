@@ -1,8 +1,8 @@
 // Decides which neighbor each small piece becomes part of. Pieces go by their indexes on the plan
 // before any is joined.
-import ./layout { whole }
 import ./mosaic { Mosaic }
 import ./pieces { is_small_area }
+import ./vector { round_off }
 
 // `length` is how much outline it shares, in nanometers.
 data Neighbor { piece: Size, length: Int }
@@ -42,7 +42,8 @@ pub fn join_small(mosaic: Mosaic, areas: [F64]) -> Joining {
   var joining = Joining { hosts: pieces, rings: mosaic.rings, areas }
 
   // Of pieces that choose each other, the one that comes last here is left as the host.
-  small = pieces.filter(i => is_small_area(areas[i])).sorted_by(i => (whole(areas[i] * 1e6), -i))
+  small =
+    pieces.filter(i => is_small_area(areas[i])).sorted_by(i => (round_off(areas[i] * 1e6), -i))
   joining.grant(mosaic, small.map(piece => (piece, favorite(joining.neighbors(mosaic, piece)))))
 
   for piece in small {

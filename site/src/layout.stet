@@ -6,7 +6,7 @@ import ./line
 import ./motion { Motion }
 import ./outline { contains }
 import ./tiling { Role, Tiling }
-import ./vector { Bounds, Vector }
+import ./vector { Bounds, Vector, round_off }
 
 const sine_of_60 = 3.0.sqrt() / 2.0
 
@@ -17,12 +17,10 @@ pub fn to_page(floor: Floor, point: Point) -> Vector {
 
 // The nearest grid point.
 pub fn to_grid(floor: Floor, at: Vector) -> Point {
-  if not floor.plan().is_slanted { return Point(whole(at.x), whole(at.y)) }
+  if not floor.plan().is_slanted { return Point(round_off(at.x), round_off(at.y)) }
   y = at.y / sine_of_60
-  Point(whole(at.x - y / 2.0), whole(y))
+  Point(round_off(at.x - y / 2.0), round_off(y))
 }
-
-pub fn whole(number: F64) -> Int { number.round().to_int() else panic("a position is finite") }
 
 // Where some points are on the page, once `pair` has moved them.
 pub fn placed(floor: Floor, pair: Motion, points: [Point]) -> List<Vector> {

@@ -1,6 +1,5 @@
 // Which of a panel's pieces border each other, and the outline that several make together.
-import ./layout { whole }
-import ./vector { Bounds, Vector }
+import ./vector { Bounds, Vector, round_off }
 
 // A piece where it lies, clockwise, with the pins of its tile. Two pieces that share a point have
 // to give it as the very same numbers, since nothing here allows for rounding.
@@ -76,7 +75,7 @@ pub fn Mosaic.across(self, ring: [Size]) -> List<(Size, Int)> {
       length += Vector(along.x * @step.x, along.y * @step.y).length()
     }
 
-    (twin.piece, whole(length * 1e6))
+    (twin.piece, round_off(length * 1e6))
   })
 }
 

@@ -1,7 +1,7 @@
 // How much of a patch lies inside an outline. The patch may cross itself, and fills wherever it
 // winds round, as SVG has it.
+import ./frame { Frame }
 import ./geometry { Segment }
-import ./trim { Frame }
 
 // `turn` is 1 if a side goes down, and -1 if it goes up. `x` is where it crosses the latest band.
 data Side { top: F64, bottom: F64, top_x: F64, slope: F64, turn: Int, is_patch: Bool, x: F64 = 0.0 }

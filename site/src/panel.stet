@@ -59,3 +59,12 @@ pub fn Panel.changed(self, measure: Measure, millimeters: Int) -> Panel? {
     :shift_down => Panel { ..self, shift_down: try Shift.of(millimeters) }
   }
 }
+
+pub fn Panel.in_words(self) -> Text {
+  var words = "{@width} × {@height} mm, tile size {@tile_size} mm"
+  if @shift_right != 0 or @shift_down != 0 {
+    words.add(", shifted {@shift_right} mm right and {@shift_down} mm down")
+  }
+
+  words
+}

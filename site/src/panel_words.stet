@@ -1,7 +1,6 @@
 // What the page says about a panel.
 import fields
 
-import ./cutting_sheet { creature_name }
 import ./design { Design }
 import ./geometry { Point }
 import ./packing { fits_either_way }
@@ -17,7 +16,7 @@ pub Tally is fields.Fields
 pub fn tally(design: Design, cutting: Cutting, nesting: Nesting?, role: Role) -> Tally {
   own = cutting.pieces.filter(piece => cutting.cutouts[piece.cutout].role == role)
   Tally {
-    creature: creature_name(design, role),
+    creature: design.distinct_name(role),
     pieces: own.size,
     whole: own.count(piece => cutting.cutouts[piece.cutout].is_whole),
     mirrored: own.count(piece => cutting.cutouts[piece.cutout].is_mirrored()),

@@ -1,16 +1,17 @@
 // Cuts a panel into its pieces.
 import ./clearing { Clearing, clearing_in }
 import ./floor { Floor, chord }
+import ./frame { Frame }
 import ./geometry { Point, Segment }
 import ./joining { Joining, join_small }
-import ./layout { pairs_over, ring, to_page, whole }
+import ./layout { pairs_over, ring, to_page }
 import ./mosaic { Mosaic, Shape }
 import ./motion { Motion }
 import ./outline { segments }
 import ./panel { Panel }
 import ./tiling { Role, Tiling }
-import ./trim { Frame, parts, position }
-import ./vector { Bounds, Vector }
+import ./trim { parts }
+import ./vector { Bounds, Vector, position, round_off }
 
 pub const most_pieces = 1000
 
@@ -79,8 +80,9 @@ fn Grid.new(floor: Floor, panel: Panel) -> Grid {
   slant = if floor.plan().is_slanted { to_page(floor, Point(0, 1)) } else { Vector(1.0, 1.0) }
   step = slant * scale(floor, panel) / F64(panel.tile_size)
   shown = window(panel)
-  [low, high] = [shown.low, shown.high].map(at => Point(whole(at.x / step.x), whole(at.y / step.y)))
-    else panic("there are two")
+  [low, high] = [shown.low, shown.high].map(
+    at => Point(round_off(at.x / step.x), round_off(at.y / step.y))
+  ) else panic("there are two")
   Grid {
     floor,
     steps: panel.tile_size,
@@ -105,7 +107,7 @@ fn Grid.millimeters(self, steps: Vector) -> Vector { Vector(steps.x * @step.x, s
 
 fn Grid.micrometers(self, steps: Vector) -> Point {
   at = @millimeters(steps) * F64(micrometers)
-  Point(whole(at.x), whole(at.y))
+  Point(round_off(at.x), round_off(at.y))
 }
 
 // One creature in one pose, on the fine grid.

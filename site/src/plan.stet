@@ -1,14 +1,12 @@
 // The plan of a panel: every piece in its place, at real size and with its number.
 import ./clearing { least_size, number_box }
 import ./design { Design }
-import ./layout { whole }
 import ./line
 import ./motion { Motion }
-import ./panel { Panel }
 import ./pieces { Cutting, in_millimeters, micrometers }
 import ./sheet { Inlay, Label, Laid, Rule, Sheet, number_label }
 import ./svg
-import ./vector { Bounds, Vector }
+import ./vector { Bounds, Vector, round_off }
 
 pub const ring_color: Literal = "#d81e3f"
 
@@ -25,7 +23,11 @@ pub fn plan(design: Design, cutting: Cutting) -> Sheet {
 
   // A long title gets smaller letters, so that it fits even if they're all wide ones.
   title_size = min(10.0 * unit, (paper.x - 10.0) / F64(design.title().char_count()))
-  onto_paper = Motion { dx: whole(corner.x) * micrometers, dy: whole(corner.y) * micrometers }
+  onto_paper = Motion {
+    dx: round_off(corner.x) * micrometers,
+    dy: round_off(corner.y) * micrometers,
+  }
+
   laid = cutting.pieces.map(piece => {
     Laid { cutout: piece.cutout, motion: onto_paper.shifted(piece.at.x, piece.at.y) }
   })
@@ -41,7 +43,7 @@ pub fn plan(design: Design, cutting: Cutting) -> Sheet {
         is_centered: true,
       },
       Label {
-        words: "{sizes(panel)}, {cutting.pieces.size.with_noun("piece", "pieces")}",
+        words: "{panel.in_words()}, {cutting.pieces.size.with_noun("piece", "pieces")}",
         at: Vector(paper.x / 2.0, 25.0 * unit),
         size: min(5.5 * unit, paper.x / 45.0),
         is_centered: true,
@@ -52,15 +54,6 @@ pub fn plan(design: Design, cutting: Cutting) -> Sheet {
 
   mark_pieces(edit sheet, cutting, Bounds { low: corner, high: corner + size }, number_size)
   sheet
-}
-
-pub fn sizes(panel: Panel) -> Text {
-  var words = "{panel.width} × {panel.height} mm, tile size {panel.tile_size} mm"
-  if panel.shift_right != 0 or panel.shift_down != 0 {
-    words.add(", shifted {panel.shift_right} mm right and {panel.shift_down} mm down")
-  }
-
-  words
 }
 
 // A number that has no room in its piece, and the point in that piece that it leads to.

@@ -1,5 +1,6 @@
 import ./examples
 import ./helpers { area_of, heron, is_inside, path_points }
+import ./panel { Panel }
 import ./pieces { cut_up }
 import ./printout { Printout }
 import ./sheet_file

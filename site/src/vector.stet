@@ -1,4 +1,5 @@
 // Positions on the page, with y pointing down. A tile is about 2,000 of these units across.
+import ./geometry { Point }
 
 pub data Vector { x: F64, y: F64 }
 pub Vector is vector
@@ -8,6 +9,11 @@ pub fn Vector.dot(self, other: Vector) -> F64 { @x * other.x + @y * other.y }
 pub fn Vector.length(self) -> F64 { @dot(self).sqrt() }
 pub fn Vector.distance_to(self, other: Vector) -> F64 { (other - self).length() }
 pub fn Vector.toward(self, other: Vector, share: F64) -> Vector { self + (other - self) * share }
+
+// The same numbers as a point of an upright grid.
+pub fn position(point: Point) -> Vector { Vector(F64(point.x), F64(point.y)) }
+
+pub fn round_off(number: F64) -> Int { number.round().to_int() else panic("a position is finite") }
 
 // An upright rectangle.
 pub data Bounds { low: Vector, high: Vector }
