@@ -1,10 +1,10 @@
 // One of the sheets that a panel's pieces are cut from.
 import ./clearing { least_size, number_box }
+import ./cutting { Cutout, Cutting, in_millimeters }
 import ./design { Design }
 import ./geometry { Point }
 import ./line
 import ./packing { Slot, turned }
-import ./pieces { Cutout, Cutting, in_millimeters }
 import ./sheet { Inlay, Label, Laid, Rule, Sheet, number_label }
 import ./stock { Heading, Nesting, has_room_for, motion_to, roomy_box }
 import ./vector { Bounds, Vector }

@@ -1,8 +1,20 @@
-// Decides which neighbor each small piece becomes part of. Pieces go by their indexes on the plan
-// before any is joined.
-import ./mosaic { Mosaic }
-import ./pieces { is_small_area }
-import ./vector { round_off }
+// Makes each small piece a part of a neighbor. Pieces go by their indexes on the plan before any is
+// joined.
+import ./cutting { Cutout, Cutting, Piece, is_small_area }
+import ./fine_grid { FineGrid }
+import ./geometry { Point }
+import ./mosaic { Mosaic, Shape }
+import ./vector { Bounds, Vector, position, round_off }
+
+// There's a shape for each piece.
+pub fn join_small(apart: Cutting, grid: FineGrid, take shapes: List<Shape>) -> Cutting {
+  border = Bounds { low: position(grid.border.low), high: position(grid.border.high) }
+  mosaic = Mosaic(shapes, border, grid.step)
+  joining = choose_hosts(mosaic, apart.pieces.map(piece => apart.cutout_of(piece).area))
+  merged(apart, grid, mosaic, joining)
+}
+
+// Choosing a host for each piece.
 
 // `length` is how much outline it shares, in nanometers.
 data Neighbor { piece: Size, length: Int }
@@ -25,15 +37,11 @@ fn favorite(neighbors: [Neighbor]) -> Size {
 
 // Each piece is a part of its host, which may be itself. A host's ring and area are those of all
 // its parts together.
-pub type Joining {
-  pub readonly hosts: List<Size>,
-  pub readonly rings: List<List<Size>>,
-  areas: List<F64>,
-}
+type Joining { hosts: List<Size>, rings: List<List<Size>>, areas: List<F64> }
   // No piece is lost, since each is a part of one that's still cut.
   claim every host in @hosts { host < @hosts.size and @hosts[host] == host }
 
-pub fn join_small(mosaic: Mosaic, areas: [F64]) -> Joining {
+fn choose_hosts(mosaic: Mosaic, areas: [F64]) -> Joining {
   // Only a small piece ever becomes a part of another.
   claim result.hosts.size == areas.size
   claim every i, area in areas { is_small_area(area) or result.hosts[i] == i }
@@ -67,7 +75,7 @@ pub fn join_small(mosaic: Mosaic, areas: [F64]) -> Joining {
 }
 
 // The other pieces that have become parts of this one.
-pub fn Joining.guests_of(self, host: Size) -> List<Size> {
+fn Joining.guests_of(self, host: Size) -> List<Size> {
   claim result.is_empty() == every piece, it in @hosts { it != host or piece == host }
 
   var guests = List<Size>()
@@ -117,4 +125,66 @@ fn Joining.join(edit self, mosaic: Mosaic, piece: Size, neighbor: Size) -> Bool 
   @areas[host] += @areas[piece]
   @hosts = @hosts.map(it => if it == piece { host } else { it })
   true
+}
+
+// Making one piece of each host and its guests.
+
+// A host or one of its guests: its cutout, and the way to its first point from the host's. Joined
+// pieces that have the same members are alike, as whole tiles often are, and so share a cutout.
+data Member { cutout: Size, offset: Point }
+
+// A joined piece's cutout, and the way to its top left corner from its host's first point.
+data Compound { cutout: Size, to_corner: Vector }
+
+spec fn is_alone(hosts: [Size], piece: Int) -> Bool {
+  every other, host in hosts { (host == piece) == (other == piece) }
+}
+
+fn merged(apart: Cutting, grid: FineGrid, mosaic: Mosaic, joining: Joining) -> Cutting {
+  // A piece that neither joins another nor takes one in keeps its shape and its place.
+  claim every i, piece in apart.pieces {
+    if is_alone(joining.hosts, i) { result.pieces.has(piece) }
+  }
+
+  claim every i, cutout in apart.cutouts { identical(result.cutouts[i], cutout) }
+
+  var cutouts = copy apart.cutouts, pieces = List<Piece>()
+  var compounds = Map<List<Member>, Compound>()
+  for host, piece in apart.pieces {
+    if joining.hosts[host] != host { continue }
+    guests = joining.guests_of(host)
+    if guests.is_empty() {
+      pieces.push(piece)
+      continue
+    }
+
+    body = mosaic.shapes[host].outline
+    members = ([Size(host)] + guests).map(it => Member {
+      cutout: apart.pieces[it].cutout,
+      offset: grid.micrometers(mosaic.shapes[it].outline[0] - body[0]),
+    })
+
+    if not compounds.has(members) {
+      outline = mosaic.outline(joining.rings[host])
+      to_corner = Bounds.around(outline).low - body[0]
+      compounds[members] = Compound { cutout: cutouts.size, to_corner }
+      cutouts.push(enlarged(apart.cutout_of(piece), grid, body, outline))
+    }
+
+    compound = compounds.get(members) else panic("it has been made")
+    corner = body[0] + compound.to_corner - position(grid.border.low)
+    pieces.push(Piece { cutout: compound.cutout, at: grid.micrometers(corner) })
+  }
+
+  Cutting { scale: apart.scale, cutouts, joined: apart.pieces.size - pieces.size, pieces }
+}
+
+// A cutout that lay at `body`, and now runs on to `outline`.
+fn enlarged(own: Cutout, grid: FineGrid, body: [Vector], outline: [Vector]) -> Cutout {
+  corner = Bounds.around(outline).low
+  Cutout {
+    ..grid.cutout(own.role, own.pose, outline, corner, false),
+    origin: own.origin + grid.millimeters(Bounds.around(body).low - corner),
+    body: body.map(at => grid.micrometers(at - corner)),
+  }
 }

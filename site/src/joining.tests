@@ -17,7 +17,7 @@ fn relettered(rows: [Text], hosts: [Size]) -> List<Text> {
 fn joined(rows: [Text], least: Int) -> List<Text> {
   mosaic = drawn(rows)
   areas = letters(rows).map(it => 100.0 * F64(cell_count(rows, it)) / F64(least))
-  joining = join_small(mosaic, areas)
+  joining = choose_hosts(mosaic, areas)
   after = relettered(rows, joining.hosts)
   for host in joining.hosts {
     expect area_of(mosaic.outline(joining.rings[host])) == F64(cell_count(after, letter(host)))

@@ -65,7 +65,7 @@ test "a panel's pieces take no more sheets than plain rows would, in any likely 
       [a4, Point(195_900, 259_400), Point(280_000, 280_000), Point(580_000, 380_000)][rng.below(4)]
     role = Role.all[rng.below(2)]
     sizes = cutting.pieces
-      .map(piece => copy cutting.cutouts[piece.cutout])
+      .map(piece => copy cutting.cutout_of(piece))
       .filter(cutout => cutout.role == role and fits_either_way(cutout.size, room))
       .map(cutout => cutout.size)
 

@@ -1,7 +1,7 @@
 // Saves a panel's plan and its sheets as files. The plan is page 0, and the sheets follow.
+import ./cutting { Cutting }
 import ./cutting_sheet { cutting_sheet }
 import ./design { Design }
-import ./pieces { Cutting }
 import ./plan { plan }
 import ./sheet { Sheet }
 import ./sheet_file

@@ -4,11 +4,12 @@ import extra/data_table
 import extra/zoomable { Zoomable }
 import widgets/dialog { Dialog }
 
+import ./cutting { Cutting }
 import ./cutting_sheet { sheet_title }
 import ./panel { Measure }
 import ./panel_files
 import ./panel_words { joined_pieces, small_pieces, tally, too_large, too_many }
-import ./pieces { Cutting, cut_up }
+import ./pieces { cut_up }
 import ./sheet_view { SheetView }
 import ./stock { Nesting, Stock, nest }
 import ./studio

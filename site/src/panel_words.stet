@@ -1,10 +1,11 @@
 // What the page says about a panel.
 import fields
 
+import ./cutting { Cutting, small_area }
 import ./design { Design }
 import ./geometry { Point }
 import ./packing { fits_either_way }
-import ./pieces { Cutting, most_pieces, small_area }
+import ./pieces { most_pieces }
 import ./stock { Nesting, Stock }
 import ./tiling { Role }
 
@@ -14,12 +15,12 @@ pub data Tally { creature: Text, pieces: Int, whole: Int, mirrored: Int, sheets:
 pub Tally is fields.Fields
 
 pub fn tally(design: Design, cutting: Cutting, nesting: Nesting?, role: Role) -> Tally {
-  own = cutting.pieces.filter(piece => cutting.cutouts[piece.cutout].role == role)
+  own = cutting.pieces.filter(piece => cutting.cutout_of(piece).role == role)
   Tally {
     creature: design.distinct_name(role),
     pieces: own.size,
-    whole: own.count(piece => cutting.cutouts[piece.cutout].is_whole),
-    mirrored: own.count(piece => cutting.cutouts[piece.cutout].is_mirrored()),
+    whole: own.count(piece => cutting.cutout_of(piece).is_whole),
+    mirrored: own.count(piece => cutting.cutout_of(piece).is_mirrored()),
     sheets: nesting.map(found => Int(found.headings.count(heading => heading.role == role))),
   }
 }

@@ -1,13 +1,16 @@
 import random
 
+import ./cutting { Cutout, in_millimeters }
 import ./examples
+import ./floor { Floor }
 import ./helpers { Dent, area_of, dented, heron, is_inside, with_path }
 import ./layout { placed, tile_at }
 import ./line
+import ./vector { Vector }
 
 fn cut(tiling: Tiling, panel: Panel) -> List<Cutout> {
   cutting = cut_up(tiling, panel) else panic("there are too many pieces")
-  cutting.pieces.map(piece => copy cutting.cutouts[piece.cutout])
+  cutting.pieces.map(piece => copy cutting.cutout_of(piece))
 }
 
 fn sized(width: Int, height: Int) -> Panel { Panel { width, height, tile_size: 100 } }
@@ -113,7 +116,7 @@ table pin_distance(floor: Floor) -> F64 {
 
 fn rings_of(cutting: Cutting) -> List<List<Vector>> {
   cutting.pieces.map(piece => {
-    cutting.cutouts[piece.cutout].outline.map(at => in_millimeters(at) + in_millimeters(piece.at))
+    cutting.cutout_of(piece).outline.map(at => in_millimeters(at) + in_millimeters(piece.at))
   })
 }
 
@@ -123,8 +126,7 @@ fn check_fills(tiling: Tiling, panel: Panel, edit rng: random.Rng) {
   size = Vector(F64(panel.width), F64(panel.height))
   room = Bounds { low: Vector(0.0, 0.0), high: size }.grown(0.0011)
   expect rings.all(ring => ring.all(at => room.has(at)))
-  expect (cutting.pieces.sum(piece => cutting.cutouts[piece.cutout].area) - size.x * size.y).abs()
-    < 1e-4
+  expect (cutting.pieces.sum(piece => cutting.cutout_of(piece).area) - size.x * size.y).abs() < 1e-4
   for i, ring in rings {
     expect (area_of(ring) - cutting.cutout(i).area).abs() <= 0.001 * line.length(ring + [ring[0]])
   }
@@ -270,7 +272,7 @@ fn check_joins(apart: Cutting, after: Cutting) -> List<Size?> {
     expect (area_of(ring) - after.cutout(i).area).abs() <= 0.001 * line.length(ring + [ring[0]])
   }
 
-  [before, now] = [apart, after].map(it => it.pieces.sum(piece => it.cutouts[piece.cutout].area))
+  [before, now] = [apart, after].map(it => it.pieces.sum(piece => it.cutout_of(piece).area))
     else panic("there are two")
   expect (now - before).abs() < 1e-4
   owners

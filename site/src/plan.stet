@@ -1,9 +1,9 @@
 // The plan of a panel: every piece in its place, at real size and with its number.
 import ./clearing { least_size, number_box }
+import ./cutting { Cutting, in_millimeters, micrometers }
 import ./design { Design }
 import ./line
 import ./motion { Motion }
-import ./pieces { Cutting, in_millimeters, micrometers }
 import ./sheet { Inlay, Label, Laid, Rule, Sheet, number_label }
 import ./svg
 import ./vector { Bounds, Vector, round_off }
@@ -62,7 +62,7 @@ data Callout { number: Int, to: Vector }
 fn mark_pieces(edit sheet: Sheet, cutting: Cutting, panel: Bounds, number_size: F64) {
   var callouts = List<Callout>()
   for index, piece in cutting.pieces {
-    (cutout, number) = (cutting.cutout(index), index + 1)
+    (cutout, number) = (cutting.cutout_of(piece), index + 1)
     corner = panel.low + in_millimeters(piece.at)
     box = Bounds { low: corner, high: corner + in_millimeters(cutout.size) }
     if cutout.is_small() { sheet.rules.push(ring(box, 0.5 * number_size)) }

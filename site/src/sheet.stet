@@ -1,8 +1,8 @@
 // What goes where on a sheet of paper, in millimeters. Both the file and its preview are drawn from
 // this, since a page can't show an SVG file that it has made.
+import ./cutting { Cutout, Cutting, in_millimeters }
 import ./floor { Floor }
 import ./motion { Motion }
-import ./pieces { Cutout, Cutting, in_millimeters }
 import ./geometry { Point }
 import ./svg
 import ./tiling { Role }

@@ -1,10 +1,10 @@
 // Writes a sheet as an SVG file.
 import markup
 
+import ./cutting { Cutout }
 import ./design { Design }
 import ./detail { Mark, line_width, marks }
 import ./layout { pairs_over }
-import ./pieces { Cutout }
 import ./sheet {
   Inlay, Label, Laid, Piece, Rule, Sheet, Window, cut_color, cut_width, cutout_path, faintness,
   typeface,

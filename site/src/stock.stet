@@ -1,9 +1,9 @@
 // Shares out a panel's pieces among the sheets that they're cut from. Lengths are in micrometers.
 import ./clearing { least_size }
+import ./cutting { Cutout, Cutting }
 import ./geometry { Point }
 import ./motion { Motion, is_rigid }
 import ./packing { Slot, fits_either_way, is_packing, pack, sheet_count }
-import ./pieces { Cutout, Cutting }
 import ./tiling { Role }
 
 pub table Stock | label: Str     | size: Point {
