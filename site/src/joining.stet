@@ -6,8 +6,10 @@ import ./geometry { Point }
 import ./mosaic { Mosaic, Shape }
 import ./vector { Bounds, Vector, position, round_off }
 
-// There's a shape for each piece.
+// Each shape is where the piece of the same index lies.
 pub fn join_small(apart: Cutting, grid: FineGrid, take shapes: List<Shape>) -> Cutting {
+  proved require shapes.size == apart.pieces.size
+
   border = Bounds { low: position(grid.border.low), high: position(grid.border.high) }
   mosaic = Mosaic(shapes, border, grid.step)
   joining = choose_hosts(mosaic, apart.pieces.map(piece => apart.cutout_of(piece).area))

@@ -10,10 +10,29 @@ import ./motion { Motion }
 import ./outline { segments }
 import ./panel { Panel }
 import ./tiling { Role, Tiling }
-import ./trim { parts }
+import ./trim { Vertex }
 import ./vector { Bounds, position }
 
 pub const most_pieces = 1000
+
+// None if there would be too many pieces, before any is joined.
+pub fn cut_up(tiling: Tiling, panel: Panel) -> Cutting? {
+  claim if result is some(cutting) {
+    cutting.joined >= 0 and cutting.pieces.size + cutting.joined <= 1000
+  }
+
+  claim if not panel.joins_small and result is some(cutting) { cutting.joined == 0 }
+
+  grid = FineGrid(tiling.floor, panel)
+  stencils = tiling.floor.plan().pairs.flat_map(pair => {
+    Role.all.map(role => Stencil(grid, tiling, role, pose_of(pair)))
+  })
+
+  parts = try parts_inside(grid, stencils, tiles_over(grid, tiling, stencils))
+  apart = measured(grid, stencils, parts)
+  if not panel.joins_small or apart.small_count() == 0 { return apart }
+  join_small(apart, grid, parts.map(part => part.shape(stencils[part.tile.stencil])))
+}
 
 // One creature in one pose, on the fine grid.
 data Stencil { role: Role, pose: Motion, outline: List<Segment>, box: Frame, pins: List<Point> }
@@ -32,87 +51,87 @@ fn Stencil.new(grid: FineGrid, tiling: Tiling, role: Role, pose: Motion) -> Sten
   }
 }
 
-// None if there would be too many pieces, before any is joined.
-pub fn cut_up(tiling: Tiling, panel: Panel) -> Cutting? {
-  claim if result is some(cutting) {
-    cutting.joined >= 0 and cutting.pieces.size + cutting.joined <= 1000
-  }
-
-  claim if not panel.joins_small and result is some(cutting) { cutting.joined == 0 }
-
-  (floor, grid) = (tiling.floor, FineGrid(tiling.floor, panel))
-  stencils = floor.plan().pairs.flat_map(pair => {
-    Role.all.map(role => Stencil(grid, tiling, role, pose_of(pair)))
-  })
-
-  // A whole tile's cutout has the same index as its stencil.
-  var cutouts = stencils.map(stencil => {
-    part = stencil.outline.map(segment => position(segment.from))
-    grid.cutout(stencil.role, stencil.pose, part, position(stencil.box.low), true)
-  })
-
-  tiles = tiles_over(grid, tiling, stencils)
-  var pieces = List<Piece>()
-  for (index, slide) in tiles {
-    // It's quicker to slide the border back than to slide the tile.
-    (stencil, border) = (stencils[index], grid.border.shifted(-slide.x, -slide.y))
-    if border.holds(stencil.box) {
-      at = grid.micrometers(position(stencil.box.low) - position(border.low))
-      pieces.push(Piece { cutout: index, at })
-    } else if border.is_entered_by(stencil.box.low, stencil.box.high) {
-      for part in parts(stencil.outline, border) {
-        corner = Bounds.around(part).low
-        pieces.push(Piece {
-          cutout: cutouts.size,
-          at: grid.micrometers(corner - position(border.low)),
-        })
-
-        cutouts.push(grid.cutout(stencil.role, stencil.pose, part, corner, false))
-      }
-    }
-
-    if pieces.size > most_pieces { return none }
-  }
-
-  apart = Cutting { scale: grid.scale, cutouts, pieces }
-  if not panel.joins_small or apart.small_count() == 0 { return apart }
-  join_small(
-    apart,
-    grid,
-    tiles.flat_map(((index, slide)) => shapes_of(grid, stencils[index], slide)),
-  )
-}
-
-// A tile's pieces again, but where they lie. Two tiles that share a segment then work out the very
-// same numbers for where it crosses the border.
-fn shapes_of(grid: FineGrid, stencil: Stencil, slide: Point) -> List<Shape> {
-  (motion, box) = (Motion { dx: slide.x, dy: slide.y }, stencil.box.shifted(slide.x, slide.y))
-  pins = stencil.pins.map(pin => position(motion.move(pin)))
-  if grid.border.holds(box) {
-    return [Shape { outline: stencil.outline.map(it => position(motion.move(it.from))), pins }]
-  }
-
-  if not grid.border.is_entered_by(box.low, box.high) { return [] }
-  slid = stencil.outline.map(segment => motion.move_segment(segment))
-  parts(slid, grid.border).map(outline => Shape { outline, pins })
-}
-
 fn pose_of(pair: Motion) -> Motion { Motion { ..pair, dx: 0, dy: 0 } }
 
-// The tiles that may reach the panel, row by row. Each is a stencil's index and how far it's slid.
-fn tiles_over(grid: FineGrid, tiling: Tiling, stencils: [Stencil]) -> List<(Size, Point)> {
-  var tiles = List<(Size, Point)>()
+// One tile of the pattern: the index of its stencil, and how far that's slid.
+data Placing { stencil: Size, slide: Point }
+
+// The tiles that may reach the panel, row by row.
+fn tiles_over(grid: FineGrid, tiling: Tiling, stencils: [Stencil]) -> List<Placing> {
+  var tiles = List<Placing>()
   for pair in pairs_over(tiling, grid.area) {
+    slide = grid.point(Point(pair.dx, pair.dy))
     for index, stencil in stencils {
-      if stencil.pose == pose_of(pair) { tiles.push((index, grid.point(Point(pair.dx, pair.dy)))) }
+      if stencil.pose == pose_of(pair) { tiles.push(Placing { stencil: index, slide }) }
     }
   }
 
   // The sum of a tile's pins stands for its middle.
-  tiles.sort_by(((index, slide)) => {
-    pins = stencils[index].pins
-    (pins.sum(pin => pin.y + slide.y), pins.sum(pin => pin.x + slide.x))
+  tiles.sort_by(tile => {
+    pins = stencils[tile.stencil].pins
+    (pins.sum(pin => pin.y + tile.slide.y), pins.sum(pin => pin.x + tile.slide.x))
   })
 
   tiles
+}
+
+// The panel's border, as a tile's stencil meets it. It's quicker to slide the border back than to
+// slide the stencil.
+fn Placing.border(self, grid: FineGrid) -> Frame { grid.border.shifted(-@slide.x, -@slide.y) }
+
+// What one piece is of its tile. `trimmed` is its outline on the stencil, or none if it's whole.
+data Part { tile: Placing, trimmed: List<Vertex>? }
+
+// None if there are too many.
+fn parts_inside(grid: FineGrid, stencils: [Stencil], tiles: [Placing]) -> List<Part>? {
+  var parts = List<Part>()
+  for tile in tiles {
+    (stencil, border) = (stencils[tile.stencil], tile.border(grid))
+    if border.holds(stencil.box) {
+      parts.push(Part { tile, trimmed: none })
+    } else if border.is_entered_by(stencil.box.low, stencil.box.high) {
+      for trimmed in trim.parts(stencil.outline, border) { parts.push(Part { tile, trimmed }) }
+    }
+
+    if parts.size > most_pieces { return none }
+  }
+
+  parts
+}
+
+// Makes a piece of each part, in order.
+fn measured(grid: FineGrid, stencils: [Stencil], parts: [Part]) -> Cutting {
+  // A whole tile's cutout has the same index as its stencil.
+  var cutouts = stencils.map(stencil => {
+    outline = stencil.outline.map(segment => position(segment.from))
+    grid.cutout(stencil.role, stencil.pose, outline, position(stencil.box.low), true)
+  })
+
+  var pieces = List<Piece>()
+  for part in parts {
+    (stencil, origin) = (stencils[part.tile.stencil], position(part.tile.border(grid).low))
+    if part.trimmed is some(trimmed) {
+      outline = trimmed.map(vertex => vertex.position())
+      corner = Bounds.around(outline).low
+      pieces.push(Piece { cutout: cutouts.size, at: grid.micrometers(corner - origin) })
+      cutouts.push(grid.cutout(stencil.role, stencil.pose, outline, corner, false))
+    } else {
+      corner = position(stencil.box.low)
+      pieces.push(Piece { cutout: part.tile.stencil, at: grid.micrometers(corner - origin) })
+    }
+  }
+
+  Cutting { scale: grid.scale, cutouts, pieces }
+}
+
+// Where it lies on the grid.
+fn Part.shape(self, stencil: Stencil) -> Shape {
+  motion = Motion { dx: @tile.slide.x, dy: @tile.slide.y }
+  outline = if @trimmed is some(trimmed) {
+    trimmed.map(vertex => vertex.position(slide: @tile.slide))
+  } else {
+    stencil.outline.map(segment => position(motion.move(segment.from)))
+  }
+
+  Shape { outline, pins: stencil.pins.map(pin => position(motion.move(pin))) }
 }

@@ -3,7 +3,17 @@
 import ./frame { Frame }
 import ./geometry { Point, Segment }
 import ./outline { contains }
-import ./vector { Vector, position }
+import ./vector { Vector }
+
+// A point of a trimmed outline, which may lie between those of the grid. It's exactly `scaled`
+// divided by `whole`.
+pub type Vertex { scaled: Point, whole: Int = 1 }
+
+// Where it is after a slide. That's added before anything is rounded, so two tiles that share a
+// segment get the very same numbers for where it crosses the border.
+pub fn Vertex.position(self, slide: Point = Point(0, 0)) -> Vector {
+  Vector(F64(@scaled.x + slide.x * @whole), F64(@scaled.y + slide.y * @whole)) / F64(@whole)
+}
 
 // `whole` is above zero.
 data Fraction { part: Int, whole: Int = 1 }
@@ -40,7 +50,7 @@ fn span(frame: Frame, segment: Segment) -> (Fraction, Fraction)? {
 }
 
 // A place on the border. `along` is how far it is, clockwise, from the top left corner.
-data Gate { at: Vector, along: Fraction }
+data Gate { at: Vertex, along: Fraction }
 
 fn gate(frame: Frame, segment: Segment, share: Fraction) -> Gate {
   whole = share.whole
@@ -54,7 +64,7 @@ fn gate(frame: Frame, segment: Segment, share: Fraction) -> Gate {
     2 * (width + height) - across - down
   }
 
-  Gate { at: Vector(F64(x), F64(y)) / F64(whole), along: Fraction { part, whole } }
+  Gate { at: Vertex { scaled: Point(x, y), whole }, along: Fraction { part, whole } }
 }
 
 fn corners(frame: Frame) -> List<Gate> {
@@ -67,11 +77,11 @@ fn corners(frame: Frame) -> List<Gate> {
 
 // A stretch of the outline that's inside the frame, from the border to the border. If it ends at a
 // joint on the border, `turns_right` says which way the outline goes on.
-data Run { entry: Gate, between: List<Vector>, exit: Gate, turns_right: Bool }
+data Run { entry: Gate, between: List<Vertex>, exit: Gate, turns_right: Bool }
 
 // `start` is a segment that doesn't begin inside the frame.
 fn runs_inside(frame: Frame, outline: [Segment], start: Size) -> List<Run> {
-  var runs = List<Run>(), entry: Gate? = none, between = List<Vector>()
+  var runs = List<Run>(), entry: Gate? = none, between = List<Vertex>()
   for i in start..start + outline.size {
     segment = outline[i % outline.size]
     if not frame.is_entered_by(segment.from, segment.to) { continue }
@@ -81,7 +91,7 @@ fn runs_inside(frame: Frame, outline: [Segment], start: Size) -> List<Run> {
     }
 
     if frame.surrounds(segment.to) {
-      between.push(position(segment.to))
+      between.push(Vertex { scaled: segment.to })
     } else {
       (_, leaves) = span(frame, segment) else panic("this segment has been inside")
       runs.push(Run {
@@ -97,9 +107,9 @@ fn runs_inside(frame: Frame, outline: [Segment], start: Size) -> List<Run> {
 }
 
 // Each separate part of a sound, clockwise outline that's inside the frame. They're clockwise too.
-pub fn parts(outline: [Segment], frame: Frame) -> List<List<Vector>> {
+pub fn parts(outline: [Segment], frame: Frame) -> List<List<Vertex>> {
   start = outline.find_where(segment => not frame.surrounds(segment.from))
-    else return [outline.map(segment => position(segment.from))]
+    else return [outline.map(segment => Vertex { scaled: segment.from })]
   var runs = runs_inside(frame, outline, start)
   if runs.is_empty() {
     middle = Point((frame.low.x + frame.high.x) / 2, (frame.low.y + frame.high.y) / 2)
@@ -107,9 +117,9 @@ pub fn parts(outline: [Segment], frame: Frame) -> List<List<Vector>> {
   }
 
   runs.sort_with((a, b) => a.entry.along.is_below(b.entry.along))
-  var found = List<List<Vector>>(), is_used = List.filled(runs.size, false)
+  var found = List<List<Vertex>>(), is_used = List.filled(runs.size, false)
   for first in 0..runs.size {
-    var part = List<Vector>(), index = first
+    var part = List<Vertex>(), index = first
     while not is_used[index] {
       is_used[index] = true
       run = runs[index]
@@ -143,7 +153,7 @@ fn is_joined(run: Run, next: Run) -> Bool {
   run.turns_right and not exit.is_below(entry) and not entry.is_below(exit)
 }
 
-fn corners_between(frame: Frame, from: Fraction, to: Fraction) -> List<Vector> {
+fn corners_between(frame: Frame, from: Fraction, to: Fraction) -> List<Vertex> {
   later = corners(frame).filter(corner => from.is_below(corner.along))
   passed = if from.is_below(to) {
     later.filter(corner => corner.along.is_below(to))

@@ -2,11 +2,16 @@ import random
 
 import ./helpers { area_of, stroke }
 import ./outline { clashes, double_area, segments }
+import ./vector { position }
 
 fn closed(points: [Point]) -> List<Segment> { segments(points.list() + [points[0]]) }
 
+fn part_outlines(outline: [Segment], frame: Frame) -> List<List<Vector>> {
+  parts(outline, frame).map(part => part.map(vertex => vertex.position()))
+}
+
 fn trimmed(points: [(Int, Int)], width: Int, height: Int) -> List<List<Vector>> {
-  parts(closed(points.map(((x, y)) => Point(x, y))), Frame {
+  part_outlines(closed(points.map(((x, y)) => Point(x, y))), Frame {
     low: Point(0, 0),
     high: Point(width, height),
   })
@@ -81,7 +86,7 @@ test "the parts are sound outlines, which are cut only along the outline and the
     points = tangle(edit rng)
     low = Point(rng.below(5) - 1, rng.below(5) - 1)
     frame = Frame { low, high: Point(low.x + 2 + rng.below(5), low.y + 2 + rng.below(5)) }
-    found = parts(closed(points), frame).map(part => closed(part.map(in_sixtieths)))
+    found = part_outlines(closed(points), frame).map(part => closed(part.map(in_sixtieths)))
     if found.size > 1 { split += 1 }
 
     area = F64(found.sum(part => double_area(part))) / 7200.0
@@ -101,4 +106,15 @@ test "the parts are sound outlines, which are cut only along the outline and the
   }
 
   expect split > 50
+}
+
+test "sliding the parts gives the very numbers that sliding the outline and the frame does" {
+  var rng = random.new(1)
+  for _ in 0..200 {
+    (points, slide) = (tangle(edit rng), Point(rng.below(100_000), -rng.below(100_000)))
+    frame = Frame { low: Point(1, 2), high: Point(3 + rng.below(3), 4 + rng.below(3)) }
+    slid = closed(points.map(point => Point(point.x + slide.x, point.y + slide.y)))
+    expect parts(closed(points), frame).map(part => part.map(it => it.position(slide: slide)))
+      == part_outlines(slid, frame.shifted(slide.x, slide.y))
+  }
 }
