@@ -5,7 +5,7 @@ import ./design { Design }
 import ./geometry { Point }
 import ./line
 import ./packing { Slot, turned }
-import ./sheet { Inlay, Label, Laid, Rule, Sheet, number_label }
+import ./sheet { Label, Laid, Rule, Sheet, inlaid, number_label }
 import ./stock { Heading, Nesting, has_room_for, motion_to, roomy_box }
 import ./vector { Bounds, Vector }
 
@@ -35,7 +35,7 @@ pub fn cutting_sheet(design: Design, cutting: Cutting, nesting: Nesting, index: 
 
   for piece in nesting.pieces_on(index) {
     (cutout, slot) = (cutting.cutout(piece), nesting.slots[piece])
-    laid.push(Laid { cutout: cutting.pieces[piece].cutout, motion: motion_to(slot, cutout.size) })
+    laid.push(Laid { outline: cutting.pieces[piece].cutout, motion: motion_to(slot, cutout.size) })
     labels.push(
       if has_room_for(cutout, piece + 1) {
         number_inside(cutout, slot, piece + 1)
@@ -45,9 +45,12 @@ pub fn cutting_sheet(design: Design, cutting: Cutting, nesting: Nesting, index: 
     )
   }
 
+  (outlines, inlay) = inlaid(design.tiling.floor, cutting, laid)
   Sheet {
     size,
-    inlay: Inlay(cutting, laid, :for_cutting),
+    picture: :faint(inlay),
+    outlines,
+    cuts: laid,
     rules: [
       Rule { path: "M{ruler.to_fixed(1)},{(baseline - 2.0).to_fixed(1)}v2h50v-2", width: 0.3 },
     ],

@@ -4,7 +4,7 @@ import ./cutting { Cutting, in_millimeters, micrometers }
 import ./design { Design }
 import ./line
 import ./motion { Motion }
-import ./sheet { Inlay, Label, Laid, Rule, Sheet, number_label }
+import ./sheet { Label, Laid, Rule, Sheet, inlaid, number_label }
 import ./svg
 import ./vector { Bounds, Vector, round_off }
 
@@ -29,12 +29,14 @@ pub fn plan(design: Design, cutting: Cutting) -> Sheet {
   }
 
   laid = cutting.pieces.map(piece => {
-    Laid { cutout: piece.cutout, motion: onto_paper.shifted(piece.at.x, piece.at.y) }
+    Laid { outline: piece.cutout, motion: onto_paper.shifted(piece.at.x, piece.at.y) }
   })
 
+  (outlines, inlay) = inlaid(design.tiling.floor, cutting, laid)
   var sheet = Sheet {
     size: paper,
-    inlay: Inlay(cutting, laid, :finished(line_width: F64(panel.tile_size) / 64.0)),
+    picture: :finished(inlay, line_width: F64(panel.tile_size) / 64.0),
+    outlines,
     labels: [
       Label {
         words: design.title(),

@@ -20,7 +20,7 @@ pub fn poster(design: Design, paper: Paper, density: Density) -> Sheet {
   title_size = min(22.0, frame.size().x / F64(design.title().char_count()))
   Sheet {
     size,
-    window: Window { frame, area: Bounds { low: -half, high: half } },
+    picture: :window(Window { frame, area: Bounds { low: -half, high: half } }),
     rules: [Rule { path: svg.closed_path(frame.corners()), width: 0.8 }],
     labels: [
       Label {

@@ -30,7 +30,8 @@ test "the templates have the beak on one piece and the notch in the other" {
   // The pieces are 2700 and 2000 units high and share 217 mm, so 1000 units is 46.170 mm.
   [file] = tab.downloads() else panic("there should be one download")
   expect file.name == "Day & Night templates.svg"
-  expect file.text().contains(path_at(tab, ".sheet .cut:first-of-type"))
+  expect tab.attribute(css(".sheet .piece:first-of-type"), "href") == "#outline-0"
+  expect file.text().contains(path_at(tab, "#outline-0"))
   expect file.text()
     .contains("M58.830,75.319 77.298,75.319 86.532,43.000 114.234,75.319 151.170,75.319 ")
   expect file.text()

@@ -1,12 +1,12 @@
 // What goes where on a sheet of paper, in millimeters. Both the file and its preview are drawn from
 // this, since a page can't show an SVG file that it has made.
-import ./cutting { Cutout, Cutting, in_millimeters }
+import ./cutting { Cutting, in_millimeters }
 import ./floor { Floor }
 import ./motion { Motion }
 import ./geometry { Point }
 import ./svg
 import ./tiling { Role }
-import ./vector { Bounds, Vector }
+import ./vector { Bounds, Vector, position }
 
 pub table Paper | poster_name: Str | poster: Vector       | page_name: Str | page: Vector {
   iso           | "A2"             | Vector(420.0, 594.0) | "A4"           | Vector(210.0, 297.0)
@@ -15,58 +15,77 @@ pub table Paper | poster_name: Str | poster: Vector       | page_name: Str | pag
 
 pub data Sheet {
   size: Vector,
-  // A part of the pattern, in full color.
-  window: Window? = none,
-  // Creatures to cut out, with their colors printed faintly.
-  pieces: List<Piece> = [],
-  // Pieces of a panel.
-  inlay: Inlay? = none,
+  picture: Picture,
+  // Each outline is given once, under a number, however often it's laid.
+  outlines: Map<Int, List<Vector>> = Map(),
+  // All that's to be cut out.
+  cuts: List<Laid> = [],
   rules: List<Rule> = [],
   labels: List<Label> = [],
 }
+
+// One of the sheet's outlines, by its number. `motion` takes it to its place, in micrometers.
+pub data Laid { outline: Size, motion: Motion = Motion {} }
+
+pub fn Laid.transform(self) -> Text {
+  (motion, at) = (@motion, @origin())
+  "matrix({motion.xx} {motion.yx} {motion.xy} {motion.yy} {at.x} {at.y})"
+}
+
+fn Laid.origin(self) -> Vector { in_millimeters(Point(@motion.dx, @motion.dy)) }
+
+pub fn Sheet.outline_of(self, laid: Laid) -> List<Vector> {
+  outline = @outlines.get(laid.outline) else panic("a sheet has the outlines that it lays")
+  (motion, origin) = (laid.motion, laid.origin())
+  (across, down) = (position(Point(motion.xx, motion.yx)), position(Point(motion.xy, motion.yy)))
+  outline.map(at => origin + across * at.x + down * at.y)
+}
+
+pub fn outline_path(outline: [Vector]) -> Text { svg.closed_path(outline, places: 3) }
+
+// What's printed in color, under the rules and the labels.
+pub type Picture =
+  // A part of the pattern, on white.
+  | window(Window)
+  // Each creature by itself, faintly.
+  | figures(List<Figure>)
+  // A panel's pieces as they'll look, on white, with their outlines drawn.
+  | finished(inlay: Inlay, line_width: F64)
+  // A panel's pieces, faintly.
+  | faint(Inlay)
 
 // `frame` is on the sheet, and `area` is in the pattern.
 pub data Window { frame: Bounds, area: Bounds }
 
 // `scale` is in millimeters to a unit of the pattern.
-pub data Piece { role: Role, scale: F64, origin: Vector, outline: List<Vector> }
+pub data Figure { role: Role, scale: F64, origin: Vector }
 
-// `cutouts` has the shapes that `pieces` need, by their indexes in the cutting.
-pub data Inlay { scale: F64, cutouts: Map<Int, Cutout>, pieces: List<Laid>, look: Look }
+// Pieces of a panel, which are some of the sheet's outlines. A face has its outline's number.
+pub data Inlay { faces: Map<Int, Face>, pieces: List<Laid> }
 
-pub type Look = finished(line_width: F64) | for_cutting
+// What's printed on an outline. `details` is the transform that puts its creature's details there,
+// and they stop at `body` if it has one.
+pub data Face { role: Role, details: Text, body: List<Vector>? }
 
-// `motion` takes the cutout onto the sheet, in micrometers.
-pub data Laid { cutout: Size, motion: Motion }
+// The outlines and the inlay for some pieces, each of which is laid by the index of its cutout.
+pub fn inlaid(
+  floor: Floor,
+  cutting: Cutting,
+  take pieces: List<Laid>,
+) -> (Map<Int, List<Vector>>, Inlay) {
+  var outlines = Map<Int, List<Vector>>(), faces = Map<Int, Face>()
+  for index in Set.of(pieces.map(piece => Int(piece.outline))) {
+    cutout = cutting.cutouts[index]
+    slide = "translate({cutout.origin.x.to_fixed(3)} {cutout.origin.y.to_fixed(3)})"
+    outlines[index] = cutout.outline.map(in_millimeters)
+    faces[index] = Face {
+      role: cutout.role,
+      details: "{slide} scale({cutting.scale}) {svg.transform(floor, cutout.pose)}",
+      body: cutout.body.map(points => points.map(in_millimeters)),
+    }
+  }
 
-pub fn Inlay.new(cutting: Cutting, take pieces: List<Laid>, look: Look) -> Inlay {
-  used = Set.of(pieces.map(piece => Int(piece.cutout))).keys()
-  cutouts = Map.of(used, index => (index, copy cutting.cutouts[index]))
-  Inlay { scale: cutting.scale, cutouts, pieces, look }
-}
-
-pub fn Inlay.opacity(self) -> F64 {
-  if @look == :for_cutting { faintness } else { 1.0 }
-}
-
-pub fn Inlay.outline(self, piece: Laid) -> List<Vector> {
-  cutout = @cutouts.get(piece.cutout) else panic("an inlay has its cutouts")
-  cutout.outline.map(point => in_millimeters(piece.motion.move(point)))
-}
-
-// Where a creature's details go on a cutout.
-pub fn Inlay.details_transform(self, floor: Floor, cutout: Cutout) -> Text {
-  "translate({cutout.origin.x.to_fixed(3)} {cutout.origin.y.to_fixed(3)}) scale({@scale}) "
-    + svg.transform(floor, cutout.pose)
-}
-
-pub fn Laid.transform(self) -> Text {
-  (motion, at) = (@motion, in_millimeters(@motion.move(Point(0, 0))))
-  "matrix({motion.xx} {motion.yx} {motion.xy} {motion.yy} {at.x} {at.y})"
-}
-
-pub fn cutout_path(outline: [Point]) -> Text {
-  svg.closed_path(outline.map(in_millimeters), places: 3)
+  (outlines, Inlay { faces, pieces })
 }
 
 pub data Rule { path: Text, width: F64, color: Literal = svg.dark }

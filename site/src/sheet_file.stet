@@ -1,13 +1,12 @@
 // Writes a sheet as an SVG file.
 import markup
 
-import ./cutting { Cutout }
 import ./design { Design }
 import ./detail { Mark, line_width, marks }
 import ./layout { pairs_over }
 import ./sheet {
-  Inlay, Label, Laid, Piece, Rule, Sheet, Window, cut_color, cut_width, cutout_path, faintness,
-  typeface,
+  Face, Figure, Inlay, Label, Laid, Rule, Sheet, Window, cut_color, cut_width, faintness,
+  outline_path, typeface,
 }
 import ./svg
 import ./tiling { Role }
@@ -15,23 +14,32 @@ import ./vector { Vector }
 
 // The lines to cut are a group of their own, so that they're easy to pick out for a machine.
 pub fn write(design: Design, sheet: Sheet) -> Text {
-  tiles: Html = if sheet.window is some(window) { pattern(design, window) } else { "" }
-  inlaid: Html = if sheet.inlay is some(inlay) { inlay_print(design, inlay) } else { "" }
-  var cuts = sheet.pieces.map(piece => cut(piece.outline))
-  if sheet.inlay is some(inlay) and inlay.look == :for_cutting { cuts.append(outlines(inlay)) }
+  cuts = paths(sheet, sheet.cuts)
   file: Html = """
     <svg xmlns="http://www.w3.org/2000/svg" xmlns:xlink="http://www.w3.org/1999/xlink"
       width="{sheet.size.x}mm" height="{sheet.size.y}mm" viewBox="0 0 {sheet.size.x} {sheet.size.y}"
       font-family="{typeface}" stroke-linecap="round" stroke-linejoin="round">
     <title>{design.title()}</title>
     <g id="print" fill="{svg.dark}">
-    {tiles}{inlaid}{sheet.pieces.map(piece => faint_coloring(design, piece))}
+    {picture(design, sheet)}
     {sheet.rules.map(rule)}{sheet.labels.map(label)}
     </g>
     <g id="cut" fill="none" stroke="{cut_color}" stroke-width="{cut_width}">{cuts}</g>
     </svg>
     """
   file.xml()
+}
+
+fn picture(design: Design, sheet: Sheet) -> Html {
+  match sheet.picture {
+    :window(window) => pattern(design, window)
+    :figures(figures) => "{figures.map(figure => faint_coloring(design, figure))}"
+    :finished(inlay, width) => """
+      <rect width='100%' height='100%' fill='#ffffff'/>{inlay_print(design, sheet, inlay, 1.0)}
+      <g id="outlines" fill="none" stroke="{svg.dark}" stroke-width="{width}">{paths(sheet, inlay.pieces)}</g>
+      """
+    :faint(inlay) => "{inlay_print(design, sheet, inlay, faintness)}\n"
+  }
 }
 
 fn pattern(design: Design, window: Window) -> Html {
@@ -60,10 +68,10 @@ fn body(design: Design, role: Role) -> Html {
     """
 }
 
-fn faint_coloring(design: Design, piece: Piece) -> Html {
+fn faint_coloring(design: Design, figure: Figure) -> Html {
   """
-    <g opacity="{faintness}" transform="translate({piece.origin.x} {piece.origin.y}) scale({piece.scale})">
-    {coloring(design, piece.role)}
+    <g opacity="{faintness}" transform="translate({figure.origin.x} {figure.origin.y}) scale({figure.scale})">
+    {coloring(design, figure.role)}
     </g>
     """
 }
@@ -78,26 +86,13 @@ fn coloring(design: Design, role: Role) -> Html {
     """
 }
 
-fn inlay_print(design: Design, inlay: Inlay) -> Html {
-  shapes = inlay.cutouts.map((index, cutout) => cutout_coloring(design, inlay, index, cutout))
-  paper: Html = match inlay.look {
-    :finished(_) => "<rect width='100%' height='100%' fill='#ffffff'/>"
-    :for_cutting => ""
-  }
-
-  lines: Html = match inlay.look {
-    :finished(width) => """
-      <g id="outlines" fill="none" stroke="{svg.dark}" stroke-width="{width}">{outlines(inlay)}</g>
-      """
-    :for_cutting => ""
-  }
-
+fn inlay_print(design: Design, sheet: Sheet, inlay: Inlay, opacity: F64) -> Html {
+  faces = inlay.faces.map((number, face) => face_print(design, sheet, number, face))
   """
-    {paper}<defs>{Role.all.map(role => details(design, role))}{shapes}</defs>
-    <g opacity="{inlay.opacity()}">
-    {inlay.pieces.map(cutout_use)}
+    <defs>{Role.all.map(role => details(design, role))}{faces}</defs>
+    <g opacity="{opacity}">
+    {inlay.pieces.map(face_use)}
     </g>
-    {lines}
     """
 }
 
@@ -108,27 +103,28 @@ fn details(design: Design, role: Role) -> Html {
     """
 }
 
-fn cutout_coloring(design: Design, inlay: Inlay, index: Int, cutout: Cutout) -> Html {
-  outline = cutout_path(cutout.outline)
-  body = cutout.body.map(points => cutout_path(points)) else outline
-  transform = inlay.details_transform(design.tiling.floor, cutout)
+fn face_print(design: Design, sheet: Sheet, number: Int, face: Face) -> Html {
+  outline = outline_path(sheet.outlines.get(number) else panic("a face has its outline"))
+  body = face.body.map(points => outline_path(points)) else outline
   """
-    <clipPath id="inside-cutout-{index}"><path d="{body}"/></clipPath>
-    <g id="cutout-{index}">
-    <path d="{outline}" fill="{svg.hex(design.creature(cutout.role).color.rgb)}"/>
-    <g clip-path="url(#inside-cutout-{index})"><use xlink:href="#details-{Int(cutout.role)}" transform="{transform}"/></g>
+    <clipPath id="inside-cutout-{number}"><path d="{body}"/></clipPath>
+    <g id="cutout-{number}">
+    <path d="{outline}" fill="{svg.hex(design.creature(face.role).color.rgb)}"/>
+    <g clip-path="url(#inside-cutout-{number})"><use xlink:href="#details-{Int(face.role)}" transform="{face.details}"/></g>
     </g>
     """
 }
 
-fn cutout_use(piece: Laid) -> Html {
+fn face_use(piece: Laid) -> Html {
   """
-    <use xlink:href="#cutout-{piece.cutout}" transform="{piece.transform()}"/>
+    <use xlink:href="#cutout-{piece.outline}" transform="{piece.transform()}"/>
     """
 }
 
 // Each is written out where it lies, which any cutting machine can read.
-fn outlines(inlay: Inlay) -> List<Html> { inlay.pieces.map(piece => cut(inlay.outline(piece))) }
+fn paths(sheet: Sheet, pieces: [Laid]) -> List<Html> {
+  pieces.map(piece => path(sheet.outline_of(piece)))
+}
 
 fn coat(mark: Mark) -> Html {
   (color, opacity) = (svg.hex(mark.ink.color), mark.ink.opacity)
@@ -143,9 +139,9 @@ fn coat(mark: Mark) -> Html {
   }
 }
 
-fn cut(outline: [Vector]) -> Html {
+fn path(outline: [Vector]) -> Html {
   """
-    <path d="{svg.closed_path(outline, places: 3)}"/>
+    <path d="{outline_path(outline)}"/>
     """
 }
 

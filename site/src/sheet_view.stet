@@ -4,7 +4,9 @@ import ./design { Design }
 import ./detail { line_width, marks }
 import ./layout { pairs_over }
 import ./pattern { Coat, Coloring, Pattern }
-import ./sheet { Inlay, Sheet, Window, cut_color, cut_width, cutout_path, faintness, typeface }
+import ./sheet {
+  Inlay, Laid, Picture, Sheet, Window, cut_color, cut_width, faintness, outline_path, typeface,
+}
 import ./svg
 import ./tiling { Role }
 
@@ -19,16 +21,15 @@ pub view SheetView(design: Design, sheet: Sheet) {
     stroke-linecap="round"
     stroke-linejoin="round"
   >
-    if sheet.window is some(window) { <WindowView design={design} window={window}/> }
-    if sheet.inlay is some(inlay) { <InlayView design={design} inlay={inlay}/> }
-    for piece in sheet.pieces key piece.role {
-      <g
-        opacity={faintness}
-        transform="translate({piece.origin.x} {piece.origin.y}) scale({piece.scale})"
-      >
-        <Coloring number={2} design={design} role={piece.role}/>
-      </g>
-    }
+    // An outline can be long, so this one copy serves to fill it, to clip to it and to draw it.
+    <defs>
+      for number, outline in sheet.outlines {
+        <clipPath id="inside-outline-{number}">
+          <path id="outline-{number}" d={outline_path(outline)}/>
+        </clipPath>
+      }
+    </defs>
+    <PictureView design={design} picture={sheet.picture}/>
     for i, rule in sheet.rules key i {
       <path d={rule.path} fill="none" stroke={rule.color} stroke-width={rule.width}/>
     }
@@ -43,19 +44,38 @@ pub view SheetView(design: Design, sheet: Sheet) {
         {label.words}
       </text>
     }
-    <g fill="none" stroke={cut_color} stroke-width={cut_width}>
-      for piece in sheet.pieces key piece.role {
-        <path class="cut" d={svg.closed_path(piece.outline, places: 3)}/>
-      }
-      if sheet.inlay is some(inlay) and inlay.look == :for_cutting { <Outlines inlay={inlay}/> }
-    </g>
+    <Outlines pieces={sheet.cuts} color={cut_color} width={cut_width}/>
   </svg>
 }
+
+view PictureView(design: Design, picture: Picture) {
+  match picture {
+    :window(window) => {
+      <White/>
+      <WindowView design={design} window={window}/>
+    }
+    :figures(figures) => for figure in figures key figure.role {
+      <g
+        opacity={faintness}
+        transform="translate({figure.origin.x} {figure.origin.y}) scale({figure.scale})"
+      >
+        <Coloring number={2} design={design} role={figure.role}/>
+      </g>
+    }
+    :finished(inlay, width) => {
+      <White/>
+      <InlayView design={design} inlay={inlay} opacity={1.0}/>
+      <Outlines pieces={inlay.pieces} color={svg.dark} width={width}/>
+    }
+    :faint(inlay) => <InlayView design={design} inlay={inlay} opacity={faintness}/>
+  }
+}
+
+view White() { <rect width="100%" height="100%" fill="#ffffff"/> }
 
 view WindowView(design: Design, window: Window) {
   live size = window.frame.size()
 
-  <rect width="100%" height="100%" fill="#ffffff"/>
   <svg
     x={window.frame.low.x}
     y={window.frame.low.y}
@@ -67,8 +87,7 @@ view WindowView(design: Design, window: Window) {
   </svg>
 }
 
-view InlayView(design: Design, inlay: Inlay) {
-  if inlay.look != :for_cutting { <rect width="100%" height="100%" fill="#ffffff"/> }
+view InlayView(design: Design, inlay: Inlay, opacity: F64) {
   <defs>
     for role in Role.all {
       <g id="details-{Int(role)}" stroke-width={line_width}>
@@ -77,39 +96,31 @@ view InlayView(design: Design, inlay: Inlay) {
         }
       </g>
     }
-    for index, cutout in inlay.cutouts {
-      if cutout.body is some(body) {
-        <clipPath id="inside-cutout-{index}"><path d={cutout_path(body)}/></clipPath>
-        <path id="outline-{index}" d={cutout_path(cutout.outline)}/>
-      } else {
-        <clipPath id="inside-cutout-{index}">
-          <path id="outline-{index}" d={cutout_path(cutout.outline)}/>
-        </clipPath>
+    for number, face in inlay.faces {
+      if face.body is some(body) {
+        <clipPath id="inside-body-{number}"><path d={outline_path(body)}/></clipPath>
       }
-      <g id="cutout-{index}">
-        <use href="#outline-{index}" fill="{design.creature(cutout.role).color.rgb}"/>
-        <g clip-path="url(#inside-cutout-{index})">
-          <use
-            href="#details-{Int(cutout.role)}"
-            transform={inlay.details_transform(design.tiling.floor, cutout)}
-          />
+      limit: Literal = if face.body is none { "outline" } else { "body" }
+      <g id="face-{number}">
+        <use href="#outline-{number}" fill="{design.creature(face.role).color.rgb}"/>
+        <g clip-path="url(#inside-{limit}-{number})">
+          <use href="#details-{Int(face.role)}" transform={face.details}/>
         </g>
       </g>
     }
   </defs>
-  <g opacity={inlay.opacity()}>
+  <g opacity={opacity}>
     for i, piece in inlay.pieces key i {
-      <use href="#cutout-{piece.cutout}" transform={piece.transform()}/>
+      <use href="#face-{piece.outline}" transform={piece.transform()}/>
     }
   </g>
-  if inlay.look is :finished(width) {
-    <g fill="none" stroke={svg.dark} stroke-width={width}><Outlines inlay={inlay}/></g>
-  }
 }
 
 // A file spells each one out, which would be slow here for a thousand pieces.
-view Outlines(inlay: Inlay) {
-  for i, piece in inlay.pieces key i {
-    <use class="piece" href="#outline-{piece.cutout}" transform={piece.transform()}/>
-  }
+view Outlines(pieces: [Laid], color: Literal, width: F64) {
+  <g fill="none" stroke={color} stroke-width={width}>
+    for i, piece in pieces key i {
+      <use class="piece" href="#outline-{piece.outline}" transform={piece.transform()}/>
+    }
+  </g>
 }

@@ -6,7 +6,7 @@ import ./layout { extent, placed, ring, to_grid }
 import ./line
 import ./motion { Motion }
 import ./outline { contains }
-import ./sheet { Label, Paper, Piece, Rule, Sheet }
+import ./sheet { Figure, Label, Laid, Paper, Rule, Sheet }
 import ./svg
 import ./tiling { Role, Tiling }
 import ./vector { Bounds, Vector }
@@ -19,12 +19,12 @@ const letter_size = 4.0
 const small_print = 3.6
 
 pub fn templates(design: Design, paper: Paper) -> Sheet {
-  both = pieces(design.tiling, paper.page)
+  (tiling, both) = (design.tiling, figures(design.tiling, paper.page))
   bottom = paper.page.y - margin
   ruler = Rule { path: "M{margin},{bottom - 2.0}v2h50v-2", width: 0.3 }
   notes: List<Label> = [
     Label { words: "Cutting templates", at: Vector(margin, 19.0), size: 7.0 },
-    Label { words: instructions(design.tiling), at: Vector(margin, 26.0), size: small_print },
+    Label { words: instructions(tiling), at: Vector(margin, 26.0), size: small_print },
     Label {
       words: "This is 50 mm at full size. The pieces fit if both are printed alike.",
       at: Vector(margin + 54.0, bottom),
@@ -34,14 +34,16 @@ pub fn templates(design: Design, paper: Paper) -> Sheet {
 
   Sheet {
     size: paper.page,
-    pieces: both,
-    rules: both.map(piece => corner_dots(design.tiling, piece)) + [ruler],
-    labels: notes + both.flat_map(piece => [name(design, piece)] + letters(design.tiling, piece)),
+    picture: :figures(both),
+    outlines: Map.of(both, figure => (Int(figure.role), outline_of(tiling, figure))),
+    cuts: both.map(figure => Laid { outline: Int(figure.role) }),
+    rules: both.map(figure => corner_dots(tiling, figure)) + [ruler],
+    labels: notes + both.flat_map(figure => [name(design, figure)] + letters(tiling, figure)),
   }
 }
 
 // The first creature goes above the second, and they're as large as the page allows.
-fn pieces(tiling: Tiling, page: Vector) -> List<Piece> {
+fn figures(tiling: Tiling, page: Vector) -> List<Figure> {
   sizes = Role.all.map(role => extent(tiling, role).size())
   room = page - Vector(2.0 * margin, header + footer + 2.0 * name_room)
   scale = min(room.x / max(sizes[0].x, sizes[1].x), room.y / (sizes[0].y + sizes[1].y))
@@ -49,9 +51,13 @@ fn pieces(tiling: Tiling, page: Vector) -> List<Piece> {
     top = header + name_room + if role == :first { 0.0 } else { sizes[0].y * scale + name_room }
     bounds = extent(tiling, role)
     origin = Vector(page.x / 2.0, top) - Vector(bounds.middle().x, bounds.low.y) * scale
-    outline = placed(tiling.floor, Motion {}, ring(tiling, role)).map(at => origin + at * scale)
-    Piece { role, scale, origin, outline }
+    Figure { role, scale, origin }
   })
+}
+
+fn outline_of(tiling: Tiling, figure: Figure) -> List<Vector> {
+  outline = placed(tiling.floor, Motion {}, ring(tiling, figure.role))
+  outline.map(at => figure.origin + at * figure.scale)
 }
 
 fn instructions(tiling: Tiling) -> Text {
@@ -60,14 +66,14 @@ fn instructions(tiling: Tiling) -> Text {
     + if needs_flips { " Turn half of each over." } else { "" }
 }
 
-fn name(design: Design, piece: Piece) -> Label {
-  at = Vector(margin, Bounds.around(piece.outline).low.y - 2.0)
-  Label { words: design.name(piece.role), at, size: 5.0, is_italic: true }
+fn name(design: Design, figure: Figure) -> Label {
+  at = Vector(margin, Bounds.around(outline_of(design.tiling, figure)).low.y - 2.0)
+  Label { words: design.name(figure.role), at, size: 5.0, is_italic: true }
 }
 
-fn corner_dots(tiling: Tiling, piece: Piece) -> Rule {
-  corners = placed(tiling.floor, Motion {}, sides(tiling, piece.role).map(((_, path)) => path[0]))
-  Rule { path: svg.dots(corners.map(at => piece.origin + at * piece.scale)), width: 1.4 }
+fn corner_dots(tiling: Tiling, figure: Figure) -> Rule {
+  corners = placed(tiling.floor, Motion {}, sides(tiling, figure.role).map(((_, path)) => path[0]))
+  Rule { path: svg.dots(corners.map(at => figure.origin + at * figure.scale)), width: 1.4 }
 }
 
 // Each side of a creature, with the number of the edge that it's a copy of.
@@ -78,11 +84,11 @@ fn sides(tiling: Tiling, role: Role) -> List<(Int, List<Point>)> {
   })
 }
 
-fn letters(tiling: Tiling, piece: Piece) -> List<Label> {
-  sides(tiling, piece.role).map(((edge, path)) => {
+fn letters(tiling: Tiling, figure: Figure) -> List<Label> {
+  sides(tiling, figure.role).map(((edge, path)) => {
     side = placed(tiling.floor, Motion {}, path)
-    middle =
-      piece.origin + room_beside(tiling, piece.role, side, letter_size / piece.scale) * piece.scale
+    middle = figure.origin
+      + room_beside(tiling, figure.role, side, letter_size / figure.scale) * figure.scale
     at = middle + Vector(0.0, 0.35 * letter_size)
     Label { words: "{Char('A' + u8(edge))}", at, size: letter_size, is_centered: true }
   })

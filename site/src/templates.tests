@@ -17,7 +17,7 @@ test "two squares are the same size, one above the other" {
 
 test "edges that fit together have the same letter" {
   tiling = Tiling.plain(:half_turn)
-  [first, second] = pieces(tiling, Paper.iso.page) else panic("there are two pieces")
+  [first, second] = figures(tiling, Paper.iso.page) else panic("there are two pieces")
 
   // These go clockwise from the top. The first square's right side is the second one's left.
   expect letters(tiling, first).map(it => it.words) == ["A", "B", "C", "D"]
@@ -39,13 +39,14 @@ test "both pieces are whole, apart and at one scale" (
   paper: Paper,
 ) {
   tiling = dented(floor, dents)
-  [first, second] = pieces(tiling, paper.page) else panic("there are two pieces")
-  (upper, lower) = (Bounds.around(first.outline), Bounds.around(second.outline))
+  [first, second] = figures(tiling, paper.page) else panic("there are two pieces")
+  sheet = templates(Design { ..Design.plain(floor), tiling }, paper)
+  [upper, lower] =
+    sheet.cuts.map(cut => Bounds.around(sheet.outline_of(cut))) else panic("there are two cuts")
   printable = Bounds { low: Vector(14.9, 30.0), high: paper.page - Vector(14.9, 20.0) }
   expect (upper.corners() + lower.corners()).all(corner => printable.has(corner))
   expect upper.high.y + 10.0 < lower.low.y
   expect first.scale == second.scale
-  _ = templates(Design { ..Design.plain(floor), tiling }, paper)
 }
 
 // Gives each edge a lopsided tooth of its own size, so that it fits one side only, and one way up.
@@ -64,7 +65,7 @@ fn toothed(floor: Floor) -> Design {
 
 // A piece's sides as a person sees them, clockwise from each corner's dot to the next.
 fn sides_seen(sheet: Sheet, piece: Size) -> List<List<Vector>> {
-  (outline, dots) = (sheet.pieces[piece].outline, path_points(sheet.rules[piece].path))
+  (outline, dots) = (sheet.outline_of(sheet.cuts[piece]), path_points(sheet.rules[piece].path))
   var found = List<List<Vector>>()
   for at in outline + outline[..1] {
     if not found.is_empty() { found[found.size - 1].push(at) }
@@ -78,7 +79,7 @@ fn middle_of(letter: Label) -> Vector { letter.at - Vector(0.0, 0.35 * letter.si
 
 // The side that's nearest to a letter, which has to be printed once on the piece.
 fn side_lettered(sheet: Sheet, piece: Size, letter: Str) -> List<Vector> {
-  outline = sheet.pieces[piece].outline.map(at => to_grid(:slide, at * 100.0))
+  outline = sheet.outline_of(sheet.cuts[piece]).map(at => to_grid(:slide, at * 100.0))
   inside = sheet.labels.filter(label => {
     label.words == letter
       and contains(segments(outline + outline[..1]), to_grid(:slide, middle_of(label) * 100.0))
@@ -121,7 +122,7 @@ test "however tangled a design is, each letter is beside its own side" (
   role: Role,
 ) {
   tiling = dented(floor, dents)
-  piece = pieces(tiling, Paper.iso.page)[Int(role)]
+  piece = figures(tiling, Paper.iso.page)[Int(role)]
   for i, letter in letters(tiling, piece) {
     side = points(if role == :first { tiling.edges[i] } else { tiling.sides[i] })
     on_sheet = placed(floor, Motion {}, side).map(at => piece.origin + at * piece.scale)
