@@ -1,27 +1,27 @@
 // One of the sheets that a panel's pieces are cut from.
 import ./clearing { least_size, number_box }
-import ./cutting { Cutout, Cutting, in_millimeters }
+import ./cutting { Cutout, Cutting, in_millimeters, micrometers }
 import ./design { Design }
 import ./geometry { Point }
 import ./line
 import ./packing { Slot, turned }
-import ./sheet { Label, Laid, Rule, Sheet, inlaid, number_label }
+import ./sheet { Label, Laid, Sheet, inlaid, number_label, ruler, ruler_length }
 import ./stock { Heading, Nesting, has_room_for, motion_to, roomy_box }
 import ./vector { Bounds, Vector }
 
 // The pieces may take all the rest, so the words and the ruler keep to the margins.
-const margin = 10.0
+const margin = F64(stock.margin) / F64(micrometers)
 const baseline = 8.3
 
 pub fn cutting_sheet(design: Design, cutting: Cutting, nesting: Nesting, index: Size) -> Sheet {
   (size, heading) = (in_millimeters(nesting.stock.size), nesting.headings[index])
-  ruler = size.x - margin - 50.0
+  ruler_start = Vector(size.x - margin - ruler_length, baseline)
   var laid = List<Laid>()
   var labels: List<Label> = [
     Label { words: sheet_title(design, heading), at: Vector(margin, baseline), size: 3.6 },
     Label {
-      words: "50 mm",
-      at: Vector(ruler + 25.0, baseline - 0.8),
+      words: "{ruler_length} mm",
+      at: ruler_start + Vector(ruler_length / 2.0, -0.8),
       size: 2.8,
       is_centered: true,
     },
@@ -51,9 +51,7 @@ pub fn cutting_sheet(design: Design, cutting: Cutting, nesting: Nesting, index: 
     picture: :faint(inlay),
     outlines,
     cuts: laid,
-    rules: [
-      Rule { path: "M{ruler.to_fixed(1)},{(baseline - 2.0).to_fixed(1)}v2h50v-2", width: 0.3 },
-    ],
+    rules: [ruler(ruler_start, places: 1)],
     labels,
   }
 }

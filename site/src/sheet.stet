@@ -90,6 +90,21 @@ pub fn inlaid(
 
 pub data Rule { path: Text, width: F64, color: Literal = svg.dark }
 
+pub const ruler_length = 50.0
+
+// A line for checking that a sheet was printed at full size. `start` is its left end, which is
+// rounded to `places` if that's given.
+pub fn ruler(start: Vector, places: Size? = none) -> Rule {
+  tick = start - Vector(0.0, 2.0)
+  move = if places is some(count) {
+    svg.open_path([tick], places: count)
+  } else {
+    "M{tick.x},{tick.y}"
+  }
+
+  Rule { path: "{move}v2h{ruler_length}v-2", width: 0.3 }
+}
+
 // `at` is on the baseline.
 pub data Label {
   words: Text,

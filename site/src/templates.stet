@@ -6,7 +6,7 @@ import ./layout { extent, placed, ring, to_grid }
 import ./line
 import ./motion { Motion }
 import ./outline { contains }
-import ./sheet { Figure, Label, Laid, Paper, Rule, Sheet }
+import ./sheet { Figure, Label, Laid, Paper, Rule, Sheet, ruler, ruler_length }
 import ./svg
 import ./tiling { Role, Tiling }
 import ./vector { Bounds, Vector }
@@ -21,13 +21,12 @@ const small_print = 3.6
 pub fn templates(design: Design, paper: Paper) -> Sheet {
   (tiling, both) = (design.tiling, figures(design.tiling, paper.page))
   bottom = paper.page.y - margin
-  ruler = Rule { path: "M{margin},{bottom - 2.0}v2h50v-2", width: 0.3 }
   notes: List<Label> = [
     Label { words: "Cutting templates", at: Vector(margin, 19.0), size: 7.0 },
     Label { words: instructions(tiling), at: Vector(margin, 26.0), size: small_print },
     Label {
-      words: "This is 50 mm at full size. The pieces fit if both are printed alike.",
-      at: Vector(margin + 54.0, bottom),
+      words: "This is {ruler_length} mm at full size. The pieces fit if both are printed alike.",
+      at: Vector(margin + ruler_length + 4.0, bottom),
       size: small_print,
     },
   ]
@@ -37,7 +36,7 @@ pub fn templates(design: Design, paper: Paper) -> Sheet {
     picture: :figures(both),
     outlines: Map.of(both, figure => (Int(figure.role), outline_of(tiling, figure))),
     cuts: both.map(figure => Laid { outline: Int(figure.role) }),
-    rules: both.map(figure => corner_dots(tiling, figure)) + [ruler],
+    rules: both.map(figure => corner_dots(tiling, figure)) + [ruler(Vector(margin, bottom))],
     labels: notes + both.flat_map(figure => [name(design, figure)] + letters(tiling, figure)),
   }
 }
