@@ -42,7 +42,7 @@ pub fn path_at(tab: BrowserTab, selector: Str) -> Text {
 pub fn has_pair(tab: BrowserTab, x: Int, y: Int, is_turned: Bool = false) -> Bool {
   one = if is_turned { "-1.000000" } else { "1.000000" }
   matrix = "matrix({one} 0.000000 0.000000 {one} {x}.000000 {y}.000000)"
-  tab.count(css(".tiles use[href='#pair-0'][transform='{matrix}']")) == 1
+  tab.count(css(".tiles use[href='#pair-0-0'][transform='{matrix}']")) == 1
 }
 
 pub fn copy_of_design(tab: BrowserTab) -> Text {

@@ -3,7 +3,7 @@ import ./design { Design }
 import ./examples
 import ./floor { Floor }
 import ./fresh_start
-import ./pattern { Thumbnail }
+import ./pattern { Drawing, Thumbnail }
 import ./studio
 
 pub view Gallery() {
@@ -17,7 +17,10 @@ pub view Gallery() {
           data-tip={floor.summary}
           on.click={fresh_start.open(Design.plain(floor))}
         >
-          <Thumbnail number={10 + Int(floor)} design={examples.flagged(floor)}/>
+          <Thumbnail
+            drawing={Drawing(:floors, number: Int(floor))}
+            design={examples.flagged(floor)}
+          />
           {floor.title}
         </button>
       }
@@ -28,7 +31,7 @@ pub view Gallery() {
     <div class="choices">
       for i, example in examples.all key i {
         <button class="plain" on.click={fresh_start.open(example)}>
-          <Thumbnail number={100 + i} design={example}/>
+          <Thumbnail drawing={Drawing(:examples, number: i)} design={example}/>
           {example.title()}
         </button>
       }

@@ -27,8 +27,8 @@ test "a detail that runs over an edge is cut off there, and doesn't change the e
   tab.click("Patch")
   draw(tab, [(2500, 500), (1500, 500), (1500, 1500), (2500, 1500)])
   expect mark_counts(tab) == (0, 1) and shares(tab) == ["50.0%", "50.0%"]
-  expect tab.attribute(css(".tiles .details.second"), "clip-path") == "url(#clip-0-1)"
-  expect path_at(tab, "#clip-0-1 path") == path_at(tab, ".tiles .body.second")
+  expect tab.attribute(css(".tiles .details.second"), "clip-path") == "url(#clip-0-0-1)"
+  expect path_at(tab, "#clip-0-0-1 path") == path_at(tab, ".tiles .body.second")
 }
 
 test "a line that's begun on an outline goes to the creature that it's drawn in" {

@@ -1,7 +1,7 @@
 // The two creatures by themselves, with the share of the page that each one has.
 import colors
 import ./layout { extent }
-import ./pattern { Body }
+import ./pattern { Body, Drawing }
 import ./report { percent }
 
 import ./design { longest_name }
@@ -43,7 +43,7 @@ view Portrait(role: Role) {
       viewBox={svg.view_box(Bounds { low: @middle - @frame / 2.0, high: @middle + @frame / 2.0 })}
       aria-hidden="true"
     >
-      <Body number={1} design={hand.shown} role={role}/>
+      <Body drawing={Drawing(:portraits)} design={hand.shown} role={role}/>
     </svg>
     <input
       type="color"

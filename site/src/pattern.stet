@@ -8,11 +8,23 @@ import ./svg
 import ./tiling { Role }
 import ./vector { Bounds, Vector }
 
-// `number` goes into the drawing's ids, so no two drawings on the page may have the same one.
-pub view Pattern(number: Int, design: Design, pairs: [Motion]) {
-  <Repeated id="pair-{number}" floor={design.tiling.floor} pairs={pairs}>
+// The parts of the page that draw a design.
+pub type Venue = stage | portraits | floors | examples | shelf | poster | templates
+
+// This goes into a drawing's ids, since the whole page shares those. `number` tells apart the
+// drawings of a venue that has several.
+pub data Drawing { venue: Venue, number: Int }
+
+pub fn Drawing.new(venue: Venue, number: Int = 0) -> Drawing { Drawing { venue, number } }
+
+pub view Pattern(drawing: Drawing, design: Design, pairs: [Motion]) {
+  <Repeated
+    id="pair-{Int(drawing.venue)}-{drawing.number}"
+    floor={design.tiling.floor}
+    pairs={pairs}
+  >
     for role in Role.all {
-      <Body number={number} design={design} role={role}/>
+      <Body drawing={drawing} design={design} role={role}/>
     }
   </Repeated>
 }
@@ -23,8 +35,8 @@ pub view Repeated(id: HtmlName, floor: Floor, pairs: [Motion], children: view())
   for pair in pairs key pair { <use href="#{id}" transform={svg.transform(floor, pair)}/> }
 }
 
-pub view Body(number: Int, design: Design, role: Role) {
-  <Coloring number={number} design={design} role={role}/>
+pub view Body(drawing: Drawing, design: Design, role: Role) {
+  <Coloring drawing={drawing} design={design} role={role}/>
   <path
     class="outline"
     d={svg.outline_path(design.tiling, role)}
@@ -35,17 +47,19 @@ pub view Body(number: Int, design: Design, role: Role) {
 }
 
 // A creature's details are cut off at its outline, so that they never stray onto a neighbor.
-pub view Coloring(number: Int, design: Design, role: Role) {
+pub view Coloring(drawing: Drawing, design: Design, role: Role) {
   live outline = svg.outline_path(design.tiling, role)
   live color = design.creature(role).color.rgb
   live floor = design.tiling.floor
   live details = design.creature(role).details
 
-  <clipPath id="clip-{number}-{Int(role)}"><path d={@outline}/></clipPath>
+  <clipPath id="clip-{Int(drawing.venue)}-{drawing.number}-{Int(role)}">
+    <path d={@outline}/>
+  </clipPath>
   <path class="body {role.name}" d={@outline} fill="{@color}"/>
   <g
     class="details {role.name}"
-    clip-path="url(#clip-{number}-{Int(role)})"
+    clip-path="url(#clip-{Int(drawing.venue)}-{drawing.number}-{Int(role)})"
     stroke-width={line_width}
   >
     for i, mark in marks(@floor, @details) key i { <Coat mark={mark}/> }
@@ -62,8 +76,8 @@ pub view Coat(mark: Mark) {
 
 const swatch = Bounds { low: Vector(-4000.0, -3000.0), high: Vector(4000.0, 3000.0) }
 
-pub view Thumbnail(number: Int, design: Design) {
+pub view Thumbnail(drawing: Drawing, design: Design) {
   <svg viewBox={svg.view_box(swatch)} aria-hidden="true">
-    <Pattern number={number} design={design} pairs={pairs_over(design.tiling, swatch)}/>
+    <Pattern drawing={drawing} design={design} pairs={pairs_over(design.tiling, swatch)}/>
   </svg>
 }

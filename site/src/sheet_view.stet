@@ -3,7 +3,7 @@
 import ./design { Design }
 import ./detail { line_width, marks }
 import ./layout { pairs_over }
-import ./pattern { Coat, Coloring, Pattern }
+import ./pattern { Coat, Coloring, Drawing, Pattern }
 import ./sheet {
   Inlay, Laid, Picture, Sheet, Window, cut_color, cut_width, faintness, outline_path, typeface,
 }
@@ -59,7 +59,7 @@ view PictureView(design: Design, picture: Picture) {
         opacity={faintness}
         transform="translate({figure.origin.x} {figure.origin.y}) scale({figure.scale})"
       >
-        <Coloring number={2} design={design} role={figure.role}/>
+        <Coloring drawing={Drawing(:templates)} design={design} role={figure.role}/>
       </g>
     }
     :finished(inlay, width) => {
@@ -83,7 +83,11 @@ view WindowView(design: Design, window: Window) {
     height={@size.y}
     viewBox={svg.view_box(window.area)}
   >
-    <Pattern number={3} design={design} pairs={pairs_over(design.tiling, window.area)}/>
+    <Pattern
+      drawing={Drawing(:poster)}
+      design={design}
+      pairs={pairs_over(design.tiling, window.area)}
+    />
   </svg>
 }
 

@@ -4,7 +4,7 @@ import widgets/dialog
 
 import ./autosave
 import ./fresh_start
-import ./pattern { Thumbnail }
+import ./pattern { Drawing, Thumbnail }
 import ./shelf
 
 pub view Shelf() {
@@ -16,7 +16,7 @@ pub view Shelf() {
           design = entry.design else continue
           <li>
             <button class="plain open" on.click={fresh_start.open(design)}>
-              <Thumbnail number={200 + entry.number} design={design}/>
+              <Thumbnail drawing={Drawing(:shelf, number: entry.number)} design={design}/>
               {design.title()}
             </button>
             <button

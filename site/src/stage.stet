@@ -5,7 +5,7 @@ import ./camera
 import ./guides { Guides }
 import ./hand
 import ./layout { pairs_over }
-import ./pattern { Pattern }
+import ./pattern { Drawing, Pattern }
 import ./svg
 
 pub view Stage() {
@@ -27,7 +27,7 @@ pub view Stage() {
     on.contextmenu.prevent={}
     on.keydown={camera.follow_key(event)}
   >
-    <g class="tiles"><Pattern number={0} design={hand.shown} pairs={@pairs}/></g>
+    <g class="tiles"><Pattern drawing={Drawing(:stage)} design={hand.shown} pairs={@pairs}/></g>
     <g class="guides"><Guides pairs={@pairs}/></g>
   </svg>
 }
