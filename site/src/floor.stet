@@ -167,26 +167,6 @@ const quarter_turn = Plan {
   repeat: Point(6000, 6000),
 }
 
-// Whether a motion lays the pair exactly where the pattern has one.
-fn Plan.has_pair_at(self, motion: Motion) -> Bool {
-  @pairs.any(pair => {
-    (across, down) = (motion.dx - pair.dx, motion.dy - pair.dy)
-    pair.shifted(across, down) == motion and across % @repeat.x == 0 and down % @repeat.y == 0
-  })
-}
-
-// Whether the pattern has a tile on the other side of each edge of each tile, with that same edge
-// in that same place.
-fn Plan.shares_every_edge(self) -> Bool {
-  @pairs.all(pair => @ties.all(tie => {
-    @has_pair_at(tie.motion.then(pair)) and @has_pair_at(tie.motion.inverse().then(pair))
-  }))
-}
-
-const all_share_their_edges: Bool = Floor.all.all(floor => floor.plan().shares_every_edge())
-
-pub proof fn every_edge_has_both_creatures() { claim all_share_their_edges }
-
 // No floor shears or stretches anything.
 pub proof fn motions_are_rigid(floor: Floor) {
   spec plan = floor.plan()

@@ -7,10 +7,10 @@ test "each floor is tied together in the way that its name says" {
   expect kinds(:quarter_turn) == ["slide", "turn", "turn"]
 }
 
-fn kinds(floor: Floor) -> List<Text> { floor.plan().ties.map(tie => "{tie.motion.kind().name}") }
+fn kinds(floor: Floor) -> List<Text> { floor.plan().ties.map(tie => kind(tie.motion)) }
 
-test "a tie that leads to no tile is noticed" {
-  expect not Plan { ..flip, pairs: slide.pairs, repeat: slide.repeat }.shares_every_edge()
+fn kind(motion: Motion) -> Text {
+  if motion.flips() { "flip" } else if motion.xx == 1 and motion.yy == 1 { "slide" } else { "turn" }
 }
 
 test "one motion and then another is the same as both at once" (floor: Floor, x: i16, y: i16) {

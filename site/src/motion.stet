@@ -14,13 +14,7 @@ pub data Motion {
   dy: Int = 0,
 } where (xx * yy - xy * yx).abs() == 1
 
-pub type Kind = slide | turn | flip
-
 pub fn Motion.flips(self) -> Bool { @xx * @yy - @xy * @yx < 0 }
-
-pub fn Motion.kind(self) -> Kind {
-  if @flips() { :flip } else if @xx == 1 and @yy == 1 { :slide } else { :turn }
-}
 
 pub fn Motion.move(self, point: Point) -> Point {
   Point(@xx * point.x + @xy * point.y + @dx, @yx * point.x + @yy * point.y + @dy)

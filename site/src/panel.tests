@@ -61,7 +61,7 @@ test "each setting has a field of its own, and is a step to undo" with test_tabs
   expect settings(tab) == entries[..4].list() + ["0"]
 }
 
-test "each number that's typed is a step to undo, and a run of nudges joins it" with test_tabs {
+test "a new measure is a step to undo, and changes of 1 mm join that step" with test_tabs {
   tab = open_tab("/")
   tab.click("Panel")
   for entry in ["500", "450", "451", "452"] { enter(tab, "Width", entry) }

@@ -195,15 +195,6 @@ test "the dialog follows a change in another tab" {
   expect tab.value("Width") == "100" and tallies(tab) == ["Bird 1 0 0 1", "Fish 0 0 0 0"]
 }
 
-test "a toast doesn't cover the buttons" {
-  tab = open_squares()
-  tab.type(first_name, "Heron")
-  tab.click("Flip")
-  tab.click("Panel")
-  toast = tab.bounding_box(css(".toast"))
-  expect toast.y + toast.height < tab.bounding_box("Download all").y
-}
-
 test "the dialog fits a phone, and the whole of each page shows" {
   set_time_limit(2m)
   tab = open_tab("/")

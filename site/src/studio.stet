@@ -45,7 +45,8 @@ pub fn set_measure(measure: Measure, millimeters: Int) -> Bool {
   panel = @design.panel.value.changed(measure, millimeters) else return false
   distance = (millimeters - @design.panel.value.get(measure)).abs()
 
-  // Each number that's typed is a step to undo, but a press on a field's arrows joins the last.
+  // A change of 1 mm, as by a field's arrows, joins the last step if that was to the same measure.
+  // Any other is a step of its own.
   if distance > 1 { @last_setting = none }
   if distance > 0 { adjust(:measure(measure), it => it.panel.value = panel) }
   true
