@@ -14,7 +14,7 @@ pub const all: List<Design> = [birds, bats, foxes]
 // Each edge is given by the knots between its two corners.
 fn tiling(floor: Floor, edges: [Str]) -> Tiling {
   paths = List.filled_by(edges.size, i => {
-    ends = chord(floor.plan().corners, i)
+    ends = chord(floor.scheme().corners, i)
     (from, to) = (Knot { at: to_page(floor, ends.from) }, Knot { at: to_page(floor, ends.to) })
     through([from] + knots(edges[i]) + [to]).map(at => to_grid(floor, at))
   })
@@ -31,7 +31,7 @@ fn details(floor: Floor, rows: [(Shape, Ink, Str)]) -> List<Detail> {
 // A plain floor with a flag on each of the first creatures, to show which way they face.
 pub fn flagged(floor: Floor) -> Design {
   var design = Design.plain(floor)
-  corners = floor.plan().corners.map(corner => to_page(floor, corner))
+  corners = floor.scheme().corners.map(corner => to_page(floor, corner))
   middle =
     Vector(corners.sum(corner => corner.x), corners.sum(corner => corner.y)) / F64(corners.size)
   flag = knots("-34,62 -34,-62 58,-24 -10,10 -10,62").map(knot => to_grid(floor, middle + knot.at))

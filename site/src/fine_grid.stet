@@ -27,7 +27,7 @@ pub fn FineGrid.new(floor: Floor, panel: Panel) -> FineGrid {
   (scale, shown) = (F64(panel.tile_size) / least_pin_distance(floor), window(panel))
 
   // The corner of one cell of the floor's grid, once that's upright.
-  slant = if floor.plan().is_slanted { to_page(floor, Point(0, 1)) } else { Vector(1.0, 1.0) }
+  slant = if floor.scheme().is_slanted { to_page(floor, Point(0, 1)) } else { Vector(1.0, 1.0) }
   step = slant * scale / F64(panel.tile_size)
   low = Point(round_off(shown.low.x / step.x), round_off(shown.low.y / step.y))
   high = Point(round_off(shown.high.x / step.x), round_off(shown.high.y / step.y))
@@ -42,7 +42,7 @@ pub fn FineGrid.new(floor: Floor, panel: Panel) -> FineGrid {
 }
 
 fn least_pin_distance(floor: Floor) -> F64 {
-  corners = floor.plan().corners
+  corners = floor.scheme().corners
   lengths = List.filled_by(corners.size, i => {
     to_page(floor, chord(corners, i).from).distance_to(to_page(floor, chord(corners, i).to))
   })
@@ -59,7 +59,7 @@ fn window(panel: Panel) -> Bounds {
 
 // Where a point of the floor's grid is on this one.
 pub fn FineGrid.point(self, point: Point) -> Point {
-  across = if @floor.plan().is_slanted { 2 * point.x + point.y } else { point.x }
+  across = if @floor.scheme().is_slanted { 2 * point.x + point.y } else { point.x }
   Point(across * @steps, point.y * @steps)
 }
 

@@ -20,7 +20,8 @@ Floor is Json
 // One side of the second creature, which is an edge of the first that `motion` has carried there.
 pub data Tie { edge: Size, motion: Motion }
 
-pub type Plan {
+// How a floor is put together.
+pub type Scheme {
   // The first creature's corners, clockwise. Edge 0 starts at corner 0.
   pub readonly corners: List<Point>,
   // The second creature's corners and sides, in the same way.
@@ -48,11 +49,11 @@ pub fn chord(corners: [Point], index: Size) -> Segment {
   }
 }
 
-pub fn Plan.tie_of(self, edge: Size) -> Tie {
+pub fn Scheme.tie_of(self, edge: Size) -> Tie {
   @ties.first_where(tie => tie.edge == edge) else panic("every edge has a tie")
 }
 
-pub fn Floor.plan(self) -> Plan {
+pub fn Floor.scheme(self) -> Scheme {
   match self {
     :slide => slide
     :flip => flip
@@ -85,7 +86,7 @@ const next_square: List<Point> = [
   Point(2000, 0), Point(4000, 0), Point(4000, 2000), Point(2000, 2000),
 ]
 
-const slide = Plan {
+const slide = Scheme {
   corners: diamond,
   partner_corners: next_diamond,
   ties: [
@@ -98,7 +99,7 @@ const slide = Plan {
   repeat: Point(3000, 3000),
 }
 
-const flip = Plan {
+const flip = Scheme {
   corners: diamond,
   partner_corners: next_diamond,
   ties: [
@@ -111,7 +112,7 @@ const flip = Plan {
   repeat: Point(3000, 6000),
 }
 
-const half_turn = Plan {
+const half_turn = Scheme {
   corners: square,
   partner_corners: next_square,
   ties: [
@@ -124,7 +125,7 @@ const half_turn = Plan {
   repeat: Point(4000, 4000),
 }
 
-const tumble = Plan {
+const tumble = Scheme {
   corners: square,
   partner_corners: next_square,
   ties: [
@@ -142,7 +143,7 @@ const tumble = Plan {
   repeat: Point(8000, 4000),
 }
 
-const third_turn = Plan {
+const third_turn = Scheme {
   corners: [Point(0, 0), Point(1800, 1800), Point(-1800, 3600)],
   partner_corners: [Point(0, 0), Point(3600, -1800), Point(1800, 1800)],
   ties: [
@@ -155,7 +156,7 @@ const third_turn = Plan {
   is_slanted: true,
 }
 
-const quarter_turn = Plan {
+const quarter_turn = Scheme {
   corners: [Point(0, 0), Point(3000, 0), Point(3000, 3000)],
   partner_corners: [Point(0, 0), Point(3000, 3000), Point(0, 3000)],
   ties: [
@@ -169,7 +170,7 @@ const quarter_turn = Plan {
 
 // No floor shears or stretches anything.
 pub proof fn motions_are_rigid(floor: Floor) {
-  spec plan = floor.plan()
-  claim every tie in plan.ties { is_rigid(tie.motion, plan.is_slanted) }
-  claim every pair in plan.pairs { is_rigid(pair, plan.is_slanted) }
+  spec scheme = floor.scheme()
+  claim every tie in scheme.ties { is_rigid(tie.motion, scheme.is_slanted) }
+  claim every pair in scheme.pairs { is_rigid(pair, scheme.is_slanted) }
 }

@@ -15,7 +15,7 @@ import ./vector { Vector }
 
 live tiling = hand.shown.tiling
 live stroke: List<Vector> = if hand.gesture is some(:redrawing(stroke)) { stroke } else { [] }
-live pins = placed(@tiling.floor, Motion {}, @tiling.floor.plan().corners)
+live pins = placed(@tiling.floor, Motion {}, @tiling.floor.scheme().corners)
 
 // How the stroke would go in if it were let go now.
 live fitting: Fit? = try_fit(@tiling, @stroke, camera.reach)

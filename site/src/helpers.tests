@@ -71,10 +71,10 @@ pub fn covers_once(tiling: Tiling, area: Bounds) -> Bool {
 pub data Somewhere { pair: u8, across: i8, down: i8 }
 
 pub fn Somewhere.on(self, floor: Floor) -> Motion {
-  plan = floor.plan()
-  plan.pairs[Int(@pair) % plan.pairs.size].shifted(
-    Int(@across) % 4 * plan.repeat.x,
-    Int(@down) % 4 * plan.repeat.y,
+  scheme = floor.scheme()
+  scheme.pairs[Int(@pair) % scheme.pairs.size].shifted(
+    Int(@across) % 4 * scheme.repeat.x,
+    Int(@down) % 4 * scheme.repeat.y,
   )
 }
 

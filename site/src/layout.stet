@@ -12,12 +12,12 @@ const sine_of_60 = 3.0.sqrt() / 2.0
 
 pub fn to_page(floor: Floor, point: Point) -> Vector {
   (x, y) = (F64(point.x), F64(point.y))
-  if floor.plan().is_slanted { Vector(x + y / 2.0, y * sine_of_60) } else { Vector(x, y) }
+  if floor.scheme().is_slanted { Vector(x + y / 2.0, y * sine_of_60) } else { Vector(x, y) }
 }
 
 // The nearest grid point.
 pub fn to_grid(floor: Floor, at: Vector) -> Point {
-  if not floor.plan().is_slanted { return Point(round_off(at.x), round_off(at.y)) }
+  if not floor.scheme().is_slanted { return Point(round_off(at.x), round_off(at.y)) }
   y = at.y / sine_of_60
   Point(round_off(at.x - y / 2.0), round_off(y))
 }
@@ -44,10 +44,10 @@ pub fn extent(tiling: Tiling, role: Role) -> Bounds {
 
 // Each placing of the two creatures that may reach into `area`.
 pub fn pairs_over(tiling: Tiling, area: Bounds) -> List<Motion> {
-  (floor, plan) = (tiling.floor, tiling.floor.plan())
+  (floor, scheme) = (tiling.floor, tiling.floor.scheme())
   both = ring(tiling, :first) + ring(tiling, :second)
   var found = List<Motion>()
-  for pair in plan.pairs {
+  for pair in scheme.pairs {
     taken = Bounds.around(placed(floor, pair, both))
 
     // The pair reaches the area if it's slid by any amount within these bounds.
@@ -60,7 +60,7 @@ pub fn pairs_over(tiling: Tiling, area: Bounds) -> List<Motion> {
 
 // The slides within `bounds` that lay the whole pattern on itself.
 fn repeats_within(floor: Floor, bounds: Bounds) -> List<Point> {
-  repeat = floor.plan().repeat
+  repeat = floor.scheme().repeat
   corners = bounds.corners().map(corner => to_grid(floor, corner))
   var found = List<Point>()
   for y in multiples_among(corners.map(corner => corner.y), repeat.y) {
@@ -80,7 +80,7 @@ fn multiples_among(numbers: [Int], step: Int) -> List<Int> {
 
 // Each corner of the floor that's within `area`, once.
 pub fn pins_over(tiling: Tiling, area: Bounds) -> List<Vector> {
-  corners = tiling.floor.plan().corners
+  corners = tiling.floor.scheme().corners
   points =
     Set.of(pairs_over(tiling, area).flat_map(pair => corners.map(corner => pair.move(corner))))
   points.keys().map(point => to_page(tiling.floor, point)).filter(pin => area.has(pin))

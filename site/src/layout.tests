@@ -57,9 +57,9 @@ test "the two creatures alternate" {
 }
 
 test "on the page, every tile of a kind has the same size and shape" (floor: Floor) {
-  corners = floor.plan().corners
+  corners = floor.scheme().corners
   original = placed(floor, Motion {}, corners)
-  for pair in floor.plan().pairs {
+  for pair in floor.scheme().pairs {
     moved = placed(floor, pair, corners)
     for i in 0..corners.size {
       for j in 0..i {
@@ -75,7 +75,7 @@ test "on the page, every tile of a kind has the same size and shape" (floor: Flo
 test "a length on the page is the one that the proofs keep" (floor: Floor, x: i16, y: i16) {
   (across, down) = (Int(x), Int(y))
   squared = across * across + down * down + if floor == :third_turn { across * down } else { 0 }
-  expect floor.plan().is_slanted == (floor == :third_turn)
+  expect floor.scheme().is_slanted == (floor == :third_turn)
   expect (to_page(floor, Point(across, down)).length() - F64(squared).sqrt()).abs() < 0.001
 }
 
@@ -89,16 +89,16 @@ test "each pair that reaches a window is listed once, and nothing else is but pa
   width: u8,
   height: u8,
 ) {
-  (tiling, plan) = (dented(floor, dents), floor.plan())
+  (tiling, scheme) = (dented(floor, dents), floor.scheme())
   low = Vector(F64(x), F64(y)) / 4.0
   area = Bounds { low, high: low + Vector(F64(width), F64(height)) * 30.0 }
   found = pairs_over(tiling, area)
   var count = 0
-  for pair in plan.pairs {
+  for pair in scheme.pairs {
     taken = Bounds.around(placed(floor, pair, ring(tiling, :first) + ring(tiling, :second)))
     for row in -15..=15 {
       for column in -15..=15 {
-        slide = Point(column * plan.repeat.x, row * plan.repeat.y)
+        slide = Point(column * scheme.repeat.x, row * scheme.repeat.y)
         (from, to) = (taken.low + to_page(floor, slide), taken.high + to_page(floor, slide))
         is_listed = found.has(pair.shifted(slide.x, slide.y))
         if is_listed { count += 1 }

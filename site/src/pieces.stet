@@ -24,7 +24,7 @@ pub fn cut_up(tiling: Tiling, panel: Panel) -> Cutting? {
   claim if not panel.joins_small and result is some(cutting) { cutting.joined == 0 }
 
   grid = FineGrid(tiling.floor, panel)
-  stencils = tiling.floor.plan().pairs.flat_map(pair => {
+  stencils = tiling.floor.scheme().pairs.flat_map(pair => {
     Role.all.map(role => Stencil(grid, tiling, role, pose_of(pair)))
   })
 
@@ -40,8 +40,8 @@ data Stencil { role: Role, pose: Motion, outline: List<Segment>, box: Frame, pin
 fn Stencil.new(grid: FineGrid, tiling: Tiling, role: Role, pose: Motion) -> Stencil {
   var points = ring(tiling, role).map(point => grid.point(pose.move(point)))
   if pose.flips() { points.reverse() }
-  plan = tiling.floor.plan()
-  corners = if role == :first { plan.corners } else { plan.partner_corners }
+  scheme = tiling.floor.scheme()
+  corners = if role == :first { scheme.corners } else { scheme.partner_corners }
   Stencil {
     role,
     pose,

@@ -54,7 +54,7 @@ test "any pull is either refused where it crosses, or takes the edge there with 
   y: i8,
 ) {
   tiling = dented(floor, dents)
-  pairs = floor.plan().pairs
+  pairs = floor.scheme().pairs
   path = tiling.paths()[Int(which) % tiling.edges.size]
   seam = line.subdivided(placed(floor, pairs[Int(which) / 4 % pairs.size], path), 50.0)
   from = seam[Int(along) % seam.size]

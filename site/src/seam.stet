@@ -108,7 +108,7 @@ fn Seam.collision(self, tiling: Tiling, refusal: Refusal) -> Collision {
   :collision(role, outline, clashes) = refusal else panic("a seam keeps its corners")
   pair = match role {
     :first => @pair
-    :second => tiling.floor.plan().tie_of(@edge).motion.inverse().then(@pair)
+    :second => tiling.floor.scheme().tie_of(@edge).motion.inverse().then(@pair)
   }
 
   Collision {

@@ -181,7 +181,7 @@ test "any stroke is either refused with good reason, or drawn where it was made 
 ) {
   set_time_limit(2m)
   tiling = dented(floor, dents)
-  pairs = floor.plan().pairs
+  pairs = floor.scheme().pairs
   path = tiling.paths()[Int(which) % tiling.edges.size]
   seam = line.subdivided(placed(floor, pairs[Int(which) / 4 % pairs.size], path), 50.0)
   (start, end) = (seam[Int(from) % seam.size], seam[Int(to) % seam.size])
@@ -255,7 +255,7 @@ test "a gentle stroke round any corner is taken, wherever it passes within reach
   direction: u8,
 ) {
   plain = Tiling.plain(floor)
-  pins = placed(floor, here.on(floor), floor.plan().corners)
+  pins = placed(floor, here.on(floor), floor.scheme().corners)
   [before, pin, after] =
     [0, 1, 2].map(i => pins[(Int(corner) + i) % pins.size]) else panic("there are three")
 
@@ -276,7 +276,7 @@ test "a stroke from any edge to any other at its pin is either refused or all th
   edges: (u8, u8),
   heights: (i8, i8),
 ) {
-  (plain, corners) = (Tiling.plain(floor), floor.plan().corners)
+  (plain, corners) = (Tiling.plain(floor), floor.scheme().corners)
   pin = placed(floor, Motion {}, corners)[Int(corner) % corners.size]
   ends = seams_near(plain, pin, 1.0).flat_map(seam => seam.pins().filter(end => end != pin))
   (first, second) = (Int(edges.0) % ends.size, Int(edges.1) % ends.size)
@@ -303,8 +303,8 @@ test "a collision is shown where the stroke was drawn, on any copy of any edge" 
   which: u8,
   is_outward: Bool,
 ) {
-  (plain, plan) = (Tiling.plain(floor), floor.plan())
-  pair = plan.pairs[Int(which) / 4 % plan.pairs.size].shifted(plan.repeat.x, -plan.repeat.y)
+  (plain, scheme) = (Tiling.plain(floor), floor.scheme())
+  pair = scheme.pairs[Int(which) / 4 % scheme.pairs.size].shifted(scheme.repeat.x, -scheme.repeat.y)
   edge = placed(floor, pair, plain.paths()[Int(which) % plain.edges.size])
   along = edge[1] - edge[0]
   tip = edge[0].toward(edge[1], 0.45)

@@ -120,7 +120,7 @@ fn is_alone(tiling: Tiling, end: Vector) -> Bool {
 fn outline_of(floor: Floor, paths: [List<Point>], role: Role) -> List<Point> {
   var points = match role {
     :first => paths.flat_map(path => path)
-    :second => floor.plan().ties.flat_map(tie => {
+    :second => floor.scheme().ties.flat_map(tie => {
       moved = paths[tie.edge].map(point => tie.motion.move(point))
       if tie.motion.flips() { moved } else { moved.reversed() }
     })

@@ -50,7 +50,7 @@ pub fn view_box(bounds: Bounds) -> Text {
 // What a motion of the grid does on the page.
 pub fn transform(floor: Floor, motion: Motion) -> Text {
   // On a slanted grid, (-1, 2) is straight down, though it's longer than one unit.
-  down = if floor.plan().is_slanted { Point(-1, 2) } else { Point(0, 1) }
+  down = if floor.scheme().is_slanted { Point(-1, 2) } else { Point(0, 1) }
   moved = placed(floor, motion, [Point(0, 0), Point(1, 0), down])
   (origin, x, y) = (moved[0], moved[1] - moved[0], moved[2] - moved[0])
   numbers = [x.x, x.y, y.x / y.length(), y.y / y.length(), origin.x, origin.y]

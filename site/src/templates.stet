@@ -60,7 +60,7 @@ fn outline_of(tiling: Tiling, figure: Figure) -> List<Vector> {
 }
 
 fn instructions(tiling: Tiling) -> Text {
-  needs_flips = tiling.floor.plan().pairs.any(pair => pair.flips())
+  needs_flips = tiling.floor.scheme().pairs.any(pair => pair.flips())
   "Cut as many of one as of the other, and join edges with the same letter."
     + if needs_flips { " Turn half of each over." } else { "" }
 }
@@ -79,7 +79,7 @@ fn corner_dots(tiling: Tiling, figure: Figure) -> Rule {
 fn sides(tiling: Tiling, role: Role) -> List<(Int, List<Point>)> {
   List.filled_by(tiling.edges.size, i => match role {
     :first => (i, points(tiling.edges[i]))
-    :second => (Int(tiling.floor.plan().ties[i].edge), points(tiling.sides[i]))
+    :second => (Int(tiling.floor.scheme().ties[i].edge), points(tiling.sides[i]))
   })
 }
 

@@ -101,7 +101,7 @@ test "on every floor, the sides with one letter fit together, with a piece turne
   paper: Paper,
 ) {
   sheet = templates(toothed(floor), paper)
-  count = floor.plan().corners.size
+  count = floor.scheme().corners.size
   expect sides_seen(sheet, 0).size == count and sides_seen(sheet, 1).size == count
   expect sheet.labels.count(label => label.words.size == 1) == 2 * count
 

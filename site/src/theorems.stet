@@ -3,7 +3,7 @@ import ./edge {
   drift, is_carried, is_tied, joined, lands, pieces_join, runs_between, segments_cancel,
   sides_cancel,
 }
-import ./floor { Floor, Plan, Tie, chord, motions_are_rigid }
+import ./floor { Floor, Scheme, Tie, chord, motions_are_rigid }
 import ./geometry { Point, Segment }
 import ./motion { Motion, keeps_every_length, squared_length }
 import ./outline { is_closed, sweep }
@@ -52,44 +52,45 @@ proof fn rounding_keeps_order(less: Int, more: Int, both: Int) {
 // A floor only slides, turns and flips. Wherever it carries an edge or lays a pair, any two points
 // end up as far apart on the page as they began.
 pub proof fn nothing_is_distorted(floor: Floor, motion: Motion, span: Segment, image: Segment) {
-  spec plan = floor.plan()
+  spec scheme = floor.scheme()
 
-  require plan.pairs.has(motion) or plan.ties.any(tie => tie.motion == motion)
+  require scheme.pairs.has(motion) or scheme.ties.any(tie => tie.motion == motion)
   require lands(motion, span.from, image.from) and lands(motion, span.to, image.to)
 
-  claim squared_distance(plan, image.from, image.to) == squared_distance(plan, span.from, span.to)
+  claim squared_distance(scheme, image.from, image.to)
+    == squared_distance(scheme, span.from, span.to)
 
   motions_are_rigid(floor)
-  keeps_every_length(motion, plan.is_slanted, span.to.x - span.from.x, span.to.y - span.from.y)
+  keeps_every_length(motion, scheme.is_slanted, span.to.x - span.from.x, span.to.y - span.from.y)
 }
 
-spec fn squared_distance(plan: Plan, from: Point, to: Point) -> Int {
-  squared_length(to.x - from.x, to.y - from.y, plan.is_slanted)
+spec fn squared_distance(scheme: Scheme, from: Point, to: Point) -> Int {
+  squared_length(to.x - from.x, to.y - from.y, scheme.is_slanted)
 }
 
 // Both outlines go all the way round, without a break.
 pub proof fn outlines_are_closed(tiling: Tiling) {
   claim is_closed(joined(tiling.edges)) and is_closed(joined(tiling.sides))
 
-  spec plan = tiling.floor.plan()
-  prove every i, tie in plan.ties {
+  spec scheme = tiling.floor.scheme()
+  prove every i, tie in scheme.ties {
     runs_between(
       tiling.sides[i],
-      chord(plan.partner_corners, i).from,
-      chord(plan.partner_corners, i).to,
+      chord(scheme.partner_corners, i).from,
+      chord(scheme.partner_corners, i).to,
     )
   } by {
     side_runs(
       tie.motion,
       tiling.edges[tie.edge],
       tiling.sides[i],
-      chord(plan.corners, tie.edge),
-      chord(plan.partner_corners, i),
+      chord(scheme.corners, tie.edge),
+      chord(scheme.partner_corners, i),
     )
   }
 
-  pieces_join(tiling.edges, plan.corners + [plan.corners[0]])
-  pieces_join(tiling.sides, plan.partner_corners + [plan.partner_corners[0]])
+  pieces_join(tiling.edges, scheme.corners + [scheme.corners[0]])
+  pieces_join(tiling.sides, scheme.partner_corners + [scheme.partner_corners[0]])
 }
 
 proof fn side_runs(
@@ -105,18 +106,18 @@ proof fn side_runs(
 }
 
 // What an edge and its tied side add to the pair's area, which depends only on the floor.
-spec fn tie_area(plan: Plan, tie: Tie) -> Int {
-  if tie.edge >= plan.corners.size { return 0 }
-  ends = chord(plan.corners, tie.edge)
+spec fn tie_area(scheme: Scheme, tie: Tie) -> Int {
+  if tie.edge >= scheme.corners.size { return 0 }
+  ends = chord(scheme.corners, tie.edge)
   drift(tie.motion, ends.to) - drift(tie.motion, ends.from)
 }
 
 proof fn pair_area_is_fixed(tiling: Tiling) {
-  spec plan = tiling.floor.plan()
+  spec scheme = tiling.floor.scheme()
   claim joined(tiling.edges).sum(sweep) + joined(tiling.sides).sum(sweep)
-    == plan.ties.sum(tie => tie_area(plan, tie))
+    == scheme.ties.sum(tie => tie_area(scheme, tie))
 
-  prove every tie in plan.ties {
+  prove every tie in scheme.ties {
     every segment: Segment {
       every image: Segment {
         if is_carried(tie.motion, segment, image) {
@@ -129,7 +130,7 @@ proof fn pair_area_is_fixed(tiling: Tiling) {
     segments_cancel(tie.motion, segment, image)
   }
 
-  only_corners_count(tiling, sweep, drift, tie => tie_area(plan, tie))
+  only_corners_count(tiling, sweep, drift, tie => tie_area(scheme, tie))
 }
 
 // If each segment and its copy add up to the change in `mark`, then the total for both outlines
@@ -140,9 +141,9 @@ pub proof fn only_corners_count(
   mark: fn(Motion, Point) -> Int,
   total: fn(Tie) -> Int,
 ) {
-  spec plan = tiling.floor.plan()
+  spec scheme = tiling.floor.scheme()
 
-  require every tie in plan.ties {
+  require every tie in scheme.ties {
     every segment: Segment {
       every image: Segment {
         if is_carried(tie.motion, segment, image) {
@@ -153,19 +154,19 @@ pub proof fn only_corners_count(
     }
   }
 
-  require every tie in plan.ties {
+  require every tie in scheme.ties {
     total(tie)
-      == mark(tie.motion, chord(plan.corners, tie.edge).to)
-        - mark(tie.motion, chord(plan.corners, tie.edge).from)
+      == mark(tie.motion, chord(scheme.corners, tie.edge).to)
+        - mark(tie.motion, chord(scheme.corners, tie.edge).from)
   }
 
   claim joined(tiling.edges).sum(measure) + joined(tiling.sides).sum(measure)
-    == plan.ties.sum(total)
+    == scheme.ties.sum(total)
 
   spec edges = tiling.edges.map(edge => edge.sum(measure))
   spec sides = tiling.sides.map(side => side.sum(measure))
-  prove every i, tie in plan.ties { item(edges, tie.edge) + item(sides, i) == total(tie) } by {
-    spec ends = chord(plan.corners, tie.edge)
+  prove every i, tie in scheme.ties { item(edges, tie.edge) + item(sides, i) == total(tie) } by {
+    spec ends = chord(scheme.corners, tie.edge)
     sides_cancel(
       tie.motion,
       tiling.edges[tie.edge],
@@ -178,7 +179,7 @@ pub proof fn only_corners_count(
 
   sum_of_pieces(tiling.edges, measure)
   sum_of_pieces(tiling.sides, measure)
-  pair_up(plan, edges, sides, plan.ties.map(total))
+  pair_up(scheme, edges, sides, scheme.ties.map(total))
 }
 
 spec fn item(numbers: [Int], index: Int) -> Int {
@@ -194,14 +195,14 @@ proof fn sum_of_items(numbers: [Int]) {
 }
 
 // Each edge is tied to one side, so adding up by ties counts each of them once.
-proof fn pair_up(plan: Plan, edges: [Int], sides: [Int], totals: [Int]) {
-  require edges.size == plan.corners.size
-    and sides.size == plan.ties.size
-    and totals.size == plan.ties.size
-  require every i, tie in plan.ties { item(edges, tie.edge) + item(sides, i) == totals[i] }
+proof fn pair_up(scheme: Scheme, edges: [Int], sides: [Int], totals: [Int]) {
+  require edges.size == scheme.corners.size
+    and sides.size == scheme.ties.size
+    and totals.size == scheme.ties.size
+  require every i, tie in scheme.ties { item(edges, tie.edge) + item(sides, i) == totals[i] }
   claim edges.sum() + sides.sum() == totals.sum()
 
-  spec order = plan.ties.map(tie => Int(tie.edge))
+  spec order = scheme.ties.map(tie => Int(tie.edge))
   sum_of_items(edges)
-  permutation_sum(order, range_list(0, plan.corners.size), i => item(edges, i))
+  permutation_sum(order, range_list(0, scheme.corners.size), i => item(edges, i))
 }

@@ -3,7 +3,7 @@
 import json { Json }
 
 import ./edge { carry, has_one_side, is_tied, joined, points, runs_between }
-import ./floor { Floor, Plan, chord }
+import ./floor { Floor, Scheme, chord }
 import ./geometry { Point, Segment }
 import ./outline { Clash, clashes, double_area, follows, is_simple, segments, sweep }
 
@@ -24,9 +24,9 @@ pub type Tiling {
   pub readonly edges: List<List<Segment>>,
   pub readonly sides: List<List<Segment>>,
 }
-  claim are_pinned(@floor.plan().corners, @edges)
+  claim are_pinned(@floor.scheme().corners, @edges)
   // Each side of the second creature is an edge of the first, slid, turned or flipped.
-  claim are_tied(@floor.plan(), @edges, @sides)
+  claim are_tied(@floor.scheme(), @edges, @sides)
   claim is_sound(joined(@edges)) and is_sound(joined(@sides))
   claim every edge in @edges {
     every segment in edge {
@@ -44,8 +44,8 @@ pub spec fn are_pinned(corners: [Point], edges: [List<Segment>]) -> Bool {
   }
 }
 
-spec fn are_tied(plan: Plan, edges: [List<Segment>], sides: [List<Segment>]) -> Bool {
-  sides.size == plan.ties.size and every i, tie in plan.ties {
+spec fn are_tied(scheme: Scheme, edges: [List<Segment>], sides: [List<Segment>]) -> Bool {
+  sides.size == scheme.ties.size and every i, tie in scheme.ties {
     tie.edge < edges.size and is_tied(tie.motion, edges[tie.edge], sides[i])
   }
 }
@@ -68,23 +68,23 @@ pub fn Tiling.new(floor: Floor, paths: [List<Point>]) -> Tiling fails Refusal {
     if is_made_of(sound, floor, paths) { succeeds }
   }
 
-  plan = floor.plan()
-  if paths.size != plan.corners.size { fail Refusal.loose_corner }
+  scheme = floor.scheme()
+  if paths.size != scheme.corners.size { fail Refusal.loose_corner }
   for i, path in paths {
-    ends = chord(plan.corners, i)
+    ends = chord(scheme.corners, i)
     if path.size < 2 or path[0] != ends.from or path[path.size - 1] != ends.to {
       fail Refusal.loose_corner
     }
   }
 
   edges = paths.map(path => segments(path))
-  sides = plan.ties.map(tie => carry(tie.motion, edges[tie.edge]))
+  sides = scheme.ties.map(tie => carry(tie.motion, edges[tie.edge]))
   prove every sound: Tiling {
     if is_made_of(sound, floor, paths) { sound.edges == edges and sound.sides == sides }
   } by {
     prove every i in 0..edges.size { sound.edges[i] == edges[i] }
     prove sound.edges == edges
-    prove every i, tie in plan.ties { sound.sides[i] == sides[i] } by {
+    prove every i, tie in scheme.ties { sound.sides[i] == sides[i] } by {
       has_one_side(tie.motion, edges[tie.edge], sound.sides[i], sides[i])
     }
   }
@@ -111,7 +111,7 @@ fn check(role: Role, outline: [Segment]) fails Refusal {
 }
 
 pub fn Tiling.plain(floor: Floor) -> Tiling {
-  corners = floor.plan().corners
+  corners = floor.scheme().corners
   paths = List.filled_by(corners.size, i => points([chord(corners, i)]))
   Tiling(floor, paths) catch _ { panic("a plain floor is sound") }
 }
@@ -126,7 +126,7 @@ pub fn Tiling.paths(self) -> List<List<Point>> {
 pub spec fn keeps_edge(before: Tiling, after: Tiling, edge: Int) -> Bool {
   after.floor == before.floor
     and after.edges.get(edge) == before.edges.get(edge)
-    and every i, tie in before.floor.plan().ties {
+    and every i, tie in before.floor.scheme().ties {
       if tie.edge == edge { after.sides.get(i) == before.sides.get(i) }
     }
 }
@@ -153,7 +153,7 @@ pub fn Tiling.with_paths(self, paths: [List<Point>]) -> Tiling fails Refusal {
 proof fn sides_follow_edges(before: Tiling, after: Tiling) {
   require before.floor == after.floor
 
-  spec ties = before.floor.plan().ties
+  spec ties = before.floor.scheme().ties
   claim every i, tie in ties {
     if after.edges[tie.edge] == before.edges[tie.edge] { after.sides[i] == before.sides[i] }
   } by {

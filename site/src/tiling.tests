@@ -7,8 +7,8 @@ fn with_top(between: [(Int, Int)]) -> Tiling {
 }
 
 test "on a plain floor, each creature has half of the ground" (floor: Floor) {
-  (tiling, plan) = (Tiling.plain(floor), floor.plan())
-  expect tiling.double_area(:first) * plan.pairs.size == plan.repeat.x * plan.repeat.y
+  (tiling, scheme) = (Tiling.plain(floor), floor.scheme())
+  expect tiling.double_area(:first) * scheme.pairs.size == scheme.repeat.x * scheme.repeat.y
   expect tiling.double_area(:second) == tiling.double_area(:first)
 }
 

@@ -26,8 +26,8 @@ pub proof fn a_partner_shares_it(tiling: Tiling, tile: Tile, line: Line) {
   require is_tile(tiling, tile) and lines_of(tiling, tile).has(line)
   claim has_partner(tiling, tile, line)
 
-  spec plan = tiling.floor.plan()
-  spec (pair, slide) = (plan.pairs[tile.pair], slide_to(plan, tile.block))
+  spec scheme = tiling.floor.scheme()
+  spec (pair, slide) = (scheme.pairs[tile.pair], slide_to(scheme, tile.block))
   prove every segment in outline_of(tiling, tile.role) {
     has_partner(tiling, tile, lay(pair, slide, segment))
   } by {
@@ -80,9 +80,9 @@ proof fn covers_one_side(tiling: Tiling, border: Border, at: Position) {
   require is_on(tiling, border, at)
   claim covers(tiling, border.tile, at) or covers(tiling, border.tile, nudged(at, -1))
 
-  spec (plan, tile) = (tiling.floor.plan(), border.tile)
+  spec (scheme, tile) = (tiling.floor.scheme(), border.tile)
   outline_is_sound(tiling, tile.role)
-  stays_simple(plan.pairs[tile.pair], slide_to(plan, tile.block), outline_of(tiling, tile.role))
+  stays_simple(scheme.pairs[tile.pair], slide_to(scheme, tile.block), outline_of(tiling, tile.role))
   sides_differ(lines_of(tiling, tile), border.segment, border.part, at)
 }
 
@@ -102,17 +102,18 @@ proof fn sides_are_not_shared(tiling: Tiling, at: Position, one: Tile, other: Ti
 spec fn line_in(tiling: Tiling, tile: Tile, segment: Segment) -> Line {
   require is_tile(tiling, tile)
 
-  spec plan = tiling.floor.plan()
-  lay(plan.pairs[tile.pair], slide_to(plan, tile.block), segment)
+  spec scheme = tiling.floor.scheme()
+  lay(scheme.pairs[tile.pair], slide_to(scheme, tile.block), segment)
 }
 
 // The tile whose edge `tie` carries to a side of `second`.
 spec fn is_across(tiling: Tiling, tie: Motion, second: Tile, first: Tile) -> Bool {
-  spec plan = tiling.floor.plan()
+  spec scheme = tiling.floor.scheme()
   if not is_tile(tiling, second) or not is_tile(tiling, first) { return false }
-  spec (pair, block) = (plan.pairs[second.pair], block_across(plan, tie, plan.pairs[second.pair]))
-  has_neighbor(plan, tie, pair)
-    and plan.pairs[first.pair] == across(plan, tie, pair)
+  spec (pair, block) =
+    (scheme.pairs[second.pair], block_across(scheme, tie, scheme.pairs[second.pair]))
+  has_neighbor(scheme, tie, pair)
+    and scheme.pairs[first.pair] == across(scheme, tie, pair)
     and first.block == Arrow { x: second.block.x + block.x, y: second.block.y + block.y }
 }
 
@@ -129,10 +130,10 @@ proof fn lines_coincide(
   spec (edge, side) = (line_in(tiling, first, segment), line_in(tiling, second, image))
   claim side == edge or side == reversed(edge)
 
-  spec plan = tiling.floor.plan()
-  spec pair = plan.pairs[second.pair]
-  point_is_shared(plan, tie, pair, segment.from, if tie.flips() { image.from } else { image.to })
-  point_is_shared(plan, tie, pair, segment.to, if tie.flips() { image.to } else { image.from })
+  spec scheme = tiling.floor.scheme()
+  spec pair = scheme.pairs[second.pair]
+  point_is_shared(scheme, tie, pair, segment.from, if tie.flips() { image.from } else { image.to })
+  point_is_shared(scheme, tie, pair, segment.to, if tie.flips() { image.to } else { image.from })
 }
 
 proof fn has_its_lines(tiling: Tiling, tile: Tile, segment: Segment, line: Line) {
@@ -166,9 +167,9 @@ proof fn side_has_partner(tiling: Tiling, tile: Tile, image: Segment) {
   require is_tile(tiling, tile) and tile.role == :second and joined(tiling.sides).has(image)
   claim has_partner(tiling, tile, line_in(tiling, tile, image))
 
-  spec plan = tiling.floor.plan()
+  spec scheme = tiling.floor.scheme()
   spec side = piece_with(tiling.sides, image)
-  spec (tie, pair) = (plan.ties[side], plan.pairs[tile.pair])
+  spec (tie, pair) = (scheme.ties[side], scheme.pairs[tile.pair])
   spec edge = tiling.edges[tie.edge]
   prove is_tied(tie.motion, edge, tiling.sides[side])
   spec place = index_of(tiling.sides[side], image)
@@ -176,11 +177,12 @@ proof fn side_has_partner(tiling: Tiling, tile: Tile, image: Segment) {
   is_joined(tiling.edges, tie.edge, index)
 
   tie_fits(tiling.floor, tie)
-  prove has_neighbor(plan, tie.motion, pair) and plan.pairs.has(across(plan, tie.motion, pair))
-  spec block = block_across(plan, tie.motion, pair)
+  prove has_neighbor(scheme, tie.motion, pair)
+    and scheme.pairs.has(across(scheme, tie.motion, pair))
+  spec block = block_across(scheme, tie.motion, pair)
   spec other = Tile {
     role: :first,
-    pair: index_of(plan.pairs, across(plan, tie.motion, pair)),
+    pair: index_of(scheme.pairs, across(scheme, tie.motion, pair)),
     block: Arrow { x: tile.block.x + block.x, y: tile.block.y + block.y },
   }
 
@@ -192,22 +194,22 @@ proof fn edge_has_partner(tiling: Tiling, tile: Tile, segment: Segment) {
   require is_tile(tiling, tile) and tile.role == :first and joined(tiling.edges).has(segment)
   claim has_partner(tiling, tile, line_in(tiling, tile, segment))
 
-  spec plan = tiling.floor.plan()
+  spec scheme = tiling.floor.scheme()
   spec number = piece_with(tiling.edges, segment)
-  spec order = plan.ties.map(it => Int(it.edge))
+  spec order = scheme.ties.map(it => Int(it.edge))
   prove order.has(number)
   spec side = index_of(order, number)
-  spec (tie, edge) = (plan.ties[side], tiling.edges[number])
+  spec (tie, edge) = (scheme.ties[side], tiling.edges[number])
   spec place = index_of(edge, segment)
   spec index = if tie.motion.flips() { place } else { edge.size - 1 - place }
   spec image = tiling.sides[side][index]
   is_joined(tiling.sides, side, index)
 
   tie_fits(tiling.floor, tie)
-  prove neighbors(plan, tie.motion).has(plan.pairs[tile.pair])
-  spec pair = index_of(neighbors(plan, tie.motion), plan.pairs[tile.pair])
-  prove has_neighbor(plan, tie.motion, plan.pairs[pair])
-  spec block = block_across(plan, tie.motion, plan.pairs[pair])
+  prove neighbors(scheme, tie.motion).has(scheme.pairs[tile.pair])
+  spec pair = index_of(neighbors(scheme, tie.motion), scheme.pairs[tile.pair])
+  prove has_neighbor(scheme, tie.motion, scheme.pairs[pair])
+  spec block = block_across(scheme, tie.motion, scheme.pairs[pair])
   spec other = Tile {
     role: :second,
     pair,

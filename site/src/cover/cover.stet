@@ -3,7 +3,7 @@
 // The windings of all the tiles round a position add up to 1 (tally.stet), and no tile winds
 // backward (laying.stet). So one tile winds round it once, and the others not at all.
 import ../edge { joined }
-import ../floor { Plan }
+import ../floor { Scheme }
 import ../geometry { Point, Segment }
 import ../motion { Motion }
 import ../outline { contains, is_closed, passes, sweep }
@@ -20,7 +20,7 @@ import ./tally { in_all, in_row, in_square, in_tile, suits, windings_add_up_to_o
 pub spec data Tile { role: Role, pair: Int, block: Arrow }
 
 pub spec fn is_tile(tiling: Tiling, tile: Tile) -> Bool {
-  0 <= tile.pair < tiling.floor.plan().pairs.size
+  0 <= tile.pair < tiling.floor.scheme().pairs.size
 }
 
 pub spec fn outline_of(tiling: Tiling, role: Role) -> [Segment] {
@@ -30,8 +30,8 @@ pub spec fn outline_of(tiling: Tiling, role: Role) -> [Segment] {
 pub spec fn lines_of(tiling: Tiling, tile: Tile) -> [Line] {
   require is_tile(tiling, tile)
 
-  spec plan = tiling.floor.plan()
-  laid(plan.pairs[tile.pair], slide_to(plan, tile.block), outline_of(tiling, tile.role))
+  spec scheme = tiling.floor.scheme()
+  laid(scheme.pairs[tile.pair], slide_to(scheme, tile.block), outline_of(tiling, tile.role))
 }
 
 // This is the rule by which SVG fills a path. A position that's on an outline is in the tile that's
@@ -45,18 +45,18 @@ pub proof fn there_is_no_gap(tiling: Tiling, at: Position) {
   claim any tile: Tile { covers(tiling, tile, at) }
 
   spec square = square_around(tiling, at, 0)
-  spec plan = tiling.floor.plan()
+  spec scheme = tiling.floor.scheme()
   windings_add_up_to_one(tiling, square)
-  spec role: Role = if in_all(plan, square, outline_of(tiling, :first)) != 0 {
+  spec role: Role = if in_all(scheme, square, outline_of(tiling, :first)) != 0 {
     :first
   } else {
     :second
   }
 
   spec outline = outline_of(tiling, role)
-  prove in_all(plan, square, outline) != 0
-  spec pair = first_nonzero(by_pair(plan, square, outline))
-  spec motion = plan.pairs[pair]
+  prove in_all(scheme, square, outline) != 0
+  spec pair = first_nonzero(by_pair(scheme, square, outline))
+  spec motion = scheme.pairs[pair]
   prove in_square(square, motion, outline) != 0
   spec row = first_nonzero(by_row(square, motion, outline)) - square.radius
   prove in_row(square, motion, outline, row) != 0
@@ -71,13 +71,13 @@ pub proof fn there_is_no_overlap(tiling: Tiling, at: Position, one: Tile, other:
 
   spec extra = one.block.x.abs() + one.block.y.abs() + other.block.x.abs() + other.block.y.abs()
   spec square = square_around(tiling, at, extra)
-  spec plan = tiling.floor.plan()
+  spec scheme = tiling.floor.scheme()
   windings_add_up_to_one(tiling, square)
   outline_is_sound(tiling, one.role)
   counts(tiling, square, one)
   counts(tiling, square, other)
   if one.role == other.role {
-    pairs_count_forward(plan, square, outline_of(tiling, one.role.partner()))
+    pairs_count_forward(scheme, square, outline_of(tiling, one.role.partner()))
     both_count(tiling, square, one, other)
   }
 }
@@ -93,7 +93,7 @@ pub proof fn the_page_agrees(tiling: Tiling, tile: Tile, outline: [Segment], poi
 }
 
 spec fn square_around(tiling: Tiling, at: Position, extra: Int) -> Square {
-  spec repeat = tiling.floor.plan().repeat
+  spec repeat = tiling.floor.scheme().repeat
   spec radius = vast() + at.x.abs() + at.y.abs() + margin() + extra
   Square { at, repeat: Arrow { x: repeat.x, y: repeat.y }, radius }
 }
@@ -129,10 +129,10 @@ spec fn by_row(square: Square, pair: Motion, outline: [Segment]) -> [Int] {
   span(square).map(row => in_row(square, pair, outline, row))
 }
 
-spec fn by_pair(plan: Plan, square: Square, outline: [Segment]) -> [Int] {
-  claim result.sum() == in_all(plan, square, outline)
+spec fn by_pair(scheme: Scheme, square: Square, outline: [Segment]) -> [Int] {
+  claim result.sum() == in_all(scheme, square, outline)
 
-  plan.pairs.map(pair => in_square(square, pair, outline))
+  scheme.pairs.map(pair => in_square(square, pair, outline))
 }
 
 spec fn are_counts(numbers: [Int]) -> Bool {
@@ -164,11 +164,11 @@ proof fn rows_count_forward(square: Square, pair: Motion, outline: [Segment]) {
   }
 }
 
-proof fn pairs_count_forward(plan: Plan, square: Square, outline: [Segment]) {
+proof fn pairs_count_forward(scheme: Scheme, square: Square, outline: [Segment]) {
   require is_sound_ring(outline) and square.at.scale > 0
-  claim are_counts(by_pair(plan, square, outline))
+  claim are_counts(by_pair(scheme, square, outline))
 
-  prove every pair in plan.pairs { in_square(square, pair, outline) >= 0 } by {
+  prove every pair in scheme.pairs { in_square(square, pair, outline) >= 0 } by {
     rows_count_forward(square, pair, outline)
   }
 }
@@ -179,7 +179,7 @@ proof fn has_both_terms(numbers: [Int], i: Int, j: Int) {
 }
 
 spec fn is_inside(tiling: Tiling, square: Square, tile: Tile) -> Bool {
-  suits(square, tiling.floor.plan())
+  suits(square, tiling.floor.scheme())
     and covers(tiling, tile, square.at)
     and tile.block.x.abs() < square.radius
     and tile.block.y.abs() < square.radius
@@ -190,21 +190,21 @@ spec fn is_inside(tiling: Tiling, square: Square, tile: Tile) -> Bool {
 proof fn counts(tiling: Tiling, square: Square, tile: Tile) {
   require is_inside(tiling, square, tile)
 
-  spec plan = tiling.floor.plan()
-  spec (pair, outline) = (plan.pairs[tile.pair], outline_of(tiling, tile.role))
+  spec scheme = tiling.floor.scheme()
+  spec (pair, outline) = (scheme.pairs[tile.pair], outline_of(tiling, tile.role))
   spec (x, y) = (tile.block.x, tile.block.y)
   claim in_tile(square, pair, outline, x, y) > 0
   claim in_row(square, pair, outline, y) > 0
   claim in_square(square, pair, outline) > 0
-  claim in_all(plan, square, outline) > 0
+  claim in_all(scheme, square, outline) > 0
 
-  never_winds_backward(pair, slide_to(plan, tile.block), outline, square.at)
+  never_winds_backward(pair, slide_to(scheme, tile.block), outline, square.at)
   columns_count_forward(square, pair, outline, y)
   rows_count_forward(square, pair, outline)
-  pairs_count_forward(plan, square, outline)
+  pairs_count_forward(scheme, square, outline)
   has_both_terms(by_column(square, pair, outline, y), x + square.radius, x + square.radius)
   has_both_terms(by_row(square, pair, outline), y + square.radius, y + square.radius)
-  has_both_terms(by_pair(plan, square, outline), tile.pair, tile.pair)
+  has_both_terms(by_pair(scheme, square, outline), tile.pair, tile.pair)
 }
 
 proof fn both_count(tiling: Tiling, square: Square, one: Tile, other: Tile) {
@@ -212,21 +212,21 @@ proof fn both_count(tiling: Tiling, square: Square, one: Tile, other: Tile) {
     and is_inside(tiling, square, other)
     and one.role == other.role
 
-  spec plan = tiling.floor.plan()
-  spec (pair, outline) = (plan.pairs[one.pair], outline_of(tiling, one.role))
-  claim one == other or in_all(plan, square, outline) >= 2
+  spec scheme = tiling.floor.scheme()
+  spec (pair, outline) = (scheme.pairs[one.pair], outline_of(tiling, one.role))
+  claim one == other or in_all(scheme, square, outline) >= 2
 
   spec radius = square.radius
   counts(tiling, square, one)
   counts(tiling, square, other)
   columns_count_forward(square, pair, outline, one.block.y)
   rows_count_forward(square, pair, outline)
-  pairs_count_forward(plan, square, outline)
+  pairs_count_forward(scheme, square, outline)
   has_both_terms(
     by_column(square, pair, outline, one.block.y),
     one.block.x + radius,
     other.block.x + radius,
   )
   has_both_terms(by_row(square, pair, outline), one.block.y + radius, other.block.y + radius)
-  has_both_terms(by_pair(plan, square, outline), one.pair, other.pair)
+  has_both_terms(by_pair(scheme, square, outline), one.pair, other.pair)
 }

@@ -1,7 +1,7 @@
 // The windings of all the tiles round any position add up to 1, if flipped tiles count backward.
 // That holds whatever the edges are, since each is gone along once in each direction.
 import ../edge { is_carried, joined, lands }
-import ../floor { Plan }
+import ../floor { Scheme }
 import ../geometry { Point, Segment }
 import ../motion { Motion }
 import ../theorems { only_corners_count }
@@ -18,15 +18,21 @@ import ./neighbors {
 import ./ray { Arrow, hit, winding }
 import ./sums { sums_balance }
 
-pub spec fn suits(square: Square, plan: Plan) -> Bool {
-  is_wide(square) and square.repeat.x == plan.repeat.x and square.repeat.y == plan.repeat.y
+pub spec fn suits(square: Square, scheme: Scheme) -> Bool {
+  is_wide(square) and square.repeat.x == scheme.repeat.x and square.repeat.y == scheme.repeat.y
 }
 
-pub proof fn point_is_shared(plan: Plan, tie: Motion, pair: Motion, point: Point, image: Point) {
-  require has_neighbor(plan, tie, pair) and lands(tie, point, image)
+pub proof fn point_is_shared(
+  scheme: Scheme,
+  tie: Motion,
+  pair: Motion,
+  point: Point,
+  image: Point,
+) {
+  require has_neighbor(scheme, tie, pair) and lands(tie, point, image)
 
-  spec slide = slide_to(plan, block_across(plan, tie, pair))
-  claim lay_point(pair, no_slide(), image) == lay_point(across(plan, tie, pair), slide, point)
+  spec slide = slide_to(scheme, block_across(scheme, tie, pair))
+  claim lay_point(pair, no_slide(), image) == lay_point(across(scheme, tie, pair), slide, point)
 }
 
 spec fn pair_hits(square: Square, pair: Motion, segment: Segment) -> Int {
@@ -40,32 +46,34 @@ proof fn stays_near(pair: Motion, segment: Segment) {
 }
 
 proof fn neighbors_cancel(
-  plan: Plan,
+  scheme: Scheme,
   square: Square,
   tie: Motion,
   pair: Motion,
   segment: Segment,
   image: Segment,
 ) {
-  require suits(square, plan) and has_neighbor(plan, tie, pair) and is_carried(tie, segment, image)
+  require suits(square, scheme)
+    and has_neighbor(scheme, tie, pair)
+    and is_carried(tie, segment, image)
 
   spec y = grid_row(square.at)
-  spec other = across(plan, tie, pair)
+  spec other = across(scheme, tie, pair)
   claim pair_hits(square, other, segment) + pair_hits(square, pair, image)
-    == leak(plan, y, tie, pair, segment.to) - leak(plan, y, tie, pair, segment.from)
+    == leak(scheme, y, tie, pair, segment.to) - leak(scheme, y, tie, pair, segment.from)
 
-  spec block = block_across(plan, tie, pair)
+  spec block = block_across(scheme, tie, pair)
   spec line = lay(other, no_slide(), segment)
   spec moved = line_in(square, line, block.x, block.y)
   stays_near(other, segment)
   hits_shift(square, line, block)
   if tie.flips() {
-    point_is_shared(plan, tie, pair, segment.from, image.from)
-    point_is_shared(plan, tie, pair, segment.to, image.to)
+    point_is_shared(scheme, tie, pair, segment.from, image.from)
+    point_is_shared(scheme, tie, pair, segment.to, image.to)
     prove lay(pair, no_slide(), image) == moved
   } else {
-    point_is_shared(plan, tie, pair, segment.from, image.to)
-    point_is_shared(plan, tie, pair, segment.to, image.from)
+    point_is_shared(scheme, tie, pair, segment.from, image.to)
+    point_is_shared(scheme, tie, pair, segment.to, image.from)
     prove lay(pair, no_slide(), image) == reversed(moved)
     hits_reverse(square, moved)
   }
@@ -74,66 +82,72 @@ proof fn neighbors_cancel(
 }
 
 // The hits on every copy of a segment in the square.
-spec fn all_hits(plan: Plan, square: Square, segment: Segment) -> Int {
+spec fn all_hits(scheme: Scheme, square: Square, segment: Segment) -> Int {
   opaque
 
-  plan.pairs.sum(pair => pair_hits(square, pair, segment))
+  scheme.pairs.sum(pair => pair_hits(square, pair, segment))
 }
 
-proof fn copies_cancel(plan: Plan, square: Square, tie: Motion, segment: Segment, image: Segment) {
-  require suits(square, plan) and is_carried(tie, segment, image)
-  require fits(plan, tie)
+proof fn copies_cancel(
+  scheme: Scheme,
+  square: Square,
+  tie: Motion,
+  segment: Segment,
+  image: Segment,
+) {
+  require suits(square, scheme) and is_carried(tie, segment, image)
+  require fits(scheme, tie)
 
   spec y = grid_row(square.at)
-  claim all_hits(plan, square, segment) + all_hits(plan, square, image)
-    == leaks(plan, y, tie, segment.to) - leaks(plan, y, tie, segment.from)
+  claim all_hits(scheme, square, segment) + all_hits(scheme, square, image)
+    == leaks(scheme, y, tie, segment.to) - leaks(scheme, y, tie, segment.from)
 
-  prove every pair in plan.pairs {
-    pair_hits(square, across(plan, tie, pair), segment) + pair_hits(square, pair, image)
-      == leak(plan, y, tie, pair, segment.to) - leak(plan, y, tie, pair, segment.from)
+  prove every pair in scheme.pairs {
+    pair_hits(square, across(scheme, tie, pair), segment) + pair_hits(square, pair, image)
+      == leak(scheme, y, tie, pair, segment.to) - leak(scheme, y, tie, pair, segment.from)
   } by {
-    neighbors_cancel(plan, square, tie, pair, segment, image)
+    neighbors_cancel(scheme, square, tie, pair, segment, image)
   }
 
   sums_balance(
-    plan.pairs,
-    pair => pair_hits(square, across(plan, tie, pair), segment),
+    scheme.pairs,
+    pair => pair_hits(square, across(scheme, tie, pair), segment),
     pair => pair_hits(square, pair, image),
-    pair => leak(plan, y, tie, pair, segment.to),
-    pair => leak(plan, y, tie, pair, segment.from),
+    pair => leak(scheme, y, tie, pair, segment.to),
+    pair => leak(scheme, y, tie, pair, segment.from),
   )
-  permutation_sum(neighbors(plan, tie), plan.pairs, pair => pair_hits(square, pair, segment))
+  permutation_sum(neighbors(scheme, tie), scheme.pairs, pair => pair_hits(square, pair, segment))
 }
 
 proof fn one_hit_is_left(tiling: Tiling, square: Square) {
-  spec plan = tiling.floor.plan()
+  spec scheme = tiling.floor.scheme()
 
-  require suits(square, plan)
+  require suits(square, scheme)
 
-  claim joined(tiling.edges).sum(segment => all_hits(plan, square, segment))
-      + joined(tiling.sides).sum(segment => all_hits(plan, square, segment))
+  claim joined(tiling.edges).sum(segment => all_hits(scheme, square, segment))
+      + joined(tiling.sides).sum(segment => all_hits(scheme, square, segment))
     == 1
 
   spec y = grid_row(square.at)
-  prove every tie in plan.ties {
+  prove every tie in scheme.ties {
     every segment: Segment {
       every image: Segment {
         if is_carried(tie.motion, segment, image) {
-          all_hits(plan, square, segment) + all_hits(plan, square, image)
-            == leaks(plan, y, tie.motion, segment.to) - leaks(plan, y, tie.motion, segment.from)
+          all_hits(scheme, square, segment) + all_hits(scheme, square, image)
+            == leaks(scheme, y, tie.motion, segment.to) - leaks(scheme, y, tie.motion, segment.from)
         }
       }
     }
   } by {
     tie_fits(tiling.floor, tie)
-    copies_cancel(plan, square, tie.motion, segment, image)
+    copies_cancel(scheme, square, tie.motion, segment, image)
   }
 
   only_corners_count(
     tiling,
-    segment => all_hits(plan, square, segment),
-    (motion, point) => leaks(plan, y, motion, point),
-    tie => tie_leaks(plan, y, tie),
+    segment => all_hits(scheme, square, segment),
+    (motion, point) => leaks(scheme, y, motion, point),
+    tie => tie_leaks(scheme, y, tie),
   )
   a_ray_gets_out_once(tiling.floor, y)
 }
@@ -164,10 +178,10 @@ pub spec fn in_square(square: Square, pair: Motion, outline: [Segment]) -> Int {
   span(square).sum(row => in_row(square, pair, outline, row))
 }
 
-pub spec fn in_all(plan: Plan, square: Square, outline: [Segment]) -> Int {
+pub spec fn in_all(scheme: Scheme, square: Square, outline: [Segment]) -> Int {
   opaque
 
-  plan.pairs.sum(pair => in_square(square, pair, outline))
+  scheme.pairs.sum(pair => in_square(square, pair, outline))
 }
 
 spec fn tile_hit(square: Square, pair: Motion, segment: Segment, column: Int, row: Int) -> Int {
@@ -255,34 +269,35 @@ proof fn square_by_segments(square: Square, pair: Motion, outline: [Segment]) {
   )
 }
 
-proof fn all_by_segments(plan: Plan, square: Square, outline: [Segment]) {
-  claim in_all(plan, square, outline) == outline.sum(segment => all_hits(plan, square, segment))
+proof fn all_by_segments(scheme: Scheme, square: Square, outline: [Segment]) {
+  claim in_all(scheme, square, outline) == outline.sum(segment => all_hits(scheme, square, segment))
 
-  prove every pair in plan.pairs {
+  prove every pair in scheme.pairs {
     in_square(square, pair, outline) == outline.sum(segment => pair_hits(square, pair, segment))
   } by {
     square_by_segments(square, pair, outline)
   }
 
   sum_by_rows_or_columns(
-    plan.pairs,
+    scheme.pairs,
     outline,
     (pair, segment) => pair_hits(square, pair, segment),
     pair => in_square(square, pair, outline),
-    segment => all_hits(plan, square, segment),
+    segment => all_hits(scheme, square, segment),
   )
 }
 
 pub proof fn windings_add_up_to_one(tiling: Tiling, square: Square) {
-  spec plan = tiling.floor.plan()
+  spec scheme = tiling.floor.scheme()
 
-  require suits(square, plan)
+  require suits(square, scheme)
 
-  claim in_all(plan, square, joined(tiling.edges)) + in_all(plan, square, joined(tiling.sides)) == 1
+  claim in_all(scheme, square, joined(tiling.edges)) + in_all(scheme, square, joined(tiling.sides))
+    == 1
 
   one_hit_is_left(tiling, square)
 
   // Counting by segments or by tiles comes to the same, for each creature.
-  all_by_segments(plan, square, joined(tiling.edges))
-  all_by_segments(plan, square, joined(tiling.sides))
+  all_by_segments(scheme, square, joined(tiling.edges))
+  all_by_segments(scheme, square, joined(tiling.sides))
 }
