@@ -14,7 +14,7 @@
 
 .app {
   display: grid;
-  grid-template: "header stage" auto "panel stage" minmax(0, 1fr) / 20.5rem minmax(0, 1fr);
+  grid-template: "header stage" auto "sidebar stage" minmax(0, 1fr) / 20.5rem minmax(0, 1fr);
   height: 100dvh;
   background: var(--paper);
 }
@@ -30,7 +30,7 @@
 .app > main { grid-area: stage; position: relative; overflow: clip; }
 
 .app > aside {
-  grid-area: panel;
+  grid-area: sidebar;
   display: flex;
   flex-direction: column;
   gap: 1rem;
@@ -266,12 +266,12 @@ dialog .toasts { --toasts-inset: 1rem auto auto 1rem; }
 
 .shelf button.remove svg, .shelf button.remove:hover svg { width: 0.9rem; outline: none; }
 
-/* Saving */
+/* Downloads */
 
-.saving { margin-top: auto; display: flex; flex-wrap: wrap; gap: 0.5rem; }
-.saving h2 { width: 100%; margin: 0; }
-.saving > * { flex: auto; }
-.saving > button:not(.small) { gap: 0.3rem; padding-inline: 0.45rem; }
+.downloads { margin-top: auto; display: flex; flex-wrap: wrap; gap: 0.5rem; }
+.downloads h2 { width: 100%; margin: 0; }
+.downloads > * { flex: auto; }
+.downloads > button:not(.small) { gap: 0.3rem; padding-inline: 0.45rem; }
 
 dialog.preview {
   display: grid;
@@ -326,7 +326,7 @@ dialog.panel {
   .panel > .stack { overflow-y: visible; }
   .settings { grid-template-columns: repeat(2, minmax(0, 1fr)); }
   .sheet { height: 40dvh; justify-self: center; }
-  .app { grid-template: "header" auto "stage" 72dvh "panel" auto / minmax(0, 1fr); height: auto; }
+  .app { grid-template: "header" auto "stage" 72dvh "sidebar" auto / minmax(0, 1fr); height: auto; }
   .app > header { padding-block: 0.75rem; }
   .app > aside { padding-top: 1rem; }
   .toolbar { inset-inline: 0; }

@@ -1,14 +1,14 @@
-// The page: a stage to draw on, and a panel beside it.
+// The page: a stage to draw on, and a sidebar.
 import widgets/dialog { ConfirmDialog }
 import widgets/toasts { ToastList }
 import widgets/tooltips { Tooltips }
 
 import ./autosave
+import ./downloads { DownloadButtons }
 import ./gallery { Gallery }
 import ./keys
 import ./pair { Pair }
 import ./palm
-import ./saving { SaveButtons }
 import ./shelf
 import ./shelf_view { Shelf }
 import ./stage { Stage, Status }
@@ -27,7 +27,7 @@ view Page() {
     </header>
     <main><Stage/><Toolbar/><Status/></main>
     // The shelf comes last, so that however long it grows, it buries nothing.
-    <aside><Pair/><Gallery/><SaveButtons/><Shelf/></aside>
+    <aside><Pair/><Gallery/><DownloadButtons/><Shelf/></aside>
     <ConfirmDialog/>
     <ToastList/>
     <Tooltips/>

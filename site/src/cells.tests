@@ -1,6 +1,6 @@
 // Pieces that are made of square cells, so that a test can draw them in letters.
 import ./helpers { stroke }
-import ./mosaic { Mosaic, Shape }
+import ./mosaic { Mosaic, Footprint }
 import ./vector { Bounds, Vector }
 
 // Each row of letters is a row of square cells, and each letter a piece, from "a" on.
@@ -17,15 +17,15 @@ pub fn drawn(rows: [Text], cell: Vector = Vector(1.0, 1.0)) -> Mosaic {
     }
   }
 
-  shapes = sides.keys().sorted().map(letter => {
+  footprints = sides.keys().sorted().map(letter => {
     next = sides.get(letter) else panic("it's a key")
     var corners: List<(Int, Int)> = [next.keys()[0]]
     for i in 1..next.size {
       corners.push(next.get(corners[i - 1]) else panic("it's closed"))
     }
 
-    Shape { outline: stroke(corners), pins: stroke(corners) }
+    Footprint { outline: stroke(corners), pins: stroke(corners) }
   })
 
-  Mosaic(shapes, Bounds.around(stroke([(0, 0), (rows[0].size, rows.size)])), cell)
+  Mosaic(footprints, Bounds.around(stroke([(0, 0), (rows[0].size, rows.size)])), cell)
 }

@@ -3,15 +3,15 @@
 import ./cutting { Cutout, Cutting, Piece, is_small_area }
 import ./fine_grid { FineGrid }
 import ./geometry { Point }
-import ./mosaic { Mosaic, Shape }
+import ./mosaic { Mosaic, Footprint }
 import ./vector { Bounds, Vector, position, round_off }
 
-// Each shape is where the piece of the same index lies.
-pub fn join_small(apart: Cutting, grid: FineGrid, take shapes: List<Shape>) -> Cutting {
-  proved require shapes.size == apart.pieces.size
+// Each footprint is where the piece of the same index lies.
+pub fn join_small(apart: Cutting, grid: FineGrid, take footprints: List<Footprint>) -> Cutting {
+  proved require footprints.size == apart.pieces.size
 
   border = Bounds { low: position(grid.border.low), high: position(grid.border.high) }
-  mosaic = Mosaic(shapes, border, grid.step)
+  mosaic = Mosaic(footprints, border, grid.step)
   joining = choose_hosts(mosaic, apart.pieces.map(piece => apart.cutout_of(piece).area))
   merged(apart, grid, mosaic, joining)
 }
@@ -160,10 +160,10 @@ fn merged(apart: Cutting, grid: FineGrid, mosaic: Mosaic, joining: Joining) -> C
       continue
     }
 
-    body = mosaic.shapes[host].outline
+    body = mosaic.footprints[host].outline
     members = ([Size(host)] + guests).map(it => Member {
       cutout: apart.pieces[it].cutout,
-      offset: grid.micrometers(mosaic.shapes[it].outline[0] - body[0]),
+      offset: grid.micrometers(mosaic.footprints[it].outline[0] - body[0]),
     })
 
     if not compounds.has(members) {

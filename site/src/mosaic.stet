@@ -3,11 +3,12 @@ import ./vector { Bounds, Vector, round_off }
 
 // A piece where it lies, clockwise, with the pins of its tile. Two pieces that share a point have
 // to give it as the very same numbers, since nothing here allows for rounding.
-pub data Shape { outline: List<Vector>, pins: List<Vector> }
+pub data Footprint { outline: List<Vector>, pins: List<Vector> }
 
-type Spot = (u64, u64)
+// A point as a map's key.
+type Key = (u64, u64)
 
-fn spot(at: Vector) -> Spot { (at.x.bits(), at.y.bits()) }
+fn key_of(at: Vector) -> Key { (at.x.bits(), at.y.bits()) }
 
 // A run of an outline that has one neighbor, or the border, all along it. `start` and `end` are
 // places in the outline, and go on counting past its last point.
@@ -17,18 +18,18 @@ data Stretch { piece: Size, start: Size, end: Size }
 // A stretch's twin is the same line in its neighbor's outline, and `step` is one unit in
 // millimeters.
 pub type Mosaic {
-  pub readonly shapes: List<Shape>,
+  pub readonly footprints: List<Footprint>,
   step: Vector,
   stretches: List<Stretch> = [],
   twins: List<Size?> = [],
   pub readonly rings: List<List<Size>> = [],
 }
 
-// The shapes fill `border`.
-pub fn Mosaic.new(take shapes: List<Shape>, border: Bounds, step: Vector) -> Mosaic {
+// The footprints fill `border`.
+pub fn Mosaic.new(take footprints: List<Footprint>, border: Bounds, step: Vector) -> Mosaic {
   var stretches = List<Stretch>(), rings = List<List<Size>>()
-  for piece, shape in shapes {
-    ends = shape.junctions(border)
+  for piece, footprint in footprints {
+    ends = footprint.junctions(border)
     rings.push(List.filled_by(ends.size - 1, i => stretches.size + i))
     for i in 1..ends.size {
       stretches.push(Stretch { piece, start: ends[i - 1], end: ends[i] })
@@ -36,20 +37,20 @@ pub fn Mosaic.new(take shapes: List<Shape>, border: Bounds, step: Vector) -> Mos
   }
 
   // A stretch's last segment is its twin's first, backward.
-  var mosaic = Mosaic { shapes, step, stretches, rings }, firsts = Map<(Spot, Spot), Size>()
+  var mosaic = Mosaic { footprints, step, stretches, rings }, firsts = Map<(Key, Key), Size>()
   for index, it in mosaic.stretches {
-    firsts[(spot(mosaic.point(it, it.start)), spot(mosaic.point(it, it.start + 1)))] = index
+    firsts[(key_of(mosaic.point(it, it.start)), key_of(mosaic.point(it, it.start + 1)))] = index
   }
 
   mosaic.twins = mosaic.stretches.map(it => {
-    copy firsts.get((spot(mosaic.point(it, it.end)), spot(mosaic.point(it, it.end - 1))))
+    copy firsts.get((key_of(mosaic.point(it, it.end)), key_of(mosaic.point(it, it.end - 1))))
   })
 
   mosaic
 }
 
 // The neighbor can only change at a pin or on the border. The first place comes again at the end.
-fn Shape.junctions(self, border: Bounds) -> List<Size> {
+fn Footprint.junctions(self, border: Bounds) -> List<Size> {
   var found = List<Size>()
   for i, at in @outline {
     is_inside = border.low.x < at.x < border.high.x and border.low.y < at.y < border.high.y
@@ -61,7 +62,7 @@ fn Shape.junctions(self, border: Bounds) -> List<Size> {
 }
 
 fn Mosaic.point(self, stretch: Stretch, place: Int) -> Vector {
-  outline = @shapes[stretch.piece].outline
+  outline = @footprints[stretch.piece].outline
   outline[place % outline.size]
 }
 
@@ -97,12 +98,12 @@ pub fn Mosaic.united(self, one: [Size], other: [Size]) -> List<Size>? {
   ring
 }
 
-fn Mosaic.start_of(self, index: Size) -> Spot {
-  spot(@point(@stretches[index], @stretches[index].start))
+fn Mosaic.start_of(self, index: Size) -> Key {
+  key_of(@point(@stretches[index], @stretches[index].start))
 }
 
-fn Mosaic.end_of(self, index: Size) -> Spot {
-  spot(@point(@stretches[index], @stretches[index].end))
+fn Mosaic.end_of(self, index: Size) -> Key {
+  key_of(@point(@stretches[index], @stretches[index].end))
 }
 
 // Where a line between two pieces used to end, the outline may go straight on, and needs no point.

@@ -12,9 +12,10 @@ test "a piece borders those that share a line with it, and not just a point" {
 }
 
 test "a stretch is measured along its bends" {
-  tip = Shape { outline: stroke([(4, 4), (1, 0), (7, 0)]), pins: [] }
+  tip = Footprint { outline: stroke([(4, 4), (1, 0), (7, 0)]), pins: [] }
   rest = stroke([(0, 0), (1, 0), (4, 4), (7, 0), (8, 0), (8, 8), (0, 8)])
-  mosaic = Mosaic([tip, Shape { outline: rest, pins: [] }], Bounds.around(rest), Vector(1.0, 1.0))
+  mosaic =
+    Mosaic([tip, Footprint { outline: rest, pins: [] }], Bounds.around(rest), Vector(1.0, 1.0))
   expect mosaic.across(mosaic.rings[0]) == [(1, 10_000_000)]
 }
 

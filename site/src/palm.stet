@@ -1,5 +1,6 @@
-// Keeps a hand that rests beside a pen from doing anything. It may lie on a button or the panel as
-// well as the stage, so its events are stopped at the window, before any part of the page has them.
+// Keeps a hand that rests beside a pen from doing anything. It may lie on a button or the sidebar
+// as well as the stage, so its events are stopped at the window, before any part of the page has
+// them.
 import browser
 
 import ./contacts { Contacts }

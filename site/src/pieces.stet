@@ -5,7 +5,7 @@ import ./frame { Frame }
 import ./geometry { Point, Segment }
 import ./joining { join_small }
 import ./layout { pairs_over, ring }
-import ./mosaic { Shape }
+import ./mosaic { Footprint }
 import ./motion { Motion }
 import ./outline { segments }
 import ./panel { Panel }
@@ -31,7 +31,7 @@ pub fn cut_up(tiling: Tiling, panel: Panel) -> Cutting? {
   parts = try parts_inside(grid, stencils, tiles_over(grid, tiling, stencils))
   apart = measured(grid, stencils, parts)
   if not panel.joins_small or apart.small_count() == 0 { return apart }
-  join_small(apart, grid, parts.map(part => part.shape(stencils[part.tile.stencil])))
+  join_small(apart, grid, parts.map(part => part.footprint(stencils[part.tile.stencil])))
 }
 
 // One creature in one pose, on the fine grid.
@@ -125,7 +125,7 @@ fn measured(grid: FineGrid, stencils: [Stencil], parts: [Part]) -> Cutting {
 }
 
 // Where it lies on the grid.
-fn Part.shape(self, stencil: Stencil) -> Shape {
+fn Part.footprint(self, stencil: Stencil) -> Footprint {
   motion = Motion { dx: @tile.slide.x, dy: @tile.slide.y }
   outline = if @trimmed is some(trimmed) {
     trimmed.map(vertex => vertex.position(slide: @tile.slide))
@@ -133,5 +133,5 @@ fn Part.shape(self, stencil: Stencil) -> Shape {
     stencil.outline.map(segment => position(motion.move(segment.from)))
   }
 
-  Shape { outline, pins: stencil.pins.map(pin => position(motion.move(pin))) }
+  Footprint { outline, pins: stencil.pins.map(pin => position(motion.move(pin))) }
 }

@@ -21,8 +21,8 @@ var is_panel_open = false
 var paper = Paper.iso
 var density: Density = 8
 
-pub view SaveButtons() {
-  <section class="saving">
+pub view DownloadButtons() {
+  <section class="downloads">
     <h2>"Save the pair"</h2>
     <button class="primary" on.click={@previewed = :poster}>
       <Icon name={icons.image}/>"Poster"
