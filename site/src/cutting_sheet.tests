@@ -4,7 +4,9 @@ import html
 import ./detail { Detail }
 import ./examples
 import ./floor { Floor }
-import ./helpers { Dent, are_close, dented, heron, is_inside, path_points, stroke, transformed }
+import ./helpers {
+  Dent, are_close, dented, heron, is_inside, path_points, sized, stroke, transformed,
+}
 import ./panel { Panel }
 import ./pieces { cut_up }
 import ./plan { plan }
@@ -25,10 +27,6 @@ fn titles(design: Design, panel: Panel, stock: Stock = :a4) -> List<Text>? {
   (try files(design, panel, stock: stock))[1..].map(file => copy Printout(file).words[0].text)
 }
 
-fn sized(width: Int, height: Int, tile_size: Int = 100) -> Panel {
-  Panel { width, height, tile_size }
-}
-
 const squares = Design.plain(:half_turn)
 
 const two_each: List<Text> = [
@@ -38,7 +36,7 @@ const two_each: List<Text> = [
   "Night, sheet 2 of 2",
 ]
 
-test "squares take the sheets that the ticket says, and are never shrunk to fit" {
+test "squares take as many sheets as their real size needs, and are never shrunk to fit" {
   expect titles(squares, sized(400, 200)) == two_each
   expect titles(squares, sized(380, 380, tile_size: 190)) == two_each
   expect titles(squares, sized(400, 400, tile_size: 200)) is none
@@ -62,7 +60,7 @@ test "a sheet is its own size, and has a ruler" {
   expect sheet.rules.map(it => it.0) == ["M{(width - 60.0).to_fixed(1)},6.3v2h50v-2"]
 }
 
-fn closed(ring: [Vector]) -> List<Vector> { ring.list() + [ring[0]] }
+fn looped(ring: [Vector]) -> List<Vector> { ring.list() + [ring[0]] }
 
 // The slide and turn that lay one ring on another, as a function of a point.
 fn carried(from: [Vector], to: [Vector], at: Vector) -> Vector {
@@ -87,9 +85,9 @@ fn owner(sheet: Printout, box: Bounds) -> Size {
     return index
   }
 
-  rim = line.subdivided(closed(box.corners()), 0.2)
+  rim = line.subdivided(looped(box.corners()), 0.2)
   gaps = near
-    .map(i => (rim.map(at => line.distance(closed(sheet.cuts[i]), at)).min() else 0.0, i))
+    .map(i => (rim.map(at => line.distance(looped(sheet.cuts[i]), at)).min() else 0.0, i))
     .sorted_by(it => it.0)
   expect 0.1 < gaps[0].0 < 1.0 and gaps[1..].all(((gap, _)) => gap > 2.0 * gaps[0].0)
   gaps[0].1

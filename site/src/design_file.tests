@@ -1,7 +1,7 @@
 import test_tabs { css, open_tab }
 
 import ./detail { Detail }
-import ./driver { beak, draw, open_squares, path_at, shares }
+import ./driver { beak, draw, open_copy, open_squares, path_at, shares }
 import ./geometry { Point }
 
 with test_tabs
@@ -14,8 +14,8 @@ test "a copy that's kept can be opened again" {
   tab.click("Bat & Ghost")
 
   [file] = tab.downloads() else panic("there should be one download")
-  tab.add_file(file.name, "application/json", file.body)
-  tab.type(css("input[type=file]"), "Day & Night.json")
+  expect file.name == "Day & Night.json"
+  open_copy(tab, file.text(), name: file.name)
   expect path_at(tab, ".tiles .body.second") == outline
 }
 
@@ -24,8 +24,7 @@ test "a file whose outlines cross is turned away" {
   draw(tab, beak)
   tab.click("Keep a copy")
   crossed = tab.downloads()[0].text().replace(`"y":-700`, `"y":2700`)
-  tab.add_file("crossed.json", "application/json", crossed.bytes)
-  tab.type(css("input[type=file]"), "crossed.json")
+  open_copy(tab, crossed, name: "crossed.json")
   expect tab.is_visible("crossed.json isn’t a pair of creatures that this page can open.")
   expect shares(tab) == ["53.5%", "46.5%"]
 }
@@ -45,16 +44,14 @@ test "a copy of a design that has outgrown the browser's storage can be opened" 
   expect copied.size > 5 * 1024 * 1024
 
   tab = open_tab("/")
-  tab.add_file("Heron.json", "application/json", copied.bytes)
-  tab.type(css("input[type=file]"), "Heron.json")
+  open_copy(tab, copied)
   expect tab.value("Name of the first creature") == "Heron"
 }
 
 test "the bar of shares is as solid as the creatures, whatever their file says" {
   faded = json.encode(Design.plain(:slide)).replace("#f6e3bd", "#f6e3bd00")
   tab = open_tab("/")
-  tab.add_file("faded.json", "application/json", faded.bytes)
-  tab.type(css("input[type=file]"), "faded.json")
+  open_copy(tab, faded)
   expect tab.attribute(css(".tiles .body.first"), "fill") == "#f6e3bdff"
   expect tab.attribute(css(".bar i:first-child"), "style")?.contains("rgb(246, 227, 189)") == true
 }

@@ -50,6 +50,11 @@ pub fn copy_of_design(tab: BrowserTab) -> Text {
   tab.downloads().last()?.text() else panic("there should be a download")
 }
 
+pub fn open_copy(tab: BrowserTab, text: Str, name: Str = "copy.json") {
+  tab.add_file(name, "application/json", text.bytes)
+  tab.type(css("input[type=file]"), name)
+}
+
 // A browser that's killed can lose its latest writes to any area but `:unsent`.
 pub fn kill_and_reopen(tab: BrowserTab) {
   for area in TabStorageArea.all.filter(area => area != :unsent) {

@@ -1,11 +1,30 @@
-// Ways to make tilings at random and to check them, which several tests share.
+// Ways to make tilings, outlines and panels, and to check them, which several tests share.
+import random
+
 import ./design { Design }
 import ./floor { Floor }
 import ./geometry { Point, Segment }
 import ./layout { pairs_over, to_grid }
 import ./motion { Motion }
+import ./outline { segments }
+import ./panel { Panel }
 import ./tiling { Refusal, Role, Tiling }
 import ./vector { Bounds, Vector }
+
+pub fn pick<T: Copy + Owned>(edit rng: random.Rng, choices: [T]) -> T {
+  copy choices[rng.below(choices.size)]
+}
+
+pub fn sized(width: Int, height: Int, tile_size: Int = 100) -> Panel {
+  Panel { width, height, tile_size }
+}
+
+// The outline that goes through some points, and back to the first.
+pub fn closed(points: [Point]) -> List<Segment> { segments(points.list() + [points[0]]) }
+
+pub fn polygon(corners: [(Int, Int)]) -> List<Segment> {
+  closed(corners.map(((x, y)) => Point(x, y)))
+}
 
 pub fn with_path(tiling: Tiling, edge: Size, path: [Point]) -> Tiling fails Refusal {
   var paths = tiling.paths()

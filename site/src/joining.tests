@@ -105,8 +105,10 @@ fn scattered(edit rng: random.Rng) -> List<Text> {
   relettered(rows, List.filled_by(25, i => used.find(letter(i)) else 0))
 }
 
-// The ticket's rule, word for word. It's none if that leads round in a circle.
-fn by_the_ticket(rows: [Text], least: Int) -> List<Text>? {
+// The plain rule: a small piece goes with the neighbor that shares the most outline with it, or of
+// equals the lowest number, and so on if that's small too. It's none if that leads round in a
+// circle.
+fn by_longest_border(rows: [Text], least: Int) -> List<Text>? {
   all = letters(rows)
   var hosts = List<Size>()
   for piece in all {
@@ -123,7 +125,7 @@ fn by_the_ticket(rows: [Text], least: Int) -> List<Text>? {
   relettered(rows, hosts)
 }
 
-test "no small piece or hole is left, and the ticket's rule decides wherever it can" {
+test "no small piece or hole is left, and the longest shared border decides wherever it can" {
   set_time_limit(2m)
   var rng = random.new(each(0..3)), plain = 0, circles = 0, holes = 0
   for _ in 0..200 {
@@ -134,7 +136,7 @@ test "no small piece or hole is left, and the ticket's rule decides wherever it 
     }
 
     expect letters(rows).all(it => cell_count(rows, it) < least or letters(after).has(it))
-    expected = by_the_ticket(rows, least) else {
+    expected = by_longest_border(rows, least) else {
       circles += 1
       continue
     }

@@ -1,10 +1,6 @@
-fn ring(corners: [(Int, Int)]) -> List<Segment> {
-  var path = corners.map(((x, y)) => Point(x, y))
-  path.push(path[0])
-  segments(path)
-}
+import ./helpers { polygon }
 
-const notched: List<Segment> = ring([(0, 0), (10, 0), (10, 10), (5, 4), (0, 10)])
+const notched: List<Segment> = polygon([(0, 0), (10, 0), (10, 10), (5, 4), (0, 10)])
 
 test "a notched square is simple, and its notch is outside it" {
   expect clashes(notched).is_empty()
@@ -14,12 +10,12 @@ test "a notched square is simple, and its notch is outside it" {
 }
 
 test "a bow tie clashes where its two diagonals cross" {
-  bow = ring([(0, 0), (10, 10), (10, 0), (0, 10)])
+  bow = polygon([(0, 0), (10, 10), (10, 0), (0, 10)])
   expect clashes(bow) == [Clash { earlier: bow[0], later: bow[2] }]
 }
 
 test "touching counts as a clash, and so does a spike with no width" {
-  expect clashes(ring([(0, 0), (10, 0), (10, 10), (5, 0), (0, 10)])).size == 2
-  expect not clashes(ring([(0, 0), (10, 0), (15, 0), (10, 0), (0, 10)])).is_empty()
-  expect not clashes(ring([(0, 0), (10, 0), (5, 0)])).is_empty()
+  expect clashes(polygon([(0, 0), (10, 0), (10, 10), (5, 0), (0, 10)])).size == 2
+  expect not clashes(polygon([(0, 0), (10, 0), (15, 0), (10, 0), (0, 10)])).is_empty()
+  expect not clashes(polygon([(0, 0), (10, 0), (5, 0)])).is_empty()
 }

@@ -1,17 +1,11 @@
 import ./floor { Floor }
-import ./geometry { Point }
-import ./helpers { Dent, dented, tiles_over }
+import ./helpers { Dent, dented, polygon, tiles_over }
 import ./layout { to_page }
-import ./outline { segments }
 import ./vector { Bounds }
-
-fn closed(corners: [(Int, Int)]) -> List<Segment> {
-  segments((corners + [corners[0]]).map(((x, y)) => Point(x, y)))
-}
 
 const square: List<(Int, Int)> = [(0, 0), (100, 0), (100, 100), (0, 100)]
 
-fn area_in_square(corners: [(Int, Int)]) -> F64 { shared_area(closed(corners), closed(square)) }
+fn area_in_square(corners: [(Int, Int)]) -> F64 { shared_area(polygon(corners), polygon(square)) }
 
 test "what's filled counts once, whichever way it's wound round and however often" {
   expect area_in_square(each(square, square.reversed(), square + square)) == 10_000.0
@@ -33,7 +27,7 @@ test "a triangle's parts in all of the tiles add up to its area" (
   dents: [Dent; 8],
   corners: [(i8, i8); 3],
 ) {
-  triangle = closed(corners.map(((x, y)) => (Int(x) * 20, Int(y) * 20)))
+  triangle = polygon(corners.map(((x, y)) => (Int(x) * 20, Int(y) * 20)))
   tiles =
     tiles_over(dented(floor, dents), Bounds.around(triangle.map(side => to_page(floor, side.from))))
   total = tiles.sum(((_, outline)) => shared_area(triangle, outline))

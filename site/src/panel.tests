@@ -1,8 +1,10 @@
 import json
-import test_tabs { BrowserTab, css, open_tab, wait }
+import test_tabs { BrowserTab, css, open_tab }
 
 import ./design { Design }
-import ./driver { choose, copy_of_design, enter, first_name, make_heron, open_squares, shelved }
+import ./driver {
+  choose, copy_of_design, enter, first_name, make_heron, open_copy, open_squares, shelved,
+}
 
 fn settings(tab: BrowserTab) -> List<Text> {
   tab.click("Panel")
@@ -28,12 +30,6 @@ fn is_ticked(tab: BrowserTab) -> Bool {
 
 fn toggle(tab: BrowserTab) {
   for label in ["Panel", "Join small pieces", "Close"] { tab.click(label) }
-}
-
-fn open_copy(tab: BrowserTab, text: Str) {
-  tab.add_file("copy.json", "application/json", text.bytes)
-  tab.type(css("input[type=file]"), "copy.json")
-  wait(1s)
 }
 
 const first_values: List<Text> = ["400", "300", "60", "0", "0"]

@@ -3,7 +3,7 @@ import random
 import ./cutting { Cutout, in_millimeters }
 import ./examples
 import ./floor { Floor }
-import ./helpers { Dent, area_of, dented, heron, is_inside, with_path }
+import ./helpers { Dent, area_of, dented, heron, is_inside, sized, with_path }
 import ./layout { placed, tile_at }
 import ./line
 import ./vector { Vector }
@@ -12,8 +12,6 @@ fn cut(tiling: Tiling, panel: Panel) -> List<Cutout> {
   cutting = cut_up(tiling, panel) else panic("there are too many pieces")
   cutting.pieces.map(piece => copy cutting.cutout_of(piece))
 }
-
-fn sized(width: Int, height: Int) -> Panel { Panel { width, height, tile_size: 100 } }
 
 // Each creature's numbers of pieces, whole pieces and mirrored pieces.
 fn counts(pieces: [Cutout]) -> List<(Int, Int, Int)> {
@@ -72,7 +70,7 @@ test "a piece is mirrored if its tile is flipped" {
   expect counts(cut(Tiling.plain(:tumble), sized(400, 200))) == [(4, 4, 2), (4, 4, 2)]
 }
 
-test "triangles and birds are counted as the ticket has them" {
+test "each separate part of a triangle, a bird or a fish counts as a piece" {
   triangles = cut(Tiling.plain(:third_turn), sized(300, 200))
   expect counts(triangles) == [(10, 3, 0), (10, 3, 0)] and small_areas(triangles).is_empty()
 
@@ -219,7 +217,7 @@ test "a whole piece that takes one in is no longer whole" {
   expect joined(squares, panel).sizes() == List.filled(4, Point(190_500, 190_000))
 }
 
-test "the finished pairs are joined as the ticket has them" {
+test "a finished pair's small pieces are joined, and only what's left is counted" {
   (bats, foxes) = (examples.all[1].tiling, examples.all[2].tiling)
   expect joined(bats, Panel {}).joined == 20
   expect counts(cut_joined(bats, Panel {})) == [(25, 9, 10), (24, 8, 12)]

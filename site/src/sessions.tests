@@ -6,9 +6,11 @@ import test_tabs { BrowserTab, css, open_tab, role, wait }
 
 import ./design { Design, Name }
 import ./driver {
-  ask_to_remove, choose, copy_of_design, first_name, kill_and_reopen, says_unsaved, shelved,
+  ask_to_remove, choose, copy_of_design, first_name, kill_and_reopen, open_copy, says_unsaved,
+  shelved,
 }
 import ./examples
+import ./helpers { pick }
 
 with test_tabs
 
@@ -17,10 +19,6 @@ type Source = floor | finished_pair | copy_of_wren | shelf(place: Int)
 const sources: List<Source> = [
   :floor, :finished_pair, :copy_of_wren, :shelf(0), :shelf(1), :shelf(2),
 ]
-
-fn pick<T: Copy + Owned>(edit rng: random.Rng, choices: [T]) -> T {
-  copy choices[rng.below(choices.size)]
-}
 
 fn named(name: Name) -> Design {
   var design = Design.plain(:slide)
@@ -32,10 +30,7 @@ fn open_from(tab: BrowserTab, source: Source) {
   match source {
     :floor => tab.click("Flip")
     :finished_pair => tab.click(css(".choices > button", text: "Bat & Ghost"))
-    :copy_of_wren => {
-      tab.add_file("wren.json", "application/json", json.encode(named("Wren")).bytes)
-      tab.type(css("input[type=file]"), "wren.json")
-    }
+    :copy_of_wren => open_copy(tab, json.encode(named("Wren")))
     :shelf(place) => if place < shelved(tab).size { choose(tab, place) }
   }
 

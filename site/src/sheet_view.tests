@@ -6,7 +6,7 @@ import json
 import test_tabs { BrowserTab, css, open_tab }
 
 import ./detail { Detail, Ink }
-import ./driver { enter }
+import ./driver { enter, open_copy }
 import ./examples
 import ./geometry { Point }
 import ./helpers { path_points, transformed }
@@ -160,8 +160,7 @@ test "a preview paints just what its file does" {
   product = each("Poster", "Templates")
   tab = open_tab("/")
   see_through = json.encode(design).replace("#23808f", "#23808f40")
-  tab.add_file("design.json", "application/json", see_through.bytes)
-  tab.type(css("input[type=file]"), "design.json")
+  open_copy(tab, see_through)
   tab.click(product)
   tab.type("Paper", paper)
   if product == "Poster" { tab.type("Creatures across", "3") }
@@ -180,8 +179,7 @@ test "so do a panel's plan and its sheets" {
   tab = open_tab("/")
   var design = sampler()
   design.panel.value.joins_small = each(false, true)
-  tab.add_file("design.json", "application/json", json.encode(design).bytes)
-  tab.type(css("input[type=file]"), "design.json")
+  open_copy(tab, json.encode(design))
   tab.click("Panel")
 
   // Some of these pieces are whole, some small or joined, some mirrored, and some turned on their

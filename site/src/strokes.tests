@@ -5,7 +5,7 @@ import random
 import ./crossings { expect_rings_on_crossings, lies_on, pieces }
 import ./floor { Floor }
 import ./geometry { Point }
-import ./helpers { Dent, dented, tiles_over }
+import ./helpers { Dent, dented, pick, tiles_over }
 import ./layout { pairs_over, pins_over, placed, to_page }
 import ./line
 import ./motion { Motion }
@@ -24,8 +24,6 @@ data Part { edge: Int, drawn: List<Vector>, path: List<Point> }
 
 // One way to set off along an edge.
 data Way { pair: Motion, edge: Int, is_forward: Bool }
-
-fn pick<T: Copy>(choices: [T], edit rng: random.Rng) -> T { choices[rng.below(choices.size)] }
 
 // The joints of a path and the points a third of the way between them, in order, from pin to pin.
 fn stops(path: [Point]) -> List<Stop> {
@@ -46,7 +44,7 @@ fn draw_part(tiling: Tiling, way: Way, from_pin: Bool, to_pin: Bool, edit rng: r
   last = if to_pin { choices.size - 1 } else { first + 1 + rng.below(choices.size - first - 1) }
   (start, end) = (choices[first], choices[last])
 
-  (count, spread) = (rng.below(4), pick([200, 600, 2400], edit rng))
+  (count, spread) = (rng.below(4), pick(edit rng, [200, 600, 2400]))
   var drawn: List<Point> = [start.at]
   for i in 1..=count {
     x = start.at.x + (end.at.x - start.at.x) * i / (count + 1) + rng.below(2 * spread) - spread
@@ -77,12 +75,12 @@ fn ways_from(tiling: Tiling, pin: Vector) -> List<Way> {
 // No two of the parts are on copies of one edge. splice.tests has those cases.
 fn draw_parts(tiling: Tiling, edit rng: random.Rng) -> List<Part> {
   near = Bounds.around([Vector(0.0, 0.0)]).grown(6000.0)
-  var pin = pick(pins_over(tiling, near), edit rng), parts = List<Part>()
+  var pin = pick(edit rng, pins_over(tiling, near)), parts = List<Part>()
   count = 1 + rng.below(tiling.edges.size)
   for i in 0..count {
     ways = ways_from(tiling, pin).filter(way => parts.all(part => part.edge != way.edge))
     if ways.is_empty() { break }
-    part = draw_part(tiling, pick(ways, edit rng), i > 0, i + 1 < count, edit rng)
+    part = draw_part(tiling, pick(edit rng, ways), i > 0, i + 1 < count, edit rng)
     pin = part.drawn[part.drawn.size - 1]
     parts.push(part)
   }

@@ -1,20 +1,15 @@
 import random
 
-import ./helpers { area_of, stroke }
-import ./outline { clashes, double_area, segments }
+import ./helpers { area_of, closed, polygon, stroke }
+import ./outline { clashes, double_area }
 import ./vector { position }
-
-fn closed(points: [Point]) -> List<Segment> { segments(points.list() + [points[0]]) }
 
 fn part_outlines(outline: [Segment], frame: Frame) -> List<List<Vector>> {
   parts(outline, frame).map(part => part.map(vertex => vertex.position()))
 }
 
 fn trimmed(points: [(Int, Int)], width: Int, height: Int) -> List<List<Vector>> {
-  part_outlines(closed(points.map(((x, y)) => Point(x, y))), Frame {
-    low: Point(0, 0),
-    high: Point(width, height),
-  })
+  part_outlines(polygon(points), Frame { low: Point(0, 0), high: Point(width, height) })
 }
 
 const notched: List<(Int, Int)> = [(0, -5), (10, -5), (10, 8), (7, 8), (5, 0), (3, 8), (0, 8)]
