@@ -89,3 +89,21 @@ pub fn enter(tab: BrowserTab, label: Str, entry: Str) {
   tab.type(label, entry)
   tab.press_in(label, "enter")
 }
+
+// Each way of changing the open design.
+pub type Work = stroke | detail | name | color | example | undo | redo
+
+pub fn carry_out(tab: BrowserTab, work: Work) {
+  match work {
+    :stroke => draw(tab, [(400, 2000), (600, 2500), (1200, 2000)])
+    :detail => {
+      tab.click("Eye")
+      draw(tab, [(500, 500)])
+    }
+    :name => tab.type(first_name, "Heron")
+    :color => tab.type("Color of the second creature", "#aa3300")
+    :example => tab.click("Bat & Ghost")
+    :undo => tab.click("Undo")
+    :redo => for button in ["Undo", "Redo"] { tab.click(button) }
+  }
+}

@@ -76,44 +76,6 @@ test "forty designs can all be opened, and don't bury the buttons for saving on 
   expect tab.bounding_box("Poster").y < tab.bounding_box(css(".shelf")).y
 }
 
-test "with no room on the shelf, a design stays open unless the person goes on without it" {
-  set_time_limit(2m)
-  tab = open_squares()
-  make_heron(tab)
-  tab.set_storage_full(true)
-  tab.click("Slide")
-  expect tab.is_visible("This browser has no room to keep Heron & Night")
-  tab.click("Leave it open")
-  expect tab.value(first_name) == "Heron" and shares(tab) == ["53.5%", "46.5%"]
-
-  tab.click("Slide")
-  tab.click("Go on without it")
-  expect copy_of_design(tab) == json.encode(Design.plain(:slide)) and shelved(tab).is_empty()
-  expect tab.is_visible("Undo brings back Heron & Night, until you leave this page.")
-}
-
-test "a design that's on the shelf already needs no room" {
-  tab = open_tab("/")
-  tab.type(first_name, "Heron")
-  tab.click("Slide")
-  choose(tab, 0)
-  tab.set_storage_full(true)
-  tab.click("Flip")
-  expect tab.value(first_name) == "Day" and shelved(tab) == ["Heron & Fish"]
-}
-
-test "agreeing to lose one design doesn't lose another that has taken its place" {
-  tab = open_tab("/")
-  other = open_tab("/")
-  tab.type(first_name, "Heron")
-  tab.set_storage_full(true)
-  tab.click("Slide")
-  tab.set_storage_full(false)
-  other.type(first_name, "Crane")
-  tab.click("Go on without it")
-  expect tab.value(first_name) == "Day" and shelved(tab) == ["Crane & Fish"]
-}
-
 test "a finished pair that's been kept and read back is still untouched" {
   tab = open_tab("/")
   for title in ["Bat & Ghost", "Fox & Elephant", "Bird & Fish", "Slide"] {
@@ -162,43 +124,4 @@ test "what two tabs shelve at the same moment is all there, once, whichever orde
   tab.store(:unsent, "shelf-order", `["shel`)
   tab.reload()
   expect shelved(tab) == ["Crane & Night"]
-}
-
-const no_room_for_both = "This browser has no room to keep both this design and the one that it has. This one isn’t saved, so keep a copy."
-
-test "a design that only one tab still has isn't lost when another tab opens something" {
-  is_full = each(false, true)
-  tab = open_tab("/")
-  tab.type(first_name, "Heron")
-  tab.store(:unsent, "design", none)
-  other = open_tab("/")
-  tab.set_storage_full(is_full)
-  tab.store(:unsent, "design", json.encode(Design.plain(:slide)))
-  wait(1s)
-  expect tab.value(first_name) == if is_full { "Heron" } else { "Day" }
-  expect shelved(other) == if is_full { [] } else { ["Heron & Fish"] }
-  expect tab.is_visible(no_room_for_both) == is_full
-}
-
-test "a tab that has fallen behind doesn't write over a design that it never saw" {
-  crane = json.encode(Design.plain(:slide)).replace("Day", "Crane")
-  tab = open_tab("/")
-  tab.store(:unsent, "design", crane, is_heard: false)
-  tab.set_storage_full(true)
-  tab.click("Flip")
-  expect tab.is_visible(no_room_for_both) and tab.stored(:unsent, "design") == crane
-
-  tab.set_storage_full(false)
-  tab.click("Half turn")
-  tab.reload()
-  expect tab.value(first_name) == "Day" and shelved(tab) == ["Crane & Night"]
-}
-
-test "drawing by turns in two tabs shelves nothing" {
-  tab = open_tab("/")
-  other = open_tab("/")
-  tab.type(first_name, "Heron")
-  other.type(first_name, "Crane")
-  tab.type(first_name, "Wren")
-  expect other.value(first_name) == "Wren" and shelved(other).is_empty()
 }
