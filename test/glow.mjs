@@ -2,8 +2,8 @@
 // The colors on the screen, which depend on the style sheet and on how Chromium applies it.
 import assert from "node:assert/strict"
 import { withSite } from "./support/chromium.mjs"
+import { beak, pixel } from "./support/points.mjs"
 
-const beak = [[868, 500], [888, 430], [948, 500]]
 const [gold, day, night] = [[255, 201, 51], [246, 227, 189], [35, 128, 143]]
 
 await withSite(async start => {
@@ -30,7 +30,7 @@ await withSite(async start => {
 
   async function expectColor(wanted, tolerance, pixels) {
     await takePicture("picture")
-    for (const [x, y] of pixels) {
+    for (const { x, y } of pixels) {
       const found = await page.run((x, y) => [...picture.data.subarray((y * picture.width + x) * 4).slice(0, 3)], x, y)
       assert.ok(found.every((part, i) => Math.abs(part - wanted[i]) <= tolerance), `(${x}, ${y}) is ${found}, and not ${wanted}`)
     }
@@ -56,26 +56,29 @@ await withSite(async start => {
     await page.send("Emulation.setEmulatedMedia", { features: [{ name: "prefers-color-scheme", value }] })
     await test(`every beak glows gold and then fades, in ${value} mode`, async () => {
       await page.draw(...beak)
-      await expectGlow([[895, 480], [495, 480], [895, 880], [761, 520], [1161, 520]], day)
+      await expectGlow([pixel(895, 480), pixel(495, 480), pixel(895, 880), pixel(761, 520), pixel(1161, 520)], day)
     })
   }
 
   await test("the ground that a pull gains glows", async () => {
     await page.click("Pull")
-    await page.draw([928, 500], [928, 450])
-    await expectGlow([[928, 480], [528, 480]], day)
+    await page.draw(pixel(928, 500), pixel(928, 450))
+    await expectGlow([pixel(928, 480), pixel(528, 480)], day)
   })
 
   await test("the ground that Night gains glows, after an earlier glow has faded", async () => {
-    await page.draw([868, 700], [888, 770], [948, 700])
+    await page.draw(pixel(868, 700), pixel(888, 770), pixel(948, 700))
     await holdAt(2000)
-    await page.draw([868, 500], [888, 570], [948, 500])
-    await expectGlow([[895, 520], [495, 520]], night)
+    await page.draw(pixel(868, 500), pixel(888, 570), pixel(948, 500))
+    await expectGlow([pixel(895, 520), pixel(495, 520)], night)
   })
 
   await test("all of the ground in view that changes color glows, even from a tile that's out of view", async () => {
     await page.run(() => document.querySelector("#stage").dispatchEvent(new WheelEvent("wheel", { deltaY: 250 })))
-    for (const stroke of [[[868, 250], [900, 70], [948, 250]], [[850, 250], [900, 290], [970, 250]]]) {
+    for (const stroke of [
+      [pixel(868, 250), pixel(900, 70), pixel(948, 250)],
+      [pixel(850, 250), pixel(900, 290), pixel(970, 250)],
+    ]) {
       await holdAt(2000)
       await takePicture("before")
       await page.draw(...stroke)
@@ -117,12 +120,11 @@ await withSite(async start => {
     assert.equal(await page.run(() => copied.data.filter((part, i) => Math.abs(part - written.data[i]) > 40).length), 0)
   }
 
-  const mouse = (type, [x, y]) => page.send("Input.dispatchMouseEvent", { type, x, y, button: "left", clickCount: 1 })
   for (const [when, steps] of Object.entries({
     "after a stroke": () => page.draw(...beak),
     "during a stroke": async () => {
-      await mouse("mousePressed", beak[0])
-      await mouse("mouseMoved", beak[1])
+      await page.mouse("mousePressed", beak[0])
+      await page.mouse("mouseMoved", beak[1])
     },
     "on a poster": () => page.click("Poster"),
     "on a plan": () => page.click("Panel"),
@@ -132,7 +134,7 @@ await withSite(async start => {
       await steps()
       await page.settle()
       await expectCopiesToLookAsWritten()
-      await mouse("mouseReleased", [0, 0])
+      await page.mouse("mouseReleased", pixel(0, 0))
     })
   }
 })

@@ -4,9 +4,10 @@ import assert from "node:assert/strict"
 import { setTimeout } from "node:timers/promises"
 import { withSite } from "./support/chromium.mjs"
 import { penAndTouches } from "./support/pen.mjs"
+import { pixel } from "./support/points.mjs"
 
-const onPlan = { x: 600, y: 600 }
-const swipe = [550, 450, 350, 250].map(x => ({ x, y: 450 }))
+const onPlan = pixel(600, 600)
+const swipe = [550, 450, 350, 250].map(x => pixel(x, 450))
 
 await withSite(async start => {
   const page = await start()
@@ -21,12 +22,12 @@ await withSite(async start => {
       return {
         title: document.querySelector("[aria-label=Showing]").selectedOptions[0].text,
         zoom: Math.round(paper.width / frame.width * 10) / 10,
-        shift: [paper.x - frame.x, paper.y - frame.y].map(it => Math.abs(Math.round(it))),
+        shift: { x: Math.abs(Math.round(paper.x - frame.x)), y: Math.abs(Math.round(paper.y - frame.y)) },
       }
     })
   }
 
-  const unzoomed = title => ({ title, zoom: 1, shift: [0, 0] })
+  const unzoomed = title => ({ title, zoom: 1, shift: pixel(0, 0) })
 
   async function swipeWithFinger() {
     await land(8, swipe[0])
@@ -35,9 +36,9 @@ await withSite(async start => {
   }
 
   async function pinch() {
-    await land(8, { x: 400, y: 450 })
-    await land(9, { x: 500, y: 450 })
-    await slide(9, { x: 600, y: 450 })
+    await land(8, pixel(400, 450))
+    await land(9, pixel(500, 450))
+    await slide(9, pixel(600, 450))
     await page.settle()
     await lift(8)
     await lift(9)
@@ -128,7 +129,7 @@ await withSite(async start => {
       await test(`${isZoomed ? "zoomed" : "unzoomed"}, a pen's ${deed} is the same wherever and whenever a hand rests`, async () => {
         const next = await page.middleOf("Next")
         const stroke = deed === "swipe" ? swipe : [next]
-        const spots = [onPlan, swipe[0], { x: 100, y: 800 }, { x: 700, y: 300 }, next, { x: 1000, y: 700 }]
+        const spots = [onPlan, swipe[0], pixel(100, 800), pixel(700, 300), next, pixel(1000, 700)]
         const alone = await picturesAfter(stroke, isZoomed)
         for (let i = 0; i < 6; i++) assert.deepEqual(await picturesAfter(stroke, isZoomed, spots), alone)
       })

@@ -3,13 +3,10 @@
 import assert from "node:assert/strict"
 import { setTimeout } from "node:timers/promises"
 import { withSite } from "./support/chromium.mjs"
-
-const beak = [[868, 500], [888, 430], [948, 500]]
+import { beak, pixel } from "./support/points.mjs"
 
 await withSite(async start => {
   const page = await start()
-  const dayShare = async () => (await page.texts(".share"))[0]
-  const dayMarks = async () => (await page.texts(".tiles .details.first path")).length
   const saysUnsaved = () => page.run(() => /isn’t saved|couldn.t be saved/.test(document.body.innerText))
 
   async function remove(title) {
@@ -31,13 +28,13 @@ await withSite(async start => {
     await makeRoomForBeak()
     assert.ok(!await saysUnsaved())
     await page.load()
-    assert.equal(await dayShare(), "53.5%")
+    assert.equal(await page.firstShare(), "53.5%")
   })
 
   await page.test("making room adds nothing to Undo", async () => {
     await makeRoomForBeak()
     await page.click("Undo")
-    assert.equal(await dayShare(), "50.0%")
+    assert.equal(await page.firstShare(), "50.0%")
   })
 
   await page.test("the design is saved by the removal that leaves enough room", async () => {
@@ -47,13 +44,13 @@ await withSite(async start => {
     await page.click("Half turn")
     await page.fillStorage()
     await page.click("Line")
-    for (let y = 520; y < 680; y += 8) await page.draw([850, y], [1000, y])
+    for (let y = 520; y < 680; y += 8) await page.draw(pixel(850, y), pixel(1000, y))
     await remove("Wren & Night")
     assert.ok(await saysUnsaved())
     await remove("Heron & Fish")
     assert.ok(!await saysUnsaved())
     await page.load()
-    assert.equal(await dayMarks(), 20)
+    assert.equal(await page.firstMarkCount(), 20)
   })
 
   await page.test("the page says that the design isn't saved until it is, whatever is dismissed", async () => {
@@ -61,7 +58,7 @@ await withSite(async start => {
     assert.ok(!await saysUnsaved())
     await page.fillStorage()
     await page.click("Eye")
-    await page.draw([880, 550])
+    await page.draw(pixel(880, 550))
     await page.run(() => {
       for (const button of document.querySelectorAll("button")) {
         if ((button.ariaLabel ?? button.textContent) === "Dismiss") button.click()
@@ -73,12 +70,11 @@ await withSite(async start => {
 
     await page.run(() => localStorage.removeItem("filler"))
     await page.click("Eye")
-    await page.draw([980, 550])
+    await page.draw(pixel(980, 550))
     assert.ok(!await saysUnsaved())
     await page.load()
 
-    // An eye is four circles.
-    assert.deepEqual([await dayShare(), await dayMarks()], ["53.5%", 8])
+    assert.deepEqual([await page.firstShare(), await page.firstMarkCount()], ["53.5%", 8])
   })
 
   await page.test("another tab's design isn't saved over, even by one that would fit in its place", async () => {

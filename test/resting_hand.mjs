@@ -3,16 +3,12 @@
 import assert from "node:assert/strict"
 import { withSite } from "./support/chromium.mjs"
 import { penAndTouches } from "./support/pen.mjs"
-
-// The pixel at a point of the pattern. On plain squares, Day runs from (0, 0) to (2000, 2000).
-const at = (x, y) => ({ x: 828 + x / 10, y: 500 + y / 10 })
-const beak = [at(400, 0), at(600, -700), at(1200, 0)]
+import { at, beak, pixel } from "./support/points.mjs"
 
 await withSite(async start => {
   const page = await start()
   const { penDown, penMove, penUp, land, slide, lift, restingHand } = penAndTouches(page)
 
-  const viewBox = () => page.run(() => document.querySelector("#stage").getAttribute("viewBox"))
   const unmoved = "-5000.0 -5000.0 10000.0 10000.0"
 
   const test = (title, tool, steps) => page.test(title, async () => {
@@ -36,7 +32,7 @@ await withSite(async start => {
     await lift(2)
     await page.settle()
     assert.deepEqual(await page.texts(".share"), ["53.5%", "46.5%"])
-    assert.equal(await viewBox(), unmoved)
+    assert.equal(await page.viewBox(), unmoved)
   })
 
   await test("a pen draws though a hand came down first, and fingers work again afterward", "Eye", async () => {
@@ -46,8 +42,7 @@ await withSite(async start => {
     await lift(1)
     await page.settle()
 
-    // An eye is four circles.
-    assert.equal((await page.texts(".tiles .details.first path")).length, 4)
+    assert.equal(await page.firstMarkCount(), 4)
     assert.equal((await page.texts(".tiles .details.second path")).length, 0)
 
     await land(1, at(0, 0))
@@ -56,7 +51,7 @@ await withSite(async start => {
     await page.settle()
     await lift(1)
     await lift(2)
-    assert.equal(await viewBox(), "-2500.0 -2500.0 5000.0 5000.0")
+    assert.equal(await page.viewBox(), "-2500.0 -2500.0 5000.0 5000.0")
   })
 
   // All that a touch could have changed.
@@ -110,7 +105,7 @@ await withSite(async start => {
   const buttons = labels => Promise.all(labels.map(label => page.middleOf(label)))
   for (const tool of ["Edge", "Pull", "Line", "Patch", "Eye", "Erase", "Move"]) {
     await compare(tool, beak, async () => [
-      at(3000, 1000), at(1000, 2000), beak[0], at(-2500, 3000), { x: 100, y: 228 },
+      at(3000, 1000), at(1000, 2000), beak[0], at(-2500, 3000), pixel(100, 228),
       ...await buttons(["Undo", "Zoom in", "Move", "Slide", "Poster"]),
     ], 8)
   }
@@ -119,8 +114,8 @@ await withSite(async start => {
   await page.resize(700, 1000)
   await compare(
     "Line",
-    [{ x: 300, y: 400 }, { x: 340, y: 430 }, { x: 380, y: 400 }],
-    async () => [{ x: 200, y: 850 }, { x: 500, y: 980 }],
+    [pixel(300, 400), pixel(340, 430), pixel(380, 400)],
+    async () => [pixel(200, 850), pixel(500, 980)],
     8,
   )
 })

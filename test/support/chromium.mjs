@@ -141,21 +141,34 @@ class Browser {
     }, label)
   }
 
+  // One event of the mouse, such as "mousePressed". `details` may name another button, or a key.
+  mouse(type, point, details = {}) {
+    return this.send("Input.dispatchMouseEvent", { type, ...point, button: "left", clickCount: 1, ...details })
+  }
+
   async click(label) {
-    const at = await this.middleOf(label)
-    for (const type of ["mousePressed", "mouseReleased"]) {
-      await this.send("Input.dispatchMouseEvent", { type, ...at, button: "left", clickCount: 1 })
-    }
+    await this.draw(await this.middleOf(label))
+  }
+
+  // Drags the mouse through some points.
+  async draw(...points) {
+    await this.mouse("mousePressed", points[0])
+    for (const point of points.slice(1)) await this.mouse("mouseMoved", point)
+    await this.mouse("mouseReleased", points.at(-1))
     await this.settle()
   }
 
-  // Drags the mouse through some pixels, each given as [x, y].
-  async draw(...pixels) {
-    const mouse = (type, [x, y]) => this.send("Input.dispatchMouseEvent", { type, x, y, button: "left", clickCount: 1 })
-    await mouse("mousePressed", pixels[0])
-    for (const pixel of pixels.slice(1)) await mouse("mouseMoved", pixel)
-    await mouse("mouseReleased", pixels.at(-1))
-    await this.settle()
+  viewBox() {
+    return this.run(() => document.querySelector("#stage").getAttribute("viewBox"))
+  }
+
+  async firstShare() {
+    return (await this.texts(".share"))[0]
+  }
+
+  // An eye is four of these.
+  async firstMarkCount() {
+    return (await this.texts(".tiles .details.first path")).length
   }
 
   firstName() {

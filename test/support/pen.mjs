@@ -1,8 +1,6 @@
-// Chromium's imitation of a pen, and of touches that each have an id. A point is { x, y }.
+// Chromium's imitation of a pen, and of touches that each have an id.
 export function penAndTouches(page) {
-  const pen = (type, point) => page.send("Input.dispatchMouseEvent", {
-    type, ...point, pointerType: "pen", button: "left", buttons: type === "mouseReleased" ? 0 : 1, clickCount: 1,
-  })
+  const pen = (type, point) => page.mouse(type, point, { pointerType: "pen", buttons: type === "mouseReleased" ? 0 : 1 })
   const penDown = point => pen("mousePressed", point)
   const penMove = point => pen("mouseMoved", point)
   const penUp = point => pen("mouseReleased", point)
