@@ -1,6 +1,6 @@
 // Pieces that are made of square cells, so that a test can draw them in letters.
 import ./helpers { stroke }
-import ./mosaic { Mosaic, Footprint }
+import ./mosaic { Footprint, Mosaic }
 import ./vector { Bounds, Vector }
 
 // Each row of letters is a row of square cells, and each letter a piece, from "a" on.

@@ -3,7 +3,7 @@
 import ./cutting { Cutout, Cutting, Piece, is_small_area }
 import ./fine_grid { FineGrid }
 import ./geometry { Point }
-import ./mosaic { Mosaic, Footprint }
+import ./mosaic { Footprint, Mosaic }
 import ./vector { Bounds, Vector, position, round_off }
 
 // Each footprint is where the piece of the same index lies.
